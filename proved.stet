@@ -1,0 +1,43 @@
+// Laws about several calls. This file is only here for its proofs.
+import ./src/profile { Cohort, Profile }
+
+// Merging gives the plain sums, and fails only if those don't fit.
+pub fn merge_all(profiles: [Profile]) -> Profile? {
+  claim (result is not none)
+    == (profiles.sum(each => each.sessions) <= Int.max_value()
+      and profiles.sum(each => each.allocated_bytes) <= Int.max_value())
+  claim if result is some(merged) { has_sums_of(merged, profiles) }
+
+  var merged = Profile.new()
+  for at, next in profiles {
+    invariant has_sums_of(merged, profiles[..at])
+
+    merged.merge(next) catch _ { return none }
+  }
+
+  merged
+}
+
+pub spec fn has_sums_of(merged: Profile, profiles: [Profile]) -> Bool {
+  merged.sessions == profiles.sum(each => each.sessions)
+    and merged.allocated_bytes == profiles.sum(each => each.allocated_bytes)
+    and every cohort: Cohort {
+      merged.tally(cohort).live_bytes == profiles.sum(each => each.tally(cohort).live_bytes)
+        and merged.tally(cohort).live_samples
+          == profiles.sum(each => each.tally(cohort).live_samples)
+        and merged.tally(cohort).dead_bytes == profiles.sum(each => each.tally(cohort).dead_bytes)
+        and merged.tally(cohort).dead_samples
+          == profiles.sum(each => each.tally(cohort).dead_samples)
+    }
+}
+
+pub proof fn merge_order_is_ignored(profiles: [Profile], reordered: [Profile], cohort: Cohort) {
+  require is_permutation(profiles, reordered)
+
+  claim (merge_all(profiles) is none) == (merge_all(reordered) is none)
+  claim if merge_all(profiles) is some(a) and merge_all(reordered) is some(b) {
+    a.sessions == b.sessions
+      and a.allocated_bytes == b.allocated_bytes
+      and a.tally(cohort) == b.tally(cohort)
+  }
+}

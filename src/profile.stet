@@ -1,0 +1,110 @@
+// Estimated bytes by call site and age, for one session or for many.
+//
+// Every total is a whole number and merging only adds, so the order of merges can't matter.
+
+// Names a call site. Any number will do, such as an offset in the code or a hash of the stack, as
+// long as it means the same on every device.
+pub type Site = distinct u64
+
+pub type Count = Int where it >= 0
+
+// An object's age is the number of collections that it has survived. Profiles keep ages in bands
+// that double in width: 0, 1, 2-3, 4-7, 8-15, 16-31, 32-63, and 64 or more.
+pub const age_band_count = 8
+pub type AgeBand = Int where 0 <= it < age_band_count
+
+pub fn age_band(age: Count) -> AgeBand { min(Int(u64(age).bit_width()), age_band_count - 1) }
+
+// The objects from one site that are now, or were at their deaths, in one band of ages.
+pub data Cohort { site: Site, age_band: AgeBand }
+
+// Estimated bytes, and how many samples each estimate rests on. A sample stands for at least one
+// byte, so the counts of samples can't overflow unless the bytes do.
+pub data Tally {
+  live_bytes: Count = 0,
+  live_samples: Count = 0,
+  dead_bytes: Count = 0,
+  dead_samples: Count = 0,
+} where live_samples <= live_bytes and dead_samples <= dead_bytes
+
+internal fn Tally.plus(self, other: Tally) -> Tally {
+  Tally {
+    live_bytes: @live_bytes + other.live_bytes,
+    live_samples: @live_samples + other.live_samples,
+    dead_bytes: @dead_bytes + other.dead_bytes,
+    dead_samples: @dead_samples + other.dead_samples,
+  }
+}
+
+pub spec fn Tally.is_sum_of(self, a: Tally, b: Tally) -> Bool {
+  @live_bytes == a.live_bytes + b.live_bytes
+    and @live_samples == a.live_samples + b.live_samples
+    and @dead_bytes == a.dead_bytes + b.dead_bytes
+    and @dead_samples == a.dead_samples + b.dead_samples
+}
+
+pub type Profile {
+  // How many samplers' profiles were merged to make this one.
+  pub readonly sessions: Count,
+  // All the estimated bytes, live and dead. Since this fits in an Int, so does any part of it.
+  pub readonly allocated_bytes: Count = 0,
+  pub readonly cohorts: Map<Cohort, Tally> = Map(),
+}
+  claim @allocated_bytes == bytes_in(@cohorts.values())
+
+spec fn bytes_in(tallies: [Tally]) -> Int {
+  tallies.sum(tally => tally.live_bytes + tally.dead_bytes)
+}
+
+// The merged bytes or sessions wouldn't fit in an Int.
+pub data TooLarge {}
+
+TooLarge is Shown {
+  fn text(self) -> Text { "the merged profile's totals would pass 2^63 - 1" }
+}
+
+// Returns a profile of no sessions, to merge others into.
+pub fn Profile.new() -> Profile { Profile { sessions: 0 } }
+
+internal fn Profile.of_sessions(sessions: Count) -> Profile { Profile { sessions } }
+
+pub fn Profile.tally(self, cohort: Cohort) -> Tally { @cohorts.get(cohort) else Tally {} }
+
+internal fn Profile.add(edit self, cohort: Cohort, tally: Tally) {
+  claim @sessions == old @sessions
+  claim @allocated_bytes == old @allocated_bytes + tally.live_bytes + tally.dead_bytes
+  claim @tally(cohort).is_sum_of((old self).tally(cohort), tally)
+  claim every other: Cohort { other == cohort or @tally(other) == (old self).tally(other) }
+
+  @allocated_bytes += tally.live_bytes + tally.dead_bytes
+  edit total = @cohorts.get_or_insert(cohort, Tally {})
+  total = total.plus(tally)
+}
+
+// Adds another profile to this one. The two needn't have been sampled with the same settings.
+pub fn Profile.merge(edit self, other: Profile) fails TooLarge {
+  claim fails
+    == (old @sessions + other.sessions > Int.max_value()
+      or old @allocated_bytes + other.allocated_bytes > Int.max_value())
+  claim if fails { identical(self, old self) }
+  claim if succeeds {
+    @sessions == old @sessions + other.sessions
+      and @allocated_bytes == old @allocated_bytes + other.allocated_bytes
+  }
+
+  claim if succeeds {
+    every cohort: Cohort {
+      @tally(cohort).is_sum_of((old self).tally(cohort), other.tally(cohort))
+    }
+  }
+
+  if @allocated_bytes.checked_add(other.allocated_bytes) is none { fail TooLarge {} }
+  @sessions = @sessions.checked_add(other.sessions) else fail TooLarge {}
+  for cohort, tally in other.cohorts {
+    invariant @allocated_bytes
+      == old @allocated_bytes
+        + bytes_in(other.cohorts.values()[..other.cohorts.size - _rest.size()])
+
+    @add(cohort, tally)
+  }
+}
