@@ -1,0 +1,94 @@
+// A fixed number of slots for samples, which makes room for more by thinning.
+//
+// Thinning pairs up the lighter half of the samples, and draws one of each pair to carry the weight
+// of both, with odds in proportion to their weights. So each sample's expected weight is unchanged,
+// the total is exactly the same, and the weights stay whole. Unlike a coin toss for each sample, it
+// always frees a known number of slots.
+
+import random { Rng }
+import sorted
+import ./profile { Count, Site }
+
+// Where an object is. The sampler only hands this back to the collector, and never follows it.
+pub type Address = u64
+
+// Thinning needs a pair.
+pub type TableSize = Size where it >= 2
+
+internal type Weight = Int where it >= 1
+
+// The weight is how many allocated bytes this sample stands for.
+internal data Sample { address: Address, site: Site, weight: Weight, age: Count = 0 }
+
+internal type SampleTable {
+  internal readonly slots: List<Sample>,
+  // The first `size` slots are in use.
+  internal readonly size: Size = 0,
+  internal readonly thinnings: Count = 0,
+} where slots.size >= 2
+  claim @size <= @slots.size
+  claim every method { @slots.size == old @slots.size }
+
+internal spec fn weight_of(samples: [Sample]) -> Int { samples.sum(sample => sample.weight) }
+
+internal fn SampleTable.new(capacity: TableSize) -> SampleTable {
+  claim result.slots.size == capacity and result.size == 0 and result.thinnings == 0
+
+  SampleTable { slots: List.filled(capacity, Sample { address: 0, site: Site(0), weight: 1 }) }
+}
+
+internal fn SampleTable.samples(self) -> [Sample] { @slots[..@size] }
+
+// Adds a sample, after thinning the table if it's full.
+internal fn SampleTable.add(edit self, sample: Sample, edit rng: Rng) {
+  claim weight_of(@samples()) == weight_of((old self).samples()) + sample.weight
+  claim @thinnings == old @thinnings + Int(old @size == @slots.size)
+  claim if old @size < @slots.size { @samples() == (old self).samples() + [sample] }
+
+  if @size == @slots.size {
+    @size = thin(edit @slots, edit rng)
+    @thinnings += 1
+  }
+
+  @slots[@size] = sample
+  @size += 1
+}
+
+// Drops a quarter of the samples, moves the others to the front, and returns how many those are.
+fn thin(edit samples: [Sample], edit rng: Rng) -> Size {
+  require samples.size >= 2
+  claim result < samples.size
+  claim weight_of(samples[..result]) == weight_of(old samples)
+
+  pairs = max(1, samples.size / 4)
+  heavy = samples.size - 2 * pairs
+  sorted.sort_unstable(edit samples, (a, b) => a.weight > b.weight)
+  prove weight_of(samples) == weight_of(old samples)
+  prove weight_of(samples) == weight_of(samples[..heavy]) + weight_of(samples[heavy..])
+  halve(edit samples[heavy..], edit rng)
+  prove samples[..heavy + pairs] == samples[..heavy] + samples[heavy..][..pairs]
+  heavy + pairs
+}
+
+// Leaves the weight of all the samples in their first half.
+fn halve(edit samples: [Sample], edit rng: Rng) {
+  require samples.size % 2 == 0
+  claim weight_of(samples[..samples.size / 2]) == weight_of(old samples)
+
+  // Any pairing would be unbiased. With this one, little weight moves between sites or ages.
+  sorted.sort_unstable(
+    edit samples,
+    (a, b) => (a.site, a.age, a.weight) < (b.site, b.age, b.weight),
+  )
+  prove weight_of(samples) == weight_of(old samples)
+  for pair in 0..samples.size / 2 {
+    invariant weight_of(samples[..pair]) + weight_of(samples[2 * pair..]) == weight_of(old samples)
+
+    samples[pair] = draw_one(samples[2 * pair], samples[2 * pair + 1], edit rng)
+  }
+}
+
+fn draw_one(a: Sample, b: Sample, edit rng: Rng) -> Sample {
+  weight = a.weight + b.weight
+  if rng.below(weight) < a.weight { Sample { ..a, weight } } else { Sample { ..b, weight } }
+}
