@@ -3,6 +3,14 @@
 pub module
 
 import ./src/profile
+import ./src/sample_table
+import ./src/sampler
+
+pub type Sampler = sampler.Sampler
+pub type Settings = sampler.Settings
+pub type Interval = sampler.Interval
+pub type TableSize = sample_table.TableSize
+pub type Address = sample_table.Address
 
 pub type Count = profile.Count
 

@@ -7,7 +7,7 @@
 
 import random { Rng }
 import sorted
-import ./profile { Count, Site }
+import ./profile { Cohort, Count, Profile, Site, Tally, age_band }
 
 // Where an object is. The sampler only hands this back to the collector, and never follows it.
 pub type Address = u64
@@ -19,6 +19,8 @@ internal type Weight = Int where it >= 1
 
 // The weight is how many allocated bytes this sample stands for.
 internal data Sample { address: Address, site: Site, weight: Weight, age: Count = 0 }
+
+internal fn Sample.cohort(self) -> Cohort { Cohort { site: @site, age_band: age_band(@age) } }
 
 internal type SampleTable {
   internal readonly slots: List<Sample>,
@@ -52,6 +54,30 @@ internal fn SampleTable.add(edit self, sample: Sample, edit rng: Rng) {
 
   @slots[@size] = sample
   @size += 1
+}
+
+// Gives each survivor its new address and age, and moves the weight of the others to `deaths`.
+internal fn SampleTable.sweep(edit self, edit deaths: Profile, forward: fn(Address) -> Address?) {
+  spec total = weight_of((old self).samples()) + (old deaths).allocated_bytes
+
+  claim weight_of(@samples()) + deaths.allocated_bytes == total
+
+  var kept = 0
+  for at in 0..@size {
+    invariant kept <= at
+    invariant weight_of(@slots[..kept]) + weight_of(@slots[at..@size]) + deaths.allocated_bytes
+      == total
+
+    sample = @slots[at]
+    if forward(sample.address) is some(address) {
+      @slots[kept] = Sample { ..sample, address, age: sample.age + 1 }
+      kept += 1
+    } else {
+      deaths.add(sample.cohort(), Tally { dead_bytes: sample.weight, dead_samples: 1 })
+    }
+  }
+
+  @size = kept
 }
 
 // Drops a quarter of the samples, moves the others to the front, and returns how many those are.

@@ -1,0 +1,114 @@
+// The add-on itself: two hooks for a collector to call, and the profile that they build up.
+//
+// Each allocated byte is chosen with a chance of one in `mean_interval`, independently of the
+// others, so no rhythm in a program's allocations can hide a site. An object is sampled if any of
+// its bytes is chosen. The sampler counts down to the next such byte, so most allocations cost one
+// comparison and one subtraction.
+
+import hint
+import random { Rng }
+import ./profile { Count, Profile, Site, Tally }
+import ./sample_table { Address, Sample, SampleTable, TableSize, weight_of }
+
+pub type Interval = Size where it >= 1
+
+pub data Settings {
+  // The mean number of allocated bytes between samples. With 1, every allocation is sampled.
+  mean_interval: Interval = 256 * 1024,
+  // The most objects to follow at once. Each takes 32 bytes.
+  table_size: TableSize = 2048,
+}
+
+pub type Sampler {
+  pub readonly settings: Settings,
+  // How many more bytes will be passed over before one is chosen.
+  gap: Count,
+  rng: Rng,
+  table: SampleTable,
+  deaths: Profile,
+}
+  claim @table.slots.size == @settings.table_size
+  claim if @settings.mean_interval == 1 { @gap == 0 }
+
+// Give each session a seed of its own, so that their errors cancel when profiles are merged.
+pub fn Sampler.new(seed: u64, settings: Settings = Settings {}) -> Sampler {
+  claim result.settings == settings and result.estimated_bytes() == 0
+
+  var rng = random.new(seed)
+  gap = draw_gap(settings.mean_interval, edit rng)
+  Sampler {
+    settings,
+    gap,
+    rng,
+    table: SampleTable.new(settings.table_size),
+    deaths: Profile.of_sessions(1),
+  }
+}
+
+// How many objects are being followed.
+pub fn Sampler.sample_count(self) -> Size {
+  claim result <= @settings.table_size
+
+  @table.size
+}
+
+// How many times the table has been thinned to make room.
+pub fn Sampler.thinnings(self) -> Count { @table.thinnings }
+
+// The estimate of all the bytes allocated so far.
+pub spec fn Sampler.estimated_bytes(self) -> Int {
+  weight_of(@table.samples()) + @deaths.allocated_bytes
+}
+
+// Call this for every new object, after any collection that made room for it.
+pub inline fn Sampler.on_allocation(edit self, address: Address, size: Size, site: Site) {
+  claim never allocates
+  claim @settings == old @settings
+  claim if @settings.mean_interval == 1 {
+    @estimated_bytes() == (old self).estimated_bytes() + size
+  }
+
+  if size <= @gap { @gap -= size } else { @take_sample(address, size, site) }
+}
+
+fn Sampler.take_sample(edit self, address: Address, size: Size, site: Site) {
+  require @gap < size
+
+  hint.no_inline()
+
+  // The chosen byte stands for a whole interval. The bytes after it were never drawn for, so each
+  // stands for itself. That makes an object's expected weight its size, with nothing to round.
+  weight = @settings.mean_interval + (size - @gap - 1)
+  @table.add(Sample { address, site, weight }, edit @rng)
+  @gap = draw_gap(@settings.mean_interval, edit @rng)
+}
+
+// Call this once for each collection, when it's known what survives and before the next allocation.
+// `forward` is given a followed object's old address, and returns its new one, or none if it died.
+// For an object that stayed where it was, or wasn't examined, it returns the same address.
+pub fn Sampler.on_collection(edit self, forward: fn(Address) -> Address?) {
+  claim @settings == old @settings
+  claim @estimated_bytes() == (old self).estimated_bytes()
+
+  @table.sweep(edit @deaths, forward)
+}
+
+// Returns what's live now, and all that has died since the sampler was made. A later profile
+// includes the same deaths, so merge only one from each session.
+pub fn Sampler.profile(self) -> Profile {
+  claim result.allocated_bytes == @estimated_bytes()
+
+  var profile = @deaths
+  for sample in @table.samples() {
+    profile.add(sample.cohort(), Tally { live_bytes: sample.weight, live_samples: 1 })
+  }
+
+  profile
+}
+
+// Draws the number of bytes before the next chosen one, which has a geometric distribution.
+fn draw_gap(mean_interval: Interval, edit rng: Rng) -> Count {
+  if mean_interval == 1 { return 0 }
+  gap = (1.0 - rng.float()).ln() / (-1.0 / F64(mean_interval)).log1p()
+  gap.floor().to_int(low: 0) else panic("a 53-bit draw gives a gap of under 37 intervals")
+}

@@ -1,0 +1,84 @@
+import ./profile { AgeBand, Cohort }
+
+fn Sampler.tally(self, site: u64, age_band: AgeBand) -> Tally {
+  @profile().tally(Cohort { site: Site(site), age_band })
+}
+
+test "an object is followed through its moves, and its death is recorded at its age" {
+  var sampler = Sampler.new(1, Settings { mean_interval: 1 })
+  sampler.on_allocation(1000, 24, Site(7))
+  expect sampler.tally(7, 0) == Tally { live_bytes: 24, live_samples: 1 }
+
+  for (from, to) in [(u64(1000), u64.max_value()), (u64.max_value(), u64(0))] {
+    sampler.on_collection(address => if address == from { to } else { none })
+  }
+
+  expect sampler.tally(7, 2) == Tally { live_bytes: 24, live_samples: 1 }
+  sampler.on_collection(_ => none)
+  expect sampler.tally(7, 2) == Tally { dead_bytes: 24, dead_samples: 1 }
+  expect sampler.sample_count() == 0
+  expect sampler.profile().cohorts.size == 1 and sampler.profile().sessions == 1
+}
+
+test "an allocation of no bytes is never sampled" {
+  var sampler = Sampler.new(1, Settings { mean_interval: 1 })
+  sampler.on_allocation(0, 0, Site(1))
+  expect sampler.sample_count() == 0
+}
+
+test "the largest interval and allocation don't overflow" (seed: u64) {
+  var sampler = Sampler.new(seed, Settings { mean_interval: 1 << 56, table_size: 2 })
+  for at in 0..8 { sampler.on_allocation(u64(at), 1 << 56, Site(1)) }
+  expect sampler.profile().allocated_bytes < 1 << 60
+}
+
+test "gaps are geometric" {
+  var rng = random.new(4), counts = [0; 4]
+  for _ in 0..64_000 { counts[min(draw_gap(4, edit rng), 3)] += 1 }
+  for gap, expected in [16_000, 12_000, 9000, 27_000] {
+    expect (counts[gap] - expected).abs() < 4 * expected.isqrt()
+  }
+}
+
+// The sizes add up to a multiple of each interval, which would fool a sampler with a fixed stride.
+test "objects smaller and larger than the interval are all estimated without bias" {
+  sizes = [1, 15, 64, 176, 1792]
+  rounds = 30_000
+  mean_interval = each(2, 64, 2048)
+  var sampler = Sampler.new(5, Settings { mean_interval, table_size: 8 })
+  for _ in 0..rounds {
+    for site, size in sizes { sampler.on_allocation(u64(site), size, Site(u64(site))) }
+    sampler.on_collection(_ => none)
+  }
+
+  for site, size in sizes {
+    standard_error = (size * rounds * mean_interval).isqrt()
+    expect (sampler.tally(u64(site), 0).dead_bytes - size * rounds).abs() < 4 * standard_error
+  }
+}
+
+// One object in ten lives on, so the old samples sit through many thinnings among short-lived ones.
+test "early survivors are estimated as well as late ones, despite thinning" {
+  sessions = 400
+  var fleet = Profile.new()
+  for seed in 0..sessions {
+    var sampler = Sampler.new(u64(seed), Settings { mean_interval: 100, table_size: 32 })
+    for phase in 0..4 {
+      for at in 0..500 {
+        sampler.on_allocation(u64(phase * 500 + at), 40, Site(u64(phase)))
+      }
+
+      sampler.on_collection(address => if address % 10 == 0 { address } else { none })
+    }
+
+    expect sampler.thinnings() > 20
+    fleet.merge(sampler.profile())
+  }
+
+  for phase, age_band in [3, 2, 2, 1] {
+    tally = fleet.tally(Cohort { site: Site(u64(phase)), age_band })
+    truth = sessions * 50 * 40
+    expect tally.live_samples > 500
+    expect (tally.live_bytes - truth).abs() < 4 * truth / tally.live_samples.isqrt()
+  }
+}
