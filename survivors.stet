@@ -2,9 +2,11 @@
 
 pub module
 
+import ./src/heap
 import ./src/profile
 import ./src/sample_table
 import ./src/sampler
+import ./src/space
 
 pub type Sampler = sampler.Sampler
 pub type Settings = sampler.Settings
@@ -20,3 +22,7 @@ pub type AgeBand = profile.AgeBand
 pub type Cohort = profile.Cohort
 pub type Tally = profile.Tally
 pub type TooLarge = profile.TooLarge
+pub type Heap = heap.Heap
+pub type Root = heap.Root
+pub type Shape = space.Shape
+pub type HeapFull = heap.HeapFull

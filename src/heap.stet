@@ -1,0 +1,82 @@
+// A simulated compacting heap of a fixed size. It collects when an allocation doesn't fit, or when
+// it's asked to.
+
+import ./profile { Count }
+import ./space { Pointer, Shape, Space, null, word_bytes }
+
+// Keeps one object alive, and finds it wherever it moves, until it's given to `release`. It can't
+// be copied, so it can't be used after that. Use it only with the heap that it came from.
+pub unique type Root { slot: Size }
+
+pub type Heap {
+  space: Space,
+  // A vacant slot holds null.
+  roots: List<Pointer> = [],
+  vacant_roots: List<Size> = [],
+  pub readonly collections: Count = 0,
+}
+
+// An object didn't fit, even after a collection.
+pub data HeapFull { wanted_bytes: Size }
+
+HeapFull is Shown {
+  fn text(self) -> Text { "the heap has no room for {@wanted_bytes} more bytes" }
+}
+
+pub fn Heap.new(capacity_bytes: Size) -> Heap {
+  Heap { space: Space.new(capacity_bytes / word_bytes) }
+}
+
+// The size of all the objects, including any garbage that hasn't been collected yet.
+pub fn Heap.used_bytes(self) -> Int { @space.top * word_bytes }
+
+// Makes an object whose references are empty and whose data is zero.
+pub fn Heap.allocate(edit self, shape: Shape) -> Root fails HeapFull {
+  if not @space.has_room(shape) {
+    @collect()
+    if not @space.has_room(shape) { fail HeapFull { wanted_bytes: shape.bytes() } }
+  }
+
+  object = @space.allocate(shape)
+  @add_root(object)
+}
+
+// Frees every object that no root leads to.
+pub fn Heap.collect(edit self) {
+  @space.collect(edit @roots)
+  @collections += 1
+}
+
+pub fn Heap.release(edit self, take root: Root) {
+  @roots[root.slot] = null
+  @vacant_roots.push(root.slot)
+}
+
+// Points one of an object's references at another object. Here and in the next two methods, `field`
+// has to be less than the number of references in the object's shape.
+pub fn Heap.link(edit self, from: Root, field: Size, to: Root) {
+  @space.references(@roots[from.slot])[field] = @roots[to.slot]
+}
+
+pub fn Heap.unlink(edit self, from: Root, field: Size) {
+  @space.references(@roots[from.slot])[field] = null
+}
+
+// Returns a new root for the object that a reference points at, or none if it's empty.
+pub fn Heap.follow(edit self, from: Root, field: Size) -> Root? {
+  target = @space.references(@roots[from.slot])[field]
+  if target == null { none } else { @add_root(target) }
+}
+
+// Returns an object's data words, which can be changed in place.
+pub fn Heap.data(self, root: Root) -> edit [u64] { @space.data(@roots[root.slot]) }
+
+fn Heap.add_root(edit self, object: Pointer) -> Root {
+  if @vacant_roots.pop() is some(slot) {
+    @roots[slot] = object
+    return Root { slot }
+  }
+
+  @roots.push(object)
+  Root { slot: @roots.size - 1 }
+}

@@ -1,0 +1,42 @@
+import survivors { Heap, HeapFull, Shape }
+import ./lockstep { Lockstep, Step, long_run }
+
+fn expect_agreement(take run: Lockstep, steps: [Step]) {
+  for step in steps {
+    run.take_step(step)
+    run.expect_same_heaps()
+  }
+}
+
+test "the heap agrees with the model" (steps: List<Step>) {
+  expect_agreement(Lockstep.new(each(0, 100, 2048)), steps)
+}
+
+test "the heap agrees with the model over a long run" {
+  expect_agreement(Lockstep.new(each(1500, 8192)), long_run(each(1, 2, 3)))
+}
+
+test "an object may fill the heap exactly, and one that can't fit is refused" {
+  var heap = Heap.new(64)
+  whole = heap.allocate(Shape { data_words: 7 })
+  expect heap.collections == 0
+  expect heap.allocate(Shape {}) fails HeapFull { wanted_bytes: 8 }
+
+  heap.release(whole)
+  largest = Shape { references: u32.max_value(), data_words: u32.max_value() }
+  expect heap.allocate(largest) fails HeapFull { .. }
+  expect heap.allocate(Shape {}) succeeds
+}
+
+test "a long chain is collected without running out of stack" {
+  var heap = Heap.new(4 << 20)
+  var head = heap.allocate(Shape { references: 1 })
+  for _ in 1..200_000 {
+    next = heap.allocate(Shape { references: 1 })
+    heap.link(next, 0, head)
+    heap.release(replace(edit head, next))
+  }
+
+  heap.collect()
+  expect heap.used_bytes() == 200_000 * 16
+}

@@ -1,0 +1,122 @@
+// Takes the same steps in a real heap and in the model.
+import random
+import survivors { Heap, Root, Shape }
+import ./model { Model, Object }
+
+// Roots and fields are picked by a number modulo how many there are.
+pub data Step { action: Action, root: u8, field: u8 }
+
+pub type Action =
+  | allocate(References, DataWords)
+  | link_to(u8)
+  | unlink
+  | follow
+  | release
+  | collect
+
+pub type References = Int where 0 <= it <= 3
+pub type DataWords = Int where 0 <= it <= 140
+
+pub data Lockstep { heap: Heap, model: Model, roots: List<Root> = [] }
+
+pub fn Lockstep.new(capacity: Size) -> Lockstep {
+  Lockstep { heap: Heap.new(capacity), model: Model { capacity } }
+}
+
+pub fn Lockstep.take_step(edit self, step: Step) {
+  match step.action {
+    :allocate(references, data_words) => @allocate(references, data_words)
+    :link_to(pick) => {
+      (root, field) = @picked_field(step) else return
+      target = Int(pick) % @roots.size
+      @heap.link(@roots[root], field, @roots[target])
+      @model.objects[@model.roots[root]].links[field] = @model.roots[target]
+    }
+    :unlink => {
+      (root, field) = @picked_field(step) else return
+      @heap.unlink(@roots[root], field)
+      @model.objects[@model.roots[root]].links[field] = none
+    }
+    :follow => {
+      (root, field) = @picked_field(step) else return
+      if take @heap.follow(@roots[root], field) is some(found) { @roots.push(found) }
+      if @model.objects[@model.roots[root]].links[field] is some(id) { @model.roots.push(id) }
+    }
+    :release => if not @roots.is_empty() {
+      root = Int(step.root) % @roots.size
+      @heap.release(@roots.remove(root))
+      _ = @model.roots.remove(root)
+    }
+    :collect => {
+      @heap.collect()
+      @model.collect()
+    }
+  }
+}
+
+fn Lockstep.picked_field(self, step: Step) -> (Int, Int)? {
+  if @roots.is_empty() { return none }
+  root = Int(step.root) % @roots.size
+  fields = @model.objects[@model.roots[root]].links.size
+  if fields == 0 { none } else { (root, Int(step.field) % fields) }
+}
+
+fn Lockstep.allocate(edit self, references: References, data_words: DataWords) {
+  // No two objects get the same data.
+  words = List.filled_by(data_words, at => u64(@model.objects.size * 1000 + at))
+  fits = @model.allocate(Object { links: List<Int?>.filled(references, none), words })
+  root = @heap.allocate(Shape {
+    references: u32(references),
+    data_words: u32(data_words),
+  }) catch _ {
+    expect not fits
+    return
+  }
+
+  expect fits and @heap.data(root).all(word => word == 0)
+  @heap.data(root).copy_from(words)
+  @roots.push(root)
+}
+
+pub fn Lockstep.expect_same_heaps(edit self) {
+  expect @heap.collections == @model.collections
+  expect @heap.used_bytes() == @model.used_bytes()
+  expect @roots.size == @model.roots.size
+  var seen = Set<Int>()
+  for at, root in @roots {
+    expect_same_graph(edit @heap, root, @model, @model.roots[at], edit seen)
+  }
+}
+
+fn expect_same_graph(edit heap: Heap, root: Root, model: Model, id: Int, edit seen: Set<Int>) {
+  expect heap.data(root) == model.objects[id].words
+  if seen.has(id) { return }
+  seen.add(id)
+  for field, link in model.objects[id].links {
+    followed = heap.follow(root, field)
+    expect (followed is none) == (link is none)
+    target = link else continue
+    child = take followed else continue
+    expect_same_graph(edit heap, child, model, target, edit seen)
+    heap.release(child)
+  }
+}
+
+// Generated lists of steps are short. This one is long enough for objects to grow old, and for the
+// heap to fill many times.
+pub fn long_run(seed: u8) -> List<Step> {
+  var rng = random.new(seed)
+  List.filled_by(1200, _ => {
+    action: Action = match rng.below(20) {
+      0 => :allocate(rng.below(4), rng.below(141))
+      1..=6 => :allocate(rng.below(4), rng.below(4))
+      7..=10 => :link_to(u8(rng.below(256)))
+      11 => :unlink
+      12 => :follow
+      13 => :collect
+      else => :release
+    }
+
+    Step { action, root: u8(rng.below(256)), field: u8(rng.below(256)) }
+  })
+}

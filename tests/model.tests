@@ -1,0 +1,44 @@
+// A plain heap to compare the real one with. Its objects never move and are never removed, and it
+// uses nothing from the package.
+
+pub data Object { links: List<Int?>, words: List<u64>, is_dead: Bool = false }
+
+pub fn Object.bytes(self) -> Int { 8 + 8 * @links.size + 8 * @words.size }
+
+pub data Model {
+  capacity: Int,
+  objects: List<Object> = [],
+  roots: List<Int> = [],
+  collections: Int = 0,
+}
+
+pub fn Model.used_bytes(self) -> Int {
+  @objects.sum(object => if object.is_dead { 0 } else { object.bytes() })
+}
+
+// Adds an object and a root for it, or returns false if it doesn't fit.
+pub fn Model.allocate(edit self, take object: Object) -> Bool {
+  if @used_bytes() + object.bytes() > @capacity { @collect() }
+  if @used_bytes() + object.bytes() > @capacity { return false }
+  @roots.push(@objects.size)
+  @objects.push(object)
+  true
+}
+
+pub fn Model.collect(edit self) {
+  var reached = Set<Int>()
+  for id in @roots { @visit(id, edit reached) }
+  for id in 0..@objects.size {
+    if not reached.has(id) { @objects[id].is_dead = true }
+  }
+
+  @collections += 1
+}
+
+fn Model.visit(self, id: Int, edit reached: Set<Int>) {
+  if reached.has(id) { return }
+  reached.add(id)
+  for link in @objects[id].links {
+    if link is some(target) { @visit(target, edit reached) }
+  }
+}
