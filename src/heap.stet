@@ -1,7 +1,11 @@
 // A simulated compacting heap of a fixed size. It collects when an allocation doesn't fit, or when
 // it's asked to.
+//
+// It also shows how a collector hosts a Sampler. Each hook is called once the heap has done its own
+// work, and returns nothing, so sampling has no say in what survives or when collections happen.
 
-import ./profile { Count }
+import ./profile { Count, Site }
+import ./sampler { Sampler }
 import ./space { Pointer, Shape, Space, null, word_bytes }
 
 // Keeps one object alive, and finds it wherever it moves, until it's given to `release`. It can't
@@ -14,6 +18,7 @@ pub type Heap {
   roots: List<Pointer> = [],
   vacant_roots: List<Size> = [],
   pub readonly collections: Count = 0,
+  pub readonly sampler: Sampler?,
 }
 
 // An object didn't fit, even after a collection.
@@ -23,21 +28,25 @@ HeapFull is Shown {
   fn text(self) -> Text { "the heap has no room for {@wanted_bytes} more bytes" }
 }
 
-pub fn Heap.new(capacity_bytes: Size) -> Heap {
-  Heap { space: Space.new(capacity_bytes / word_bytes) }
+// A sampler that's passed here can't be following any objects yet, since they aren't in this heap.
+pub fn Heap.new(capacity_bytes: Size, take sampler: Sampler? = none) -> Heap {
+  require if sampler is some(given) { given.sample_count() == 0 }
+
+  Heap { space: Space.new(capacity_bytes / word_bytes), sampler }
 }
 
 // The size of all the objects, including any garbage that hasn't been collected yet.
 pub fn Heap.used_bytes(self) -> Int { @space.top * word_bytes }
 
 // Makes an object whose references are empty and whose data is zero.
-pub fn Heap.allocate(edit self, shape: Shape) -> Root fails HeapFull {
+pub fn Heap.allocate(edit self, shape: Shape, site: Site) -> Root fails HeapFull {
   if not @space.has_room(shape) {
     @collect()
     if not @space.has_room(shape) { fail HeapFull { wanted_bytes: shape.bytes() } }
   }
 
   object = @space.allocate(shape)
+  if edit @sampler is some(sampler) { sampler.on_allocation(object, shape.bytes(), site) }
   @add_root(object)
 }
 
@@ -45,6 +54,7 @@ pub fn Heap.allocate(edit self, shape: Shape) -> Root fails HeapFull {
 pub fn Heap.collect(edit self) {
   @space.collect(edit @roots)
   @collections += 1
+  if edit @sampler is some(sampler) { sampler.on_collection(object => @space.forward(object)) }
 }
 
 pub fn Heap.release(edit self, take root: Root) {

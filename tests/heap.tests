@@ -1,5 +1,7 @@
-import survivors { Heap, HeapFull, Shape }
+import survivors { Heap, HeapFull, Shape, Site }
 import ./lockstep { Lockstep, Step, long_run }
+
+const site = Site(1)
 
 fn expect_agreement(take run: Lockstep, steps: [Step]) {
   for step in steps {
@@ -18,21 +20,21 @@ test "the heap agrees with the model over a long run" {
 
 test "an object may fill the heap exactly, and one that can't fit is refused" {
   var heap = Heap.new(64)
-  whole = heap.allocate(Shape { data_words: 7 })
+  whole = heap.allocate(Shape { data_words: 7 }, site)
   expect heap.collections == 0
-  expect heap.allocate(Shape {}) fails HeapFull { wanted_bytes: 8 }
+  expect heap.allocate(Shape {}, site) fails HeapFull { wanted_bytes: 8 }
 
   heap.release(whole)
   largest = Shape { references: u32.max_value(), data_words: u32.max_value() }
-  expect heap.allocate(largest) fails HeapFull { .. }
-  expect heap.allocate(Shape {}) succeeds
+  expect heap.allocate(largest, site) fails HeapFull { .. }
+  expect heap.allocate(Shape {}, site) succeeds
 }
 
 test "a long chain is collected without running out of stack" {
   var heap = Heap.new(4 << 20)
-  var head = heap.allocate(Shape { references: 1 })
+  var head = heap.allocate(Shape { references: 1 }, site)
   for _ in 1..200_000 {
-    next = heap.allocate(Shape { references: 1 })
+    next = heap.allocate(Shape { references: 1 }, site)
     heap.link(next, 0, head)
     heap.release(replace(edit head, next))
   }

@@ -1,6 +1,6 @@
 // Takes the same steps in a real heap and in the model.
 import random
-import survivors { Heap, Root, Shape }
+import survivors { Heap, Root, Sampler, Shape, Site }
 import ./model { Model, Object }
 
 // Roots and fields are picked by a number modulo how many there are.
@@ -19,8 +19,8 @@ pub type DataWords = Int where 0 <= it <= 140
 
 pub data Lockstep { heap: Heap, model: Model, roots: List<Root> = [] }
 
-pub fn Lockstep.new(capacity: Size) -> Lockstep {
-  Lockstep { heap: Heap.new(capacity), model: Model { capacity } }
+pub fn Lockstep.new(capacity: Size, take sampler: Sampler? = none) -> Lockstep {
+  Lockstep { heap: Heap.new(capacity, sampler), model: Model { capacity } }
 }
 
 pub fn Lockstep.take_step(edit self, step: Step) {
@@ -64,11 +64,10 @@ fn Lockstep.picked_field(self, step: Step) -> (Int, Int)? {
 fn Lockstep.allocate(edit self, references: References, data_words: DataWords) {
   // No two objects get the same data.
   words = List.filled_by(data_words, at => u64(@model.objects.size * 1000 + at))
-  fits = @model.allocate(Object { links: List<Int?>.filled(references, none), words })
-  root = @heap.allocate(Shape {
-    references: u32(references),
-    data_words: u32(data_words),
-  }) catch _ {
+  site = @model.objects.size % 3
+  fits = @model.allocate(Object { site, links: List<Int?>.filled(references, none), words })
+  shape = Shape { references: u32(references), data_words: u32(data_words) }
+  root = @heap.allocate(shape, Site(u64(site))) catch _ {
     expect not fits
     return
   }

@@ -1,7 +1,13 @@
 // A plain heap to compare the real one with. Its objects never move and are never removed, and it
 // uses nothing from the package.
 
-pub data Object { links: List<Int?>, words: List<u64>, is_dead: Bool = false }
+pub data Object {
+  site: Int,
+  links: List<Int?>,
+  words: List<u64>,
+  age: Int = 0,
+  is_dead: Bool = false,
+}
 
 pub fn Object.bytes(self) -> Int { 8 + 8 * @links.size + 8 * @words.size }
 
@@ -29,7 +35,7 @@ pub fn Model.collect(edit self) {
   var reached = Set<Int>()
   for id in @roots { @visit(id, edit reached) }
   for id in 0..@objects.size {
-    if not reached.has(id) { @objects[id].is_dead = true }
+    if reached.has(id) { @objects[id].age += 1 } else { @objects[id].is_dead = true }
   }
 
   @collections += 1

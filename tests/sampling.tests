@@ -1,0 +1,78 @@
+import survivors { Cohort, Heap, Sampler, Settings, Shape, Site, Tally }
+import ./lockstep { Lockstep, Step, long_run }
+import ./model { Model }
+
+// Counts every object that the model has ever had.
+fn census(model: Model) -> Map<Cohort, Tally> {
+  var cohorts = Map<Cohort, Tally>()
+  for object in model.objects {
+    age_band = [1, 2, 4, 8, 16, 32, 64].count(first_age => object.age >= first_age)
+    edit tally = cohorts.get_or_insert(Cohort { site: Site(u64(object.site)), age_band }, Tally {})
+    if object.is_dead {
+      tally.dead_bytes += object.bytes()
+      tally.dead_samples += 1
+    } else {
+      tally.live_bytes += object.bytes()
+      tally.live_samples += 1
+    }
+  }
+
+  cohorts
+}
+
+fn sampler_of(heap: Heap) -> read Sampler { heap.sampler else panic("the test gave it a sampler") }
+
+fn expect_exact_totals(steps: [Step]) {
+  var run = Lockstep.new(2048, Sampler.new(1, Settings { mean_interval: 1, table_size: 256 }))
+  for step in steps {
+    run.take_step(step)
+    expect sampler_of(run.heap).thinnings() == 0
+    expect sampler_of(run.heap).profile().cohorts == census(run.model)
+  }
+}
+
+test "with everything sampled and no thinning, a profile is a census" (steps: List<Step>) {
+  expect_exact_totals(steps)
+}
+
+test "a profile is still a census after a long run" { expect_exact_totals(long_run(each(4, 5, 6))) }
+
+// The model has no sampler, so a heap that agrees with it wasn't affected by its own.
+fn run_undisturbed(settings: Settings, seed: u64, steps: [Step]) -> Lockstep {
+  var run = Lockstep.new(2048, Sampler.new(seed, settings))
+  for step in steps {
+    run.take_step(step)
+    run.expect_same_heaps()
+    expect sampler_of(run.heap).sample_count() <= settings.table_size
+  }
+
+  run
+}
+
+test "sampling changes neither survivors nor collections" (steps: List<Step>, seed: u64) {
+  _ = run_undisturbed(Settings { mean_interval: each(1, 100), table_size: 3 }, seed, steps)
+}
+
+test "over a long, thinned run, the heap is undisturbed and each sample is of a real object" {
+  settings = Settings { mean_interval: each(1, 30), table_size: each(2, 7) }
+  run = run_undisturbed(settings, 9, long_run(7))
+  expect sampler_of(run.heap).thinnings() > 0
+
+  truth = census(run.model)
+  for cohort, tally in sampler_of(run.heap).profile().cohorts {
+    expect tally.live_samples <= truth[cohort].live_samples
+    expect tally.dead_samples <= truth[cohort].dead_samples
+  }
+}
+
+test "a sampled object dies as soon as it's unreachable" {
+  var heap = Heap.new(1024, Sampler.new(1, Settings { mean_interval: 1 }))
+  object = heap.allocate(Shape { data_words: 3 }, Site(9))
+  for _ in 0..70 { heap.collect() }
+  heap.release(object)
+  heap.collect()
+
+  expect heap.used_bytes() == 0
+  oldest = sampler_of(heap).profile().tally(Cohort { site: Site(9), age_band: 7 })
+  expect oldest == Tally { dead_bytes: 32, dead_samples: 1 }
+}
