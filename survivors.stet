@@ -21,6 +21,9 @@ pub type Site = profile.Site
 pub type AgeBand = profile.AgeBand
 pub type Cohort = profile.Cohort
 pub type Tally = profile.Tally
+pub type Measure = profile.Measure
+pub type SiteTotals = profile.SiteTotals
+pub type Estimate = profile.Estimate
 pub type TooLarge = profile.TooLarge
 pub type Heap = heap.Heap
 pub type Root = heap.Root

@@ -2,6 +2,8 @@
 //
 // Every total is a whole number and merging only adds, so the order of merges can't matter.
 
+part ranking
+
 // Names a call site. Any number will do, such as an offset in the code or a hash of the stack, as
 // long as it means the same on every device.
 pub type Site = distinct u64

@@ -1,3 +1,5 @@
+import random
+
 test age_band {
   0               => 0
   1               => 1
@@ -41,4 +43,59 @@ test "totals are exact up to the largest Int, and a merge past it changes nothin
   expect merged.merge(one_byte) fails TooLarge {}
   expect merged.merge(Profile.of_sessions(Int.max_value())) fails TooLarge {}
   expect merged == before
+}
+
+fn cohort_of(site: u64, age_band: AgeBand) -> Cohort { Cohort { site: Site(site), age_band } }
+
+fn three_sites() -> Profile {
+  session([
+    (cohort_of(3, 0), Tally { live_bytes: 5, live_samples: 1, dead_bytes: 400, dead_samples: 4 }),
+    (cohort_of(3, 2), Tally { dead_bytes: 500, dead_samples: 5 }),
+    (cohort_of(1, 0), Tally { live_bytes: 90, live_samples: 9 }),
+    (cohort_of(2, 1), Tally { live_bytes: 30, live_samples: 3 }),
+    (cohort_of(2, 7), Tally { live_bytes: 40, live_samples: 1, dead_bytes: 600, dead_samples: 1 }),
+  ])
+}
+
+fn ranked_sites(measure: Measure) -> List<(u64, Int, Int)> {
+  three_sites().rank(measure).map(totals => {
+    estimate = totals.estimate(measure)
+    (u64(totals.site), Int(estimate.bytes), Int(estimate.samples))
+  })
+}
+
+test ranked_sites {
+  :live     => [(1, 90, 9), (2, 70, 4), (3, 5, 1)]
+  :survived => [(2, 70, 4), (1, 0, 0), (3, 0, 0)]
+  :churn    => [(3, 900, 9), (2, 600, 1), (1, 0, 0)]
+}
+
+expect Profile.new().rank(:live).is_empty()
+
+// With so few values, profiles often share cohorts and sites often tie.
+type Few = Int where 0 <= it <= 3
+data Entry { site: Few, age_band: Few, live_bytes: Few, dead_bytes: Few }
+
+fn merged_from(sessions: [List<Entry>]) -> Profile {
+  var merged = Profile.new()
+  for entries in sessions {
+    merged.merge(session(entries.map(entry => {
+      tally = Tally { live_bytes: entry.live_bytes, dead_bytes: entry.dead_bytes }
+      (cohort_of(u64(entry.site), entry.age_band), tally)
+    })))
+  }
+
+  merged
+}
+
+test "any order and grouping of merges ranks alike" (sessions: List<List<Entry>>, seed: u8) {
+  var rng = random.new(seed), shuffled = copy sessions
+  rng.shuffle(edit shuffled)
+  cut = rng.below(shuffled.size + 1)
+  var regrouped = merged_from(shuffled[..cut])
+  regrouped.merge(merged_from(shuffled[cut..]))
+
+  in_order = merged_from(sessions)
+  expect regrouped == in_order
+  expect Measure.all.all(measure => regrouped.rank(measure) == in_order.rank(measure))
 }
