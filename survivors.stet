@@ -25,6 +25,7 @@ pub type Measure = profile.Measure
 pub type SiteTotals = profile.SiteTotals
 pub type Estimate = profile.Estimate
 pub type TooLarge = profile.TooLarge
+pub type DecodeError = profile.DecodeError
 pub type Heap = heap.Heap
 pub type Root = heap.Root
 pub type Shape = space.Shape

@@ -2,7 +2,9 @@
 //
 // Every total is a whole number and merging only adds, so the order of merges can't matter.
 
-part ranking
+part encoding, ranking
+
+import bytes { Bytes }
 
 // Names a call site. Any number will do, such as an offset in the code or a hash of the stack, as
 // long as it means the same on every device.

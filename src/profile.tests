@@ -88,7 +88,10 @@ fn merged_from(sessions: [List<Entry>]) -> Profile {
   merged
 }
 
-test "any order and grouping of merges ranks alike" (sessions: List<List<Entry>>, seed: u8) {
+test "any order and grouping of merges ranks and encodes alike" (
+  sessions: List<List<Entry>>,
+  seed: u8,
+) {
   var rng = random.new(seed), shuffled = copy sessions
   rng.shuffle(edit shuffled)
   cut = rng.below(shuffled.size + 1)
@@ -96,6 +99,46 @@ test "any order and grouping of merges ranks alike" (sessions: List<List<Entry>>
   regrouped.merge(merged_from(shuffled[cut..]))
 
   in_order = merged_from(sessions)
-  expect regrouped == in_order
+  expect regrouped == in_order and regrouped.encode() == in_order.encode()
   expect Measure.all.all(measure => regrouped.rank(measure) == in_order.rank(measure))
+}
+
+test "a profile reads back as it was written" (sessions: List<List<Entry>>) {
+  profile = merged_from(sessions)
+  expect Profile.decode(profile.encode()) == profile
+}
+
+test "the largest site and totals read back" {
+  tally = Tally { dead_bytes: Int.max_value(), dead_samples: Int.max_value() }
+  profile = session([(cohort_of(u64.max_value(), 7), tally)])
+  expect Profile.decode(profile.encode()) == profile
+}
+
+test "a profile that's cut short, or has bytes after it, is refused" {
+  whole = three_sites().encode()
+  expect Profile.decode(whole) == three_sites()
+  expect Profile.decode(whole + [0]) fails :not_a_profile
+  for size in 0..whole.size { expect Profile.decode(whole[..size]) fails :not_a_profile }
+}
+
+test "impossible totals are refused" {
+  row = EncodedRow {
+    site: Site(1),
+    age_band: 0,
+    live_bytes: 1,
+    live_samples: 1,
+    dead_bytes: 1,
+    dead_samples: 1,
+  }
+
+  half = EncodedRow { ..row, live_bytes: 1 << 62 }
+  forged = each(
+    EncodedProfile { sessions: 0, rows: [row] },
+    EncodedProfile { sessions: 1, rows: [EncodedRow { ..row, live_samples: 2 }] },
+    EncodedProfile { sessions: 1, rows: [EncodedRow { ..row, dead_samples: 2 }] },
+    EncodedProfile { sessions: 1, rows: [EncodedRow { ..row, live_bytes: Int.max_value() }] },
+    EncodedProfile { sessions: 1, rows: [half, EncodedRow { ..half, site: Site(2) }] },
+  )
+
+  expect Profile.decode(bytes.encode(forged)) fails :impossible_totals
 }

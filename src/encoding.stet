@@ -1,0 +1,71 @@
+// A profile as bytes, to send from a device or to keep between merges.
+
+part of profile
+
+// The rows are flat because Stet's binary format then names their fields only once.
+data EncodedProfile is Bytes { sessions: Count, rows: List<EncodedRow> }
+
+data EncodedRow {
+  site: Site,
+  age_band: AgeBand,
+  live_bytes: Count,
+  live_samples: Count,
+  dead_bytes: Count,
+  dead_samples: Count,
+}
+
+pub type DecodeError = not_a_profile | impossible_totals
+
+DecodeError is Shown {
+  fn text(self) -> Text {
+    match self {
+      :not_a_profile => "the bytes aren't a whole profile"
+      :impossible_totals => "the profile has totals that no sampler could have made"
+    }
+  }
+}
+
+// The rows are sorted, so the order in which profiles were merged doesn't show.
+pub fn Profile.encode(self) -> List<u8> {
+  var rows = @cohorts.map((cohort, tally) => EncodedRow {
+    site: cohort.site,
+    age_band: cohort.age_band,
+    live_bytes: tally.live_bytes,
+    live_samples: tally.live_samples,
+    dead_bytes: tally.dead_bytes,
+    dead_samples: tally.dead_samples,
+  })
+
+  rows.sort_by(row => (row.site, row.age_band))
+  bytes.encode(EncodedProfile { sessions: @sessions, rows })
+}
+
+// Reads what `encode` wrote. It's safe to call on bytes from anywhere.
+pub fn Profile.decode(input: [u8]) -> Profile fails DecodeError {
+  claim never panics
+
+  encoded = bytes.try_decode<EncodedProfile>(input) else fail :not_a_profile
+
+  // A caller that averages over sessions would divide by zero.
+  if encoded.sessions == 0 and not encoded.rows.is_empty() { fail :impossible_totals }
+
+  var profile = Profile.of_sessions(encoded.sessions)
+  for row in encoded.rows {
+    tally = row.tally() else fail :impossible_totals
+    room = Int.max_value() - profile.allocated_bytes
+    if tally.live_bytes > room - tally.dead_bytes { fail :impossible_totals }
+    profile.add(Cohort { site: row.site, age_band: row.age_band }, tally)
+  }
+
+  profile
+}
+
+fn EncodedRow.tally(self) -> Tally? {
+  if @live_samples > @live_bytes or @dead_samples > @dead_bytes { return none }
+  Tally {
+    live_bytes: @live_bytes,
+    live_samples: @live_samples,
+    dead_bytes: @dead_bytes,
+    dead_samples: @dead_samples,
+  }
+}
