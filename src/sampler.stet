@@ -10,6 +10,10 @@ import random { Rng }
 import ./profile { Count, Profile, Site, Tally }
 import ./sample_table { Address, Sample, SampleTable, TableSize, weight_of }
 
+// A game may seed its own generator with the sampler's seed. If they then drew the same numbers,
+// what's sampled could depend on what the game does. Any unusual index avoids that.
+const private_stream = 0x5a3b_17e5
+
 pub type Interval = Size where it >= 1
 
 pub data Settings {
@@ -34,7 +38,7 @@ pub type Sampler {
 pub fn Sampler.new(seed: u64, settings: Settings = Settings {}) -> Sampler {
   claim result.settings == settings and result.estimated_bytes() == 0
 
-  var rng = random.new(seed)
+  var rng = random.stream(seed, private_stream)
   gap = draw_gap(settings.mean_interval, edit rng)
   Sampler {
     settings,
