@@ -50,6 +50,7 @@ pub fn Profile.decode(input: [u8]) -> Profile fails DecodeError {
   if encoded.sessions == 0 and not encoded.rows.is_empty() { fail :impossible_totals }
 
   var profile = Profile.of_sessions(encoded.sessions)
+  profile.cohorts.reserve(encoded.rows.size)
   for row in encoded.rows {
     tally = row.tally() else fail :impossible_totals
     room = Int.max_value() - profile.allocated_bytes
