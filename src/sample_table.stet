@@ -33,6 +33,11 @@ internal type SampleTable {
 
 internal spec fn weight_of(samples: [Sample]) -> Int { samples.sum(sample => sample.weight) }
 
+// The weight of the samples that are in one cohort.
+internal spec fn weight_in(samples: [Sample], cohort: Cohort) -> Int {
+  samples.sum(sample => if sample.cohort() == cohort { sample.weight } else { 0 })
+}
+
 internal fn SampleTable.new(capacity: TableSize) -> SampleTable {
   claim result.slots.size == capacity and result.size == 0 and result.thinnings == 0
 
@@ -58,13 +63,19 @@ internal fn SampleTable.add(edit self, sample: Sample, edit rng: Rng) {
 
 // Gives each survivor its new address and age, and moves the weight of the others to `deaths`.
 internal fn SampleTable.sweep(edit self, edit deaths: Profile, forward: fn(Address) -> Address?) {
-  spec total = weight_of((old self).samples()) + (old deaths).allocated_bytes
+  spec before = (old self).samples()
+  spec total = weight_of(before) + (old deaths).allocated_bytes
 
   claim weight_of(@samples()) + deaths.allocated_bytes == total
+  claim are_survivors(@samples(), before, forward)
+  claim records_deaths(deaths, old deaths, before, forward)
 
   var kept = 0
   for at in 0..@size {
     invariant kept <= at
+    invariant every later in at..@size { @slots[later] == before[later] }
+    invariant are_survivors(@slots[..kept], before[..at], forward)
+    invariant records_deaths(deaths, old deaths, before[..at], forward)
     invariant weight_of(@slots[..kept]) + weight_of(@slots[at..@size]) + deaths.allocated_bytes
       == total
 
@@ -78,6 +89,35 @@ internal fn SampleTable.sweep(edit self, edit deaths: Profile, forward: fn(Addre
   }
 
   @size = kept
+}
+
+// Whether `after` is just the samples whose objects survived, moved and one collection older.
+internal spec fn are_survivors(
+  after: [Sample],
+  before: [Sample],
+  forward: fn(Address) -> Address?,
+) -> Bool {
+  alive = before.filter(sample => forward(sample.address) is not none)
+  after.size == alive.size and every at, sample in alive {
+    forward(sample.address) == after[at].address
+      and after[at].age == sample.age + 1
+      and after[at].site == sample.site
+      and after[at].weight == sample.weight
+  }
+}
+
+// Whether each cohort's dead bytes grew by the weight of its samples whose objects died.
+internal spec fn records_deaths(
+  after: Profile,
+  before: Profile,
+  samples: [Sample],
+  forward: fn(Address) -> Address?,
+) -> Bool {
+  dead = samples.filter(sample => forward(sample.address) is none)
+  every cohort: Cohort {
+    after.tally(cohort).dead_bytes == before.tally(cohort).dead_bytes + weight_in(dead, cohort)
+      and after.tally(cohort).live_bytes == before.tally(cohort).live_bytes
+  }
 }
 
 // Drops a quarter of the samples, moves the others to the front, and returns how many those are.

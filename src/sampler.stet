@@ -7,8 +7,10 @@
 
 import hint
 import random { Rng }
-import ./profile { Count, Profile, Site, Tally }
-import ./sample_table { Address, Sample, SampleTable, TableSize, weight_of }
+import ./profile { Cohort, Count, Profile, Site, Tally }
+import ./sample_table {
+  Address, Sample, SampleTable, TableSize, are_survivors, records_deaths, weight_in, weight_of,
+}
 
 // A game may seed its own generator with the sampler's seed. If they then drew the same numbers,
 // what's sampled could depend on what the game does. Any unusual index avoids that.
@@ -33,6 +35,7 @@ pub type Sampler {
 }
   claim @table.slots.size == @settings.table_size
   claim if @settings.mean_interval == 1 { @gap == 0 }
+  claim every cohort: Cohort { @deaths.tally(cohort).live_bytes == 0 }
 
 // Give each session a seed of its own, so that their errors cancel when profiles are merged.
 pub fn Sampler.new(seed: u64, settings: Settings = Settings {}) -> Sampler {
@@ -67,9 +70,14 @@ pub spec fn Sampler.estimated_bytes(self) -> Int {
 // Call this for every new object, after any collection that made room for it.
 pub inline fn Sampler.on_allocation(edit self, address: Address, size: Size, site: Site) {
   claim never allocates
-  claim @settings == old @settings
+  claim @settings == old @settings and identical(@deaths, old @deaths)
   claim if @settings.mean_interval == 1 {
     @estimated_bytes() == (old self).estimated_bytes() + size
+  }
+
+  // With an interval of 1 and no thinning, each object gets a sample that weighs just its size.
+  claim if @settings.mean_interval == 1 and size > 0 and @thinnings() == (old self).thinnings() {
+    @table.samples() == (old self).table.samples() + [Sample { address, site, weight: size }]
   }
 
   if size <= @gap { @gap -= size } else { @take_sample(address, size, site) }
@@ -93,6 +101,8 @@ fn Sampler.take_sample(edit self, address: Address, size: Size, site: Site) {
 pub fn Sampler.on_collection(edit self, forward: fn(Address) -> Address?) {
   claim @settings == old @settings
   claim @estimated_bytes() == (old self).estimated_bytes()
+  claim are_survivors(@table.samples(), (old self).table.samples(), forward)
+  claim records_deaths(@deaths, old @deaths, (old self).table.samples(), forward)
 
   @table.sweep(edit @deaths, forward)
 }
@@ -101,6 +111,10 @@ pub fn Sampler.on_collection(edit self, forward: fn(Address) -> Address?) {
 // includes the same deaths, so merge only one from each session.
 pub fn Sampler.profile(self) -> Profile {
   claim result.allocated_bytes == @estimated_bytes()
+  claim every cohort: Cohort {
+    result.tally(cohort).live_bytes == weight_in(@table.samples(), cohort)
+      and result.tally(cohort).dead_bytes == @deaths.tally(cohort).dead_bytes
+  }
 
   var profile = @deaths
   for sample in @table.samples() {
