@@ -1,5 +1,7 @@
 // Laws about several calls. This file is only here for its proofs.
-import ./src/profile { Cohort, Profile }
+import ./src/heap { Heap }
+import ./src/profile { Cohort, Profile, Site }
+import ./src/space { Shape }
 
 // Merging gives the plain sums, and fails only if those don't fit.
 pub fn merge_all(profiles: [Profile]) -> Profile? {
@@ -40,4 +42,27 @@ pub proof fn merge_order_is_ignored(profiles: [Profile], reordered: [Profile], c
       and a.allocated_bytes == b.allocated_bytes
       and a.tally(cohort) == b.tally(cohort)
   }
+}
+
+// Only `collect` and `allocate` use a heap's sampler. Each does the same to a heap whatever sampler
+// it has, if any.
+pub fn collect_both(edit a: Heap, edit b: Heap) {
+  proved require a.differs_only_in_sampler(b)
+  claim a.differs_only_in_sampler(b)
+
+  a.collect()
+  b.collect()
+}
+
+// Returns whether the two heaps agreed on whether the object fits.
+pub fn allocate_in_both(edit a: Heap, edit b: Heap, shape: Shape, site: Site) -> Bool {
+  proved require a.differs_only_in_sampler(b)
+  claim result and a.differs_only_in_sampler(b)
+
+  try_allocate(edit a, shape, site) == try_allocate(edit b, shape, site)
+}
+
+fn try_allocate(edit heap: Heap, shape: Shape, site: Site) -> Bool {
+  _ = heap.allocate(shape, site) catch _ { return false }
+  true
 }

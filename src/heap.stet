@@ -90,3 +90,8 @@ fn Heap.add_root(edit self, object: Pointer) -> Root {
   @roots.push(object)
   Root { slot: @roots.size - 1 }
 }
+
+// Whether two heaps have the same memory, roots and number of collections.
+pub spec fn Heap.differs_only_in_sampler(self, other: Heap) -> Bool {
+  identical(self, Heap { ..other, sampler: @sampler })
+}
