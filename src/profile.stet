@@ -90,6 +90,7 @@ pub fn Profile.merge(edit self, other: Profile) fails TooLarge {
   claim fails
     == (old @sessions + other.sessions > Int.max_value()
       or old @allocated_bytes + other.allocated_bytes > Int.max_value())
+  claim never panics
   claim if fails { identical(self, old self) }
   claim if succeeds {
     @sessions == old @sessions + other.sessions

@@ -108,9 +108,10 @@ test "a profile reads back as it was written" (sessions: List<List<Entry>>) {
   expect Profile.decode(profile.encode()) == profile
 }
 
-test "the largest site and totals read back" {
+test "the largest site and totals can be ranked, and read back" {
   tally = Tally { dead_bytes: Int.max_value(), dead_samples: Int.max_value() }
   profile = session([(cohort_of(u64.max_value(), 7), tally)])
+  expect profile.rank(:churn)[0].estimate(:churn).bytes == Int.max_value()
   expect Profile.decode(profile.encode()) == profile
 }
 

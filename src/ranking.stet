@@ -10,7 +10,7 @@ pub type Measure = live | survived | churn
 // One site's tallies, indexed by AgeBand.
 pub data SiteTotals { site: Site, by_age: [Tally; age_band_count] }
 
-// Estimated bytes, and the number of samples behind them. For small objects, the typical error is
+// Estimated bytes, and the number of samples behind them. For small objects, the error is roughly
 // `bytes / sqrt(samples)`.
 pub data Estimate { bytes: Count, samples: Count }
 

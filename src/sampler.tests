@@ -82,3 +82,16 @@ test "early survivors are estimated as well as late ones, despite thinning" {
     expect (tally.live_bytes - truth).abs() < 4 * truth / tally.live_samples.isqrt()
   }
 }
+
+test "a long session's churn doesn't wear away the samples of what it loaded first" {
+  var sampler = Sampler.new(u64(each(0..8)), Settings { mean_interval: 10, table_size: 128 })
+  for _ in 0..1000 { sampler.on_allocation(0, 100, Site(0)) }
+  for _ in 0..200 {
+    for _ in 0..1000 { sampler.on_allocation(1, 100, Site(1)) }
+    sampler.on_collection(address => if address == 0 { address } else { none })
+  }
+
+  loaded = sampler.tally(0, 7)
+  expect loaded.live_samples >= 32
+  expect (loaded.live_bytes - 100_000).abs() < 25_000
+}
