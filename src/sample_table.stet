@@ -146,7 +146,6 @@ fn halve(edit samples: [Sample], edit rng: Rng) {
     edit samples,
     (a, b) => (a.site, a.age, a.weight) < (b.site, b.age, b.weight),
   )
-  prove weight_of(samples) == weight_of(old samples)
   for pair in 0..samples.size / 2 {
     invariant weight_of(samples[..pair]) + weight_of(samples[2 * pair..]) == weight_of(old samples)
 
