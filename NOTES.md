@@ -14,3 +14,14 @@
 5. The estimates favor no call site: on average they're right, and thinning loses no bytes.
 6. I get the same whole-number totals in whatever order I merge profiles.
 7. A malformed or oversized profile is refused, and leaves my totals as they were.
+
+## Other rules
+- Sites that tie in a ranking are listed by their numbers, lowest first.
+- A ranking lists every site that has a sample, even one with no bytes by that measure.
+- A table has at least two slots, since thinning needs a pair.
+- An allocation of no bytes is never sampled.
+- Thinning doesn't change the sampling interval.
+- A sample's weight is right on average, so one for a large object may be more or less than its size.
+- An object in the simulated heap takes 8 bytes for its header and 8 for each field, and all of them
+  count toward its site. A heap's capacity is rounded down to a multiple of 8.
+- An allocation that fails with `HeapFull` has still caused a collection.

@@ -1,4 +1,122 @@
 # survivors
 
-A Stet package that estimates live memory and churn by call site, from a small sample of
-allocations. SPEC.md describes it, and NOTES.md lists its rules.
+A Stet package that tells you what fills a garbage-collected heap, for about a nanosecond an
+allocation. It samples allocations at random byte intervals, follows the chosen objects through
+moves and deaths without keeping them alive, and estimates bytes by call site and age. Profiles from
+many devices merge into one, which ranks call sites by live bytes or by churn.
+
+It comes with a simulated compacting heap, and its two hooks fit other collectors too.
+
+## Getting started
+Add the package to your project with `stet add PATH_TO_THIS_FOLDER studio/survivors`.
+
+```stet
+import studio/survivors { Heap, Profile, Sampler, Shape, Site }
+
+fn main() {
+  // On each phone. Every session needs a seed of its own.
+  var heap = Heap.new(64 << 20, Sampler.new(Random.bytes(8).load_le64(0)))
+  cache = heap.allocate(Shape { references: 50_000 }, Site(1))
+  for slot in 0..50_000 {
+    kept = heap.allocate(Shape { data_words: 124 }, Site(2))
+    heap.link(cache, slot, kept)
+    heap.release(kept)
+    heap.release(heap.allocate(Shape { data_words: 499 }, Site(3)))
+  }
+
+  heap.collect()
+  sampler = heap.sampler else panic("the heap was given a sampler")
+  upload = sampler.profile().encode()
+
+  // At the studio, for each upload.
+  var fleet = Profile.new()
+  fleet.merge(Profile.decode(upload))
+
+  // Site 2 has about 50 MB live, and site 3 about 200 MB of churn.
+  for totals in fleet.rank(:live) {
+    live = totals.estimate(:live).bytes
+    churn = totals.estimate(:churn).bytes
+    Console.print("site {totals.site}: {live} bytes live, {churn} churned")
+  }
+}
+```
+
+The demo finds a leak in a pretend game on 100 phones, and sets its estimates beside the truth:
+
+    stet build demo/main.stet -o tmp/demo && tmp/demo
+
+## The sampler
+| Call | What it does |
+|-|-|
+| `Sampler.new(seed, settings)` | `Settings` has a `mean_interval` between samples (256 KiB by default), and a `table_size` (2,048 samples, of 32 bytes each). |
+| `on_allocation(address, size, site)` | Your collector calls this for each new object. A `Site` is any 64-bit number that means the same on every device. |
+| `on_collection(forward)` | Your collector calls this once per collection. `forward(address)` returns an object's new address, or none if it died. |
+| `profile()` | Returns what's live now, and all that has died so far. Merge only one from each session, or its bytes are counted twice. |
+| `sample_count()`, `thinnings()` | Say how full the table is, and how often it has been thinned. |
+
+Each sample has a whole-number weight, which is the bytes that it stands for. When a sample arrives
+at a full table, the lighter half are paired up, and one of each pair is drawn to carry the weight
+of both. With `mean_interval: 1` and no thinnings, a profile is exact.
+
+Besides the table, a sampler keeps one tally for each site and band of ages where a sample has died.
+
+## Profiles
+| Call | What it does |
+|-|-|
+| `merge(other)` | Adds another profile, whatever its settings were. It fails with `TooLarge` past 2^63 - 1 bytes or sessions. |
+| `rank(measure)` | Lists the sites, largest first, by `:live`, `:survived` or `:churn`. Each has an `estimate(measure)`, and its tallies `by_age`. |
+| `encode()`, `Profile.decode(bytes)` | Write and read a profile, at about 12 bytes for each site and band. There's no checksum or signature, so trust the channel that brings it. |
+| `sessions`, `allocated_bytes`, `cohorts` | Give the raw totals. Divide by `sessions` for the mean on one device. |
+
+`:live` includes garbage that no collection has found yet. `:survived` is the live bytes that have
+come through a collection, and `:churn` is the bytes that have died. An age is a number of
+collections survived, in eight bands: 0, 1, 2-3, 4-7, 8-15, 16-31, 32-63, and 64 or more.
+
+Each estimate says how many samples it rests on. For small objects, 100 samples give an error of
+roughly 10%, and 10,000 roughly 1%.
+
+## The simulated heap
+`Heap.new(capacity_bytes, sampler)` makes a mark-compact heap, whose sampler is optional. It
+collects when an allocation doesn't fit, or on `collect()`. `allocate(shape, site)` returns a
+`Root`, which keeps the object alive until `release`, or fails with `HeapFull`. `link`, `unlink` and
+`follow` work on an object's references, and `data` gives its other words.
+
+## Speed
+    stet build bench/main.stet -o tmp/bench && tmp/bench
+
+These are from one core of an x86-64 machine, with the default settings. No phone has been timed.
+
+| Job | Time |
+|-|-|
+| The allocation hook, over a billion allocations, including thinning | 0.8 ns each |
+| The collection hook, with a nearly full table and a trivial `forward` | 1.5 µs |
+| 100 million allocations in a 512 MiB heap, with or without a sampler | About 25 ns each |
+| Decoding and merging a million profiles of 300 sites and 7 KB | 20 s |
+
+## What's proved
+These hold for calls that return. Claims about `on_collection` are proved for the `forward`
+functions that this package passes to it.
+- Allocating and collecting leave a heap's memory, roots and count of collections the same, and
+  refuse the same allocations, with any sampler or none.
+- The table keeps the size that it was given, and the allocation hook never allocates memory.
+- With an interval of 1 and no thinning, each object of a byte or more gets a sample that weighs
+  just its size. The table is only thinned when it's full.
+- A collection moves and ages the samples that `forward` keeps, and records the others' bytes as
+  dead. A profile puts each sample's bytes under its cohort. That a cohort has the right site and
+  band, and that the heap tells the hooks the truth, are only tested, against a full census.
+- Neither thinning nor a collection changes the total of estimated bytes, live plus dead.
+- Merging gives the plain sums, in any order. It fails only if they don't fit, and then changes
+  nothing.
+- Neither `decode` nor `merge` can panic, whatever it's given.
+
+## What's only tested
+- The heap keeps what's reachable, with its contents, and frees the rest. It's compared with a plain
+  model.
+- Sampling and thinning are unbiased. These are statistical tests, with fixed seeds.
+- Sites are ranked in the right order, a profile reads back as written, and a malformed one is
+  refused.
+
+## What's checked at run time
+It's a panic to name a field that an object doesn't have, to give a heap a sampler that's already
+following objects, or for one session's estimate to pass 2^63 - 1 bytes. Nothing checks that a
+`Root` is used with the heap that it came from.

@@ -8,24 +8,27 @@ import ./src/sample_table
 import ./src/sampler
 import ./src/space
 
+// The add-on that a collector calls.
 pub type Sampler = sampler.Sampler
 pub type Settings = sampler.Settings
 pub type Interval = sampler.Interval
 pub type TableSize = sample_table.TableSize
 pub type Address = sample_table.Address
-
-pub type Count = profile.Count
-
-pub type Profile = profile.Profile
 pub type Site = profile.Site
-pub type AgeBand = profile.AgeBand
+
+// What a sampler found, to send, merge and rank.
+pub type Profile = profile.Profile
 pub type Cohort = profile.Cohort
+pub type AgeBand = profile.AgeBand
 pub type Tally = profile.Tally
+pub type Count = profile.Count
 pub type Measure = profile.Measure
 pub type SiteTotals = profile.SiteTotals
 pub type Estimate = profile.Estimate
 pub type TooLarge = profile.TooLarge
 pub type DecodeError = profile.DecodeError
+
+// A simulated compacting heap, which can host a sampler.
 pub type Heap = heap.Heap
 pub type Root = heap.Root
 pub type Shape = space.Shape
