@@ -5,7 +5,6 @@
 // its bytes is chosen. The sampler counts down to the next such byte, so most allocations cost one
 // comparison and one subtraction.
 
-import hint
 import random { Rng }
 import ./profile { Cohort, Count, Profile, Site, Tally }
 import ./sample_table {
@@ -85,8 +84,6 @@ pub inline fn Sampler.on_allocation(edit self, address: Address, size: Size, sit
 
 fn Sampler.take_sample(edit self, address: Address, size: Size, site: Site) {
   require @gap < size
-
-  hint.no_inline()
 
   // The chosen byte stands for a whole interval. The bytes after it were never drawn for, so each
   // stands for itself. That makes an object's expected weight its size, with nothing to round.
