@@ -1,85 +1,102 @@
-// Times what sampling costs a phone, and what merging costs the studio.
+// Times a game's launch: what sampling costs a phone, and what merging costs the studio. Name the
+// parts to run, or none for all. The answers go to standard output and the times to standard error,
+// so two builds' answers can be compared.
 
 import random
-import survivors { Heap, Profile, Sampler, Settings, Shape, Site }
+import survivors { Measure, Profile, Settings }
+import ./phone { Outcome, Session }
+import ./unusual
+import ./workload { Workload }
 
-const allocations = 100_000_000
-const live_objects = 2_000_000
-const call_sites = 300
-const uploads = 1_000_000
+type Part =
+  | hooks
+  | heap
+  | thinned_hooks
+  | thinned_heap
+  | exact_hooks
+  | exact_heap
+  | studio
+  | short_frames
+  | long_frames
+  | random_deaths
+  | long_chains
+  | tiny_sessions
 
-data Request { shape: Shape, site: Site }
+const ordinary = Session {}
+const thinned = Session { settings: Settings { mean_interval: 4096 } }
 
-// These are drawn beforehand, so that drawing them isn't timed.
-fn make_requests() -> List<Request> {
-  var rng = random.new(1)
-  List.filled_by(1 << 12, _ => Request {
-    shape: Shape { references: u32(rng.below(3)), data_words: u32(rng.below(12)) },
-    site: Site(u64(rng.below(call_sites))),
-  })
+const exact = Session {
+  allocations: 5_000_000,
+  settings: Settings { mean_interval: 1, table_size: 5_000_000 },
 }
 
-// One object in sixteen replaces a long-lived one, and the others die at once.
-fn time_heap(title: Str, take sampler: Sampler?) -> Profile? {
-  requests = make_requests()
-  var heap = Heap.new(512 << 20, sampler)
-  world = heap.allocate(Shape { references: live_objects }, Site(0))
-  start = Clock.monotonic()
-  for at in 0..allocations {
-    request = requests[at % (1 << 12)]
-    object = heap.allocate(request.shape, request.site)
-    if at % 16 == 0 { heap.link(world, at / 16 % live_objects, object) }
-    heap.release(object)
+const different_uploads = 300
+const uploads_merged = 100_000
+const uploads_per_ranking = 1000
+
+fn run(part: Part, workload: Workload, uploads: [List<u8>]) -> Text {
+  match part {
+    :hooks => repeat(20, seed => ordinary.run_hooks(workload, seed))
+    :heap => repeat(1, seed => ordinary.run_heap(workload, seed))
+    :thinned_hooks => repeat(3, seed => thinned.run_hooks(workload, seed))
+    :thinned_heap => repeat(1, seed => thinned.run_heap(workload, seed))
+    :exact_hooks => repeat(20, seed => exact.run_hooks(workload, seed))
+    :exact_heap => repeat(10, seed => exact.run_heap(workload, seed))
+    :studio => run_studio(uploads)
+    :short_frames => repeat(1, seed => with_frames(1).run_heap(workload, seed))
+    :long_frames => repeat(1, seed => with_frames(20_000).run_heap(workload, seed))
+    :random_deaths => describe(unusual.random_deaths().encode())
+    :long_chains => describe(unusual.long_chains().encode())
+    :tiny_sessions => describe(unusual.tiny_sessions().encode())
+  }
+}
+
+fn with_frames(frame_size: Size) -> Session { Session { allocations: 50_000_000, frame_size } }
+
+fn repeat<E>(sessions: Int, run_session: fn(u64) -> Outcome fails E) -> Text fails E {
+  var collections = 0, thinnings = 0, uploads = List<u8>()
+  for seed in 0..sessions {
+    outcome = run_session(u64(seed))
+    collections += outcome.collections
+    thinnings += outcome.thinnings
+    uploads.extend(outcome.upload)
   }
 
-  elapsed = Clock.monotonic() - start
-  Console.print(
-    "{title}: {nanoseconds_each(elapsed, allocations)} ns an allocation, {heap.collections} collections"
-  )
-  heap.sampler?.profile()
+  "{sessions} sessions, {collections} collections, {thinnings} thinnings, {describe(uploads)}"
 }
 
-// Nothing dies here, so the table is thinned as often as it can be.
-fn time_hooks(settings: Settings, count: Int) {
-  requests = make_requests()
-  var sampler = Sampler.new(1, settings)
-  start = Clock.monotonic()
-  for at in 0..count {
-    request = requests[at % (1 << 12)]
-    sampler.on_allocation(u64(at), request.shape.bytes(), request.site)
+fn run_studio(uploads: [List<u8>]) -> Text {
+  var fleet = Profile.new(), rng = random.new(2), rankings: u64 = 0
+  for merged in 1..=uploads_merged {
+    fleet.merge(Profile.decode(uploads[rng.below(uploads.size)]))
+    if merged % uploads_per_ranking != 0 { continue }
+    for measure in Measure.all {
+      for totals in fleet.rank(measure) { rankings = mix(rankings, u64(totals.site)) }
+    }
   }
 
-  allocated = Clock.monotonic()
-  for _ in 0..1000 { sampler.on_collection(address => address + 1) }
-  collected = Clock.monotonic()
-
-  Console.print("hooks alone, sampling every {settings.mean_interval} bytes:")
-  Console.print(
-    "  {nanoseconds_each(allocated - start, count)} ns an allocation, {sampler.thinnings()} thinnings"
-  )
-  Console.print(
-    "  {nanoseconds_each(collected - allocated, 1000)} ns a collection, {sampler.sample_count()} samples"
-  )
+  "{fleet.cohorts.size} cohorts, rankings {rankings}, {describe(fleet.encode())}"
 }
 
-fn time_merging(upload: [u8]) {
-  var fleet = Profile.new()
-  start = Clock.monotonic()
-  for _ in 0..uploads { fleet.merge(Profile.decode(upload)) }
-  sites = fleet.rank(:live).size
-  Console.print(
-    "{fleet.sessions} uploads of {upload.size} bytes and {sites} sites: {Clock.monotonic() - start}"
-  )
+fn describe(encoded: [u8]) -> Text {
+  var checksum: u64 = 0
+  for byte in encoded { checksum = mix(checksum, byte) }
+  "{encoded.size} bytes, checksum {checksum}"
 }
 
-fn nanoseconds_each(elapsed: Duration, count: Int) -> Text {
-  (elapsed.float_seconds() * 1e9 / F64(count)).to_fixed(1)
-}
+fn mix(checksum: u64, next: u64) -> u64 { (checksum ^ next) *% 0x100_0000_01b3 }
 
 fn main() {
-  _ = time_heap("heap, unsampled", none)
-  profile = time_heap("heap, sampled", Sampler.new(1)) else panic("the heap was given a sampler")
-  time_hooks(Settings {}, 10 * allocations)
-  time_hooks(Settings { mean_interval: 1 }, allocations / 10)
-  time_merging(profile.encode())
+  var parts = Env.args().map(name => Part.from_name("{name}") else panic("no such part"))
+  if parts.is_empty() { parts.extend(Part.all) }
+
+  workload = Workload.new()
+  for part in parts {
+    upload_count = if part is :studio { different_uploads } else { 0 }
+    uploads = List.filled_by(upload_count, seed => ordinary.run_hooks(workload, u64(seed)).upload)
+    start = Clock.monotonic()
+    answer = run(part, workload, uploads)
+    Log.line("{part}: {(Clock.monotonic() - start).ms()} ms")
+    Console.print("{part}: {answer}")
+  }
 }
