@@ -1,7 +1,7 @@
 // Laws about several calls. This file is only here for its proofs.
 import ./src/heap { Heap }
+import ./src/objects { Shape }
 import ./src/profile { Cohort, Profile, Site }
-import ./src/space { Shape }
 
 // Merging gives the plain sums, and fails only if those don't fit.
 pub fn merge_all(profiles: [Profile]) -> Profile? {

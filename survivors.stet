@@ -3,10 +3,10 @@
 pub module
 
 import ./src/heap
+import ./src/objects
 import ./src/profile
 import ./src/sample_table
 import ./src/sampler
-import ./src/space
 
 // The add-on that a collector calls.
 pub type Sampler = sampler.Sampler
@@ -31,5 +31,5 @@ pub type DecodeError = profile.DecodeError
 // A simulated compacting heap, which can host a sampler.
 pub type Heap = heap.Heap
 pub type Root = heap.Root
-pub type Shape = space.Shape
+pub type Shape = objects.Shape
 pub type HeapFull = heap.HeapFull

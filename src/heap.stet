@@ -4,9 +4,10 @@
 // It also shows how a collector hosts a Sampler. Each hook is called once the heap has done its own
 // work, and returns nothing, so sampling has no say in what survives or when collections happen.
 
+import ./objects { Pointer, Shape, null, word_bytes }
 import ./profile { Count, Site }
 import ./sampler { Sampler }
-import ./space { Pointer, Shape, Space, null, word_bytes }
+import ./space { Space }
 
 // Keeps one object alive, and finds it wherever it moves, until it's given to `release`. It can't
 // be copied, so it can't be used after that. Use it only with the heap that it came from.
@@ -36,7 +37,7 @@ pub fn Heap.new(capacity_bytes: Size, take sampler: Sampler? = none) -> Heap {
 }
 
 // The size of all the objects, including any garbage that hasn't been collected yet.
-pub fn Heap.used_bytes(self) -> Int { @space.top * word_bytes }
+pub fn Heap.used_bytes(self) -> Int { @space.used * word_bytes }
 
 // Makes an object whose references are empty and whose data is zero.
 pub fn Heap.allocate(edit self, shape: Shape, site: Site) -> Root fails HeapFull {
@@ -46,7 +47,7 @@ pub fn Heap.allocate(edit self, shape: Shape, site: Site) -> Root fails HeapFull
   }
 
   object = @space.allocate(shape)
-  if edit @sampler is some(sampler) { sampler.on_allocation(object, shape.bytes(), site) }
+  if edit @sampler is some(sampler) { sampler.on_allocation(u64(object), shape.bytes(), site) }
   @add_root(object)
 }
 
@@ -54,7 +55,9 @@ pub fn Heap.allocate(edit self, shape: Shape, site: Site) -> Root fails HeapFull
 pub fn Heap.collect(edit self) {
   @space.collect(edit @roots)
   @collections += 1
-  if edit @sampler is some(sampler) { sampler.on_collection(object => @space.forward(object)) }
+  if edit @sampler is some(sampler) {
+    sampler.on_collection(address => @space.forward(Pointer(address)).map(object => u64(object)))
+  }
 }
 
 pub fn Heap.release(edit self, take root: Root) {
@@ -65,21 +68,21 @@ pub fn Heap.release(edit self, take root: Root) {
 // Points one of an object's references at another object. Here and in the next two methods, `field`
 // has to be less than the number of references in the object's shape.
 pub fn Heap.link(edit self, from: Root, field: Size, to: Root) {
-  @space.references(@roots[from.slot])[field] = @roots[to.slot]
+  @space.objects.references(@roots[from.slot])[field] = @roots[to.slot]
 }
 
 pub fn Heap.unlink(edit self, from: Root, field: Size) {
-  @space.references(@roots[from.slot])[field] = null
+  @space.objects.references(@roots[from.slot])[field] = null
 }
 
 // Returns a new root for the object that a reference points at, or none if it's empty.
 pub fn Heap.follow(edit self, from: Root, field: Size) -> Root? {
-  target = @space.references(@roots[from.slot])[field]
+  target = @space.objects.references(@roots[from.slot])[field]
   if target == null { none } else { @add_root(target) }
 }
 
 // Returns an object's data words, which can be changed in place.
-pub fn Heap.data(self, root: Root) -> edit [u64] { @space.data(@roots[root.slot]) }
+pub fn Heap.data(self, root: Root) -> edit [u64] { @space.objects.data(@roots[root.slot]) }
 
 fn Heap.add_root(edit self, object: Pointer) -> Root {
   if @vacant_roots.pop() is some(slot) {

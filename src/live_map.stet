@@ -1,68 +1,70 @@
-// One bit for each word of the heap, set if the word is part of a live object.
+// One bit for each object in the heap, set if the object is live.
 //
-// Compaction keeps objects in order, so an object's new position is the number of live words before
-// it. The map can therefore say where an object went even after its old words are overwritten.
+// Compaction keeps objects in order, so an object's new position is the number of live ones before
+// it. The map can therefore say where an object went even after its old place is overwritten.
+
+internal const block_size = 64
 
 internal type LiveMap {
-  blocks: List<u64>,
+  internal readonly blocks: List<u64> = [],
   // For each block, the number of bits that are set in the blocks before it.
-  live_before: List<Size>,
+  live_before: List<Size> = [],
 }
 
-internal fn LiveMap.new(words: Size) -> LiveMap {
-  block_count = words.ceil_div(64)
-  LiveMap {
-    blocks: List.filled(block_count, u64(0)),
-    live_before: List.filled(block_count, Size(0)),
-  }
+internal fn LiveMap.new() -> LiveMap { LiveMap {} }
+
+// Begins a collection of `count` objects.
+internal fn LiveMap.clear(edit self, count: Size) {
+  @blocks.clear()
+  @blocks.grow_to(count.ceil_div(block_size), 0)
 }
 
-// Begins a collection of the heap's first `words` words.
-internal fn LiveMap.clear(edit self, words: Size) { @blocks[..words.ceil_div(64)].fill(0) }
-
-internal fn LiveMap.has(self, word: Size) -> Bool { ((@blocks[word / 64] >> (word % 64)) & 1) == 1 }
-
-internal fn LiveMap.mark(edit self, word: Size) { @blocks[word / 64] |= u64(1) << (word % 64) }
-
-// Marks the words from `first` to `last`, including both.
-internal fn LiveMap.mark_range(edit self, first: Size, last: Size) {
-  require first <= last
-
-  var mask = ~bits_below(first)
-  for block in first / 64..last / 64 {
-    @blocks[block] |= mask
-    mask = u64.max_value()
-  }
-
-  @blocks[last / 64] |= mask & (u64.max_value() >> (63 - last % 64))
+internal inline fn LiveMap.has(self, object: Size) -> Bool {
+  (@blocks[object / block_size] & bit_of(object)) != 0
 }
 
-// Ends the marking, so that `new_position` can be called, and returns the number of live words.
-internal fn LiveMap.finish(edit self, words: Size) -> Size {
+internal inline fn LiveMap.mark(edit self, object: Size) {
+  @blocks[object / block_size] |= bit_of(object)
+}
+
+// Ends the marking, so that `new_position` can be called.
+internal simd fn LiveMap.finish(edit self) {
+  @live_before.grow_to(@blocks.size, 0)
   var live = 0
-  for block in 0..words.ceil_div(64) {
+  for block in 0..@blocks.size {
     @live_before[block] = live
     live += @blocks[block].count_ones()
   }
-
-  live
 }
 
-internal fn LiveMap.new_position(self, word: Size) -> Size {
-  @live_before[word / 64] + (@blocks[word / 64] & bits_below(word)).count_ones()
+internal inline fn LiveMap.new_position(self, object: Size) -> Size {
+  block = object / block_size
+  @live_before[block] + (@blocks[block] & bits_below(object)).count_ones()
 }
 
-// Returns the first live word from `start` on, in a collection of `words` words.
-internal fn LiveMap.next_live(self, start: Size, words: Size) -> Size? {
+// Returns the first live object in `start..end`, or else `end`.
+internal inline fn LiveMap.next_live(self, start: Size, end: Size) -> Size {
+  @next_unlike(0, start, end)
+}
+
+// Returns the first dead object in `start..end`, or else `end`.
+internal inline fn LiveMap.next_dead(self, start: Size, end: Size) -> Size {
+  @next_unlike(u64.max_value(), start, end)
+}
+
+inline fn LiveMap.next_unlike(self, skipped: u64, start: Size, end: Size) -> Size {
   var mask = ~bits_below(start)
-  for block in start / 64..words.ceil_div(64) {
-    bits = @blocks[block] & mask
-    if bits != 0 { return block * 64 + bits.trailing_zeros() }
+  for block in start / block_size..end.ceil_div(block_size) {
+    bits = (@blocks[block] ^ skipped) & mask
+    if bits != 0 { return min(block * block_size + bits.trailing_zeros(), end) }
     mask = u64.max_value()
   }
 
-  none
+  end
 }
 
-// The bits of a word's block that stand for the words before it.
-fn bits_below(word: Size) -> u64 { (u64(1) << (word % 64)) - 1 }
+// The bit of an object's block that stands for it.
+internal fn bit_of(object: Size) -> u64 { u64(1) << (object % block_size) }
+
+// The bits of an object's block that stand for the objects before it.
+fn bits_below(object: Size) -> u64 { bit_of(object) - 1 }

@@ -3,15 +3,16 @@ fn expect_matches_flags(edit map: LiveMap, ranges: [(u8, u8)]) {
   map.clear(256)
   for (a, b) in ranges {
     (first, last) = (Int(min(a, b)), Int(max(a, b)))
-    if first == last { map.mark(first) } else { map.mark_range(first, last) }
+    for object in first..=last { map.mark(object) }
     flags[first..last + 1].fill(true)
   }
 
-  expect map.finish(256) == flags.count(flag => flag)
-  for word in 0..256 {
-    expect map.has(word) == flags[word]
-    expect map.new_position(word) == flags[..word].count(flag => flag)
-    expect map.next_live(word, 256) == flags[word..].find(true).map(offset => word + offset)
+  map.finish()
+  for object in 0..256 {
+    expect map.has(object) == flags[object]
+    expect map.new_position(object) == flags[..object].count(flag => flag)
+    expect map.next_live(object, 256) == object + (flags[object..].find(true) else (256 - object))
+    expect map.next_dead(object, 256) == object + (flags[object..].find(false) else (256 - object))
   }
 }
 
@@ -19,12 +20,12 @@ test "the map agrees with a list of flags, each time that it's used" (
   first: List<(u8, u8)>,
   second: List<(u8, u8)>,
 ) {
-  var map = LiveMap.new(256)
+  var map = LiveMap.new()
   expect_matches_flags(edit map, first)
   expect_matches_flags(edit map, second)
 }
 
 test "a range may start or end at the edge of a block" {
-  var map = LiveMap.new(256)
+  var map = LiveMap.new()
   expect_matches_flags(edit map, [(each(0, 1, 63, 64), each(63, 64, 127, 128, 255))])
 }

@@ -42,3 +42,21 @@ test "a long chain is collected without running out of stack" {
   heap.collect()
   expect heap.used_bytes() == 200_000 * 16
 }
+
+// Each node points at newer objects than itself, which the collector's sweep has already passed.
+test "a tree is kept whole, whether it's deep or wide" {
+  nodes = 3000
+  children = each(1, 2, 1000)
+  var heap = Heap.new(32 << 20)
+  var roots = List.filled_by(nodes, at => {
+    heap.allocate(Shape { references: u32((nodes - 1 - at * children).clamp(0, children)) }, site)
+  })
+
+  for at in 1..nodes {
+    heap.link(roots[(at - 1) / children], (at - 1) % children, roots[at])
+  }
+
+  for root in take roots.split_off(1) { heap.release(root) }
+  heap.collect()
+  expect heap.used_bytes() == 8 * nodes + 8 * (nodes - 1)
+}

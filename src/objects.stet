@@ -1,0 +1,93 @@
+// The simulated heap's objects, in the order that they were allocated.
+//
+// Objects' bounds, references and data are kept in three lists. A collection reads only the first
+// two, which are usually a small part of the whole.
+
+import ./live_map { LiveMap }
+
+// An object's position among the objects. Compacting makes a pointer stale, unless it's updated.
+internal type Pointer = Size
+
+// The first object has no fields and never dies, so following null needs no special case.
+internal const null: Pointer = 0
+
+internal const word_bytes = 8
+
+// How many of each kind of 8-byte field an object has.
+pub data Shape { references: u32 = 0, data_words: u32 = 0 }
+
+// An object's size, including its 8-byte header.
+pub fn Shape.bytes(self) -> Size { @words() * word_bytes }
+
+internal fn Shape.words(self) -> Size { 1 + Int(@references) + Int(@data_words) }
+
+// Where an object's references and data begin, and so where those of the one before it end.
+internal data Start { link: Size, word: Size }
+
+internal type Objects {
+  // There's one for each object, and a last one for the next object to be allocated.
+  internal readonly starts: List<Start> = List.filled(2, Start { link: 0, word: 0 }),
+  // In both of these, all that comes after the last object is zero.
+  internal links: List<Pointer> = [],
+  words: List<u64> = [],
+} where starts.size >= 2
+
+internal fn Objects.new() -> Objects { Objects {} }
+
+internal fn Objects.count(self) -> Size { @starts.size - 1 }
+
+// The size of the objects in `first..end`, including their headers.
+internal fn Objects.words_in(self, first: Pointer, end: Pointer) -> Size {
+  (from, to) = (@starts[first], @starts[end])
+  (end - first) + (to.link - from.link) + (to.word - from.word)
+}
+
+// Clears enough memory for new objects of any shapes, up to this many words in all.
+internal fn Objects.prepare(edit self, words: Size) {
+  top = @starts[@count()]
+  @links.grow_to(top.link + words, null)
+  @words.grow_to(top.word + words, 0)
+}
+
+// Makes an object whose references are null and whose data is zero, in memory that was prepared.
+internal inline fn Objects.allocate(edit self, shape: Shape) -> Pointer {
+  object = @count()
+  top = @starts[object]
+  @starts.push(Start { link: top.link + shape.references, word: top.word + shape.data_words })
+  object
+}
+
+internal inline fn Objects.references(self, object: Pointer) -> edit [Pointer] {
+  @links[@starts[object].link..@starts[object + 1].link]
+}
+
+internal inline fn Objects.data(self, object: Pointer) -> edit [u64] {
+  @words[@starts[object].word..@starts[object + 1].word]
+}
+
+// Slides the live objects from `first` on over the dead ones. It doesn't update any pointers.
+internal simd fn Objects.compact(edit self, first: Pointer, live: LiveMap) {
+  count = @count()
+  old_top = @starts[count]
+  var kept = live.next_dead(first, count), top = @starts[kept]
+  var run = live.next_live(kept, count)
+  while run < count {
+    run_end = live.next_dead(run, count)
+    (from, to) = (@starts[run], @starts[run_end])
+    @links.copy_items(from.link, top.link, to.link - from.link)
+    @words.copy_items(from.word, top.word, to.word - from.word)
+    (link_shift, word_shift) = (from.link - top.link, from.word - top.word)
+    for object in run..run_end {
+      end = @starts[object + 1]
+      top = Start { link: end.link - link_shift, word: end.word - word_shift }
+      kept += 1
+      @starts[kept] = top
+    }
+
+    run = live.next_live(run_end, count)
+  }
+
+  @starts.truncate(kept + 1)
+  @links[top.link..old_top.link].fill(null)
+  @words.truncate(top.word)
+}
