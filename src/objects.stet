@@ -42,11 +42,11 @@ internal fn Objects.words_in(self, first: Pointer, end: Pointer) -> Size {
   (end - first) + (to.link - from.link) + (to.word - from.word)
 }
 
-// Clears enough memory for new objects of any shapes, up to this many words in all.
-internal fn Objects.prepare(edit self, words: Size) {
+// Clears enough memory for an object of this shape, and for others of up to `more_words` in all.
+internal fn Objects.prepare(edit self, shape: Shape, more_words: Size) {
   top = @starts[@count()]
-  @links.grow_to(top.link + words, null)
-  @words.grow_to(top.word + words, 0)
+  @links.grow_to(top.link + shape.references + more_words, null)
+  @words.grow_to(top.word + shape.data_words + more_words, 0)
 }
 
 // Makes an object whose references are null and whose data is zero, in memory that was prepared.
@@ -90,4 +90,11 @@ internal simd fn Objects.compact(edit self, first: Pointer, live: LiveMap) {
   @starts.truncate(kept + 1)
   @links[top.link..old_top.link].fill(null)
   @words.truncate(top.word)
+}
+
+// Points the references of the objects from `first` on at their targets' new positions.
+internal simd fn Objects.update_links(edit self, first: Pointer, live: LiveMap) {
+  for edit target in @links[@starts[first].link..@starts[@count()].link] {
+    target = live.new_position(target)
+  }
 }

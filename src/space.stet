@@ -1,47 +1,149 @@
 // The memory of the simulated heap, with bump allocation and a sliding mark-compact collector. It
 // knows nothing of sampling.
+//
+// The newest objects are young, and fill a nursery that fits in the processor's cache. When that's
+// full, its reachable objects slide down to join the old ones, and the rest of it is used again. A
+// caller can't tell: the garbage counts as used, and nothing ages, until the next collection.
 
+import bitset { BitSet }
 import ./live_map { LiveMap }
 import ./objects { Objects, Pointer, Shape, null }
+import ./roots { Roots }
 import ./tracer { Tracer }
 
+// A new heap's nursery starts small and doubles, so that a short session clears little memory.
+const smallest_nursery = 256
+const largest_nursery = 64 * 1024
+
+// All its sizes are in words.
 internal type Space {
   capacity: Size,
-  // The size of all the objects, including garbage.
-  internal readonly used: Size = 0,
-  internal objects: Objects = Objects.new(),
-  live: LiveMap = LiveMap.new(),
+  // What will have been used once the nursery is full.
+  reserved: Size = 0,
+  nursery_room: Size = 0,
+  nursery_size: Size = smallest_nursery,
+  objects: Objects = Objects.new(),
+  roots: Roots = Roots.new(),
+  first_young: Pointer = null + 1,
+  // Between collections, this has the old objects.
+  live: LiveMap = LiveMap.of_null(),
+  // The same objects, by their addresses.
+  promoted: LiveMap = LiveMap.of_null(),
+  // The old objects' links that may lead to young ones, as a list and as a set.
+  remembered: List<Size> = [],
+  is_remembered: BitSet = BitSet.new(),
   tracer: Tracer = Tracer.new(),
 }
 
 internal fn Space.new(capacity: Size) -> Space { Space { capacity } }
 
-internal fn Space.has_room(self, shape: Shape) -> Bool { shape.words() <= @capacity - @used }
+// The size of the last collection's survivors, and of all that's been allocated since.
+internal fn Space.used(self) -> Size { @reserved - @nursery_room }
 
-// Makes an object whose references are null and whose data is zero.
-internal fn Space.allocate(edit self, shape: Shape) -> Pointer {
+internal fn Space.has_room(self, shape: Shape) -> Bool { shape.words() <= @capacity - @used() }
+
+internal fn Space.fits_in_nursery(self, shape: Shape) -> Bool { shape.words() <= @nursery_room }
+
+// Empties the nursery, and begins another that has room for this shape besides its usual size.
+internal fn Space.renew_nursery(edit self, shape: Shape) {
   require @has_room(shape)
 
-  @used += shape.words()
-  @objects.prepare(shape.words())
-  @objects.allocate(shape)
+  @empty_nursery()
+  @nursery_room = min(shape.words() + @nursery_size, @capacity - @reserved)
+  @reserved += @nursery_room
+  @nursery_size = min(2 * @nursery_size, largest_nursery)
+  @objects.prepare(shape, @nursery_room - shape.words())
 }
 
-// Frees what the roots can't reach, slides the rest to the front, and updates every pointer.
-internal simd fn Space.collect(edit self, edit roots: [Pointer]) {
-  @live.clear(@objects.count())
-  @live.mark(null)
-  for root in roots { @live.mark(root) }
-  @tracer.trace(@objects, edit @live)
-  @live.finish()
+// Makes an object whose references are null and whose data is zero, and returns its root's slot.
+internal inline fn Space.allocate(edit self, shape: Shape) -> Size {
+  require @fits_in_nursery(shape)
 
+  @nursery_room -= shape.words()
+  @roots.add_young(@objects.allocate(shape))
+}
+
+// An address names an object until the next collection, even if it leaves the nursery before that.
+internal inline fn Space.newest_address(self) -> u64 {
+  u64(@promoted.position_after_append(@objects.count() - 1, @first_young))
+}
+
+internal inline fn Space.release(edit self, slot: Size) {
+  if @is_young(@roots.get(slot)) { @roots.release_young(slot) } else { @roots.release_old(slot) }
+}
+
+internal inline fn Space.data(self, slot: Size) -> edit [u64] { @objects.data(@roots.get(slot)) }
+
+internal inline fn Space.link(edit self, from_slot: Size, field: Size, to_slot: Size) {
+  (object, target) = (@roots.get(from_slot), @roots.get(to_slot))
+  @objects.references(object)[field] = target
+  if not @is_young(object) and @is_young(target) {
+    link = @objects.starts[object].link + field
+    if @is_remembered.add(link) { @remembered.push(link) }
+  }
+}
+
+internal fn Space.unlink(edit self, slot: Size, field: Size) {
+  @objects.references(@roots.get(slot))[field] = null
+}
+
+// Returns the slot of a new root for what a reference points at.
+internal fn Space.follow(edit self, slot: Size, field: Size) -> Size? {
+  target = @objects.references(@roots.get(slot))[field]
+  if target == null { return none }
+  if @is_young(target) { @roots.add_young(target) } else { @roots.add_old(target) }
+}
+
+fn Space.is_young(self, object: Pointer) -> Bool { object >= @first_young }
+
+// Promotes the young objects that a root or an old object leads to, and frees the others.
+simd fn Space.empty_nursery(edit self) {
+  @reserved -= replace(edit @nursery_room, 0)
+  first = @first_young
+  @live.cover(@objects.count())
+  @roots.visit_young(object => @live.mark(object))
+  for link in @remembered { @live.mark(@objects.links[link]) }
+  @tracer.trace(@objects, first, edit @live)
+  @promoted.append(@live, first)
+
+  @live.plan_moves(first)
+  @objects.compact(first, @live)
+  @objects.update_links(first, @live)
+  @roots.promote(object => @live.new_position(object))
+  for link in @remembered {
+    @objects.links[link] = @live.new_position(@objects.links[link])
+    @is_remembered.remove(link)
+  }
+
+  @remembered.clear()
+  @first_young = @objects.count()
+  @live.mark_only(first, @first_young)
+}
+
+// Finds what the roots can reach, and decides where it will go. Only `forward` may be called
+// between this and `finish_collection`.
+internal simd fn Space.begin_collection(edit self) {
+  @empty_nursery()
+  @promoted.plan_moves(0)
+  @live.mark_only(0, null + 1)
+  @live.cover(@objects.count())
+  @roots.visit_all(object => @live.mark(object))
+  @tracer.trace(@objects, 0, edit @live)
+  @live.plan_moves(0)
+}
+
+// Returns the address that an object will have after this collection, or none if it's dead.
+internal inline fn Space.forward(self, address: u64) -> u64? {
+  u64(try @live.forward(try @promoted.forward(Size(address))))
+}
+
+// Slides the survivors over the garbage, and updates every pointer.
+internal simd fn Space.finish_collection(edit self) {
   @objects.compact(0, @live)
-  for edit root in roots { root = @live.new_position(root) }
-  for edit target in @objects.links { target = @live.new_position(target) }
-  @used = @objects.words_in(null + 1, @objects.count())
-}
-
-// Says where an object from before the last collection went, or returns none if it was freed.
-internal fn Space.forward(self, object: Pointer) -> Pointer? {
-  if @live.has(object) { @live.new_position(object) } else { none }
+  @objects.update_links(0, @live)
+  @roots.update_all(object => @live.new_position(object))
+  @first_young = @objects.count()
+  @live.mark_only(0, @first_young)
+  @promoted.mark_only(0, @first_young)
+  @reserved = @objects.words_in(null + 1, @first_young)
 }

@@ -1,40 +1,85 @@
 const node = Shape { references: 1, data_words: 1 }
 
+fn Space.add(edit self, shape: Shape) -> Size {
+  if not @fits_in_nursery(shape) { @renew_nursery(shape) }
+  @allocate(shape)
+}
+
+fn Space.collect(edit self) {
+  @begin_collection()
+  @finish_collection()
+}
+
 test "survivors slide over the garbage, and keep their links and data" {
-  var space = Space.new(12)
-  [garbage, first, more_garbage, second] =
-    List.filled_by(4, _ => space.allocate(node)) else panic("four")
-  space.objects.references(first)[0] = second
-  space.objects.references(second)[0] = first
-  space.objects.references(garbage)[0] = more_garbage
-  space.objects.references(more_garbage)[0] = garbage
-  space.objects.data(second)[0] = 42
+  var space = Space.new(12), addresses = List<u64>()
+  [garbage, first, more_garbage, second] = List.filled_by(4, _ => {
+    slot = space.add(node)
+    addresses.push(space.newest_address())
+    slot
+  }) else panic("four")
+
+  space.link(first, 0, second)
+  space.link(second, 0, first)
+  space.link(garbage, 0, more_garbage)
+  space.link(more_garbage, 0, garbage)
+  space.data(second)[0] = 42
   expect not space.has_room(Shape {})
 
-  var roots = [null, first]
-  space.collect(edit roots)
-  expect roots == [null, 1] and space.used == 6
-  expect space.objects.references(1)[0] == 2
-    and space.objects.references(2)[0] == 1
-    and space.objects.data(2)[0] == 42
-  expect space.forward(first) == 1 and space.forward(second) == 2
-  expect space.forward(garbage) is none and space.forward(more_garbage) is none
+  // The garbage may die young or old.
+  if each(false, true) { space.empty_nursery() }
+  for slot in [garbage, more_garbage, second] { space.release(slot) }
+  space.begin_collection()
+  expect addresses.map(address => space.forward(address)) == [none, 1, none, 2]
+  space.finish_collection()
+
+  objects = space.objects
+  expect space.roots.get(first) == 1 and space.used() == 6 and objects.count() == 3
+  expect objects.references(1) == [2] and objects.references(2) == [1] and objects.data(2) == [42]
 }
 
 test "data that looks like a pointer keeps nothing alive, and isn't rewritten" {
   var space = Space.new(9)
-  _ = space.allocate(node)
-  garbage = space.allocate(node)
-  var roots = [space.allocate(node)]
-  space.objects.data(roots[0])[0] = u64(garbage)
-  space.collect(edit roots)
-  expect space.used == 3 and space.objects.data(roots[0])[0] == u64(garbage)
+  space.release(space.add(node))
+  garbage = space.add(node)
+  pointer = u64(space.roots.get(garbage))
+  kept = space.add(node)
+  space.data(kept)[0] = pointer
+  space.release(garbage)
+  space.collect()
+  expect space.used() == 3 and space.data(kept)[0] == pointer
 }
 
 test "a new object shows nothing of the one whose memory it reuses" {
-  var space = Space.new(3), roots = [null]
-  space.objects.data(space.allocate(Shape { data_words: 2 })).fill(7)
-  space.collect(edit roots)
-  object = space.allocate(node)
-  expect space.objects.references(object)[0] == null and space.objects.data(object)[0] == 0
+  var space = Space.new(3)
+  earlier = space.add(node)
+  space.link(earlier, 0, earlier)
+  space.data(earlier).fill(7)
+  space.release(earlier)
+  space.collect()
+  object = space.add(node)
+  expect space.follow(object, 0) is none
+  expect space.data(object)[0] == 0
+}
+
+test "young garbage counts as used, though its memory is used again" {
+  var space = Space.new(1 << 20)
+  for _ in 0..1000 { space.release(space.add(Shape { data_words: 999 })) }
+  expect space.used() == 1_000_000
+  expect space.objects.words_in(null + 1, space.objects.count()) <= largest_nursery + 1000
+}
+
+test "linking and following a young object over and over takes no more memory" {
+  var space = Space.new(100)
+  holder = space.add(node)
+  space.collect()
+  young = space.add(node)
+  for _ in 0..100 {
+    space.link(holder, 0, young)
+    space.release(space.follow(holder, 0) else panic("it was just linked"))
+    space.unlink(holder, 0)
+  }
+
+  var slots = 0
+  space.roots.visit_young(_ => { slots += 1 })
+  expect space.remembered.size == 1 and slots == 2
 }

@@ -1,6 +1,6 @@
 // Takes the same steps in a real heap and in the model.
 import random
-import survivors { Heap, Root, Sampler, Shape, Site }
+import survivors { Cohort, Heap, Root, Sampler, Shape, Site, Tally }
 import ./model { Model, Object }
 
 // Roots and fields are picked by a number modulo how many there are.
@@ -118,4 +118,22 @@ pub fn long_run(seed: u8) -> List<Step> {
 
     Step { action, root: u8(rng.below(256)), field: u8(rng.below(256)) }
   })
+}
+
+// Counts every object that the model has ever had.
+pub fn census(model: Model) -> Map<Cohort, Tally> {
+  var cohorts = Map<Cohort, Tally>()
+  for object in model.objects {
+    age_band = [1, 2, 4, 8, 16, 32, 64].count(first_age => object.age >= first_age)
+    edit tally = cohorts.get_or_insert(Cohort { site: Site(u64(object.site)), age_band }, Tally {})
+    if object.is_dead {
+      tally.dead_bytes += object.bytes()
+      tally.dead_samples += 1
+    } else {
+      tally.live_bytes += object.bytes()
+      tally.live_samples += 1
+    }
+  }
+
+  cohorts
 }

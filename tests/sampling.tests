@@ -1,24 +1,5 @@
 import survivors { Cohort, Heap, Sampler, Settings, Shape, Site, Tally }
-import ./lockstep { Lockstep, Step, long_run }
-import ./model { Model }
-
-// Counts every object that the model has ever had.
-fn census(model: Model) -> Map<Cohort, Tally> {
-  var cohorts = Map<Cohort, Tally>()
-  for object in model.objects {
-    age_band = [1, 2, 4, 8, 16, 32, 64].count(first_age => object.age >= first_age)
-    edit tally = cohorts.get_or_insert(Cohort { site: Site(u64(object.site)), age_band }, Tally {})
-    if object.is_dead {
-      tally.dead_bytes += object.bytes()
-      tally.dead_samples += 1
-    } else {
-      tally.live_bytes += object.bytes()
-      tally.live_samples += 1
-    }
-  }
-
-  cohorts
-}
+import ./lockstep { Lockstep, Step, census, long_run }
 
 fn sampler_of(heap: Heap) -> read Sampler { heap.sampler else panic("the test gave it a sampler") }
 
