@@ -8,7 +8,7 @@ internal const block_size = 64
 internal type LiveMap {
   internal readonly blocks: List<u64>,
   // The objects before this one stay where they are.
-  first_moved: Size = 0,
+  internal readonly first_moved: Size = 0,
   // For each block from that object's on, the new position of its first live object.
   block_positions: List<Size> = [],
 }

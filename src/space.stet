@@ -6,6 +6,7 @@
 // caller can't tell: the garbage counts as used, and nothing ages, until the next collection.
 
 import bitset { BitSet }
+import ./garbage { Garbage }
 import ./live_map { LiveMap }
 import ./objects { Objects, Pointer, Shape, null }
 import ./roots { Roots }
@@ -32,6 +33,7 @@ internal type Space {
   // The old objects' links that may lead to young ones, as a list and as a set.
   remembered: List<Size> = [],
   is_remembered: BitSet = BitSet.new(),
+  garbage: Garbage = Garbage.new(),
   tracer: Tracer = Tracer.new(),
 }
 
@@ -125,12 +127,21 @@ simd fn Space.empty_nursery(edit self) {
 internal simd fn Space.begin_collection(edit self) {
   @empty_nursery()
   @promoted.plan_moves(0)
+
+  // Garbage may only take up memory that the heap had no need of since the last collection.
+  spare_words = @capacity - @old_words()
+  @garbage.begin_collection(@live)
   @live.mark_only(0, null + 1)
   @live.cover(@objects.count())
   @roots.visit_all(object => @live.mark(object))
   @tracer.trace(@objects, 0, edit @live)
-  @live.plan_moves(0)
+  @garbage.add_deaths(@objects, @live)
+  @reserved = @old_words()
+  @live.plan_moves(@garbage.plan_compaction(@objects, spare_words))
 }
+
+// The size of the old objects that haven't been found dead.
+fn Space.old_words(self) -> Size { @objects.words_in(null + 1, @first_young) - @garbage.words }
 
 // Returns the address that an object will have after this collection, or none if it's dead.
 internal inline fn Space.forward(self, address: u64) -> u64? {
@@ -139,11 +150,14 @@ internal inline fn Space.forward(self, address: u64) -> u64? {
 
 // Slides the survivors over the garbage, and updates every pointer.
 internal simd fn Space.finish_collection(edit self) {
-  @objects.compact(0, @live)
-  @objects.update_links(0, @live)
-  @roots.update_all(object => @live.new_position(object))
+  first = @live.first_moved
+  if first < @objects.count() {
+    @objects.compact(first, @live)
+    @objects.update_links(0, @live)
+    @roots.update_all(object => @live.new_position(object))
+  }
+
   @first_young = @objects.count()
-  @live.mark_only(0, @first_young)
+  @live.mark_only(first, @first_young)
   @promoted.mark_only(0, @first_young)
-  @reserved = @objects.words_in(null + 1, @first_young)
 }

@@ -83,3 +83,29 @@ test "linking and following a young object over and over takes no more memory" {
   space.roots.visit_young(_ => { slots += 1 })
   expect space.remembered.size == 1 and slots == 2
 }
+
+test "a few gaps are left in place, and are closed once they add up" {
+  var space = Space.new(10_000)
+  slots = List.filled_by(1000, _ => space.add(node))
+  for at, slot in slots { space.data(slot)[0] = u64(at) }
+  space.empty_nursery()
+  for round in 0..10 {
+    for at in round..1000 by 10 { space.release(slots[at]) }
+    space.collect()
+
+    expect space.used() == 3 * (900 - 100 * round)
+    expect 2 * space.garbage.words <= space.used()
+    if round == 0 { expect space.garbage.words == 300 }
+    for at, slot in slots {
+      if at % 10 > round { expect space.data(slot)[0] == u64(at) }
+    }
+  }
+}
+
+test "a heap that needed all of its memory leaves no gaps" {
+  var space = Space.new(3000)
+  slots = List.filled_by(1000, _ => space.add(node))
+  space.release(slots[0])
+  space.collect()
+  expect space.garbage.words == 0 and space.objects.count() == 1 + 999
+}
