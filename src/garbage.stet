@@ -29,6 +29,7 @@ internal fn Garbage.begin_collection(edit self, live: LiveMap) {
 internal simd fn Garbage.add_deaths(edit self, objects: Objects, live: LiveMap) {
   @block_words.grow_to(@was_live.size, 0)
   for block in 0..@was_live.size {
+    for offset in 0..block_size by 4 { objects.starts.prefetch((block + 6) * block_size + offset) }
     var died = @was_live[block] & ~live.blocks[block], words = 0
     while died != 0 {
       object = block * block_size + died.trailing_zeros()

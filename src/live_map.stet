@@ -70,20 +70,11 @@ internal inline fn LiveMap.forward(self, object: Size) -> Size? {
   if @has(object) { @new_position(object) } else { none }
 }
 
-// Returns the first live object in `start..end`, or else `end`.
-internal inline fn LiveMap.next_live(self, start: Size, end: Size) -> Size {
-  @next_unlike(0, start, end)
-}
-
 // Returns the first dead object in `start..end`, or else `end`.
 internal inline fn LiveMap.next_dead(self, start: Size, end: Size) -> Size {
-  @next_unlike(u64.max_value(), start, end)
-}
-
-inline fn LiveMap.next_unlike(self, skipped: u64, start: Size, end: Size) -> Size {
   var mask = ~bits_below(start)
   for block in start / block_size..end.ceil_div(block_size) {
-    bits = (@blocks[block] ^ skipped) & mask
+    bits = ~@blocks[block] & mask
     if bits != 0 { return min(block * block_size + bits.trailing_zeros(), end) }
     mask = u64.max_value()
   }

@@ -12,7 +12,6 @@ fn expect_matches_flags(edit map: LiveMap, ranges: [(u8, u8)]) {
   for object in 0..256 {
     expect map.has(object) == flags[object]
     expect map.new_position(object) == flags[..object].count(flag => flag)
-    expect map.next_live(object, 256) == object + (flags[object..].find(true) else (256 - object))
     expect map.next_dead(object, 256) == object + (flags[object..].find(false) else (256 - object))
   }
 }

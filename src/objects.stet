@@ -3,7 +3,7 @@
 // Objects' bounds, references and data are kept in three lists. A collection reads only the first
 // two, which are usually a small part of the whole.
 
-import ./live_map { LiveMap }
+import ./live_map { LiveMap, bits_below, block_size }
 
 // An object's position among the objects. Compacting makes a pointer stale, unless it's updated.
 internal type Pointer = Size
@@ -70,26 +70,43 @@ internal simd fn Objects.compact(edit self, first: Pointer, live: LiveMap) {
   count = @count()
   old_top = @starts[count]
   var kept = live.next_dead(first, count), top = @starts[kept]
-  var run = live.next_live(kept, count)
-  while run < count {
-    run_end = live.next_dead(run, count)
-    (from, to) = (@starts[run], @starts[run_end])
-    @links.copy_items(from.link, top.link, to.link - from.link)
-    @words.copy_items(from.word, top.word, to.word - from.word)
-    (link_shift, word_shift) = (from.link - top.link, from.word - top.word)
-    for object in run..run_end {
-      end = @starts[object + 1]
-      top = Start { link: end.link - link_shift, word: end.word - word_shift }
-      kept += 1
-      @starts[kept] = top
-    }
+  var unmoved = ~bits_below(kept)
+  for block in kept / block_size..live.blocks.size {
+    var bits = live.blocks[block] & replace(edit unmoved, u64.max_value())
+    while bits != 0 {
+      // Adding the lowest bit carries through the run that it begins.
+      carried = bits +% (bits & ~(bits - 1))
+      run = block * block_size + bits.trailing_zeros()
+      run_end = block * block_size + carried.trailing_zeros()
+      bits &= carried
 
-    run = live.next_live(run_end, count)
+      (from, to) = (@starts[run], @starts[run_end])
+      @starts.prefetch(run + 256)
+      for ahead in 512..576 by 8 { @words.prefetch(from.word + ahead) }
+      slide(edit @links, from.link, top.link, to.link - from.link, usual: 4)
+      slide(edit @words, from.word, top.word, to.word - from.word, usual: 32)
+      (link_shift, word_shift) = (from.link - top.link, from.word - top.word)
+      for object in run..run_end {
+        end = @starts[object + 1]
+        top = Start { link: end.link - link_shift, word: end.word - word_shift }
+        kept += 1
+        @starts[kept] = top
+      }
+    }
   }
 
   @starts.truncate(kept + 1)
   @links[top.link..old_top.link].fill(null)
   @words.truncate(top.word)
+}
+
+// Moves `count` items down, over garbage. Copying a fixed number is faster where it does no harm.
+inline fn slide<T: Plain>(edit items: [T], from: Size, to: Size, count: Int, usual: Size) {
+  if count <= usual and to + usual <= from and from + usual <= items.size {
+    items.copy_items(from, to, usual)
+  } else {
+    items.copy_items(from, to, count)
+  }
 }
 
 // Points the references of the objects from `first` on at their targets' new positions.

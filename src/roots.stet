@@ -5,7 +5,9 @@
 
 import ./objects { Pointer, null }
 
-// A slot holds a Pointer or, if it's vacant, a negative link to the next vacant slot in its pool.
+const refill_size = 16
+
+// A vacant slot holds a negative number. In the young pool, that's a link to the next slot.
 const end_of_pool = -1
 
 fn link_to(slot: Size) -> Int { -2 - slot }
@@ -14,8 +16,8 @@ fn slot_at(link: Int) -> Int { -2 - link }
 
 internal type Roots {
   slots: List<Int> = [],
-  // Links to the first vacant slot in each pool.
-  old_pool: Int = end_of_pool,
+  // These are scattered, so following links between them would miss the cache each time.
+  old_pool: List<Size> = [],
   young_pool: Int = end_of_pool,
   // Each slot that's in the young pool or holds a young object, once.
   young_slots: List<Size> = [],
@@ -26,14 +28,13 @@ internal fn Roots.new() -> Roots { Roots {} }
 internal inline fn Roots.get(self, slot: Size) -> Pointer { @slots[slot] }
 
 internal inline fn Roots.add_old(edit self, object: Pointer) -> Size {
-  if @old_pool == end_of_pool {
-    @slots.push(object)
-    return @slots.size - 1
+  if @old_pool.pop() is some(slot) {
+    @slots[slot] = object
+    return slot
   }
 
-  slot = slot_at(@old_pool)
-  @old_pool = replace(edit @slots[slot], object)
-  slot
+  @slots.push(object)
+  @slots.size - 1
 }
 
 internal inline fn Roots.add_young(edit self, object: Pointer) -> Size {
@@ -45,7 +46,8 @@ internal inline fn Roots.add_young(edit self, object: Pointer) -> Size {
 
 // Slots move in batches, which start small for the sake of tiny heaps.
 fn Roots.refill_young_pool(edit self) {
-  for _ in 0..@young_slots.size.clamp(1, 64) {
+  for _ in 0..@young_slots.size.clamp(1, refill_size) {
+    if @old_pool.get(@old_pool.size - 2 * refill_size) is some(later) { @slots.prefetch(later) }
     slot = @add_old(null)
     @young_slots.push(slot)
     @release_young(slot)
@@ -53,7 +55,8 @@ fn Roots.refill_young_pool(edit self) {
 }
 
 internal inline fn Roots.release_old(edit self, slot: Size) {
-  @slots[slot] = replace(edit @old_pool, link_to(slot))
+  @slots[slot] = end_of_pool
+  @old_pool.push(slot)
 }
 
 internal inline fn Roots.release_young(edit self, slot: Size) {
