@@ -7,10 +7,7 @@ fn expect_nursery_is_unseen(steps: [Step], steps_per_nursery: Int) {
   var run = Lockstep.new(8192, sampler)
   for at, step in steps {
     run.take_step(step)
-    if at % steps_per_nursery == 0 and run.heap.space.has_room(Shape {}) {
-      run.heap.space.renew_nursery(Shape {})
-    }
-
+    if at % steps_per_nursery == 0 { run.heap.space.promote_reachable() }
     run.expect_same_heaps()
     expect run.heap.sampler?.profile().cohorts == census(run.model)
   }

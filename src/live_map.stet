@@ -70,6 +70,19 @@ internal inline fn LiveMap.forward(self, object: Size) -> Size? {
   if @has(object) { @new_position(object) } else { none }
 }
 
+// Moves each of this map's marks to where `live` says that its object goes, or drops it.
+internal inline fn LiveMap.follow_moves(edit self, live: LiveMap) {
+  var moving = ~bits_below(live.first_moved)
+  for block in live.first_moved / block_size..live.blocks.size {
+    var bits = @blocks[block] & moving & live.blocks[block]
+    @blocks[block] &= ~replace(edit moving, u64.max_value())
+    while bits != 0 {
+      @mark(live.new_position(block * block_size + bits.trailing_zeros()))
+      bits &= bits - 1
+    }
+  }
+}
+
 // Returns the first dead object in `start..end`, or else `end`.
 internal inline fn LiveMap.next_dead(self, start: Size, end: Size) -> Size {
   var mask = ~bits_below(start)

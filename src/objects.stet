@@ -30,6 +30,8 @@ internal type Objects {
   // In both of these, all that comes after the last object is zero.
   internal links: List<Pointer> = [],
   words: List<u64> = [],
+  // The objects that have ever been given a reference. A collection needn't scan the others.
+  internal readonly linked: LiveMap = LiveMap.of_null(),
 } where starts.size >= 2
 
 internal fn Objects.new() -> Objects { Objects {} }
@@ -47,6 +49,7 @@ internal fn Objects.prepare(edit self, shape: Shape, more_words: Size) {
   top = @starts[@count()]
   @links.grow_to(top.link + shape.references + more_words, null)
   @words.grow_to(top.word + shape.data_words + more_words, 0)
+  @linked.cover(@count() + 1 + more_words)
 }
 
 // Makes an object whose references are null and whose data is zero, in memory that was prepared.
@@ -57,19 +60,31 @@ internal inline fn Objects.allocate(edit self, shape: Shape) -> Pointer {
   object
 }
 
-internal inline fn Objects.references(self, object: Pointer) -> edit [Pointer] {
+internal inline fn Objects.references(self, object: Pointer) -> [Pointer] {
   @links[@starts[object].link..@starts[object + 1].link]
+}
+
+internal inline fn Objects.set_reference(edit self, object: Pointer, field: Size, target: Pointer) {
+  @links[@starts[object].link..@starts[object + 1].link][field] = target
+  @linked.mark(object)
 }
 
 internal inline fn Objects.data(self, object: Pointer) -> edit [u64] {
   @words[@starts[object].word..@starts[object + 1].word]
 }
 
-// Slides the live objects from `first` on over the dead ones. It doesn't update any pointers.
-internal simd fn Objects.compact(edit self, first: Pointer, live: LiveMap) {
-  count = @count()
-  old_top = @starts[count]
-  var kept = live.next_dead(first, count), top = @starts[kept]
+// Moves the live objects to where the map says. No object before `first_to_update` is changed, even
+// if it refers to one that moved.
+internal fn Objects.compact(edit self, live: LiveMap, first_to_update: Pointer) {
+  first_gap = live.next_dead(live.first_moved, @count())
+  if first_gap == @count() { return }
+  @close_gaps(first_gap, live)
+  @update_links(first_to_update, live)
+}
+
+simd fn Objects.close_gaps(edit self, first_gap: Pointer, live: LiveMap) {
+  old_top = @starts[@count()]
+  var kept = first_gap, top = @starts[first_gap]
   var unmoved = ~bits_below(kept)
   for block in kept / block_size..live.blocks.size {
     var bits = live.blocks[block] & replace(edit unmoved, u64.max_value())
@@ -110,7 +125,8 @@ inline fn slide<T: Plain>(edit items: [T], from: Size, to: Size, count: Int, usu
 }
 
 // Points the references of the objects from `first` on at their targets' new positions.
-internal simd fn Objects.update_links(edit self, first: Pointer, live: LiveMap) {
+simd fn Objects.update_links(edit self, first: Pointer, live: LiveMap) {
+  @linked.follow_moves(live)
   for edit target in @links[@starts[first].link..@starts[@count()].link] {
     target = live.new_position(target)
   }

@@ -23,6 +23,7 @@ internal type Space {
   reserved: Size = 0,
   nursery_room: Size = 0,
   nursery_size: Size = smallest_nursery,
+  nurseries_to_skip: Size = 0,
   objects: Objects = Objects.new(),
   roots: Roots = Roots.new(),
   first_young: Pointer = null + 1,
@@ -50,7 +51,8 @@ internal fn Space.fits_in_nursery(self, shape: Shape) -> Bool { shape.words() <=
 internal fn Space.renew_nursery(edit self, shape: Shape) {
   require @has_room(shape)
 
-  @empty_nursery()
+  if @first_young < @objects.count() { @empty_nursery() }
+  @reserved -= @nursery_room
   @nursery_room = min(shape.words() + @nursery_size, @capacity - @reserved)
   @reserved += @nursery_room
   @nursery_size = min(2 * @nursery_size, largest_nursery)
@@ -78,7 +80,7 @@ internal inline fn Space.data(self, slot: Size) -> edit [u64] { @objects.data(@r
 
 internal inline fn Space.link(edit self, from_slot: Size, field: Size, to_slot: Size) {
   (object, target) = (@roots.get(from_slot), @roots.get(to_slot))
-  @objects.references(object)[field] = target
+  @objects.set_reference(object, field, target)
   if not @is_young(object) and @is_young(target) {
     link = @objects.starts[object].link + field
     if @is_remembered.add(link) { @remembered.push(link) }
@@ -86,7 +88,7 @@ internal inline fn Space.link(edit self, from_slot: Size, field: Size, to_slot: 
 }
 
 internal fn Space.unlink(edit self, slot: Size, field: Size) {
-  @objects.references(@roots.get(slot))[field] = null
+  @objects.set_reference(@roots.get(slot), field, null)
 }
 
 // Returns the slot of a new root for what a reference points at.
@@ -98,19 +100,41 @@ internal fn Space.follow(edit self, slot: Size, field: Size) -> Size? {
 
 fn Space.is_young(self, object: Pointer) -> Bool { object >= @first_young }
 
-// Promotes the young objects that a root or an old object leads to, and frees the others.
-simd fn Space.empty_nursery(edit self) {
-  @reserved -= replace(edit @nursery_room, 0)
+// Tracing a nursery is wasted if most of it survives, so then the next few are promoted whole.
+fn Space.empty_nursery(edit self) {
+  if @nurseries_to_skip > 0 {
+    @nurseries_to_skip -= 1
+    return @promote_all()
+  }
+
   first = @first_young
+  young = @objects.count() - first
+  @promote_reachable()
+  survivors = @objects.count() - first
+  if 4 * survivors > 3 * young { @nurseries_to_skip = 7 }
+}
+
+// Promotes the young objects that a root or an old object leads to, and frees the others.
+internal simd fn Space.promote_reachable(edit self) {
   @live.cover(@objects.count())
   @roots.visit_young(object => @live.mark(object))
   for link in @remembered { @live.mark(@objects.links[link]) }
-  @tracer.trace(@objects, first, edit @live)
+  @tracer.trace(@objects, @first_young, edit @live)
+  @promote_marked()
+}
+
+fn Space.promote_all(edit self) {
+  @live.mark_only(@first_young, @objects.count())
+  @promote_marked()
+}
+
+simd fn Space.promote_marked(edit self) {
+  @reserved -= replace(edit @nursery_room, 0)
+  first = @first_young
   @promoted.append(@live, first)
 
   @live.plan_moves(first)
-  @objects.compact(first, @live)
-  @objects.update_links(first, @live)
+  @objects.compact(@live, first_to_update: first)
   @roots.promote(object => @live.new_position(object))
   for link in @remembered {
     @objects.links[link] = @live.new_position(@objects.links[link])
@@ -125,7 +149,7 @@ simd fn Space.empty_nursery(edit self) {
 // Finds what the roots can reach, and decides where it will go. Only `forward` may be called
 // between this and `finish_collection`.
 internal simd fn Space.begin_collection(edit self) {
-  @empty_nursery()
+  @promote_all()
   @promoted.plan_moves(0)
 
   // Garbage may only take up memory that the heap had no need of since the last collection.
@@ -151,12 +175,8 @@ internal inline fn Space.forward(self, address: u64) -> u64? {
 // Slides the survivors over the garbage, and updates every pointer.
 internal simd fn Space.finish_collection(edit self) {
   first = @live.first_moved
-  if first < @objects.count() {
-    @objects.compact(first, @live)
-    @objects.update_links(0, @live)
-    @roots.update_all(object => @live.new_position(object))
-  }
-
+  if first < @objects.count() { @roots.update_all(object => @live.new_position(object)) }
+  @objects.compact(@live, first_to_update: null)
   @first_young = @objects.count()
   @live.mark_only(first, @first_young)
   @promoted.mark_only(0, @first_young)

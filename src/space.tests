@@ -26,8 +26,9 @@ test "survivors slide over the garbage, and keep their links and data" {
   expect not space.has_room(Shape {})
 
   // The garbage may die young or old.
-  if each(false, true) { space.empty_nursery() }
+  if each(false, true) { space.promote_reachable() }
   for slot in [garbage, more_garbage, second] { space.release(slot) }
+  if each(false, true) { space.promote_reachable() }
   space.begin_collection()
   expect addresses.map(address => space.forward(address)) == [none, 1, none, 2]
   space.finish_collection()
@@ -88,7 +89,7 @@ test "a few gaps are left in place, and are closed once they add up" {
   var space = Space.new(10_000)
   slots = List.filled_by(1000, _ => space.add(node))
   for at, slot in slots { space.data(slot)[0] = u64(at) }
-  space.empty_nursery()
+  space.promote_reachable()
   for round in 0..10 {
     for at in round..1000 by 10 { space.release(slots[at]) }
     space.collect()
