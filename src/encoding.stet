@@ -43,7 +43,23 @@ pub fn Profile.encode(self) -> List<u8> {
 // Reads what `encode` wrote. It's safe to call on bytes from anywhere.
 pub fn Profile.decode(input: [u8]) -> Profile fails DecodeError {
   claim never panics
+  tested claim same as decode_any_layout
 
+  decode_quickly(input) else decode_any_layout(input)
+}
+
+simd fn decode_quickly(input: [u8]) -> Profile? {
+  var reader = try QuickReader.of(input), cohorts = Map<Cohort, Tally>()
+  rows = reader.rows_left
+  cohorts.reserve(rows)
+  is_whole = reader.read_rows((cohort, tally) => { cohorts.put(cohort, tally) })
+
+  // If a cohort is listed twice, its tallies have to be added.
+  if not is_whole or cohorts.size != rows { return none }
+  Profile { sessions: reader.sessions, allocated_bytes: reader.allocated_bytes, cohorts }
+}
+
+fn decode_any_layout(input: [u8]) -> Profile fails DecodeError {
   encoded = bytes.try_decode<EncodedProfile>(input) else fail :not_a_profile
 
   // A caller that averages over sessions would divide by zero.

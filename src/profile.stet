@@ -5,6 +5,7 @@
 part encoding, ranking
 
 import bytes { Bytes }
+import ./quick_reader { QuickReader }
 
 // Names a call site. Any number will do, such as an offset in the code or a hash of the stack, as
 // long as it means the same on every device.

@@ -143,3 +143,71 @@ test "impossible totals are refused" {
 
   expect Profile.decode(bytes.encode(forged)) fails :impossible_totals
 }
+
+// Each number is one at the edge of a length, so that every length is read and written.
+fn draw_edge(edit rng: random.Rng, most_bits: Int) -> u64 {
+  edge = match rng.below(4) {
+    0 => u64(24)
+    1 => u64(1) << rng.below(most_bits)
+    else => u64(1) << (8 * rng.below(most_bits / 8))
+  }
+
+  edge - u64(rng.below(2))
+}
+
+fn draw_rows(edit rng: random.Rng, count: Int, most_bits: Int) -> List<EncodedRow> {
+  List.filled_by(count, _ => {
+    counts = List.filled_by(4, _ => Int(draw_edge(edit rng, most_bits)))
+    EncodedRow {
+      site: Site(if rng.chance(0.5) { rng.next() } else { draw_edge(edit rng, 64) }),
+      age_band: rng.below(8),
+      live_bytes: max(counts[0], counts[1]),
+      live_samples: min(counts[0], counts[1]),
+      dead_bytes: max(counts[2], counts[3]),
+      dead_samples: min(counts[2], counts[3]),
+    }
+  })
+}
+
+fn expect_decoders_agree(input: [u8]) {
+  plain = decode_any_layout(input) catch problem {
+    _ = Profile.decode(input) catch same_problem {
+      expect same_problem == problem
+      return
+    }
+
+    panic("only the general decoder refused it")
+  }
+
+  quick = Profile.decode(input)
+  expect quick == plain and quick.cohorts.keys() == plain.cohorts.keys()
+}
+
+test "the quick decoder agrees with the general one" (seed: u64, rows: u8) {
+  var rng = random.new(seed)
+  sessions = Int(draw_edge(edit rng, 63))
+  encoded = EncodedProfile { sessions, rows: draw_rows(edit rng, rows % 40, each(56, 63)) }
+  expect_decoders_agree(bytes.encode(encoded))
+}
+
+test "the decoders agree on an upload with any one byte damaged" {
+  var rng = random.new(each(1, 2))
+  upload = bytes.encode(EncodedProfile { sessions: 300, rows: draw_rows(edit rng, 5, 56) })
+  expect decode_quickly(upload) is not none
+  for at in 0..upload.size {
+    for byte in [0, 1, 8, 23, 24, 25, 30, 31, 32, 96, 164, 166, 224, 255] {
+      var damaged = copy upload
+      damaged[at] = u8(byte)
+      expect_decoders_agree(damaged)
+    }
+  }
+}
+
+test "a cohort that's listed twice gets both tallies" {
+  var rng = random.new(3)
+  rows = draw_rows(edit rng, 3, 32)
+  twice = Profile.decode(bytes.encode(EncodedProfile { sessions: 2, rows: rows + rows }))
+  var merged = Profile.decode(bytes.encode(EncodedProfile { sessions: 1, rows }))
+  merged.merge(merged)
+  expect twice == merged
+}
