@@ -27,17 +27,46 @@ DecodeError is Shown {
 
 // The rows are sorted, so the order in which profiles were merged doesn't show.
 pub fn Profile.encode(self) -> List<u8> {
-  var rows = @cohorts.map((cohort, tally) => EncodedRow {
+  bytes.encode(EncodedProfile { sessions: @sessions, rows: sorted_rows(@cohorts) })
+}
+
+// Hashed sites are spread evenly, so dealing the rows into buckets by their sites' highest bits
+// leaves only a few to sort in each.
+fn sorted_rows(cohorts: Map<Cohort, Tally>) -> List<EncodedRow> {
+  var site_bits: u64 = 0
+  for cohort, _ in cohorts { site_bits |= u64(cohort.site) }
+  shift = max(site_bits.bit_width() - u64(cohorts.size).bit_width(), 0)
+
+  var ends = List.filled(Int(site_bits >> shift) + 1, 0), total = 0
+  for cohort, _ in cohorts { ends[Int(u64(cohort.site) >> shift)] += 1 }
+  for edit end in ends { total += replace(edit end, total) }
+
+  blank = EncodedRow.new(Cohort { site: Site(0), age_band: 0 }, Tally {})
+  var rows = List.filled(cohorts.size, blank)
+  for cohort, tally in cohorts {
+    edit end = ends[Int(u64(cohort.site) >> shift)]
+    rows[end] = EncodedRow.new(cohort, tally)
+    end += 1
+  }
+
+  var start = 0
+  for end in ends {
+    if end - start > 1 { rows[start..end].sort_by(row => (row.site, row.age_band)) }
+    start = end
+  }
+
+  rows
+}
+
+fn EncodedRow.new(cohort: Cohort, tally: Tally) -> EncodedRow {
+  EncodedRow {
     site: cohort.site,
     age_band: cohort.age_band,
     live_bytes: tally.live_bytes,
     live_samples: tally.live_samples,
     dead_bytes: tally.dead_bytes,
     dead_samples: tally.dead_samples,
-  })
-
-  rows.sort_by(row => (row.site, row.age_band))
-  bytes.encode(EncodedProfile { sessions: @sessions, rows })
+  }
 }
 
 // Reads what `encode` wrote. It's safe to call on bytes from anywhere.

@@ -75,7 +75,7 @@ internal fn Profile.of_sessions(sessions: Count) -> Profile { Profile { sessions
 
 pub fn Profile.tally(self, cohort: Cohort) -> Tally { @cohorts.get(cohort) else Tally {} }
 
-internal fn Profile.add(edit self, cohort: Cohort, tally: Tally) {
+internal inline fn Profile.add(edit self, cohort: Cohort, tally: Tally) {
   claim @sessions == old @sessions
   claim @allocated_bytes == old @allocated_bytes + tally.live_bytes + tally.dead_bytes
   claim @tally(cohort).is_sum_of((old self).tally(cohort), tally)

@@ -211,3 +211,27 @@ test "a cohort that's listed twice gets both tallies" {
   merged.merge(merged)
   expect twice == merged
 }
+
+fn Profile.plain_rank(self, measure: Measure) -> List<SiteTotals> {
+  var sites = Map<Site, SiteTotals>()
+  for cohort, tally in @cohorts {
+    blank = SiteTotals { site: cohort.site, by_age: [Tally {}; age_band_count] }
+    sites.get_or_insert(cohort.site, blank).by_age[cohort.age_band] = tally
+  }
+
+  sites.values().sorted_by(totals => (-totals.estimate(measure).bytes, totals.site))
+}
+
+fn Profile.plain_encode(self) -> List<u8> {
+  var rows = @cohorts.map((cohort, tally) => EncodedRow.new(cohort, tally))
+  rows.sort_by(row => (row.site, row.age_band))
+  bytes.encode(EncodedProfile { sessions: @sessions, rows })
+}
+
+test "ranking and encoding agree with their plain versions" (seed: u64, rows: u8) {
+  var rng = random.new(seed)
+  encoded = EncodedProfile { sessions: 1, rows: draw_rows(edit rng, Int(rows) * each(1, 8), 48) }
+  profile = Profile.decode(bytes.encode(encoded))
+  expect profile.encode() == profile.plain_encode()
+  expect Measure.all.all(measure => profile.rank(measure) == profile.plain_rank(measure))
+}
