@@ -2,6 +2,7 @@
 
 pub module
 
+import ./src/fleet
 import ./src/heap
 import ./src/objects
 import ./src/profile
@@ -27,6 +28,9 @@ pub type SiteTotals = profile.SiteTotals
 pub type Estimate = profile.Estimate
 pub type TooLarge = profile.TooLarge
 pub type DecodeError = profile.DecodeError
+
+// The fastest way to merge many uploads.
+pub type Fleet = fleet.Fleet
 
 // A simulated compacting heap, which can host a sampler.
 pub type Heap = heap.Heap

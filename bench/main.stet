@@ -3,7 +3,7 @@
 // so two builds' answers can be compared.
 
 import random
-import survivors { Measure, Profile, Settings }
+import survivors { Fleet, Measure, Profile, Settings, SiteTotals }
 import ./phone { Outcome, Session }
 import ./unusual
 import ./workload { Workload }
@@ -16,6 +16,7 @@ type Part =
   | exact_hooks
   | exact_heap
   | studio
+  | studio_fleet
   | short_frames
   | long_frames
   | random_deaths
@@ -43,6 +44,7 @@ fn run(part: Part, workload: Workload, uploads: [List<u8>]) -> Text {
     :exact_hooks => repeat(20, seed => exact.run_hooks(workload, seed))
     :exact_heap => repeat(10, seed => exact.run_heap(workload, seed))
     :studio => run_studio(uploads)
+    :studio_fleet => run_studio_fleet(uploads)
     :short_frames => repeat(1, seed => with_frames(1).run_heap(workload, seed))
     :long_frames => repeat(1, seed => with_frames(20_000).run_heap(workload, seed))
     :random_deaths => describe(unusual.random_deaths().encode())
@@ -70,12 +72,31 @@ fn run_studio(uploads: [List<u8>]) -> Text {
   for merged in 1..=uploads_merged {
     fleet.merge(Profile.decode(uploads[rng.below(uploads.size)]))
     if merged % uploads_per_ranking != 0 { continue }
-    for measure in Measure.all {
-      for totals in fleet.rank(measure) { rankings = mix(rankings, u64(totals.site)) }
-    }
+    for measure in Measure.all { rankings = mix_ranking(rankings, fleet.rank(measure)) }
   }
 
-  "{fleet.cohorts.size} cohorts, rankings {rankings}, {describe(fleet.encode())}"
+  describe_studio(fleet, rankings)
+}
+
+fn run_studio_fleet(uploads: [List<u8>]) -> Text {
+  var fleet = Fleet.new(), rng = random.new(2), rankings: u64 = 0
+  for merged in 1..=uploads_merged {
+    fleet.merge_upload(uploads[rng.below(uploads.size)])
+    if merged % uploads_per_ranking != 0 { continue }
+    for measure in Measure.all { rankings = mix_ranking(rankings, fleet.rank(measure)) }
+  }
+
+  describe_studio(fleet.profile(), rankings)
+}
+
+fn mix_ranking(checksum: u64, ranking: [SiteTotals]) -> u64 {
+  var mixed = checksum
+  for totals in ranking { mixed = mix(mixed, u64(totals.site)) }
+  mixed
+}
+
+fn describe_studio(merged: Profile, rankings: u64) -> Text {
+  "{merged.cohorts.size} cohorts, rankings {rankings}, {describe(merged.encode())}"
 }
 
 fn describe(encoded: [u8]) -> Text {
@@ -92,7 +113,7 @@ fn main() {
 
   workload = Workload.new()
   for part in parts {
-    upload_count = if part is :studio { different_uploads } else { 0 }
+    upload_count = if part is :studio | :studio_fleet { different_uploads } else { 0 }
     uploads = List.filled_by(upload_count, seed => ordinary.run_hooks(workload, u64(seed)).upload)
     start = Clock.monotonic()
     answer = run(part, workload, uploads)

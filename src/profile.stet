@@ -41,6 +41,15 @@ internal fn Tally.plus(self, other: Tally) -> Tally {
   }
 }
 
+internal fn Tally.minus(self, other: Tally) -> Tally {
+  Tally {
+    live_bytes: @live_bytes - other.live_bytes,
+    live_samples: @live_samples - other.live_samples,
+    dead_bytes: @dead_bytes - other.dead_bytes,
+    dead_samples: @dead_samples - other.dead_samples,
+  }
+}
+
 pub spec fn Tally.is_sum_of(self, a: Tally, b: Tally) -> Bool {
   @live_bytes == a.live_bytes + b.live_bytes
     and @live_samples == a.live_samples + b.live_samples

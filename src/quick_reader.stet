@@ -24,22 +24,26 @@ const eight_byte_tag = 31
 // A row is read from a window of this many bytes, so that its reads need no checks of their own.
 const window_size = 64
 
-// These say how to get a number out of the eight bytes that it starts, by the first of them. A
-// number that's under its minimum has more bytes than it needs, or isn't one that's read here.
-const masks: [u64; 256] = by_tag(tag => u64.max_value() >> (64 - 8 * length_of(tag)))
-const shifts: [u64; 256] = by_tag(tag => if tag < first_long_tag { 0 } else { 8 })
+type Shift = Int where 0 <= it <= 8
 
-const minimums: [u64; 256] = by_tag(tag => match tag {
-  0..=23 => 0
-  24 => 24
-  25..=30 => u64(1) << (8 * (Int(tag) - 24))
-  else => u64.max_value()
-})
+// How to get a number out of the eight bytes that it begins, by the first of them. A number that's
+// under its minimum has more bytes than it needs, or isn't one that's read here.
+data Formats { shifts: [Shift; 256], masks: [Size; 256], minimums: [Size; 256] }
 
-fn by_tag(entry: fn(u8) -> u64) -> [u64; 256] {
-  var entries = [u64(0); 256]
-  for tag in 0..256 { entries[tag] = entry(u8(tag)) }
-  entries
+const formats = make_formats()
+
+fn make_formats() -> Formats {
+  var made = Formats { shifts: [0; 256], masks: [0; 256], minimums: [1; 256] }
+  made.masks[..first_long_tag].fill(0xff)
+  made.minimums[..first_long_tag].fill(0)
+  for bytes in 1..8 {
+    tag = first_long_tag + bytes - 1
+    made.shifts[tag] = 8
+    made.masks[tag] = (1 << (8 * bytes)) - 1
+    made.minimums[tag] = max(1 << (8 * bytes - 8), first_long_tag)
+  }
+
+  made
 }
 
 // It's only right for the numbers that are read here.
@@ -48,12 +52,12 @@ inline fn length_of(tag: u8) -> Int { (max(Int(tag) - 23, 0) & 7) + 1 }
 internal type QuickReader {
   internal readonly sessions: Count,
   internal readonly rows_left: Size,
-  // The total of the rows that have been read.
-  internal readonly allocated_bytes: Count = 0,
+  // The total of the rows that have been read, and of any earlier bytes that they're added to.
+  internal readonly allocated_bytes: Count,
   rest: [u8],
 }
 
-internal inline fn QuickReader.of(input: [u8]) -> QuickReader? {
+internal inline fn QuickReader.of(input: [u8], earlier_bytes: Count = 0) -> QuickReader? {
   var rest = try input.strip_prefix(profile_header)
   (sessions, sessions_length) = try read_number(rest.load_le64_padded())
   rest = try rest.slice(sessions_length, rest.size)
@@ -62,7 +66,7 @@ internal inline fn QuickReader.of(input: [u8]) -> QuickReader? {
 
   // Each field takes a byte at least, so a caller can safely reserve memory for this many rows.
   if sessions == 0 or rows == 0 or rows > rest.size / 6 { return none }
-  QuickReader { sessions, rows_left: rows, rest }
+  QuickReader { sessions, rows_left: rows, allocated_bytes: earlier_bytes, rest }
 }
 
 // Passes each row to `visit`, and returns whether it read the whole input without giving up.
@@ -125,7 +129,7 @@ inline fn read_any(window: [u8], edit at: Int) -> Size? {
 // Returns the number that eight bytes begin with, and its length.
 inline fn read_number(word: u64) -> (Size, Int)? {
   tag = u8.wrap(word)
-  number = (word & masks[tag]) >> Int(shifts[tag] & 63)
-  if number < minimums[tag] { return none }
-  (Size(number), length_of(tag))
+  number = Int.wrap(word >> formats.shifts[tag]) & formats.masks[tag]
+  if number < formats.minimums[tag] { return none }
+  (number, length_of(tag))
 }

@@ -1,0 +1,66 @@
+import random { Rng }
+
+// Each upload has its own share of the sites, so the cursor meets short gaps and long ones.
+fn draw_upload(edit rng: Rng, sites: [Site], most_bytes: Int) -> List<u8> {
+  var profile = Profile.of_sessions(1)
+  for _ in 0..rng.below(2 * sites.size) {
+    cohort = Cohort { site: sites[rng.below(sites.size)], age_band: rng.below(8) }
+    (live_bytes, dead_bytes) = (rng.below(2) * rng.below(most_bytes), 1 + rng.below(most_bytes))
+    tally = Tally { live_bytes, live_samples: live_bytes % 30, dead_bytes, dead_samples: 1 }
+    profile.add(cohort, tally)
+  }
+
+  var upload = profile.encode()
+  match rng.below(8) {
+    0 => upload.truncate(rng.below(upload.size))
+    1 => upload.push(0)
+    2 => upload[rng.below(upload.size)] = u8(rng.below(256))
+    else => {}
+  }
+
+  upload
+}
+
+fn refusal_of<E: Shown>(merge: fn() fails E) -> Text? {
+  merge() catch problem { return "{problem}" }
+  none
+}
+
+fn expect_merges_alike(edit fleet: Fleet, edit plain: Profile, upload: [u8]) {
+  refusal = refusal_of(() => fleet.merge_upload(upload))
+  expect refusal == refusal_of(() => plain.merge(Profile.decode(upload)))
+  expect fleet.profile() == plain and fleet.allocated_bytes == plain.allocated_bytes
+  expect Measure.all.all(measure => fleet.rank(measure) == plain.rank(measure))
+}
+
+test "a fleet merges, ranks and refuses as a profile does" (seed: u64) {
+  var rng = random.new(seed), fleet = Fleet.new(), plain = Profile.new()
+  sites = List.filled_by(30, at => Site(if at % 3 == 0 { u64(at) } else { rng.next() }))
+
+  // With the largest of these, the totals soon don't fit.
+  most_bytes = each(3, 100_000, 1 << 56)
+  for _ in 0..40 {
+    expect_merges_alike(edit fleet, edit plain, draw_upload(edit rng, sites, most_bytes))
+  }
+}
+
+test "an upload that would overflow at its last row leaves no trace" {
+  var fleet = Fleet.new(), plain = Profile.new()
+  var huge = Profile.of_sessions(1), small = Profile.of_sessions(1)
+  huge.add(Cohort { site: Site(1), age_band: 0 }, Tally { live_bytes: Int.max_value() - 2 })
+  for site in 0..3 {
+    small.add(Cohort { site: Site(u64(site)), age_band: 0 }, Tally { live_bytes: 1 })
+  }
+
+  expect_merges_alike(edit fleet, edit plain, huge.encode())
+  expect_merges_alike(edit fleet, edit plain, small.encode())
+  expect fleet.profile() == huge
+}
+
+test "a fleet refuses too many sessions" {
+  var fleet = Fleet.new(), one = Profile.of_sessions(1)
+  one.add(Cohort { site: Site(1), age_band: 0 }, Tally { live_bytes: 1 })
+  fleet.merge(Profile.of_sessions(Int.max_value()))
+  expect fleet.merge_upload(one.encode()) fails TooLarge {}
+  expect fleet.rank(:live).is_empty() and fleet.allocated_bytes == 0
+}
