@@ -15,10 +15,8 @@ pub type Address = u64
 // Thinning needs a pair.
 pub type TableSize = Size where it >= 2
 
-internal type Weight = Int where it >= 1
-
 // The weight is how many allocated bytes this sample stands for.
-internal data Sample { address: Address, site: Site, weight: Weight, age: Count = 0 }
+internal data Sample { address: Address, site: Site, weight: Count, age: Count = 0 }
 
 internal fn Sample.cohort(self) -> Cohort { Cohort { site: @site, age_band: age_band(@age) } }
 
@@ -41,7 +39,8 @@ internal spec fn weight_in(samples: [Sample], cohort: Cohort) -> Int {
 internal fn SampleTable.new(capacity: TableSize) -> SampleTable {
   claim result.slots.size == capacity and result.size == 0 and result.thinnings == 0
 
-  SampleTable { slots: List.filled(capacity, Sample { address: 0, site: Site(0), weight: 1 }) }
+  // The system only gives memory to slots of zeros once they're used.
+  SampleTable { slots: List.filled(capacity, Sample { address: 0, site: Site(0), weight: 0 }) }
 }
 
 internal fn SampleTable.samples(self) -> [Sample] { @slots[..@size] }
@@ -79,6 +78,7 @@ internal fn SampleTable.sweep(edit self, edit deaths: Profile, forward: fn(Addre
     invariant weight_of(@slots[..kept]) + weight_of(@slots[at..@size]) + deaths.allocated_bytes
       == total
 
+    @slots.prefetch(at + 64)
     sample = @slots[at]
     if forward(sample.address) is some(address) {
       @slots[kept] = Sample { ..sample, address, age: sample.age + 1 }
@@ -142,15 +142,19 @@ fn halve(edit samples: [Sample], edit rng: Rng) {
   claim weight_of(samples[..samples.size / 2]) == weight_of(old samples)
 
   // Any pairing would be unbiased. With this one, little weight moves between sites or ages.
-  sorted.sort_unstable(
-    edit samples,
-    (a, b) => (a.site, a.age, a.weight) < (b.site, b.age, b.weight),
-  )
+  sorted.sort_unstable(edit samples, is_paired_before)
   for pair in 0..samples.size / 2 {
     invariant weight_of(samples[..pair]) + weight_of(samples[2 * pair..]) == weight_of(old samples)
 
     samples[pair] = draw_one(samples[2 * pair], samples[2 * pair + 1], edit rng)
   }
+}
+
+// This has no branches, since a sort would mispredict them.
+inline fn is_paired_before(a: Sample, b: Sample) -> Bool {
+  claim result == ((a.site, a.age, a.weight) < (b.site, b.age, b.weight))
+
+  (a.site < b.site) | ((a.site == b.site) & (a.age - Int(a.weight < b.weight) < b.age))
 }
 
 fn draw_one(a: Sample, b: Sample, edit rng: Rng) -> Sample {

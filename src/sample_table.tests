@@ -1,6 +1,6 @@
 type SmallTableSize = Int where 2 <= it <= 12
 
-fn sample_of(address: Int, site: Int, weight: Weight) -> Sample {
+fn sample_of(address: Int, site: Int, weight: Count) -> Sample {
   Sample { address: u64(address), site: Site(u64(site)), weight }
 }
 

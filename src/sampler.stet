@@ -28,6 +28,7 @@ pub type Sampler {
   pub readonly settings: Settings,
   // How many more bytes will be passed over before one is chosen.
   gap: Count,
+  log_miss_chance: F64,
   rng: Rng,
   table: SampleTable,
   deaths: Profile,
@@ -41,10 +42,12 @@ pub fn Sampler.new(seed: u64, settings: Settings = Settings {}) -> Sampler {
   claim result.settings == settings and result.estimated_bytes() == 0
 
   var rng = random.stream(seed, private_stream)
-  gap = draw_gap(settings.mean_interval, edit rng)
+  log_miss_chance = log_miss_chance_of(settings.mean_interval)
+  gap = draw_gap(settings.mean_interval, log_miss_chance, edit rng)
   Sampler {
     settings,
     gap,
+    log_miss_chance,
     rng,
     table: SampleTable.new(settings.table_size),
     deaths: Profile.of_sessions(1),
@@ -89,7 +92,7 @@ fn Sampler.take_sample(edit self, address: Address, size: Size, site: Site) {
   // stands for itself. That makes an object's expected weight its size, with nothing to round.
   weight = @settings.mean_interval + (size - @gap - 1)
   @table.add(Sample { address, site, weight }, edit @rng)
-  @gap = draw_gap(@settings.mean_interval, edit @rng)
+  @gap = draw_gap(@settings.mean_interval, @log_miss_chance, edit @rng)
 }
 
 // Call this once for each collection, when it's known what survives and before the next allocation.
@@ -121,9 +124,12 @@ pub fn Sampler.profile(self) -> Profile {
   profile
 }
 
+// The logarithm of the chance that a byte isn't chosen.
+fn log_miss_chance_of(mean_interval: Interval) -> F64 { (-1.0 / F64(mean_interval)).log1p() }
+
 // Draws the number of bytes before the next chosen one, which has a geometric distribution.
-fn draw_gap(mean_interval: Interval, edit rng: Rng) -> Count {
+inline fn draw_gap(mean_interval: Interval, log_miss_chance: F64, edit rng: Rng) -> Count {
   if mean_interval == 1 { return 0 }
-  gap = (1.0 - rng.float()).ln() / (-1.0 / F64(mean_interval)).log1p()
+  gap = (1.0 - rng.float()).ln() / log_miss_chance
   gap.floor().to_int(low: 0) else panic("a 53-bit draw gives a gap of under 37 intervals")
 }

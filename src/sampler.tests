@@ -34,7 +34,10 @@ test "the largest interval and allocation don't overflow" (seed: u64) {
 
 test "gaps are geometric" {
   var rng = random.new(4), counts = [0; 4]
-  for _ in 0..64_000 { counts[min(draw_gap(4, edit rng), 3)] += 1 }
+  for _ in 0..64_000 {
+    counts[min(draw_gap(4, log_miss_chance_of(4), edit rng), 3)] += 1
+  }
+
   for gap, expected in [16_000, 12_000, 9000, 27_000] {
     expect (counts[gap] - expected).abs() < 4 * expected.isqrt()
   }
