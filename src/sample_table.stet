@@ -6,8 +6,8 @@
 // always frees a known number of slots.
 
 import random { Rng }
-import sorted
 import ./profile { Cohort, Count, Profile, Site, Tally, age_band }
+import ./sample_sort { sort_for_pairing, sort_heaviest_first }
 
 // Where an object is. The sampler only hands this back to the collector, and never follows it.
 pub type Address = u64
@@ -25,6 +25,8 @@ internal type SampleTable {
   // The first `size` slots are in use.
   internal readonly size: Size = 0,
   internal readonly thinnings: Count = 0,
+  // Scratch space for thinning, which mustn't allocate.
+  sort_keys: List<u64>,
 } where slots.size >= 2
   claim @size <= @slots.size
   claim every method { @slots.size == old @slots.size }
@@ -40,7 +42,10 @@ internal fn SampleTable.new(capacity: TableSize) -> SampleTable {
   claim result.slots.size == capacity and result.size == 0 and result.thinnings == 0
 
   // The system only gives memory to slots of zeros once they're used.
-  SampleTable { slots: List.filled(capacity, Sample { address: 0, site: Site(0), weight: 0 }) }
+  SampleTable {
+    slots: List.filled(capacity, Sample { address: 0, site: Site(0), weight: 0 }),
+    sort_keys: List.filled(capacity, u64(0)),
+  }
 }
 
 internal fn SampleTable.samples(self) -> [Sample] { @slots[..@size] }
@@ -52,10 +57,11 @@ internal fn SampleTable.add(edit self, sample: Sample, edit rng: Rng) {
   claim if old @size < @slots.size { @samples() == (old self).samples() + [sample] }
 
   if @size == @slots.size {
-    @size = thin(edit @slots, edit rng)
+    @size = thin(edit @slots, edit @sort_keys, edit rng)
     @thinnings += 1
   }
 
+  @slots.prefetch(@size + 64)
   @slots[@size] = sample
   @size += 1
 }
@@ -121,40 +127,33 @@ internal spec fn records_deaths(
 }
 
 // Drops a quarter of the samples, moves the others to the front, and returns how many those are.
-fn thin(edit samples: [Sample], edit rng: Rng) -> Size {
+fn thin(edit samples: [Sample], edit keys: [u64], edit rng: Rng) -> Size {
   require samples.size >= 2
   claim result < samples.size
   claim weight_of(samples[..result]) == weight_of(old samples)
 
   pairs = max(1, samples.size / 4)
   heavy = samples.size - 2 * pairs
-  sorted.sort_unstable(edit samples, (a, b) => a.weight > b.weight)
+  sort_heaviest_first(edit samples, edit keys)
   prove weight_of(samples) == weight_of(old samples)
   prove weight_of(samples) == weight_of(samples[..heavy]) + weight_of(samples[heavy..])
-  halve(edit samples[heavy..], edit rng)
+  halve(edit samples[heavy..], edit keys[heavy..], edit rng)
   prove samples[..heavy + pairs] == samples[..heavy] + samples[heavy..][..pairs]
   heavy + pairs
 }
 
 // Leaves the weight of all the samples in their first half.
-fn halve(edit samples: [Sample], edit rng: Rng) {
+fn halve(edit samples: [Sample], edit keys: [u64], edit rng: Rng) {
   require samples.size % 2 == 0
   claim weight_of(samples[..samples.size / 2]) == weight_of(old samples)
 
   // Any pairing would be unbiased. With this one, little weight moves between sites or ages.
-  sorted.sort_unstable(edit samples, is_paired_before)
+  sort_for_pairing(edit samples, edit keys)
   for pair in 0..samples.size / 2 {
     invariant weight_of(samples[..pair]) + weight_of(samples[2 * pair..]) == weight_of(old samples)
 
     samples[pair] = draw_one(samples[2 * pair], samples[2 * pair + 1], edit rng)
   }
-}
-
-// This has no branches, since a sort would mispredict them.
-inline fn is_paired_before(a: Sample, b: Sample) -> Bool {
-  claim result == ((a.site, a.age, a.weight) < (b.site, b.age, b.weight))
-
-  (a.site < b.site) | ((a.site == b.site) & (a.age - Int(a.weight < b.weight) < b.age))
 }
 
 fn draw_one(a: Sample, b: Sample, edit rng: Rng) -> Sample {

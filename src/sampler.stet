@@ -20,7 +20,7 @@ pub type Interval = Size where it >= 1
 pub data Settings {
   // The mean number of allocated bytes between samples. With 1, every allocation is sampled.
   mean_interval: Interval = 256 * 1024,
-  // The most objects to follow at once. Each takes 32 bytes.
+  // The most objects to follow at once. Each takes 32 bytes, and 8 more if the table is thinned.
   table_size: TableSize = 2048,
 }
 
