@@ -79,13 +79,23 @@ pub fn Profile.decode(input: [u8]) -> Profile fails DecodeError {
 
 simd fn decode_quickly(input: [u8]) -> Profile? {
   var reader = try QuickReader.of(input), cohorts = Map<Cohort, Tally>()
-  rows = reader.rows_left
-  cohorts.reserve(rows)
-  is_whole = reader.read_rows((cohort, tally) => { cohorts.put(cohort, tally) })
+  cohorts.reserve(reader.rows_left)
 
-  // If a cohort is listed twice, its tallies have to be added.
-  if not is_whole or cohorts.size != rows { return none }
-  Profile { sessions: reader.sessions, allocated_bytes: reader.allocated_bytes, cohorts }
+  // If a cohort is listed twice, the general decoder has to add its tallies.
+  var allocated_bytes: Count = 0, has_every_row = true
+  is_whole = reader.read_rows((cohort, tally) => {
+    invariant if has_every_row { allocated_bytes == bytes_in(cohorts.values()) }
+
+    total = allocated_bytes.checked_add(tally.live_bytes + tally.dead_bytes)
+    if cohorts.put(cohort, tally) is none and total is some(sum) {
+      allocated_bytes = sum
+    } else {
+      has_every_row = false
+    }
+  })
+
+  if not is_whole or not has_every_row { return none }
+  Profile { sessions: reader.sessions, allocated_bytes, cohorts }
 }
 
 fn decode_any_layout(input: [u8]) -> Profile fails DecodeError {
