@@ -13,6 +13,8 @@ internal const null: Pointer = 0
 
 internal const word_bytes = 8
 
+const most_words_cleared = 64 * 1024
+
 // How many of each kind of 8-byte field an object has.
 pub data Shape { references: u32 = 0, data_words: u32 = 0 }
 
@@ -112,7 +114,10 @@ simd fn Objects.close_gaps(edit self, first_gap: Pointer, live: LiveMap) {
 
   @starts.truncate(kept + 1)
   @links[top.link..old_top.link].fill(null)
-  @words.truncate(top.word)
+
+  // Much freed memory is better cleared as it's needed, since that brings it into the cache.
+  @words.truncate(top.word + most_words_cleared)
+  @words[top.word..min(old_top.word, @words.size)].fill(0)
 }
 
 // Moves `count` items down, over garbage. Copying a fixed number is faster where it does no harm.

@@ -57,3 +57,21 @@ test "a sampled object dies as soon as it's unreachable" {
   oldest = sampler_of(heap).profile().tally(Cohort { site: Site(9), age_band: 7 })
   expect oldest == Tally { dead_bytes: 32, dead_samples: 1 }
 }
+
+// Thousands of objects are live here, so nurseries fill by themselves, and gaps are left in place.
+test "a large heap agrees with the model, and its profile is a census" {
+  set_time_limit(120s)
+  var run = Lockstep.new(1 << 20, Sampler.new(1, Settings { mean_interval: 1, table_size: 10_000 }))
+  for seed in 0..12 {
+    for _ in 0..150 {
+      run.take_step(Step { action: :allocate(2, 30), root: 0, field: 0 })
+    }
+
+    for step in long_run(u8(seed)) {
+      if step.action is not :collect or step.root < 8 { run.take_step(step) }
+    }
+
+    run.expect_same_heaps()
+    expect sampler_of(run.heap).profile().cohorts == census(run.model)
+  }
+}
