@@ -11,7 +11,7 @@ It comes with a simulated compacting heap, and its two hooks fit other collector
 Add the package to your project with `stet add PATH_TO_THIS_FOLDER studio/survivors`.
 
 ```stet
-import studio/survivors { Heap, Profile, Sampler, Shape, Site }
+import studio/survivors { Fleet, Heap, Sampler, Shape, Site }
 
 fn main() {
   // On each phone. Every session needs a seed of its own.
@@ -29,8 +29,8 @@ fn main() {
   upload = sampler.profile().encode()
 
   // At the studio, for each upload.
-  var fleet = Profile.new()
-  fleet.merge(Profile.decode(upload))
+  var fleet = Fleet.new()
+  fleet.merge_upload(upload)
 
   // Site 2 has about 50 MB live, and site 3 about 200 MB of churn.
   for totals in fleet.rank(:live) {
@@ -48,7 +48,7 @@ The demo finds a leak in a pretend game on 100 phones, and sets its estimates be
 ## The sampler
 | Call | What it does |
 |-|-|
-| `Sampler.new(seed, settings)` | `Settings` has a `mean_interval` between samples (256 KiB by default), and a `table_size` (2,048 samples, of 32 bytes each). |
+| `Sampler.new(seed, settings)` | `Settings` has a `mean_interval` between samples (256 KiB by default), and a `table_size` (2,048 samples, of 32 bytes each and 8 more for thinning). |
 | `on_allocation(address, size, site)` | Your collector calls this for each new object. A `Site` is any 64-bit number that means the same on every device. |
 | `on_collection(forward)` | Your collector calls this once per collection. `forward(address)` returns an object's new address, or none if it died. |
 | `profile()` | Returns what's live now, and all that has died so far. Merge only one from each session, or its bytes are counted twice. |
@@ -65,7 +65,7 @@ Besides the table, a sampler keeps one tally for each site and band of ages wher
 |-|-|
 | `merge(other)` | Adds another profile, whatever its settings were. It fails with `TooLarge` past 2^63 - 1 bytes or sessions. |
 | `rank(measure)` | Lists the sites, largest first, by `:live`, `:survived` or `:churn`. Each has an `estimate(measure)`, and its tallies `by_age`. |
-| `encode()`, `Profile.decode(bytes)` | Write and read a profile, at about 12 bytes for each site and band. There's no checksum or signature, so trust the channel that brings it. |
+| `encode()`, `Profile.decode(bytes)` | Write and read a profile, at about 12 bytes for each site and band, or 17 if sites are 64-bit hashes. There's no checksum or signature, so trust the channel that brings it. |
 | `sessions`, `allocated_bytes`, `cohorts` | Give the raw totals. Divide by `sessions` for the mean on one device. |
 
 `:live` includes garbage that no collection has found yet. `:survived` is the live bytes that have
@@ -75,23 +75,45 @@ collections survived, in eight bands: 0, 1, 2-3, 4-7, 8-15, 16-31, 32-63, and 64
 Each estimate says how many samples it rests on. For small objects, 100 samples give an error of
 roughly 10%, and 10,000 roughly 1%.
 
+## Merging a fleet's uploads
+A `Fleet` gives the same totals as decoding each upload and merging it into a `Profile`, about four
+times as fast.
+
+| Call | What it does |
+|-|-|
+| `merge_upload(bytes)` | Adds an encoded profile. It refuses just what `decode` and `merge` would, and then changes nothing. |
+| `merge(profile)`, `rank(measure)`, `sessions`, `allocated_bytes` | Work as a `Profile`'s do. |
+| `profile()` | Returns the totals, to encode or to merge with another fleet's. It leaves out any cohort that has no bytes. |
+
 ## The simulated heap
 `Heap.new(capacity_bytes, sampler)` makes a mark-compact heap, whose sampler is optional. It
 collects when an allocation doesn't fit, or on `collect()`. `allocate(shape, site)` returns a
 `Root`, which keeps the object alive until `release`, or fails with `HeapFull`. `link`, `unlink` and
 `follow` work on an object's references, and `data` gives its other words.
 
+`used_bytes`, the collections and the objects' ages are those of a heap that's compacted in full at
+every collection. The real memory is managed for speed: young garbage is reused early, and old
+objects only slide together once their gaps are worth closing. So the capacity isn't a limit on real
+memory. A heap that's half live takes about its capacity, but one that's full of tiny objects can
+take twice that or more, since a header really takes 16 bytes. Memory is kept until the heap is
+dropped.
+
 ## Speed
     stet build bench/main.stet -o tmp/bench && tmp/bench
 
-These are from one core of an x86-64 machine, with the default settings. No phone has been timed.
+It takes about five minutes, or you can name the parts to run. They play a game with 5,000 call
+sites, where nine objects in ten die young. A session has 200 million allocations and about 330
+collections, and encodes a profile after every tenth. These times include the game's own work, and
+are from one core of a shared x86-64 server. No phone has been timed.
 
-| Job | Time |
-|-|-|
-| The allocation hook, over a billion allocations, including thinning | 0.8 ns each |
-| The collection hook, with a nearly full table and a trivial `forward` | 1.5 µs |
-| 100 million allocations in a 512 MiB heap, with or without a sampler | About 25 ns each |
-| Decoding and merging a million profiles of 300 sites and 7 KB | 20 s |
+| Job | Through the hooks alone | In a 256 MiB heap |
+|-|-|-|
+| A session at the default settings (`hooks`, `heap`) | 0.25 s | 13 s |
+| A session that samples every 4 KiB (`thinned_hooks`, `thinned_heap`) | 1.8 s | 15 s |
+| An exact count of 5 million allocations (`exact_hooks`, `exact_heap`) | 0.15 s | 0.42 s |
+
+Merging 100,000 of those sessions' 178 KB uploads, and ranking after every thousand, takes 12 s with
+a `Fleet` (`studio_fleet`), or 50 s with `Profile.decode` and `merge` (`studio`).
 
 ## What's proved
 These hold for calls that return. Claims about `on_collection` are proved for the `forward`
@@ -105,9 +127,9 @@ functions that this package passes to it.
   dead. A profile puts each sample's bytes under its cohort. That a cohort has the right site and
   band, and that the heap tells the hooks the truth, are only tested, against a full census.
 - Neither thinning nor a collection changes the total of estimated bytes, live plus dead.
-- Merging gives the plain sums, in any order. It fails only if they don't fit, and then changes
-  nothing.
-- Neither `decode` nor `merge` can panic, whatever it's given.
+- Merging into a `Profile` gives the plain sums, in any order. It fails only if they don't fit, and
+  then changes nothing.
+- Neither `Profile.decode` nor `Profile.merge` can panic, whatever it's given.
 
 ## What's only tested
 - The heap keeps what's reachable, with its contents, and frees the rest. It's compared with a plain
@@ -115,6 +137,8 @@ functions that this package passes to it.
 - Sampling and thinning are unbiased. These are statistical tests, with fixed seeds.
 - Sites are ranked in the right order, a profile reads back as written, and a malformed one is
   refused.
+- A `Fleet` merges, ranks and refuses as a `Profile` does, and no upload makes it panic.
+- The fast ways of decoding, encoding, ranking and sorting samples agree with their plain versions.
 
 ## What's checked at run time
 It's a panic to name a field that an object doesn't have, to give a heap a sampler that's already

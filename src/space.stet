@@ -16,6 +16,8 @@ import ./tracer { Tracer }
 const smallest_nursery = 256
 const largest_nursery = 64 * 1024
 
+const nurseries_skipped_at_once = 7
+
 // All its sizes are in words.
 internal type Space {
   capacity: Size,
@@ -111,7 +113,7 @@ fn Space.empty_nursery(edit self) {
   young = @objects.count() - first
   @promote_reachable()
   survivors = @objects.count() - first
-  if 4 * survivors > 3 * young { @nurseries_to_skip = 7 }
+  if 4 * survivors > 3 * young { @nurseries_to_skip = nurseries_skipped_at_once }
 }
 
 // Promotes the young objects that a root or an old object leads to, and frees the others.
