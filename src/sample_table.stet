@@ -29,7 +29,14 @@ internal type SampleTable {
   sort_keys: List<u64>,
 } where slots.size >= 2
   claim @size <= @slots.size
+  // This isn't a range on the field, because the unused slots have to be all zeros.
+  claim all_have_weight(@slots[..@size])
   claim every method { @slots.size == old @slots.size }
+
+// Whether each sample stands for at least one byte.
+internal spec fn all_have_weight(samples: [Sample]) -> Bool {
+  every sample in samples { sample.weight >= 1 }
+}
 
 internal spec fn weight_of(samples: [Sample]) -> Int { samples.sum(sample => sample.weight) }
 
@@ -52,6 +59,7 @@ internal fn SampleTable.samples(self) -> [Sample] { @slots[..@size] }
 
 // Adds a sample, after thinning the table if it's full.
 internal fn SampleTable.add(edit self, sample: Sample, edit rng: Rng) {
+  proved require sample.weight >= 1
   claim weight_of(@samples()) == weight_of((old self).samples()) + sample.weight
   claim @thinnings == old @thinnings + Int(old @size == @slots.size)
   claim if old @size < @slots.size { @samples() == (old self).samples() + [sample] }
@@ -77,7 +85,7 @@ internal fn SampleTable.sweep(edit self, edit deaths: Profile, forward: fn(Addre
 
   var kept = 0
   for at in 0..@size {
-    invariant kept <= at
+    invariant kept <= at and all_have_weight(@slots[..@size])
     invariant every later in at..@size { @slots[later] == before[later] }
     invariant are_survivors(@slots[..kept], before[..at], forward)
     invariant records_deaths(deaths, old deaths, before[..at], forward)
@@ -129,7 +137,8 @@ internal spec fn records_deaths(
 // Drops a quarter of the samples, moves the others to the front, and returns how many those are.
 fn thin(edit samples: [Sample], edit keys: [u64], edit rng: Rng) -> Size {
   require samples.size >= 2
-  claim result < samples.size
+  proved require all_have_weight(samples)
+  claim result < samples.size and all_have_weight(samples)
   claim weight_of(samples[..result]) == weight_of(old samples)
 
   pairs = max(1, samples.size / 4)
@@ -145,6 +154,8 @@ fn thin(edit samples: [Sample], edit keys: [u64], edit rng: Rng) -> Size {
 // Leaves the weight of all the samples in their first half.
 fn halve(edit samples: [Sample], edit keys: [u64], edit rng: Rng) {
   require samples.size % 2 == 0
+  proved require all_have_weight(samples)
+  claim all_have_weight(samples)
   claim weight_of(samples[..samples.size / 2]) == weight_of(old samples)
 
   // Any pairing would be unbiased. With this one, little weight moves between sites or ages.
