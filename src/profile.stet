@@ -18,7 +18,24 @@ pub type Count = Int where it >= 0
 pub const age_band_count = 8
 pub type AgeBand = Int where 0 <= it < age_band_count
 
-pub fn age_band(age: Count) -> AgeBand { min(Int(u64(age).bit_width()), age_band_count - 1) }
+pub spec fn band_of(age: Int) -> Int {
+  match age {
+    0 => 0
+    1 => 1
+    2..=3 => 2
+    4..=7 => 3
+    8..=15 => 4
+    16..=31 => 5
+    32..=63 => 6
+    else => 7
+  }
+}
+
+pub fn age_band(age: Count) -> AgeBand {
+  claim result == band_of(age)
+
+  min(Int(u64(age).bit_width()), age_band_count - 1)
+}
 
 // The objects from one site that are now, or were at their deaths, in one band of ages.
 pub data Cohort { site: Site, age_band: AgeBand }

@@ -6,7 +6,7 @@
 // always frees a known number of slots.
 
 import random { Rng }
-import ./profile { Cohort, Count, Profile, Site, Tally, age_band }
+import ./profile { Cohort, Count, Profile, Site, Tally, age_band, band_of }
 import ./sample_sort { sort_for_pairing, sort_heaviest_first }
 
 // Where an object is. The sampler only hands this back to the collector, and never follows it.
@@ -18,7 +18,15 @@ pub type TableSize = Size where it >= 2
 // The weight is how many allocated bytes this sample stands for.
 internal data Sample { address: Address, site: Site, weight: Count, age: Count = 0 }
 
-internal fn Sample.cohort(self) -> Cohort { Cohort { site: @site, age_band: age_band(@age) } }
+internal spec fn Sample.is_in(self, cohort: Cohort) -> Bool {
+  @site == cohort.site and band_of(@age) == cohort.age_band
+}
+
+internal fn Sample.cohort(self) -> Cohort {
+  claim @is_in(result)
+
+  Cohort { site: @site, age_band: age_band(@age) }
+}
 
 internal type SampleTable {
   internal readonly slots: List<Sample>,
@@ -42,7 +50,11 @@ internal spec fn weight_of(samples: [Sample]) -> Int { samples.sum(sample => sam
 
 // The weight of the samples that are in one cohort.
 internal spec fn weight_in(samples: [Sample], cohort: Cohort) -> Int {
-  samples.sum(sample => if sample.cohort() == cohort { sample.weight } else { 0 })
+  samples.sum(sample => if sample.is_in(cohort) { sample.weight } else { 0 })
+}
+
+internal spec fn count_in(samples: [Sample], cohort: Cohort) -> Int {
+  samples.count(sample => sample.is_in(cohort))
 }
 
 internal fn SampleTable.new(capacity: TableSize) -> SampleTable {
@@ -82,6 +94,7 @@ internal fn SampleTable.sweep(edit self, edit deaths: Profile, forward: fn(Addre
   claim weight_of(@samples()) + deaths.allocated_bytes == total
   claim are_survivors(@samples(), before, forward)
   claim records_deaths(deaths, old deaths, before, forward)
+  claim deaths.sessions == old deaths.sessions and @thinnings == old @thinnings
 
   var kept = 0
   for at in 0..@size {
@@ -120,7 +133,7 @@ internal spec fn are_survivors(
   }
 }
 
-// Whether each cohort's dead bytes grew by the weight of its samples whose objects died.
+// Whether each cohort's deaths grew by just those of its samples whose objects died.
 internal spec fn records_deaths(
   after: Profile,
   before: Profile,
@@ -130,6 +143,8 @@ internal spec fn records_deaths(
   dead = samples.filter(sample => forward(sample.address) is none)
   every cohort: Cohort {
     after.tally(cohort).dead_bytes == before.tally(cohort).dead_bytes + weight_in(dead, cohort)
+      and after.tally(cohort).dead_samples
+        == before.tally(cohort).dead_samples + count_in(dead, cohort)
       and after.tally(cohort).live_bytes == before.tally(cohort).live_bytes
   }
 }

@@ -8,7 +8,8 @@
 import random { Rng }
 import ./profile { Cohort, Count, Profile, Site, Tally }
 import ./sample_table {
-  Address, Sample, SampleTable, TableSize, are_survivors, records_deaths, weight_in, weight_of,
+  Address, Sample, SampleTable, TableSize, are_survivors, count_in, records_deaths, weight_in,
+  weight_of,
 }
 
 // A game may seed its own generator with the sampler's seed. If they then drew the same numbers,
@@ -35,6 +36,7 @@ pub type Sampler {
 }
   claim @table.slots.size == @settings.table_size
   claim if @settings.mean_interval == 1 { @gap == 0 }
+  claim @deaths.sessions == 1
   claim every cohort: Cohort { @deaths.tally(cohort).live_bytes == 0 }
 
 // Give each session a seed of its own, so that their errors cancel when profiles are merged.
@@ -99,7 +101,7 @@ fn Sampler.take_sample(edit self, address: Address, size: Size, site: Site) {
 // `forward` is given a followed object's old address, and returns its new one, or none if it died.
 // For an object that stayed where it was, or wasn't examined, it returns the same address.
 pub fn Sampler.on_collection(edit self, forward: fn(Address) -> Address?) {
-  claim @settings == old @settings
+  claim @settings == old @settings and @thinnings() == (old self).thinnings()
   claim @estimated_bytes() == (old self).estimated_bytes()
   claim are_survivors(@table.samples(), (old self).table.samples(), forward)
   claim records_deaths(@deaths, old @deaths, (old self).table.samples(), forward)
@@ -110,10 +112,12 @@ pub fn Sampler.on_collection(edit self, forward: fn(Address) -> Address?) {
 // Returns what's live now, and all that has died since the sampler was made. A later profile
 // includes the same deaths, so merge only one from each session.
 pub fn Sampler.profile(self) -> Profile {
-  claim result.allocated_bytes == @estimated_bytes()
+  claim result.sessions == 1 and result.allocated_bytes == @estimated_bytes()
   claim every cohort: Cohort {
     result.tally(cohort).live_bytes == weight_in(@table.samples(), cohort)
+      and result.tally(cohort).live_samples == count_in(@table.samples(), cohort)
       and result.tally(cohort).dead_bytes == @deaths.tally(cohort).dead_bytes
+      and result.tally(cohort).dead_samples == @deaths.tally(cohort).dead_samples
   }
 
   var profile = @deaths
