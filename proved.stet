@@ -1,4 +1,5 @@
 // Laws about several calls. This file is only here for its proofs.
+import ./src/census
 import ./src/heap { Heap }
 import ./src/objects { Shape }
 import ./src/profile { Cohort, Profile, Site }

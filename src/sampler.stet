@@ -31,8 +31,8 @@ pub type Sampler {
   gap: Count,
   log_miss_chance: F64,
   rng: Rng,
-  table: SampleTable,
-  deaths: Profile,
+  internal readonly table: SampleTable,
+  internal readonly deaths: Profile,
 }
   claim @table.slots.size == @settings.table_size
   claim if @settings.mean_interval == 1 { @gap == 0 }
@@ -42,6 +42,7 @@ pub type Sampler {
 // Give each session a seed of its own, so that their errors cancel when profiles are merged.
 pub fn Sampler.new(seed: u64, settings: Settings = Settings {}) -> Sampler {
   claim result.settings == settings and result.estimated_bytes() == 0
+  claim result.sample_count() == 0 and result.thinnings() == 0
 
   var rng = random.stream(seed, private_stream)
   log_miss_chance = log_miss_chance_of(settings.mean_interval)
@@ -78,6 +79,10 @@ pub inline fn Sampler.on_allocation(edit self, address: Address, size: Size, sit
   claim if @settings.mean_interval == 1 {
     @estimated_bytes() == (old self).estimated_bytes() + size
   }
+
+  // The table is only thinned when it's full, and an object of no bytes is never sampled.
+  claim @thinnings() == (old self).thinnings() or (old self).sample_count() == @settings.table_size
+  claim if size == 0 { identical(self, old self) }
 
   // With an interval of 1 and no thinning, each object gets a sample that weighs just its size.
   claim if @settings.mean_interval == 1 and size > 0 and @thinnings() == (old self).thinnings() {

@@ -20,6 +20,30 @@ test "an object is followed through its moves, and its death is recorded at its 
   expect sampler.profile().cohorts.size == 1 and sampler.profile().sessions == 1
 }
 
+// The proofs only cover a `forward` that changes nothing, and a copying collector's does.
+test "forward is asked once about each sample, and each answer goes to that sample" (
+  survives: List<Bool>,
+) {
+  var sampler = Sampler.new(1, Settings { mean_interval: 1, table_size: survives.size + 2 })
+  for at in 0..survives.size { sampler.on_allocation(u64(at), 1 + at, Site(u64(at))) }
+
+  var asked = List<Int>()
+  sampler.on_collection(address => {
+    asked.push(Int(address))
+    if survives[Int(address)] { u64(1000 + asked.size) } else { none }
+  })
+
+  expect asked.sorted() == List.filled_by(survives.size, at => at)
+  for sample in sampler.table.samples() {
+    expect asked[Int(sample.address) - 1001] == Int(u64(sample.site))
+  }
+
+  for at, is_alive in survives {
+    expect sampler.tally(u64(at), 1).live_bytes == if is_alive { 1 + at } else { 0 }
+    expect sampler.tally(u64(at), 0).dead_bytes == if is_alive { 0 } else { 1 + at }
+  }
+}
+
 test "an allocation of no bytes is never sampled" {
   var sampler = Sampler.new(1, Settings { mean_interval: 1 })
   sampler.on_allocation(0, 0, Site(1))
