@@ -8,7 +8,9 @@ many devices merge into one, which ranks call sites by live bytes or by churn.
 It comes with a simulated compacting heap, and its two hooks fit other collectors too.
 
 ## Getting started
-Add the package to your project with `stet add PATH_TO_THIS_FOLDER studio/survivors`.
+Add the package to your project with `stet add PATH_TO_THIS_FOLDER studio/survivors`. If you use
+the simulated heap, put `may use Random` under its entry in package.stet, since each heap
+draws an id to know its roots by. The sampler, profiles and `Fleet` need no grant.
 
 ```stet
 import studio/survivors { Fleet, Heap, Sampler, Shape, Site }
@@ -89,7 +91,8 @@ times as fast.
 `Heap.new(capacity_bytes, sampler)` makes a mark-compact heap, whose sampler is optional. It
 collects when an allocation doesn't fit, or on `collect()`. `allocate(shape, site)` returns a
 `Root`, which keeps the object alive until `release`, or fails with `HeapFull`. `link`, `unlink` and
-`follow` work on an object's references, and `data` gives its other words.
+`follow` work on an object's references, and `data` gives its other words. A root only works
+in the heap that `owns` it, and neither can be copied.
 
 `used_bytes`, the collections and the objects' ages are those of a heap that's compacted in full at
 every collection. The real memory is managed for speed: young garbage is reused early, and old
@@ -142,5 +145,5 @@ functions that this package passes to it.
 
 ## What's checked at run time
 It's a panic to name a field that an object doesn't have, to give a heap a sampler that's already
-following objects, or for one session's estimate to pass 2^63 - 1 bytes. Nothing checks that a
-`Root` is used with the heap that it came from.
+following objects, to give a `Root` to a heap that it didn't come from, or for one session's estimate
+to pass 2^63 - 1 bytes.

@@ -1,4 +1,6 @@
+import sim
 import survivors { Heap, HeapFull, Shape, Site }
+import tasks
 import ./lockstep { Lockstep, Step, long_run }
 
 const site = Site(1)
@@ -28,6 +30,33 @@ test "an object may fill the heap exactly, and one that can't fit is refused" {
   largest = Shape { references: u32.max_value(), data_words: u32.max_value() }
   expect heap.allocate(largest, site) fails HeapFull { .. }
   expect heap.allocate(Shape {}, site) succeeds
+}
+
+type RootUse = release | link_from | link_to | unlink | follow | read_data
+
+// The two heaps are alike, so each root's slot is in use in both.
+fn use_root(root_use: RootUse, is_foreign: Bool) {
+  var first = Heap.new(1024), second = Heap.new(1024)
+  foreign = first.allocate(Shape { references: 1, data_words: 1 }, site)
+  own = second.allocate(Shape { references: 1, data_words: 1 }, site)
+  expect second.owns(own) and not second.owns(foreign)
+  second.link(own, 0, own)
+  root = if is_foreign { foreign } else { second.follow(own, 0) else panic("it was just linked") }
+  match root_use {
+    :release => second.release(root)
+    :link_from => second.link(root, 0, own)
+    :link_to => second.link(own, 0, root)
+    :unlink => second.unlink(root, 0)
+    :follow => _ = second.follow(root, 0)
+    :read_data => _ = second.data(root)[0]
+  }
+}
+
+test "a root is refused by any heap but its own" {
+  root_use = each(RootUse.all)
+  use_root(root_use, is_foreign: false)
+  sim.allow_panics(1)
+  expect tasks.isolated(() => use_root(root_use, is_foreign: true)) fails tasks.StopReport { .. }
 }
 
 test "a long chain is collected without running out of stack" {
