@@ -1,6 +1,6 @@
 // Laws about several calls. This file is only here for its proofs.
 import ./src/census
-import ./src/heap { Heap }
+import ./src/heap { Heap, Root }
 import ./src/objects { Shape }
 import ./src/profile { Cohort, Profile, Site }
 
@@ -55,15 +55,16 @@ pub fn collect_both(edit a: Heap, edit b: Heap) {
   b.collect()
 }
 
-// Returns whether the two heaps agreed on whether the object fits.
-pub fn allocate_in_both(edit a: Heap, edit b: Heap, shape: Shape, site: Site) -> Bool {
+// Both heaps refuse the object, or both return the same root.
+pub fn allocate_in_both(edit a: Heap, edit b: Heap, shape: Shape, site: Site) -> (Root?, Root?) {
   proved require a.differs_only_in_sampler(b)
-  claim result and a.differs_only_in_sampler(b)
+  claim a.differs_only_in_sampler(b)
+  claim (result.0 is none) == (result.1 is none)
+  claim if result is (some(in_a), some(in_b)) { in_a.differs_only_in_heap(in_b) }
 
-  try_allocate(edit a, shape, site) == try_allocate(edit b, shape, site)
+  (try_allocate(edit a, shape, site), try_allocate(edit b, shape, site))
 }
 
-fn try_allocate(edit heap: Heap, shape: Shape, site: Site) -> Bool {
-  _ = heap.allocate(shape, site) catch _ { return false }
-  true
+fn try_allocate(edit heap: Heap, shape: Shape, site: Site) -> Root? {
+  heap.allocate(shape, site) catch _ { return none }
 }

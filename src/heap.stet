@@ -117,3 +117,5 @@ pub inline fn Heap.data(self, root: Root) -> edit [u64] {
 pub spec fn Heap.differs_only_in_sampler(self, other: Heap) -> Bool {
   identical(self, Heap { ..other, id: @id, sampler: @sampler })
 }
+
+pub spec fn Root.differs_only_in_heap(self, other: Root) -> Bool { @slot == other.slot }
