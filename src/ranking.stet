@@ -18,7 +18,25 @@ internal fn SiteTotals.blank(site: Site) -> SiteTotals {
 // `bytes / sqrt(samples)`.
 pub data Estimate { bytes: Count, samples: Count }
 
+pub spec fn SiteTotals.bytes_by(self, measure: Measure) -> Int {
+  match measure {
+    :live => @by_age.sum(tally => tally.live_bytes)
+    :survived => @by_age.sum(tally => tally.live_bytes) - @by_age[0].live_bytes
+    :churn => @by_age.sum(tally => tally.dead_bytes)
+  }
+}
+
+pub spec fn SiteTotals.samples_by(self, measure: Measure) -> Int {
+  match measure {
+    :live => @by_age.sum(tally => tally.live_samples)
+    :survived => @by_age.sum(tally => tally.live_samples) - @by_age[0].live_samples
+    :churn => @by_age.sum(tally => tally.dead_samples)
+  }
+}
+
 pub fn SiteTotals.estimate(self, measure: Measure) -> Estimate {
+  claim result.bytes == @bytes_by(measure) and result.samples == @samples_by(measure)
+
   match measure {
     :live => live_in(@by_age)
     :survived => live_in(@by_age[1..])
@@ -40,28 +58,109 @@ fn dead_in(tallies: [Tally]) -> Estimate {
   }
 }
 
+// Whether the sites with the most bytes come first, and the lower of any two that tie.
+pub spec fn is_ranked(sites: [SiteTotals], measure: Measure) -> Bool {
+  every j in 0..sites.size {
+    every i in 0..j {
+      sites[i].bytes_by(measure) > sites[j].bytes_by(measure)
+        or (sites[i].bytes_by(measure) == sites[j].bytes_by(measure)
+          and sites[i].site <= sites[j].site)
+    }
+  }
+}
+
+// Whether a list has each of a profile's sites once, with its tallies, and no others.
+pub spec fn Profile.is_listed_by(self, sites: [SiteTotals]) -> Bool {
+  sites.all_distinct(totals => totals.site)
+    and (every cohort, _ in @cohorts {
+      any totals in sites { totals.site == cohort.site }
+    })
+    and every totals in sites { @has_totals(totals) }
+}
+
+pub spec fn Profile.has_totals(self, totals: SiteTotals) -> Bool {
+  (any age_band in 0..age_band_count { @cohorts.has(Cohort { site: totals.site, age_band }) })
+    and every age_band in 0..age_band_count {
+      totals.by_age[age_band] == @tally(Cohort { site: totals.site, age_band })
+    }
+}
+
 // Lists every site in the profile, with the most bytes first. A tie goes to the lower site, so the
 // order in which profiles were merged doesn't show.
 pub fn Profile.rank(self, measure: Measure) -> List<SiteTotals> {
+  claim is_ranked(result, measure) and @is_listed_by(result)
+
+  sites = @by_site()
+  ranked = rank_sites(sites, measure)
+  proof permutation_distinct(ranked, sites, totals => totals.site)
+  proof permutation_has_same_items(ranked, sites)
+  ranked
+}
+
+fn Profile.by_site(self) -> List<SiteTotals> {
+  claim @is_listed_by(result)
+
   var positions = Map<Site, Size>(), sites = List<SiteTotals>()
   for cohort, tally in @cohorts {
+    invariant is_index_of(positions, sites)
+    invariant every done, _ in @cohorts { _rest.has(done) or positions.has(done.site) }
+    invariant every totals in sites {
+      any age_band in 0..age_band_count { @cohorts.has(Cohort { site: totals.site, age_band }) }
+    }
+
+    invariant every totals in sites {
+      every age_band in 0..age_band_count {
+        each = Cohort { site: totals.site, age_band }
+        totals.by_age[age_band] == if _rest.has(each) { Tally {} } else { @tally(each) }
+      }
+    }
+
     position = positions.get_or_insert(cohort.site, sites.size)
     if position == sites.size { sites.push(SiteTotals.blank(cohort.site)) }
     sites[position].by_age[cohort.age_band] = tally
   }
 
-  rank_sites(sites, measure)
+  sites
+}
+
+// Whether a map gives the position of each site in a list, and has no others.
+internal spec fn is_index_of(positions: Map<Site, Size>, sites: [SiteTotals]) -> Bool {
+  (every at, totals in sites { positions.get(totals.site) == at })
+    and every site, at in positions { at < sites.size and sites[at].site == site }
 }
 
 data RankKey { bytes: Count, site: Site, position: Size }
 
+spec fn is_key_in(key: RankKey, sites: [SiteTotals], measure: Measure) -> Bool {
+  key.position < sites.size
+    and key.site == sites[key.position].site
+    and key.bytes == sites[key.position].bytes_by(measure)
+}
+
 // A site's totals are large, so this sorts small keys, and copies each site only once.
 internal fn rank_sites(sites: [SiteTotals], measure: Measure) -> List<SiteTotals> {
+  claim is_permutation(result, sites) and is_ranked(result, measure)
+
   var keys = List.filled_by(sites.size, position => {
     RankKey { bytes: sites[position].estimate(measure).bytes, site: sites[position].site, position }
   })
 
+  spec unsorted = keys
+  prove every key in keys { is_key_in(key, sites, measure) }
+  prove unsorted.map(key => sites.get(key.position) else sites[0]) == sites
   keys.sort_by(key => key.site)
   keys.sort_by_int(key => -key.bytes)
-  keys.map(key => sites[key.position])
+  prove every key in keys { is_key_in(key, sites, measure) }
+  prove every j in 0..keys.size {
+    every i in 0..j {
+      keys[i].bytes > keys[j].bytes
+        or (keys[i].bytes == keys[j].bytes and keys[i].site <= keys[j].site)
+    }
+  }
+
+  prove is_permutation(keys, unsorted)
+  proof permutation_map(keys, unsorted, key => sites.get(key.position) else sites[0])
+  ranked = keys.map(key => sites[key.position])
+  prove ranked == keys.map(key => sites.get(key.position) else sites[0])
+  ranked
 }
