@@ -30,31 +30,108 @@ pub fn Profile.encode(self) -> List<u8> {
   bytes.encode(EncodedProfile { sessions: @sessions, rows: sorted_rows(@cohorts) })
 }
 
+spec fn rows_of(cohorts: Map<Cohort, Tally>) -> [EncodedRow] {
+  cohorts.entry_list().map(entry => EncodedRow.new(entry.key, entry.value))
+}
+
 // Hashed sites are spread evenly, so dealing the rows into buckets by their sites' highest bits
 // leaves only a few to sort in each.
 fn sorted_rows(cohorts: Map<Cohort, Tally>) -> List<EncodedRow> {
+  claim is_permutation(result, rows_of(cohorts))
+
   var site_bits: u64 = 0
   for cohort, _ in cohorts { site_bits |= u64(cohort.site) }
   shift = max(site_bits.bit_width() - u64(cohorts.size).bit_width(), 0)
 
-  var ends = List.filled(Int(site_bits >> shift) + 1, 0), total = 0
-  for cohort, _ in cohorts { ends[Int(u64(cohort.site) >> shift)] += 1 }
-  for edit end in ends { total += replace(edit end, total) }
-
-  blank = EncodedRow.new(Cohort { site: Site(0), age_band: 0 }, Tally {})
-  var rows = List.filled(cohorts.size, blank)
-  for cohort, tally in cohorts {
-    edit end = ends[Int(u64(cohort.site) >> shift)]
-    rows[end] = EncodedRow.new(cohort, tally)
-    end += 1
-  }
-
-  var start = 0
+  var ends = bucket_starts(cohorts, shift, Int(site_bits >> shift) + 1)
+  var rows = deal_rows(cohorts, shift, edit ends), start = 0
   for end in ends {
+    invariant is_permutation(rows, rows_of(cohorts))
+
     if end - start > 1 { rows[start..end].sort_by(row => (row.site, row.age_band)) }
     start = end
   }
 
+  rows
+}
+
+type Shift = Int where 0 <= it < 64
+
+fn bucket_of(site: Site, shift: Shift) -> u64 { u64(site) >> shift }
+
+// Returns where each bucket's rows begin.
+fn bucket_starts(cohorts: Map<Cohort, Tally>, shift: Shift, buckets: Size) -> List<Int> {
+  spec all = rows_of(cohorts)
+
+  claim every bucket, start in result { start == rows_before_bucket(all, shift, bucket) }
+
+  var starts = List.filled(buckets, 0), total = 0
+  for cohort, _ in cohorts {
+    invariant every bucket, count in starts {
+      count == rows_in_bucket(all[..cohorts.size - _rest.size()], shift, bucket)
+    }
+
+    starts[Int(bucket_of(cohort.site, shift))] += 1
+  }
+
+  for at in 0..starts.size {
+    invariant total == rows_before_bucket(all, shift, at)
+    invariant every bucket in 0..at { starts[bucket] == rows_before_bucket(all, shift, bucket) }
+    invariant every bucket in at..starts.size {
+      starts[bucket] == rows_in_bucket(all, shift, bucket)
+    }
+
+    proof buckets_adjoin(all, shift, at)
+    total += replace(edit starts[at], total)
+  }
+
+  starts
+}
+
+// Puts each row at its bucket's end, which is at first where that bucket begins.
+fn deal_rows(cohorts: Map<Cohort, Tally>, shift: Shift, edit ends: [Int]) -> List<EncodedRow> {
+  spec all = rows_of(cohorts)
+
+  proved require every bucket, end in ends { end == rows_before_bucket(all, shift, bucket) }
+  claim is_permutation(result, all)
+
+  blank = EncodedRow.new(Cohort { site: Site(0), age_band: 0 }, Tally {})
+  var rows = List.filled(cohorts.size, blank)
+  spec var places: [Int] = []
+  for cohort, tally in cohorts {
+    spec done = cohorts.size - _rest.size()
+
+    invariant every bucket, end in ends {
+      end == rows_before_bucket(all, shift, bucket) + rows_in_bucket(all[..done], shift, bucket)
+    }
+
+    invariant places.size == done
+    invariant every at in 0..done {
+      places[at] == place_of(all, shift, at)
+        and 0 <= places[at] < rows.size
+        and rows[places[at]] == all[at]
+    }
+
+    prove all[places.size] == EncodedRow.new(cohort, tally)
+    prove every at in 0..places.size {
+      place_of(all, shift, at) != place_of(all, shift, places.size)
+    } by {
+      places_differ(all, shift, at, places.size)
+    }
+
+    edit end = ends[Int(bucket_of(cohort.site, shift))]
+    spec places = places + [end]
+    rows[end] = EncodedRow.new(cohort, tally)
+    end += 1
+  }
+
+  prove every j in 0..all.size {
+    every i in 0..j { places[i] != places[j] }
+  } by {
+    places_differ(all, shift, i, j)
+  }
+
+  proof scattering_permutes(rows, all, places)
   rows
 }
 
@@ -67,6 +144,15 @@ fn EncodedRow.new(cohort: Cohort, tally: Tally) -> EncodedRow {
     dead_bytes: tally.dead_bytes,
     dead_samples: tally.dead_samples,
   }
+}
+
+// The general decoder reads back what `encode` wrote. That the quick one agrees is only tested.
+internal fn reads_back(profile: Profile) -> Profile fails DecodeError {
+  proved require profile.sessions > 0 or profile.cohorts.is_empty()
+  claim succeeds and result == profile
+
+  proof any_order_has_rows(profile, sorted_rows(profile.cohorts))
+  decode_any_layout(profile.encode())
 }
 
 // Reads what `encode` wrote. It's safe to call on bytes from anywhere.
@@ -100,21 +186,59 @@ simd fn decode_quickly(input: [u8]) -> Profile? {
 
 fn decode_any_layout(input: [u8]) -> Profile fails DecodeError {
   encoded = bytes.try_decode<EncodedProfile>(input) else fail :not_a_profile
+  Profile.from_rows(encoded)
+}
+
+spec fn bytes_in_rows(rows: [EncodedRow]) -> Int {
+  rows.sum(row => row.live_bytes + row.dead_bytes)
+}
+
+fn Profile.from_rows(encoded: EncodedProfile) -> Profile fails DecodeError {
+  spec rows = encoded.rows
+
+  claim succeeds
+    == ((encoded.sessions > 0 or rows.is_empty())
+      and bytes_in_rows(rows) <= Int.max_value()
+      and every row in rows {
+        row.live_samples <= row.live_bytes and row.dead_samples <= row.dead_bytes
+      })
+
+  claim if succeeds {
+    result.sessions == encoded.sessions and result.allocated_bytes == bytes_in_rows(rows)
+  }
+
+  claim if succeeds and rows.all_distinct(row => row.cohort()) { result.has_rows(rows) }
 
   // A caller that averages over sessions would divide by zero.
   if encoded.sessions == 0 and not encoded.rows.is_empty() { fail :impossible_totals }
 
   var profile = Profile.of_sessions(encoded.sessions)
   profile.cohorts.reserve(encoded.rows.size)
-  for row in encoded.rows {
+  for at, row in encoded.rows {
+    invariant profile.sessions == encoded.sessions
+      and profile.allocated_bytes == bytes_in_rows(rows[..at])
+    invariant every done in 0..at { rows[done].tally() is not none }
+    invariant every cohort, _ in profile.cohorts {
+      any done in 0..at { rows[done].cohort() == cohort }
+    }
+
+    invariant if rows.all_distinct(each => each.cohort()) {
+      every done in 0..at {
+        profile.cohorts.get(rows[done].cohort()) == rows[done].tally()
+      }
+    }
+
+    prove bytes_in_rows(rows[..at + 1]) <= bytes_in_rows(rows)
     tally = row.tally() else fail :impossible_totals
     room = Int.max_value() - profile.allocated_bytes
     if tally.live_bytes > room - tally.dead_bytes { fail :impossible_totals }
-    profile.add(Cohort { site: row.site, age_band: row.age_band }, tally)
+    profile.add(row.cohort(), tally)
   }
 
   profile
 }
+
+fn EncodedRow.cohort(self) -> Cohort { Cohort { site: @site, age_band: @age_band } }
 
 fn EncodedRow.tally(self) -> Tally? {
   if @live_samples > @live_bytes or @dead_samples > @dead_bytes { return none }

@@ -2,7 +2,7 @@
 //
 // Every total is a whole number and merging only adds, so the order of merges can't matter.
 
-part encoding, ranking
+part encoding, ranking, proofs/encoding
 
 import bytes { Bytes }
 import ./quick_reader { QuickReader }
@@ -106,6 +106,9 @@ internal inline fn Profile.add(edit self, cohort: Cohort, tally: Tally) {
   claim @allocated_bytes == old @allocated_bytes + tally.live_bytes + tally.dead_bytes
   claim @tally(cohort).is_sum_of((old self).tally(cohort), tally)
   claim every other: Cohort { other == cohort or @tally(other) == (old self).tally(other) }
+  claim every other: Cohort {
+    @cohorts.has(other) == (other == cohort or (old @cohorts).has(other))
+  }
 
   @allocated_bytes += tally.live_bytes + tally.dead_bytes
   edit total = @cohorts.get_or_insert(cohort, Tally {})
