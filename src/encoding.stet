@@ -163,24 +163,43 @@ pub fn Profile.decode(input: [u8]) -> Profile fails DecodeError {
   decode_quickly(input) else decode_any_layout(input)
 }
 
-simd fn decode_quickly(input: [u8]) -> Profile? {
-  var reader = try QuickReader.of(input), cohorts = Map<Cohort, Tally>()
+internal simd fn decode_quickly(input: [u8]) -> Profile? {
+  claim never panics
+  claim if QuickReader.of(input) is some(start) {
+    (result is not none) == (start.will_finish() and bytes_of(start.remaining()) <= Int.max_value())
+  }
+
+  claim if QuickReader.of(input) is some(start) and result is some(profile) {
+    profile.sessions == start.sessions
+      and profile.allocated_bytes == bytes_of(start.remaining())
+      and every cohort: Cohort {
+        adds_rows(profile.tally(cohort), Tally {}, start.remaining(), cohort)
+      }
+  }
+
+  var reader = try QuickReader.of(input), cohorts = Map<Cohort, Tally>(), allocated_bytes: Count = 0
   cohorts.reserve(reader.rows_left)
-
-  // If a cohort is listed twice, the general decoder has to add its tallies.
-  var allocated_bytes: Count = 0, has_every_row = true
-  is_whole = reader.read_rows((cohort, tally) => {
-    invariant if has_every_row { allocated_bytes == bytes_in(cohorts.values()) }
-
-    total = allocated_bytes.checked_add(tally.live_bytes + tally.dead_bytes)
-    if cohorts.put(cohort, tally) is none and total is some(sum) {
-      allocated_bytes = sum
-    } else {
-      has_every_row = false
+  spec start = reader
+  spec var done: [Row] = []
+  while reader.next_row() is some(row) {
+    invariant done + reader.remaining() == start.remaining()
+      and reader.will_finish() == start.will_finish()
+    invariant allocated_bytes == bytes_of(done) and allocated_bytes == bytes_in(cohorts.values())
+    invariant every cohort: Cohort {
+      adds_rows(cohorts.get(cohort) else Tally {}, Tally {}, done, cohort)
     }
-  })
 
-  if not is_whole or not has_every_row { return none }
+    spec done = done + [row]
+    prove bytes_of(done) <= bytes_of(start.remaining())
+    allocated_bytes = try allocated_bytes.checked_add(row.tally.live_bytes + row.tally.dead_bytes)
+
+    // A cohort is almost never listed twice, so this is faster than `Profile.add`.
+    if cohorts.put(row.cohort, row.tally) is some(earlier) {
+      cohorts[row.cohort] = earlier.plus(row.tally)
+    }
+  }
+
+  if not reader.is_finished() { return none }
   Profile { sessions: reader.sessions, allocated_bytes, cohorts }
 }
 

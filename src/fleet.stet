@@ -60,34 +60,39 @@ pub fn Fleet.profile(self) -> Profile {
 
 // Adds each row as it's read. If the reader gives up, this takes them back and returns false.
 simd fn Fleet.merge_quickly(edit self, upload: [u8]) -> Bool {
-  start = QuickReader.of(upload, earlier_bytes: @allocated_bytes) else return false
+  start = QuickReader.of(upload) else return false
   sessions = @sessions.checked_add(start.sessions) else return false
   site_count = @totals.size
 
-  var reader = copy start, cursor: Size = 0
-  is_whole = reader.read_rows((cohort, tally) => {
-    position = @find_near(edit cursor, cohort.site)
+  var reader = copy start, cursor: Size = 0, allocated_bytes = @allocated_bytes, added = 0
+  while reader.next_row() is some(row) {
+    allocated_bytes =
+      allocated_bytes.checked_add(row.tally.live_bytes + row.tally.dead_bytes) else break
+    position = @find_near(edit cursor, row.cohort.site)
     @totals.prefetch(position + 16)
-    edit total = @totals[position].by_age[cohort.age_band]
-    total = total.plus(tally)
-  })
+    edit total = @totals[position].by_age[row.cohort.age_band]
+    total = total.plus(row.tally)
+    added += 1
+  }
 
+  is_whole = reader.is_finished() and added == start.rows_left
   if is_whole {
-    (@sessions, @allocated_bytes) = (sessions, reader.allocated_bytes)
+    (@sessions, @allocated_bytes) = (sessions, allocated_bytes)
   } else {
-    @take_back(start, site_count)
+    @take_back(start, added, site_count)
   }
 
   is_whole
 }
 
-// Subtracts the rows that the reader gives, and keeps only the first `site_count` sites.
-fn Fleet.take_back(edit self, start: QuickReader, site_count: Size) {
+// Subtracts the first rows that the reader gives, and keeps only the first `site_count` sites.
+fn Fleet.take_back(edit self, start: QuickReader, row_count: Size, site_count: Size) {
   var reader = copy start
-  _ = reader.read_rows((cohort, tally) => {
-    edit total = @totals[@positions[cohort.site]].by_age[cohort.age_band]
-    total = total.minus(tally)
-  })
+  for _ in 0..row_count {
+    row = reader.next_row() else panic("it gave this row before")
+    edit total = @totals[@positions[row.cohort.site]].by_age[row.cohort.age_band]
+    total = total.minus(row.tally)
+  }
 
   for totals in @totals.split_off(site_count) { @positions.swap_remove(totals.site) }
 }

@@ -5,7 +5,7 @@
 part encoding, ranking, proofs/encoding
 
 import bytes { Bytes }
-import ./quick_reader { QuickReader }
+import ./quick_reader { QuickReader, Row, adds_rows, bytes_of }
 
 // Names a call site. Any number will do, such as an offset in the code or a hash of the stack, as
 // long as it means the same on every device.

@@ -49,15 +49,34 @@ fn make_formats() -> Formats {
 // It's only right for the numbers that are read here.
 inline fn length_of(tag: u8) -> Int { (max(Int(tag) - 23, 0) & 7) + 1 }
 
+internal data Row { cohort: Cohort, tally: Tally }
+
+internal spec fn bytes_of(rows: [Row]) -> Int {
+  rows.sum(row => row.tally.live_bytes + row.tally.dead_bytes)
+}
+
+// Whether a cohort's tally grew by just that cohort's rows.
+internal spec fn adds_rows(after: Tally, before: Tally, rows: [Row], cohort: Cohort) -> Bool {
+  after.live_bytes == before.live_bytes + rows.sum(row => row.share(cohort).live_bytes)
+    and after.live_samples == before.live_samples + rows.sum(row => row.share(cohort).live_samples)
+    and after.dead_bytes == before.dead_bytes + rows.sum(row => row.share(cohort).dead_bytes)
+    and after.dead_samples == before.dead_samples + rows.sum(row => row.share(cohort).dead_samples)
+}
+
+internal spec fn Row.share(self, cohort: Cohort) -> Tally {
+  if @cohort == cohort { @tally } else { Tally {} }
+}
+
 internal type QuickReader {
   internal readonly sessions: Count,
   internal readonly rows_left: Size,
-  // The total of the rows that have been read, and of any earlier bytes that they're added to.
-  internal readonly allocated_bytes: Count,
   rest: [u8],
 }
 
-internal inline fn QuickReader.of(input: [u8], earlier_bytes: Count = 0) -> QuickReader? {
+internal inline fn QuickReader.of(input: [u8]) -> QuickReader? {
+  claim never panics
+  claim if result is some(reader) { reader.sessions > 0 }
+
   var rest = try input.strip_prefix(profile_header)
   (sessions, sessions_length) = try read_number(rest.load_le64_padded())
   rest = try rest.slice(sessions_length, rest.size)
@@ -66,29 +85,68 @@ internal inline fn QuickReader.of(input: [u8], earlier_bytes: Count = 0) -> Quic
 
   // Each field takes a byte at least, so a caller can safely reserve memory for this many rows.
   if sessions == 0 or rows == 0 or rows > rest.size / 6 { return none }
-  QuickReader { sessions, rows_left: rows, allocated_bytes: earlier_bytes, rest }
+  QuickReader { sessions, rows_left: rows, rest }
 }
 
-// Passes each row to `visit`, and returns whether it read the whole input without giving up.
-internal inline fn QuickReader.read_rows(edit self, visit: fn(Cohort, Tally)) -> Bool {
-  var padded = [u8(0); window_size]
-  while @rows_left > 0 {
-    @rest.prefetch(1024)
-    if @rest.size < window_size { padded[..@rest.size].copy_from(@rest) }
-    window = if @rest.size < window_size { padded[..] } else { @rest[..window_size] }
-    (cohort, tally, length) = read_row(window) else return false
-    @rest = @rest.slice(length, @rest.size) else return false
-    @allocated_bytes =
-      @allocated_bytes.checked_add(tally.live_bytes + tally.dead_bytes) else return false
-    @rows_left -= 1
-    visit(cohort, tally)
+// Returns none at the end, or where it gives up.
+internal inline fn QuickReader.next_row(edit self) -> Row? {
+  claim never panics
+  claim @sessions == old @sessions and @will_finish() == (old self).will_finish()
+  claim if result is some(row) {
+    (old self).remaining() == [row] + @remaining()
+  } else {
+    (old self).remaining().is_empty()
+      and @remaining().is_empty()
+      and @is_finished() == @will_finish()
   }
 
-  @rest.is_empty()
+  if @rows_left == 0 { return none }
+  @rest.prefetch(1024)
+  (row, length) = try first_row(@rest)
+  @rest = @rest[length..]
+  @rows_left -= 1
+  row
 }
 
-// Returns the row that a window begins with, and its length.
-inline fn read_row(window: [u8]) -> (Cohort, Tally, Int)? {
+// Whether it has read the whole input without giving up.
+internal inline fn QuickReader.is_finished(self) -> Bool { @rows_left == 0 and @rest.is_empty() }
+
+// The rows that it will give from now on.
+internal spec fn QuickReader.remaining(self) -> [Row] { rows_in(@rest, @rows_left) }
+
+internal spec fn QuickReader.will_finish(self) -> Bool { is_just_rows(@rest, @rows_left) }
+
+spec fn rows_in(input: [u8], most: Int) -> [Row] {
+  if most <= 0 { return [] }
+  (row, length) = first_row(input) else return []
+  [row] + rows_in(input[length..], most - 1)
+}
+
+spec fn is_just_rows(input: [u8], count: Int) -> Bool {
+  if count <= 0 { return input.is_empty() }
+  (_, length) = first_row(input) else return false
+  is_just_rows(input[length..], count - 1)
+}
+
+// Returns the row that the input begins with, and its length.
+inline fn first_row(input: [u8]) -> (Row, Int)? {
+  claim never panics
+  claim terminates
+  claim if result is some((_, length)) { 0 <= length <= input.size }
+
+  if input.size >= window_size { read_row(input[..window_size]) } else { read_padded_row(input) }
+}
+
+fn read_padded_row(input: [u8]) -> (Row, Int)? {
+  require input.size < window_size
+
+  var padded = [u8(0); window_size]
+  padded[..input.size].copy_from(input)
+  (row, length) = try read_row(padded)
+  if length <= input.size { (row, length) } else { none }
+}
+
+inline fn read_row(window: [u8]) -> (Row, Int)? {
   require window.size == window_size
 
   var at = 0
@@ -101,7 +159,8 @@ inline fn read_row(window: [u8]) -> (Cohort, Tally, Int)? {
   live_bytes = try read_any(window, edit at)
 
   if live_samples > live_bytes or dead_samples > dead_bytes { return none }
-  (Cohort { site, age_band }, Tally { live_bytes, live_samples, dead_bytes, dead_samples }, at)
+  tally = Tally { live_bytes, live_samples, dead_bytes, dead_samples }
+  (Row { cohort: Cohort { site, age_band }, tally }, at)
 }
 
 // Most counts of samples take one byte, and a hashed site takes nine. When a branch predicts that,
