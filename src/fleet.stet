@@ -1,55 +1,101 @@
-// The studio's running totals, laid out for adding one upload after another.
-//
-// An upload's rows are sorted by site. Most of a fleet's sites are too, so it adds an upload by
-// walking through both together, with no hashing and no Profile in between.
+// The studio's running totals. It adds an upload's rows as it reads them, with no Profile in
+// between.
 
 import ./profile {
-  Cohort, Count, DecodeError, Measure, Profile, Site, SiteTotals, Tally, TooLarge, rank_sites,
+  Cohort, Count, DecodeError, Measure, Profile, SiteTotals, Tally, TooLarge, bytes_in,
+  decode_quickly, rank_sites,
 }
-import ./quick_reader { QuickReader }
+import ./quick_reader { QuickReader, Row, adds_rows, bytes_of }
+import ./site_table { SiteTable }
 
 pub type Fleet {
   // These two mean what they do in a Profile.
   pub readonly sessions: Count = 0,
   pub readonly allocated_bytes: Count = 0,
-  // The sorted sites come first, and then the others in the order that they arrived.
-  totals: List<SiteTotals> = [],
-  sorted_sites: List<Site> = [],
-  positions: Map<Site, Size> = Map(),
-  // How many rows have gone to the unsorted sites.
-  unsorted_rows: Count = 0,
+  sites: SiteTable = SiteTable.new(),
+}
+  claim @allocated_bytes == @sites.bytes()
+
+pub fn Fleet.new() -> Fleet {
+  claim result.sessions == 0 and result.allocated_bytes == 0
+  claim every cohort: Cohort { result.tally(cohort) == Tally {} }
+
+  Fleet {}
 }
 
-pub fn Fleet.new() -> Fleet { Fleet {} }
+pub spec fn Fleet.tally(self, cohort: Cohort) -> Tally { @sites.tally(cohort) }
+
+pub spec fn Fleet.has_room_for(self, other: Profile) -> Bool {
+  @sessions + other.sessions <= Int.max_value()
+    and @allocated_bytes + other.allocated_bytes <= Int.max_value()
+}
+
+pub spec fn Fleet.is_sum_of(self, before: Fleet, other: Profile) -> Bool {
+  @sessions == before.sessions + other.sessions
+    and @allocated_bytes == before.allocated_bytes + other.allocated_bytes
+    and every cohort: Cohort {
+      @tally(cohort).is_sum_of(before.tally(cohort), other.tally(cohort))
+    }
+}
+
+// Whether two fleets have the same sites and totals. That's all that a caller can see of them.
+pub spec fn Fleet.looks_like(self, other: Fleet) -> Bool {
+  @sessions == other.sessions
+    and @allocated_bytes == other.allocated_bytes
+    and @sites.totals == other.sites.totals
+    and every cohort: Cohort { @tally(cohort) == other.tally(cohort) }
+}
 
 // Adds what `Profile.encode` wrote. It refuses just what `Profile.decode` and `merge` would, and
 // then changes nothing.
 pub fn Fleet.merge_upload(edit self, upload: [u8]) fails DecodeError | TooLarge {
-  if not @merge_quickly(upload) { @merge(Profile.decode(upload)) }
+  claim never panics
+  claim if fails { @looks_like(old self) }
+  claim if Profile.decode(upload) fails :not_a_profile { fails :not_a_profile }
+  claim if Profile.decode(upload) fails :impossible_totals { fails :impossible_totals }
+  claim if Profile.decode(upload) returns other {
+    if (old self).has_room_for(other) {
+      succeeds and @is_sum_of(old self, other)
+    } else {
+      fails TooLarge
+    }
+  }
 
-  // By now, looking up the unsorted sites has cost about as much as sorting them will.
-  if @unsorted_rows > 8 * @totals.size { @sort_sites() }
+  if not @merge_quickly(upload) { @merge(Profile.decode(upload)) }
+  @sites.sort_if_it_pays()
 }
 
 pub fn Fleet.merge(edit self, other: Profile) fails TooLarge {
+  claim never panics
+  claim succeeds == (old self).has_room_for(other)
+  claim if succeeds { @is_sum_of(old self, other) } else { identical(self, old self) }
+
   allocated_bytes = @allocated_bytes.checked_add(other.allocated_bytes) else fail TooLarge {}
   @sessions = @sessions.checked_add(other.sessions) else fail TooLarge {}
   @allocated_bytes = allocated_bytes
   for cohort, tally in other.cohorts {
-    position = @find_or_add(cohort.site)
-    edit total = @totals[position].by_age[cohort.age_band]
-    total = total.plus(tally)
+    invariant @sites.bytes()
+      == old @allocated_bytes
+        + bytes_in(other.cohorts.values()[..other.cohorts.size - _rest.size()])
+    invariant every each: Cohort {
+      @sites.tally(each).is_sum_of(
+        (old self).tally(each),
+        if _rest.has(each) { Tally {} } else { other.tally(each) },
+      )
+    }
+
+    @sites.add(cohort, tally)
   }
 }
 
 // Lists every site, as `Profile.rank` does.
-pub fn Fleet.rank(self, measure: Measure) -> List<SiteTotals> { rank_sites(@totals, measure) }
+pub fn Fleet.rank(self, measure: Measure) -> List<SiteTotals> { rank_sites(@sites.totals, measure) }
 
 // Returns the totals so far, to encode or to merge elsewhere. It leaves out any cohort that has no
 // bytes, though no sampler reports one.
 pub fn Fleet.profile(self) -> Profile {
   var profile = Profile.of_sessions(@sessions)
-  for totals in @totals {
+  for totals in @sites.totals {
     for age_band, tally in totals.by_age {
       if tally != Tally {} { profile.add(Cohort { site: totals.site, age_band }, tally) }
     }
@@ -58,67 +104,121 @@ pub fn Fleet.profile(self) -> Profile {
   profile
 }
 
-// Adds each row as it's read. If the reader gives up, this takes them back and returns false.
-simd fn Fleet.merge_quickly(edit self, upload: [u8]) -> Bool {
+// Returns false, with nothing changed, if the quick reader gives up or the totals don't fit.
+fn Fleet.merge_quickly(edit self, upload: [u8]) -> Bool {
+  claim never panics
+  claim if result {
+    decode_quickly(upload) is some(other) and @is_sum_of(old self, other)
+  } else {
+    @looks_like(old self)
+  }
+
   start = QuickReader.of(upload) else return false
   sessions = @sessions.checked_add(start.sessions) else return false
-  site_count = @totals.size
+  allocated_bytes = add_rows(edit @sites, start, @allocated_bytes) else return false
+  (@sessions, @allocated_bytes) = (sessions, allocated_bytes)
+  true
+}
 
-  var reader = copy start, cursor: Size = 0, allocated_bytes = @allocated_bytes, added = 0
-  while reader.next_row() is some(row) {
-    allocated_bytes =
-      allocated_bytes.checked_add(row.tally.live_bytes + row.tally.dead_bytes) else break
-    position = @find_near(edit cursor, row.cohort.site)
-    @totals.prefetch(position + 16)
-    edit total = @totals[position].by_age[row.cohort.age_band]
-    total = total.plus(row.tally)
+// Adds each row as it's read, and returns the new total of bytes. If the reader gives up or the
+// total doesn't fit, this takes them back and returns none.
+simd fn add_rows(edit sites: SiteTable, start: QuickReader, earlier_bytes: Count) -> Count? {
+  spec rows = start.remaining()
+
+  proved require earlier_bytes == sites.bytes()
+  claim never panics
+  claim if result is some(total) {
+    start.will_finish()
+      and total == sites.bytes()
+      and total == earlier_bytes + bytes_of(rows)
+      and has_added(sites, old sites, rows)
+  } else {
+    sites.totals == old sites.totals and has_added(sites, old sites, [])
+  }
+
+  site_count = sites.totals.size
+  var reader = copy start, cursor: Size = 0, total = earlier_bytes, added: Size = 0
+  loop {
+    invariant added + reader.rows_left == start.rows_left
+    invariant added <= rows.size and reader.remaining() == rows[added..]
+    invariant reader.will_finish() == start.will_finish()
+    invariant total == sites.bytes() and total == earlier_bytes + bytes_of(rows[..added])
+    invariant sites.extends(old sites) and has_added(sites, old sites, rows[..added])
+    invariant every at in 0..added { sites.positions.has(rows[at].cohort.site) }
+
+    row = reader.next_row() else {
+      if reader.is_finished() { return total }
+      break
+    }
+
+    total = total.checked_add(row.tally.live_bytes + row.tally.dead_bytes) else break
+    prove rows[..added + 1] == rows[..added] + [row]
+    sites.add_near(edit cursor, row.cohort, row.tally)
     added += 1
   }
 
-  is_whole = reader.is_finished() and added == start.rows_left
-  if is_whole {
-    (@sessions, @allocated_bytes) = (sessions, allocated_bytes)
-  } else {
-    @take_back(start, added, site_count)
-  }
-
-  is_whole
+  take_back(edit sites, start, added, proof_only(old sites))
+  prove sites.totals[..site_count] == old sites.totals by { same_totals(sites, old sites) }
+  sites.truncate(site_count)
+  none
 }
 
-// Subtracts the first rows that the reader gives, and keeps only the first `site_count` sites.
-fn Fleet.take_back(edit self, start: QuickReader, row_count: Size, site_count: Size) {
+spec fn has_added(after: SiteTable, before: SiteTable, rows: [Row]) -> Bool {
+  every cohort: Cohort {
+    adds_rows(after.tally(cohort), before.tally(cohort), rows, cohort)
+  }
+}
+
+// Subtracts the first rows that the reader gives.
+fn take_back(
+  edit sites: SiteTable,
+  start: QuickReader,
+  row_count: Size,
+  before: ProofOnly<SiteTable>,
+) {
+  spec rows = start.remaining()
+
+  proved require row_count <= rows.size and sites.extends(before)
+  proved require has_added(sites, before, rows[..row_count])
+  proved require every at in 0..row_count { sites.positions.has(rows[at].cohort.site) }
+  claim never panics
+  claim sites.extends(before) and has_added(sites, before, [])
+
   var reader = copy start
-  for _ in 0..row_count {
+  for at in 0..row_count {
+    invariant reader.remaining() == rows[at..] and identical(sites.positions, old sites.positions)
+    invariant sites.extends(before) and has_added(sites, before, rows[at..row_count])
+
     row = reader.next_row() else panic("it gave this row before")
-    edit total = @totals[@positions[row.cohort.site]].by_age[row.cohort.age_band]
-    total = total.minus(row.tally)
+    prove rows[at..row_count] == [row] + rows[at + 1..row_count]
+    proof samples_are_within_bytes(rows[at + 1..row_count], row.cohort)
+    prove adds_rows(
+      sites.tally(row.cohort),
+      before.tally(row.cohort),
+      rows[at..row_count],
+      row.cohort,
+    )
+    sites.subtract(row.cohort, row.tally)
   }
-
-  for totals in @totals.split_off(site_count) { @positions.swap_remove(totals.site) }
 }
 
-// Returns a site's position, which is usually at the cursor or just after it, and moves the cursor
-// there if it's a sorted one.
-inline fn Fleet.find_near(edit self, edit cursor: Size, site: Site) -> Size {
-  if @sorted_sites.slice(cursor, cursor + 3) is some(near) {
-    cursor += Int(near[0] < site) + Int(near[1] < site)
-    if @sorted_sites[cursor] == site { return cursor }
+proof fn samples_are_within_bytes(rows: [Row], cohort: Cohort) {
+  claim 0
+    <= rows.sum(row => row.share(cohort).live_samples)
+    <= rows.sum(row => row.share(cohort).live_bytes)
+  claim 0
+    <= rows.sum(row => row.share(cohort).dead_samples)
+    <= rows.sum(row => row.share(cohort).dead_bytes)
+}
+
+proof fn same_totals(after: SiteTable, before: SiteTable) {
+  require after.extends(before), has_added(after, before, [])
+  claim after.totals[..before.totals.size] == before.totals
+
+  prove every at, totals in before.totals {
+    every age_band in 0..8 { after.totals[at].by_age[age_band] == totals.by_age[age_band] }
+  } by {
+    cohort = Cohort { site: totals.site, age_band }
+    prove adds_rows(after.tally(cohort), before.tally(cohort), [], cohort)
   }
-
-  position = @find_or_add(site)
-  if position < @sorted_sites.size { cursor = position } else { @unsorted_rows += 1 }
-  position
-}
-
-fn Fleet.find_or_add(edit self, site: Site) -> Size {
-  position = @positions.get_or_insert(site, @totals.size)
-  if position == @totals.size { @totals.push(SiteTotals.blank(site)) }
-  position
-}
-
-fn Fleet.sort_sites(edit self) {
-  @totals.sort_by(totals => totals.site)
-  @sorted_sites = @totals.map(totals => totals.site)
-  for position, site in @sorted_sites { @positions[site] = position }
-  @unsorted_rows = 0
 }

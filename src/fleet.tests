@@ -1,4 +1,5 @@
 import random { Rng }
+import ./profile { Site }
 
 // Each upload has its own share of the sites, so the cursor meets short gaps and long ones.
 fn draw_upload(edit rng: Rng, sites: [Site], most_bytes: Int) -> List<u8> {

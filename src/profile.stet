@@ -58,6 +58,12 @@ internal fn Tally.plus(self, other: Tally) -> Tally {
   }
 }
 
+// Whether taking another tally away would leave a valid one.
+internal spec fn Tally.includes(self, other: Tally) -> Bool {
+  0 <= @live_samples - other.live_samples <= @live_bytes - other.live_bytes
+    and 0 <= @dead_samples - other.dead_samples <= @dead_bytes - other.dead_bytes
+}
+
 internal fn Tally.minus(self, other: Tally) -> Tally {
   Tally {
     live_bytes: @live_bytes - other.live_bytes,
@@ -83,7 +89,7 @@ pub type Profile {
 }
   claim @allocated_bytes == bytes_in(@cohorts.values())
 
-spec fn bytes_in(tallies: [Tally]) -> Int {
+internal spec fn bytes_in(tallies: [Tally]) -> Int {
   tallies.sum(tally => tally.live_bytes + tally.dead_bytes)
 }
 

@@ -93,7 +93,7 @@ internal inline fn QuickReader.next_row(edit self) -> Row? {
   claim never panics
   claim @sessions == old @sessions and @will_finish() == (old self).will_finish()
   claim if result is some(row) {
-    (old self).remaining() == [row] + @remaining()
+    (old self).remaining() == [row] + @remaining() and @rows_left == old @rows_left - 1
   } else {
     (old self).remaining().is_empty()
       and @remaining().is_empty()

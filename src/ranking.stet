@@ -14,6 +14,8 @@ internal fn SiteTotals.blank(site: Site) -> SiteTotals {
   SiteTotals { site, by_age: [Tally {}; age_band_count] }
 }
 
+internal spec fn SiteTotals.all_bytes(self) -> Int { bytes_in(@by_age) }
+
 // Estimated bytes, and the number of samples behind them. For small objects, the error is roughly
 // `bytes / sqrt(samples)`.
 pub data Estimate { bytes: Count, samples: Count }
