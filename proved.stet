@@ -1,8 +1,9 @@
 // Laws about several calls. This file is only here for its proofs.
 import ./src/census
+import ./src/fleet { Fleet }
 import ./src/heap { Heap, Root }
 import ./src/objects { Shape }
-import ./src/profile { Cohort, Profile, Site }
+import ./src/profile { Cohort, Profile, Site, Tally, TooLarge }
 
 // Merging gives the plain sums, and fails only if those don't fit.
 pub fn merge_all(profiles: [Profile]) -> Profile? {
@@ -24,14 +25,14 @@ pub fn merge_all(profiles: [Profile]) -> Profile? {
 pub spec fn has_sums_of(merged: Profile, profiles: [Profile]) -> Bool {
   merged.sessions == profiles.sum(each => each.sessions)
     and merged.allocated_bytes == profiles.sum(each => each.allocated_bytes)
-    and every cohort: Cohort {
-      merged.tally(cohort).live_bytes == profiles.sum(each => each.tally(cohort).live_bytes)
-        and merged.tally(cohort).live_samples
-          == profiles.sum(each => each.tally(cohort).live_samples)
-        and merged.tally(cohort).dead_bytes == profiles.sum(each => each.tally(cohort).dead_bytes)
-        and merged.tally(cohort).dead_samples
-          == profiles.sum(each => each.tally(cohort).dead_samples)
-    }
+    and every cohort: Cohort { is_total_of(merged.tally(cohort), profiles, cohort) }
+}
+
+pub spec fn is_total_of(total: Tally, profiles: [Profile], cohort: Cohort) -> Bool {
+  total.live_bytes == profiles.sum(each => each.tally(cohort).live_bytes)
+    and total.live_samples == profiles.sum(each => each.tally(cohort).live_samples)
+    and total.dead_bytes == profiles.sum(each => each.tally(cohort).dead_bytes)
+    and total.dead_samples == profiles.sum(each => each.tally(cohort).dead_samples)
 }
 
 pub proof fn merge_order_is_ignored(profiles: [Profile], reordered: [Profile], cohort: Cohort) {
@@ -43,6 +44,60 @@ pub proof fn merge_order_is_ignored(profiles: [Profile], reordered: [Profile], c
       and a.allocated_bytes == b.allocated_bytes
       and a.tally(cohort) == b.tally(cohort)
   }
+}
+
+// A fleet gets the plain sums of the well-formed uploads, and gives up only if those don't fit.
+pub fn merge_uploads(uploads: [List<u8>]) -> Fleet? {
+  spec profiles = profiles_in(uploads)
+
+  claim (result is not none)
+    == (profiles.sum(each => each.sessions) <= Int.max_value()
+      and profiles.sum(each => each.allocated_bytes) <= Int.max_value())
+  claim if result is some(merged) { fleet_has_sums_of(merged, profiles) }
+
+  var fleet = Fleet.new()
+  for at, upload in uploads {
+    invariant fleet_has_sums_of(fleet, profiles[..at])
+
+    // This call shows the proof that decoding returns.
+    next = decoded(upload) else Profile.new()
+    prove identical(profiles[at], next)
+    prove profiles[..at + 1].sum(each => each.sessions) <= profiles.sum(each => each.sessions)
+    prove profiles[..at + 1].sum(each => each.allocated_bytes)
+      <= profiles.sum(each => each.allocated_bytes)
+    fleet.merge_upload(upload) catch problem {
+      if problem is TooLarge(_) { return none }
+    }
+  }
+
+  fleet
+}
+
+pub fn decoded(upload: [u8]) -> Profile? {
+  Profile.decode(upload) catch _ { return none }
+}
+
+pub spec fn profiles_in(uploads: [List<u8>]) -> [Profile] {
+  uploads.map(upload => decoded(upload) else Profile.new())
+}
+
+pub spec fn fleet_has_sums_of(fleet: Fleet, profiles: [Profile]) -> Bool {
+  fleet.sessions == profiles.sum(each => each.sessions)
+    and fleet.allocated_bytes == profiles.sum(each => each.allocated_bytes)
+    and every cohort: Cohort { is_total_of(fleet.tally(cohort), profiles, cohort) }
+}
+
+pub proof fn upload_order_is_ignored(uploads: [List<u8>], reordered: [List<u8>], cohort: Cohort) {
+  require is_permutation(uploads, reordered)
+
+  claim (merge_uploads(uploads) is none) == (merge_uploads(reordered) is none)
+  claim if merge_uploads(uploads) is some(a) and merge_uploads(reordered) is some(b) {
+    a.sessions == b.sessions
+      and a.allocated_bytes == b.allocated_bytes
+      and a.tally(cohort) == b.tally(cohort)
+  }
+
+  prove is_permutation(profiles_in(uploads), profiles_in(reordered))
 }
 
 // Only `collect` and `allocate` use a heap's sampler. Each does the same to a heap whatever sampler

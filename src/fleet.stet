@@ -2,8 +2,8 @@
 // between.
 
 import ./profile {
-  Cohort, Count, DecodeError, Measure, Profile, SiteTotals, Tally, TooLarge, bytes_in,
-  decode_quickly, rank_sites,
+  Cohort, Count, DecodeError, Measure, Profile, SiteTotals, Tally, TooLarge, age_band_count,
+  is_ranked, bytes_in, decode_quickly, rank_sites,
 }
 import ./quick_reader { QuickReader, Row, adds_rows, bytes_of }
 import ./site_table { SiteTable }
@@ -89,16 +89,47 @@ pub fn Fleet.merge(edit self, other: Profile) fails TooLarge {
 }
 
 // Lists every site, as `Profile.rank` does.
-pub fn Fleet.rank(self, measure: Measure) -> List<SiteTotals> { rank_sites(@sites.totals, measure) }
+pub fn Fleet.rank(self, measure: Measure) -> List<SiteTotals> {
+  claim is_ranked(result, measure) and result.all_distinct(totals => totals.site)
+  claim every totals in result {
+    every age_band in 0..age_band_count {
+      totals.by_age[age_band] == @tally(Cohort { site: totals.site, age_band })
+    }
+  }
+
+  claim every cohort: Cohort {
+    @tally(cohort) == Tally {} or any totals in result { totals.site == cohort.site }
+  }
+
+  ranked = rank_sites(@sites.totals, measure)
+  proof permutation_distinct(ranked, @sites.totals, totals => totals.site)
+  proof permutation_has_same_items(ranked, @sites.totals)
+  ranked
+}
 
 // Returns the totals so far, to encode or to merge elsewhere. It leaves out any cohort that has no
 // bytes, though no sampler reports one.
 pub fn Fleet.profile(self) -> Profile {
+  claim never panics
+  claim result.sessions == @sessions and result.allocated_bytes == @allocated_bytes
+  claim every cohort: Cohort { result.tally(cohort) == @tally(cohort) }
+
   var profile = Profile.of_sessions(@sessions)
-  for totals in @sites.totals {
-    for age_band, tally in totals.by_age {
-      if tally != Tally {} { profile.add(Cohort { site: totals.site, age_band }, tally) }
+  for at, totals in @sites.totals {
+    spec bytes_before = @sites.totals[..at].sum(each => each.all_bytes())
+
+    invariant profile.sessions == @sessions and profile.allocated_bytes == bytes_before
+    invariant every cohort: Cohort {
+      profile.tally(cohort)
+        == if @sites.positions.get(cohort.site) is some(place) and place < at {
+          @tally(cohort)
+        } else {
+          Tally {}
+        }
     }
+
+    prove @sites.totals[..at + 1].sum(each => each.all_bytes()) <= @allocated_bytes
+    profile.add_site(totals)
   }
 
   profile

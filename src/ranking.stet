@@ -16,6 +16,31 @@ internal fn SiteTotals.blank(site: Site) -> SiteTotals {
 
 internal spec fn SiteTotals.all_bytes(self) -> Int { bytes_in(@by_age) }
 
+// Adds a site's tallies, apart from those that are empty.
+internal fn Profile.add_site(edit self, totals: SiteTotals) {
+  proved require @allocated_bytes + totals.all_bytes() <= Int.max_value()
+  claim never panics
+  claim @sessions == old @sessions and @allocated_bytes == old @allocated_bytes + totals.all_bytes()
+  claim every cohort: Cohort {
+    added = if cohort.site == totals.site { totals.by_age[cohort.age_band] } else { Tally {} }
+    @tally(cohort).is_sum_of((old self).tally(cohort), added)
+  }
+
+  for age_band, tally in totals.by_age {
+    invariant @sessions == old @sessions
+      and @allocated_bytes == old @allocated_bytes + bytes_in(totals.by_age[..age_band])
+    invariant every cohort: Cohort {
+      is_done = cohort.site == totals.site and cohort.age_band < age_band
+      @tally(cohort).is_sum_of(
+        (old self).tally(cohort),
+        if is_done { totals.by_age[cohort.age_band] } else { Tally {} },
+      )
+    }
+
+    if tally != Tally {} { @add(Cohort { site: totals.site, age_band }, tally) }
+  }
+}
+
 // Estimated bytes, and the number of samples behind them. For small objects, the error is roughly
 // `bytes / sqrt(samples)`.
 pub data Estimate { bytes: Count, samples: Count }
