@@ -28,40 +28,53 @@ pub fn Lockstep.take_step(edit self, step: Step) {
     :allocate(references, data_words) => @allocate(references, data_words)
     :link_to(pick) => {
       (root, field) = @picked_field(step) else return
-      target = Int(pick) % @roots.size
-      @heap.link(@roots[root], field, @roots[target])
-      @model.objects[@model.roots[root]].links[field] = @model.roots[target]
+      @link(root, field, Int(pick) % @roots.size)
     }
-    :unlink => {
-      (root, field) = @picked_field(step) else return
-      @heap.unlink(@roots[root], field)
-      @model.objects[@model.roots[root]].links[field] = none
-    }
-    :follow => {
-      (root, field) = @picked_field(step) else return
-      if take @heap.follow(@roots[root], field) is some(found) { @roots.push(found) }
-      if @model.objects[@model.roots[root]].links[field] is some(id) { @model.roots.push(id) }
-    }
-    :release => if not @roots.is_empty() {
-      root = Int(step.root) % @roots.size
-      @heap.release(@roots.remove(root))
-      _ = @model.roots.remove(root)
-    }
-    :collect => {
-      @heap.collect()
-      @model.collect()
-    }
+    :unlink => if @picked_field(step) is some((root, field)) { @unlink(root, field) }
+    :follow => if @picked_field(step) is some((root, field)) { @follow(root, field) }
+    :release => if not @roots.is_empty() { @release(Int(step.root) % @roots.size) }
+    :collect => @collect()
   }
+}
+
+// In these methods, a root is named by its position in the list.
+pub fn Lockstep.field_count(self, root: Int) -> Int {
+  @model.objects[@model.roots[root]].links.size
+}
+
+pub fn Lockstep.link(edit self, root: Int, field: Int, target: Int) {
+  @heap.link(@roots[root], field, @roots[target])
+  @model.objects[@model.roots[root]].links[field] = @model.roots[target]
+}
+
+pub fn Lockstep.unlink(edit self, root: Int, field: Int) {
+  @heap.unlink(@roots[root], field)
+  @model.objects[@model.roots[root]].links[field] = none
+}
+
+pub fn Lockstep.follow(edit self, root: Int, field: Int) {
+  if take @heap.follow(@roots[root], field) is some(found) { @roots.push(found) }
+  if @model.objects[@model.roots[root]].links[field] is some(id) { @model.roots.push(id) }
+}
+
+pub fn Lockstep.release(edit self, root: Int) {
+  @heap.release(@roots.remove(root))
+  _ = @model.roots.remove(root)
+}
+
+pub fn Lockstep.collect(edit self) {
+  @heap.collect()
+  @model.collect()
 }
 
 fn Lockstep.picked_field(self, step: Step) -> (Int, Int)? {
   if @roots.is_empty() { return none }
   root = Int(step.root) % @roots.size
-  fields = @model.objects[@model.roots[root]].links.size
+  fields = @field_count(root)
   if fields == 0 { none } else { (root, Int(step.field) % fields) }
 }
 
-fn Lockstep.allocate(edit self, references: References, data_words: DataWords) {
+pub fn Lockstep.allocate(edit self, references: Int, data_words: Int) {
   // No two objects get the same data.
   words = List.filled_by(data_words, at => u64(@model.objects.size * 1000 + at))
   site = @model.objects.size % 3
@@ -79,7 +92,7 @@ fn Lockstep.allocate(edit self, references: References, data_words: DataWords) {
 
 pub fn Lockstep.expect_same_heaps(edit self) {
   expect @heap.collections == @model.collections
-  expect @heap.used_bytes() == @model.used_bytes()
+  expect @heap.used_bytes() == @model.used_bytes
   expect @roots.size == @model.roots.size
   var seen = Set<Int>()
   for at, root in @roots {

@@ -16,16 +16,14 @@ pub data Model {
   objects: List<Object> = [],
   roots: List<Int> = [],
   collections: Int = 0,
-}
-
-pub fn Model.used_bytes(self) -> Int {
-  @objects.sum(object => if object.is_dead { 0 } else { object.bytes() })
+  used_bytes: Int = 0,
 }
 
 // Adds an object and a root for it, or returns false if it doesn't fit.
 pub fn Model.allocate(edit self, take object: Object) -> Bool {
-  if @used_bytes() + object.bytes() > @capacity { @collect() }
-  if @used_bytes() + object.bytes() > @capacity { return false }
+  if @used_bytes + object.bytes() > @capacity { @collect() }
+  if @used_bytes + object.bytes() > @capacity { return false }
+  @used_bytes += object.bytes()
   @roots.push(@objects.size)
   @objects.push(object)
   true
@@ -38,6 +36,7 @@ pub fn Model.collect(edit self) {
     if reached.has(id) { @objects[id].age += 1 } else { @objects[id].is_dead = true }
   }
 
+  @used_bytes = @objects.sum(object => if object.is_dead { 0 } else { object.bytes() })
   @collections += 1
 }
 
