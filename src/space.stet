@@ -139,7 +139,7 @@ simd fn Space.promote_marked(edit self) {
   @objects.compact(@live, first_to_update: first)
   @roots.promote(object => @live.new_position(object))
   for link in @remembered {
-    @objects.links[link] = @live.new_position(@objects.links[link])
+    @objects.update_link(link, @live)
     @is_remembered.remove(link)
   }
 

@@ -69,3 +69,33 @@ internal proof fn positions_are_in_order(live: LiveMap, low: Int, high: Int) {
   if live.first_moved <= low { counts_grow(live.blocks, live.first_moved, low) }
   if live.first_moved <= high { counts_grow(live.blocks, live.first_moved, high) }
 }
+
+internal proof fn gap_takes_no_room(live: LiveMap, from: Int, to: Int) {
+  require live.first_moved <= from <= to, every object in from..to { not live.marks(object) }
+  decreases to - from
+  claim live.position(to) == live.position(from)
+
+  if from < to { gap_takes_no_room(live, from, to - 1) }
+}
+
+internal proof fn run_moves_as_one(live: LiveMap, from: Int, to: Int) {
+  require 0 <= from <= to, every object in from..to { live.keeps(object) }
+  decreases to - from
+  claim live.position(to) == live.position(from) + to - from
+
+  if from < to { run_moves_as_one(live, from, to - 1) }
+}
+
+// The object before `end` that goes to a position.
+internal spec fn LiveMap.origin(self, end: Int, position: Int) -> Int {
+  if end <= 1 or @position(end - 1) <= position { end - 1 } else { @origin(end - 1, position) }
+}
+
+internal proof fn positions_leave_no_gaps(live: LiveMap, end: Int, position: Int) {
+  require 0 <= position < live.position(end)
+  decreases end
+  claim 0 <= live.origin(end, position) < end and live.keeps(live.origin(end, position))
+  claim live.position(live.origin(end, position)) == position
+
+  if live.position(end - 1) > position { positions_leave_no_gaps(live, end - 1, position) }
+}
