@@ -33,6 +33,13 @@ internal spec fn set_before(blocks: [u64], object: Int) -> Int {
 
 internal spec fn LiveMap.marks(self, object: Int) -> Bool { is_set(@blocks, object) }
 
+// Whether it has all of another map's marks, and the same size.
+internal spec fn LiveMap.includes(self, other: LiveMap) -> Bool {
+  @blocks.size == other.blocks.size and every object: Size {
+    if other.marks(object) { @marks(object) }
+  }
+}
+
 // The first object that the map has no room for.
 internal spec fn LiveMap.end(self) -> Int { @blocks.size * block_size }
 
@@ -148,7 +155,7 @@ internal inline fn LiveMap.plan_moves(edit self, first: Size) {
 }
 
 internal inline fn LiveMap.new_position(self, object: Size) -> Size {
-  claim if @is_planned() { result == @position(object) }
+  claim result <= object and if @is_planned() { result == @position(object) }
 
   // No object moves up, so `max` and `min` pick out those that stay, with no branch to mispredict.
   moved = max(object, @first_moved)

@@ -3,6 +3,7 @@
 // Roots of young objects get their slots from a pool of their own, so that emptying the nursery
 // needn't look at any others.
 
+import ./live_map { LiveMap }
 import ./objects { Pointer, null }
 
 const refill_size = 16
@@ -19,15 +20,69 @@ internal type Roots {
   // These are scattered, so following links between them would miss the cache each time.
   old_pool: List<Size> = [],
   young_pool: Int = end_of_pool,
+  // The slots that those links lead through, with the first one last.
+  young_pool_slots: ProofOnly<List<Size>> = proof_only([]),
   // Each slot that's in the young pool or holds a young object, once.
-  young_slots: List<Size> = [],
+  internal readonly young_slots: List<Size> = [],
+}
+  claim @old_pool.all_distinct(slot => slot) and @young_slots.all_distinct(slot => slot)
+  claim every slot in @old_pool {
+    slot < @slots.size and @slots[slot] < 0 and not @young_slots.has(slot)
+  }
+  claim every slot in @young_slots { slot < @slots.size }
+  claim @young_pool_slots.all_distinct(slot => slot)
+  claim @young_pool == link_to_last(@young_pool_slots, @young_pool_slots.size)
+  claim every at, slot in @young_pool_slots {
+    @young_slots.has(slot) and @slots.get(slot) == link_to_last(@young_pool_slots, at)
+  }
+
+spec fn link_to_last(pool: [Size], count: Int) -> Int {
+  if pool.get(count - 1) is some(slot) { link_to(slot) } else { end_of_pool }
 }
 
-internal fn Roots.new() -> Roots { Roots {} }
+internal spec fn Roots.holds(self, slot: Int) -> Bool {
+  0 <= slot < @slots.size and @slots[slot] >= 0
+}
 
-internal inline fn Roots.get(self, slot: Size) -> Pointer { @slots[slot] }
+// It's null if the slot is vacant.
+internal spec fn Roots.object(self, slot: Int) -> Int {
+  if @holds(slot) { @slots[slot] } else { null }
+}
+
+internal spec fn Roots.is_young(self, slot: Int) -> Bool { @holds(slot) and @young_slots.has(slot) }
+
+internal spec fn Roots.differs_only_in(self, slot: Int, before: Roots) -> Bool {
+  every other: Size {
+    other == slot
+      or (@holds(other) == before.holds(other)
+        and @object(other) == before.object(other)
+        and @is_young(other) == before.is_young(other))
+  }
+}
+
+// Whether a vacant slot was given an object, and nothing else changed.
+internal spec fn Roots.has_added(self, slot: Int, object: Int, before: Roots) -> Bool {
+  not before.holds(slot)
+    and @holds(slot)
+    and @object(slot) == object
+    and @differs_only_in(slot, before)
+}
+
+internal fn Roots.new() -> Roots {
+  claim every slot: Size { not result.holds(slot) }
+
+  Roots {}
+}
+
+internal inline fn Roots.get(self, slot: Size) -> Pointer {
+  claim @holds(slot) and result == @object(slot)
+
+  @slots[slot]
+}
 
 internal inline fn Roots.add_old(edit self, object: Pointer) -> Size {
+  claim @has_added(result, object, old self) and not @is_young(result)
+
   if @old_pool.pop() is some(slot) {
     @slots[slot] = object
     return slot
@@ -38,15 +93,22 @@ internal inline fn Roots.add_old(edit self, object: Pointer) -> Size {
 }
 
 internal inline fn Roots.add_young(edit self, object: Pointer) -> Size {
+  claim @has_added(result, object, old self) and @is_young(result)
+
   if @young_pool == end_of_pool { @refill_young_pool() }
   slot = slot_at(@young_pool)
   @young_pool = replace(edit @slots[slot], object)
+  @young_pool_slots = proof_only(@young_pool_slots[..@young_pool_slots.size - 1])
   slot
 }
 
 // Slots move in batches, which start small for the sake of tiny heaps.
 fn Roots.refill_young_pool(edit self) {
+  claim @differs_only_in(-1, old self)
+
   for _ in 0..@young_slots.size.clamp(1, refill_size) {
+    invariant @differs_only_in(-1, old self)
+
     if @old_pool.get(@old_pool.size - 2 * refill_size) is some(later) { @slots.prefetch(later) }
     slot = @add_old(null)
     @young_slots.push(slot)
@@ -55,36 +117,113 @@ fn Roots.refill_young_pool(edit self) {
 }
 
 internal inline fn Roots.release_old(edit self, slot: Size) {
+  proved require @holds(slot) and not @is_young(slot)
+  claim not @holds(slot) and @differs_only_in(slot, old self)
+
   @slots[slot] = end_of_pool
   @old_pool.push(slot)
 }
 
 internal inline fn Roots.release_young(edit self, slot: Size) {
+  proved require @is_young(slot)
+  claim not @holds(slot) and @differs_only_in(slot, old self)
+
   @slots[slot] = replace(edit @young_pool, link_to(slot))
+  @young_pool_slots = proof_only(@young_pool_slots + [slot])
 }
 
-// Visits each root's object, and null for each vacant slot, since skipping those would be slower.
-internal inline fn Roots.visit_all(self, visit: fn(Pointer)) {
-  for held in @slots { visit(max(held, null)) }
+// Marks each root's object, and null for each vacant slot, since skipping those would be slower.
+internal inline fn Roots.mark_all(self, edit live: LiveMap) {
+  claim live.includes(old live) and every slot: Size {
+    if @holds(slot) { live.marks(@object(slot)) }
+  }
+
+  claim @explains(live, old live)
+
+  for at, held in @slots {
+    invariant live.includes(old live) and @explains(live, old live)
+    invariant every slot in 0..at { live.marks(@object(slot)) }
+
+    prove @object(at) == max(held, null)
+    live.mark(max(held, null))
+  }
 }
 
-internal inline fn Roots.visit_young(self, visit: fn(Pointer)) {
-  for slot in @young_slots { visit(max(@slots[slot], null)) }
+internal inline fn Roots.mark_young(self, edit live: LiveMap) {
+  claim live.includes(old live) and every slot: Size {
+    if @is_young(slot) { live.marks(@object(slot)) }
+  }
+
+  claim @explains(live, old live)
+
+  for at, slot in @young_slots {
+    invariant live.includes(old live) and @explains(live, old live)
+    invariant every done in 0..at { live.marks(@object(@young_slots[done])) }
+
+    prove @object(slot) == max(@slots[slot], null)
+    live.mark(max(@slots[slot], null))
+  }
 }
 
-// `moved` gives an object's new position, and has to leave null as it is.
-internal inline fn Roots.update_all(edit self, moved: fn(Pointer) -> Pointer) {
-  for edit held in @slots { held = min(held, moved(max(held, null))) }
+// Whether each new mark is a root's, or null's.
+internal spec fn Roots.explains(self, live: LiveMap, before: LiveMap) -> Bool {
+  every object: Size {
+    if live.marks(object) {
+      before.marks(object) or any slot: Size { @object(slot) == object }
+    }
+  }
+}
+
+internal inline fn Roots.update_all(edit self, live: LiveMap) {
+  proved require live.is_planned()
+  claim every slot: Size {
+    @holds(slot) == (old self).holds(slot)
+      and @is_young(slot) == (old self).is_young(slot)
+      and @object(slot) == live.position((old self).object(slot))
+  }
+
+  update_slots(edit @slots, live)
+}
+
+inline fn update_slots(edit slots: [Int], live: LiveMap) {
+  proved require live.is_planned()
+  claim every at, held in old slots {
+    if held < 0 { slots[at] == held } else { slots[at] == live.position(held) and slots[at] >= 0 }
+  }
+
+  for edit held in slots { held = min(held, live.new_position(max(held, null))) }
 }
 
 // Updates the roots of young objects, which count as old from now on.
-internal inline fn Roots.promote(edit self, moved: fn(Pointer) -> Pointer) {
+internal inline fn Roots.promote(edit self, live: LiveMap) {
+  proved require live.is_planned()
+  claim every slot: Size {
+    object = (old self).object(slot)
+    @holds(slot) == (old self).holds(slot)
+      and not @is_young(slot)
+      and @object(slot) == if (old self).is_young(slot) { live.position(object) } else { object }
+  }
+
   for at in 0..@young_slots.size {
+    invariant @slots.size == old @slots.size and @old_pool.all_distinct(slot => slot)
+    invariant every slot in @old_pool { slot < @slots.size and @slots[slot] < 0 }
+    invariant every later in at..@young_slots.size {
+      not @old_pool.has(@young_slots[later])
+        and @slots[@young_slots[later]] == (old @slots)[@young_slots[later]]
+    }
+
+    invariant every slot, held in old @slots { @young_slots.has(slot) or @slots[slot] == held }
+    invariant every done in 0..at {
+      (held, now) = ((old @slots)[@young_slots[done]], @slots[@young_slots[done]])
+      if held < 0 { now < 0 } else { now == live.position(held) and now >= 0 }
+    }
+
     slot = @young_slots[at]
     held = @slots[slot]
-    if held < 0 { @release_old(slot) } else { @slots[slot] = moved(held) }
+    if held < 0 { @old_pool.push(slot) } else { @slots[slot] = live.new_position(held) }
   }
 
   @young_slots.clear()
   @young_pool = end_of_pool
+  @young_pool_slots = proof_only([])
 }

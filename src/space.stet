@@ -119,7 +119,7 @@ fn Space.empty_nursery(edit self) {
 // Promotes the young objects that a root or an old object leads to, and frees the others.
 internal simd fn Space.promote_reachable(edit self) {
   @live.cover(@objects.count())
-  @roots.visit_young(object => @live.mark(object))
+  @roots.mark_young(edit @live)
   for link in @remembered { @live.mark(@objects.links[link]) }
   @tracer.trace(@objects, @first_young, edit @live)
   @promote_marked()
@@ -137,7 +137,7 @@ simd fn Space.promote_marked(edit self) {
 
   @live.plan_moves(first)
   @objects.compact(@live, first_to_update: first)
-  @roots.promote(object => @live.new_position(object))
+  @roots.promote(@live)
   for link in @remembered {
     @objects.update_link(link, @live)
     @is_remembered.remove(link)
@@ -159,7 +159,7 @@ internal simd fn Space.begin_collection(edit self) {
   @garbage.begin_collection(@live)
   @live.mark_only(0, null + 1)
   @live.cover(@objects.count())
-  @roots.visit_all(object => @live.mark(object))
+  @roots.mark_all(edit @live)
   @tracer.trace(@objects, 0, edit @live)
   @garbage.add_deaths(@objects, @live)
   @reserved = @old_words()
@@ -177,7 +177,7 @@ internal inline fn Space.forward(self, address: u64) -> u64? {
 // Slides the survivors over the garbage, and updates every pointer.
 internal simd fn Space.finish_collection(edit self) {
   first = @live.first_moved
-  if first < @objects.count() { @roots.update_all(object => @live.new_position(object)) }
+  if first < @objects.count() { @roots.update_all(@live) }
   @objects.compact(@live, first_to_update: null)
   @first_young = @objects.count()
   @live.mark_only(first, @first_young)

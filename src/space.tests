@@ -80,9 +80,7 @@ test "linking and following a young object over and over takes no more memory" {
     space.unlink(holder, 0)
   }
 
-  var slots = 0
-  space.roots.visit_young(_ => { slots += 1 })
-  expect space.remembered.size == 1 and slots == 2
+  expect space.remembered.size == 1 and space.roots.young_slots.size == 2
 }
 
 test "a few gaps are left in place, and are closed once they add up" {
