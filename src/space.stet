@@ -121,7 +121,7 @@ internal simd fn Space.promote_reachable(edit self) {
   @live.cover(@objects.count())
   @roots.mark_young(edit @live)
   for link in @remembered { @live.mark(@objects.links[link]) }
-  @tracer.trace(@objects, @first_young, edit @live)
+  @tracer.trace(@objects, @first_young, edit @live, proof_only([]))
   @promote_marked()
 }
 
@@ -160,7 +160,7 @@ internal simd fn Space.begin_collection(edit self) {
   @live.mark_only(0, null + 1)
   @live.cover(@objects.count())
   @roots.mark_all(edit @live)
-  @tracer.trace(@objects, 0, edit @live)
+  @tracer.trace(@objects, 0, edit @live, proof_only([]))
   @garbage.add_deaths(@objects, @live)
   @reserved = @old_words()
   @live.plan_moves(@garbage.plan_compaction(@objects, spare_words))
