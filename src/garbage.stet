@@ -3,7 +3,7 @@
 // Few old objects die in one collection, so closing their gaps every time would move most of the
 // heap to gain little. The gaps are left until they add up, and don't count as used meanwhile.
 
-import ./live_map { LiveMap, block_size }
+import ./live_map { LiveMap, block_size, is_set, lowest_bit }
 import ./objects { Objects, Pointer }
 
 // How many words it's worth moving to free one. So at least this many words are live for each one
@@ -15,39 +15,145 @@ internal type Garbage {
   // The same, for each block of the live map.
   block_words: List<Size> = [],
   // The live map's blocks, as they were when this collection began.
-  was_live: List<u64> = [],
+  internal readonly was_live: List<u64> = [],
+  internal readonly gaps: ProofOnly<Gaps> = proof_only(Gaps { sizes: [] }),
+}
+  claim @words == @gaps.sizes.sum() and @gaps.sizes.size == @block_words.size * block_size
+  claim every block, words in @block_words { words == @gaps.in_block(block) }
+
+// The same again, for each object.
+internal spec data Gaps { sizes: List<Int> }
+
+spec fn Gaps.in_block(self, block: Int) -> Int {
+  require 0 <= block, (block + 1) * block_size <= @sizes.size
+
+  @sizes[block * block_size..(block + 1) * block_size].sum()
 }
 
-internal fn Garbage.new() -> Garbage { Garbage {} }
+// How many words of garbage are counted for an object.
+internal spec fn Garbage.gap(self, object: Int) -> Int { @gaps.sizes.get(object) else 0 }
+
+internal fn Garbage.new() -> Garbage {
+  claim every object: Size { result.gap(object) == 0 }
+
+  Garbage {}
+}
 
 internal fn Garbage.begin_collection(edit self, live: LiveMap) {
+  claim @was_live == live.blocks and @words == old @words and @gaps == old @gaps
+
   @was_live.clear()
   @was_live.extend(live.blocks)
 }
 
 // Adds the objects that were live when this collection began, and aren't now.
 internal simd fn Garbage.add_deaths(edit self, objects: Objects, live: LiveMap) {
-  @block_words.grow_to(@was_live.size, 0)
+  claim every object: Size {
+    @gap(object) == (old self).gap(object) + @loss(object, objects, live)
+  }
+
+  @cover(@was_live.size)
   for block in 0..@was_live.size {
-    for offset in 0..block_size by 4 { objects.starts.prefetch((block + 6) * block_size + offset) }
-    var died = @was_live[block] & ~live.blocks[block], words = 0
-    while died != 0 {
-      object = block * block_size + died.trailing_zeros()
-      words += objects.words_in(object, object + 1)
-      died &= died - 1
+    invariant @was_live.size <= @block_words.size and @was_live == old @was_live
+    invariant every object: Size {
+      @gap(object)
+        == (old self).gap(object)
+          + if object < block * block_size { @loss(object, objects, live) } else { 0 }
     }
 
-    @block_words[block] += words
-    @words += words
+    for offset in 0..block_size by 4 { objects.starts.prefetch((block + 6) * block_size + offset) }
+    @add_block(block, @was_live[block] & ~live.blocks[block], objects)
   }
+}
+
+spec fn Garbage.loss(self, object: Int, objects: Objects, live: LiveMap) -> Int {
+  if is_set(@was_live, object) and not live.marks(object) { objects.size_of(object) } else { 0 }
+}
+
+fn Garbage.cover(edit self, blocks: Size) {
+  claim blocks <= @block_words.size
+    and every object: Size { @gap(object) == (old self).gap(object) }
+
+  @block_words.grow_to(blocks, 0)
+  spec zeros = range_list(@gaps.sizes.size, @block_words.size * block_size).map(_ => 0)
+  @gaps = proof_only(Gaps { sizes: @gaps.sizes + zeros })
+  prove every block, words in @block_words { words == @gaps.in_block(block) } by {
+    if block < old @block_words.size {
+      prove @gaps.sizes[block * block_size..(block + 1) * block_size]
+        == (old @gaps).sizes[block * block_size..(block + 1) * block_size]
+    } else {
+      prove every size in @gaps.sizes[block * block_size..(block + 1) * block_size] { size == 0 }
+    }
+  }
+}
+
+inline fn Garbage.add_block(edit self, block: Size, dead: u64, objects: Objects) {
+  proved require block < @block_words.size
+  claim @block_words.size == old @block_words.size and @was_live == old @was_live
+  claim every object: Size {
+    @gap(object)
+      == (old self).gap(object)
+        + if has_bit(dead, object - block * block_size) { objects.size_of(object) } else { 0 }
+  }
+
+  var died = dead, words = 0
+  while died != 0 {
+    invariant @gaps.sizes.size == old @gaps.sizes.size and @gaps.sizes.sum() == @words + words
+    invariant every each, size in @block_words {
+      @gaps.in_block(each) == size + if each == block { words } else { 0 }
+    }
+
+    invariant every offset in 0..block_size {
+      if has_bit(died, offset) { has_bit(dead, offset) }
+    }
+
+    invariant every each, size in @gaps.sizes {
+      is_done =
+        has_bit(dead, each - block * block_size) and not has_bit(died, each - block * block_size)
+      size == (old @gaps).sizes[each] + if is_done { objects.size_of(each) } else { 0 }
+    }
+
+    proof lowest_bit(died)
+    object = block * block_size + died.trailing_zeros()
+    words += objects.words_in(object, object + 1)
+    @gaps = proof_only(@gaps.plus(object, objects.size_of(object)))
+    died &= died - 1
+  }
+
+  @block_words[block] += words
+  @words += words
+}
+
+spec fn Gaps.plus(self, object: Int, words: Int) -> Gaps {
+  require 0 <= object < @sizes.size
+  claim every block in 0..@sizes.size / block_size {
+    result.sizes.size == @sizes.size
+      and result.in_block(block)
+        == @in_block(block) + if block == object / block_size { words } else { 0 }
+  }
+
+  Gaps { sizes: @sizes.with_item_at(object, @sizes[object] + words) }
 }
 
 // Returns the object that it pays best to compact from, among those that leave no more than
 // `most_words` of garbage, and forgets the garbage from there on.
 internal fn Garbage.plan_compaction(edit self, objects: Objects, most_words: Size) -> Pointer {
+  claim result <= objects.count()
+  claim every object: Size {
+    if object < result {
+      @gap(object) == (old self).gap(object)
+    } else {
+      @gap(object) == 0 or (object >= objects.count() and @gap(object) == (old self).gap(object))
+    }
+  }
+
   count = objects.count()
   var best_block = 0, best_cost = Int.max_value(), best_left = 0, left = 0
   for block in 0..=@block_words.size {
+    invariant left == @gaps.sizes[..min(block, @block_words.size) * block_size].sum()
+    invariant 0 <= best_block <= @block_words.size
+      and best_left == @gaps.sizes[..best_block * block_size].sum()
+
     if left > most_words { break }
     moved = objects.words_in(min(block * block_size, count), count) - (@words - left)
     cost = moved + moves_per_freed_word * left
@@ -57,5 +163,6 @@ internal fn Garbage.plan_compaction(edit self, objects: Objects, most_words: Siz
 
   @words = best_left
   @block_words.truncate(best_block)
+  @gaps = proof_only(Gaps { sizes: @gaps.sizes[..best_block * block_size] })
   min(best_block * block_size, count)
 }

@@ -123,6 +123,8 @@ internal fn Objects.count(self) -> Size { @starts.size - 1 }
 
 // The size of the objects in `first..end`, including their headers.
 internal fn Objects.words_in(self, first: Pointer, end: Pointer) -> Size {
+  claim if end == first + 1 { result == @size_of(first) }
+
   (from, to) = (@starts[first], @starts[end])
   (end - first) + (to.link - from.link) + (to.word - from.word)
 }
