@@ -1,9 +1,8 @@
 // Laws about several calls. This file is only here for its proofs.
 import ./src/census
 import ./src/fleet { Fleet }
-import ./src/heap { Heap, Root }
-import ./src/objects { Shape }
-import ./src/profile { Cohort, Profile, Site, Tally, TooLarge }
+import ./src/heap
+import ./src/profile { Cohort, Profile, Tally, TooLarge }
 
 // Merging gives the plain sums, and fails only if those don't fit.
 pub fn merge_all(profiles: [Profile]) -> Profile? {
@@ -98,28 +97,4 @@ pub proof fn upload_order_is_ignored(uploads: [List<u8>], reordered: [List<u8>],
   }
 
   prove is_permutation(profiles_in(uploads), profiles_in(reordered))
-}
-
-// Only `collect` and `allocate` use a heap's sampler. Each does the same to a heap whatever sampler
-// it has, if any.
-pub fn collect_both(edit a: Heap, edit b: Heap) {
-  proved require a.differs_only_in_sampler(b)
-  claim a.differs_only_in_sampler(b)
-
-  a.collect()
-  b.collect()
-}
-
-// Both heaps refuse the object, or both return the same root.
-pub fn allocate_in_both(edit a: Heap, edit b: Heap, shape: Shape, site: Site) -> (Root?, Root?) {
-  proved require a.differs_only_in_sampler(b)
-  claim a.differs_only_in_sampler(b)
-  claim (result.0 is none) == (result.1 is none)
-  claim if result is (some(in_a), some(in_b)) { in_a.differs_only_in_heap(in_b) }
-
-  (try_allocate(edit a, shape, site), try_allocate(edit b, shape, site))
-}
-
-fn try_allocate(edit heap: Heap, shape: Shape, site: Site) -> Root? {
-  heap.allocate(shape, site) catch _ { return none }
 }

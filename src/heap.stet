@@ -7,6 +7,8 @@
 // `Heap.new` uses a port, which a method can only do if its type is declared in a public module.
 pub module
 
+part two_heaps
+
 import ../survivors { Count, Sampler, Shape, Site }
 import ./objects { word_bytes }
 import ./space { Space }
@@ -25,6 +27,7 @@ pub unique type Heap {
   pub readonly collections: Count = 0,
   pub readonly sampler: Sampler?,
 }
+  claim @space.is_valid()
   claim every method except [data] { @id == old @id }
 
 // An object didn't fit, even after a collection.
@@ -112,10 +115,3 @@ pub inline fn Heap.data(self, root: Root) -> edit [u64] {
 
   @space.data(root.slot)
 }
-
-// Whether two heaps have the same memory, roots and number of collections.
-pub spec fn Heap.differs_only_in_sampler(self, other: Heap) -> Bool {
-  identical(self, Heap { ..other, id: @id, sampler: @sampler })
-}
-
-pub spec fn Root.differs_only_in_heap(self, other: Root) -> Bool { @slot == other.slot }

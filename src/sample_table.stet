@@ -107,11 +107,15 @@ internal fn SampleTable.sweep(edit self, edit deaths: Profile, forward: fn(Addre
 
     @slots.prefetch(at + 64)
     sample = @slots[at]
+    spec earlier = deaths
     if forward(sample.address) is some(address) {
+      prove dead_among(before[..at + 1], forward) == dead_among(before[..at], forward)
       @slots[kept] = Sample { ..sample, address, age: sample.age + 1 }
       kept += 1
     } else {
       deaths.add(sample.cohort(), Tally { dead_bytes: sample.weight, dead_samples: 1 })
+      prove dead_among(before[..at + 1], forward) == dead_among(before[..at], forward) + [sample]
+      proof one_more_death(deaths, earlier, old deaths, dead_among(before[..at], forward), sample)
     }
   }
 
@@ -140,13 +144,42 @@ internal spec fn records_deaths(
   samples: [Sample],
   forward: fn(Address) -> Address?,
 ) -> Bool {
-  dead = samples.filter(sample => forward(sample.address) is none)
+  adds_deaths(after, before, dead_among(samples, forward))
+}
+
+spec fn dead_among(samples: [Sample], forward: fn(Address) -> Address?) -> [Sample] {
+  samples.filter(sample => forward(sample.address) is none)
+}
+
+spec fn adds_deaths(after: Profile, before: Profile, dead: [Sample]) -> Bool {
   every cohort: Cohort {
     after.tally(cohort).dead_bytes == before.tally(cohort).dead_bytes + weight_in(dead, cohort)
       and after.tally(cohort).dead_samples
         == before.tally(cohort).dead_samples + count_in(dead, cohort)
       and after.tally(cohort).live_bytes == before.tally(cohort).live_bytes
   }
+}
+
+proof fn one_more_death(
+  after: Profile,
+  before: Profile,
+  first: Profile,
+  dead: [Sample],
+  sample: Sample,
+) {
+  require adds_deaths(before, first, dead)
+  require every cohort: Cohort {
+    (now, then) = (after.tally(cohort), before.tally(cohort))
+    if sample.is_in(cohort) {
+      now.live_bytes == then.live_bytes
+        and now.dead_bytes == then.dead_bytes + sample.weight
+        and now.dead_samples == then.dead_samples + 1
+    } else {
+      now == then
+    }
+  }
+
+  claim adds_deaths(after, first, dead + [sample])
 }
 
 // Drops a quarter of the samples, moves the others to the front, and returns how many those are.
