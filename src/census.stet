@@ -1,7 +1,9 @@
-// Laws about a sampler in any collector. This file is only here for its proofs.
+// A full count of every object, to compare a sampler's with. This file is only here for proofs.
 
 import ./profile { Cohort, Profile, Site, band_of }
-import ./sample_table { Address, Sample, TableSize, count_in, records_deaths, weight_in }
+import ./sample_table {
+  Address, Sample, TableSize, are_survivors, count_in, records_deaths, weight_in,
+}
 import ./sampler { Sampler, Settings }
 
 // What a collector tells the hooks. A collection lists its survivors' old and new addresses. That
@@ -19,25 +21,34 @@ pub spec fn census_of(events: [Event]) -> Census {
   before = census_of(events[..events.size - 1])
   match last {
     :allocated(_, 0, _) => before
-    :allocated(address, bytes, site) => Census {
-      ..before,
-      live: before.live + [Object { address, site, bytes, age: 0 }],
-    }
-    :collected(moves) => Census {
-      live: survivors(before.live, moves),
-      dead: before.dead + lost(before.live, moves),
-    }
+    :allocated(address, bytes, site) => before.with_new(address, bytes, site)
+    :collected(moves) => before.after_collection(address => moves.get(address))
   }
 }
 
-pub spec fn survivors(objects: [Object], moves: Map<Address, Address>) -> [Object] {
-  objects.filter(object => moves.has(object.address)).map(object => {
-    Object { ..object, address: moves.get(object.address) else 0, age: object.age + 1 }
-  })
+pub spec fn Census.with_new(self, address: Address, bytes: Int, site: Site) -> Census {
+  Census { ..self, live: @live + [Object { address, site, bytes, age: 0 }] }
 }
 
-pub spec fn lost(objects: [Object], moves: Map<Address, Address>) -> [Object] {
-  objects.filter(object => not moves.has(object.address))
+pub spec fn Census.after_collection(self, forward: fn(Address) -> Address?) -> Census {
+  survivors = @live.filter(object => forward(object.address) is not none)
+  Census {
+    live: survivors.map(object => Object {
+      ..object,
+      address: forward(object.address) else 0,
+      age: object.age + 1,
+    }),
+    dead: @dead + @live.filter(object => forward(object.address) is none),
+  }
+}
+
+pub spec fn Census.is_reported_by(self, profile: Profile) -> Bool {
+  every cohort: Cohort {
+    profile.tally(cohort).live_bytes == bytes_of(@live, cohort)
+      and profile.tally(cohort).live_samples == number_of(@live, cohort)
+      and profile.tally(cohort).dead_bytes == bytes_of(@dead, cohort)
+      and profile.tally(cohort).dead_samples == number_of(@dead, cohort)
+  }
 }
 
 pub spec fn Object.is_in(self, cohort: Cohort) -> Bool {
@@ -54,16 +65,7 @@ pub spec fn number_of(objects: [Object], cohort: Cohort) -> Int {
 
 // Runs a whole session with every allocation sampled. It returns none if the table was thinned.
 pub fn exact_profile(seed: u64, table_size: TableSize, events: [Event]) -> Profile? {
-  spec truth = census_of(events)
-
-  claim if result is some(profile) {
-    every cohort: Cohort {
-      profile.tally(cohort).live_bytes == bytes_of(truth.live, cohort)
-        and profile.tally(cohort).live_samples == number_of(truth.live, cohort)
-        and profile.tally(cohort).dead_bytes == bytes_of(truth.dead, cohort)
-        and profile.tally(cohort).dead_samples == number_of(truth.dead, cohort)
-    }
-  }
+  claim if result is some(profile) { census_of(events).is_reported_by(profile) }
 
   // A table that has room for all that's ever live at once is never thinned.
   claim if every done in 0..=events.size { census_of(events[..done]).live.size <= table_size } {
@@ -84,28 +86,33 @@ pub fn exact_profile(seed: u64, table_size: TableSize, events: [Event]) -> Profi
         prove size == 0 or after.live.size == before.live.size + 1
         if sampler.thinnings() > 0 { return none }
       }
-      :collected(moves) => collect(edit sampler, moves, proof_only(before))
+      :collected(moves) => {
+        spec earlier = sampler
+        sampler.on_collection(address => moves.get(address))
+        proof collection_is_exact(sampler, earlier, before, address => moves.get(address))
+      }
     }
+  }
+
+  report(sampler, proof_only(census_of(events)))
+}
+
+internal fn report(sampler: Sampler, census: ProofOnly<Census>) -> Profile {
+  claim if is_exact(sampler, census) { census.is_reported_by(result) }
+
+  spec samples = sampler.table.samples()
+  prove every cohort: Cohort {
+    weight_in(samples, cohort) == bytes_of(objects_of(samples), cohort)
+      and count_in(samples, cohort) == number_of(objects_of(samples), cohort)
+  } by {
+    sums_alike(samples, cohort)
   }
 
   sampler.profile()
 }
 
-fn collect(edit sampler: Sampler, moves: Map<Address, Address>, before: ProofOnly<Census>) {
-  proved require is_exact(sampler, before)
-  claim sampler.settings == old sampler.settings
-    and sampler.thinnings() == (old sampler).thinnings()
-  claim objects_of(sampler.table.samples()) == survivors(before.live, moves)
-  claim counts_deaths(sampler.deaths, before.dead + lost(before.live, moves))
-
-  spec samples = sampler.table.samples()
-  spec deaths = sampler.deaths
-  sampler.on_collection(address => moves.get(address))
-  proof filters_alike(samples, moves)
-  proof deaths_add_up(sampler.deaths, deaths, samples, before.dead, moves)
-}
-
-spec fn is_exact(sampler: Sampler, census: Census) -> Bool {
+// Whether a sampler has a sample for each live object, and has counted each dead one.
+internal spec fn is_exact(sampler: Sampler, census: Census) -> Bool {
   objects_of(sampler.table.samples()) == census.live and counts_deaths(sampler.deaths, census.dead)
 }
 
@@ -125,11 +132,11 @@ spec fn counts_deaths(deaths: Profile, dead: [Object]) -> Bool {
   }
 }
 
-proof fn filters_alike(samples: [Sample], moves: Map<Address, Address>) {
-  claim objects_of(samples.filter(sample => moves.get(sample.address) is not none))
-    == objects_of(samples).filter(object => moves.has(object.address))
-  claim objects_of(samples.filter(sample => moves.get(sample.address) is none))
-    == lost(objects_of(samples), moves)
+proof fn filters_alike(samples: [Sample], forward: fn(Address) -> Address?) {
+  claim objects_of(samples.filter(sample => forward(sample.address) is not none))
+    == objects_of(samples).filter(object => forward(object.address) is not none)
+  claim objects_of(samples.filter(sample => forward(sample.address) is none))
+    == objects_of(samples).filter(object => forward(object.address) is none)
 }
 
 proof fn sums_alike(samples: [Sample], cohort: Cohort) {
@@ -142,24 +149,28 @@ proof fn sums_join(a: [Object], b: [Object], cohort: Cohort) {
   claim number_of(a + b, cohort) == number_of(a, cohort) + number_of(b, cohort)
 }
 
-proof fn deaths_add_up(
-  after: Profile,
-  before: Profile,
-  samples: [Sample],
-  dead: [Object],
-  moves: Map<Address, Address>,
+internal proof fn collection_is_exact(
+  after: Sampler,
+  before: Sampler,
+  census: Census,
+  forward: fn(Address) -> Address?,
 ) {
-  require counts_deaths(before, dead)
-  require records_deaths(after, before, samples, address => moves.get(address))
-  claim counts_deaths(after, dead + lost(objects_of(samples), moves))
+  require are_survivors(after.table.samples(), before.table.samples(), forward)
+  require records_deaths(after.deaths, before.deaths, before.table.samples(), forward)
+  claim if is_exact(before, census) { is_exact(after, census.after_collection(forward)) }
 
-  filters_alike(samples, moves)
-  died = samples.filter(sample => moves.get(sample.address) is none)
-  prove every cohort: Cohort {
-    after.tally(cohort).dead_bytes == bytes_of(dead + objects_of(died), cohort)
-      and after.tally(cohort).dead_samples == number_of(dead + objects_of(died), cohort)
-  } by {
-    sums_alike(died, cohort)
-    sums_join(dead, objects_of(died), cohort)
+  samples = before.table.samples()
+  filters_alike(samples, forward)
+  died = samples.filter(sample => forward(sample.address) is none)
+  if is_exact(before, census) {
+    prove objects_of(after.table.samples()) == census.after_collection(forward).live
+    prove every cohort: Cohort {
+      after.deaths.tally(cohort).dead_bytes == bytes_of(census.dead + objects_of(died), cohort)
+        and after.deaths.tally(cohort).dead_samples
+          == number_of(census.dead + objects_of(died), cohort)
+    } by {
+      sums_alike(died, cohort)
+      sums_join(census.dead, objects_of(died), cohort)
+    }
   }
 }

@@ -7,11 +7,13 @@
 // `Heap.new` uses a port, which a method can only do if its type is declared in a public module.
 pub module
 
-part two_heaps
+part heap_rules, two_heaps
 
-import ../survivors { Count, Sampler, Shape, Site }
-import ./objects { word_bytes }
-import ./space { Space }
+import ../survivors { Count, Profile, Sampler, Shape, Site }
+import ./census { Census, collection_is_exact, is_exact, report }
+import ./objects { null, word_bytes }
+import ./sample_table { are_survivors, records_deaths, dead_among }
+import ./space { Space, forward_is_fate }
 
 // Keeps one object alive, and finds it wherever it moves, until it's given to `release`. It can't
 // be copied, so it can't be used after that. It's a panic to give it to another heap.
@@ -26,9 +28,21 @@ pub unique type Heap {
   space: Space,
   pub readonly collections: Count = 0,
   pub readonly sampler: Sampler?,
+  // Every object that was ever allocated. The claims of `allocate` and `collect` say that it's
+  // true.
+  census: ProofOnly<Census> = proof_only(Census { live: [], dead: [] }),
+  // Whether it was given a new sampler that samples every allocation.
+  began_exact: ProofOnly<Bool>,
 }
   claim @space.is_valid()
-  claim every method except [data] { @id == old @id }
+  claim every object in @census.live { object.address < @space.next_address() }
+  claim if @began_exact and @sampler is some(sampler) and sampler.thinnings() == 0 {
+    sampler.settings.mean_interval == 1 and is_exact(sampler, @census)
+  }
+  claim every method except [data, allocate, make_room, collect] {
+    @census == old @census and @collections == old @collections
+  }
+  claim every method except [data] { @id == old @id and @began_exact == old @began_exact }
 
 // An object didn't fit, even after a collection.
 pub data HeapFull { wanted_bytes: Size }
@@ -40,9 +54,16 @@ HeapFull is Shown {
 // A sampler that's passed here can't be following any objects yet, since they aren't in this heap.
 pub fn Heap.new(capacity_bytes: Size, take sampler: Sampler? = none) -> Heap uses Random.below {
   require if sampler is some(given) { given.sample_count() == 0 }
+  claim result.began_exact == is_new_and_exact(sampler)
+  claim result.census == Census { live: [], dead: [] } and result.space.used_words() == 0
 
   id = HeapId(Random.below(Int.max_value()))
-  Heap { id, space: Space.new(capacity_bytes / word_bytes), sampler }
+  Heap {
+    id,
+    space: Space.new(capacity_bytes / word_bytes),
+    began_exact: proof_only(is_new_and_exact(sampler)),
+    sampler,
+  }
 }
 
 // Whether a root came from this heap.
@@ -53,36 +74,71 @@ pub fn Heap.used_bytes(self) -> Int { @space.used() * word_bytes }
 
 // Makes an object whose references are empty and whose data is zero.
 pub inline fn Heap.allocate(edit self, shape: Shape, site: Site) -> Root fails HeapFull {
-  claim if succeeds { @owns(result) }
+  claim if succeeds {
+    @owns(result) and @has_allocated(result.slot, shape, site, old self)
+  }
+
+  claim if fails { @has_collected(old self) and not @space.has_room(shape) }
+  claim @collections == old @collections or not (old @space).has_room(shape)
 
   if not @space.fits_in_nursery(shape) { @make_room(shape) }
+  spec ready = self
+  prove ready.has_made_room(old self)
   slot = @space.allocate(shape)
+  @census =
+    proof_only(@census.with_new(u64.of(@space.next_address() - 1) else 0, shape.bytes(), site))
+  prove every object in @census.live { object.address < @space.next_address() }
   if edit @sampler is some(sampler) {
     sampler.on_allocation(@space.newest_address(), shape.bytes(), site)
   }
 
+  proof allocating_after_room(self, ready, old self, slot, shape, site)
   Root { heap: @id, slot }
 }
 
 fn Heap.make_room(edit self, shape: Shape) {
+  claim if succeeds {
+    @has_made_room(old self)
+  } else {
+    @has_collected(old self) and not @space.has_room(shape)
+  }
+
+  claim @collections == old @collections or not (old @space).has_room(shape)
+
   if not @space.has_room(shape) {
     @collect()
     if not @space.has_room(shape) { fail HeapFull { wanted_bytes: shape.bytes() } }
   }
 
+  spec ready = self
   @space.renew_nursery(shape)
+  proof if @collections > old @collections { nursery_after_collection(self, ready, old self) }
 }
 
 // Frees every object that no root leads to.
 pub fn Heap.collect(edit self) {
+  claim @has_collected(old self)
+
   @space.begin_collection()
-  if edit @sampler is some(sampler) { sampler.on_collection(address => @space.forward(address)) }
+  spec marked = @space
+  @census = proof_only(@census.after_collection(address => marked.fate(address)))
+  if edit @sampler is some(sampler) {
+    spec earlier = sampler
+    sampler.on_collection(address => @space.forward(address))
+    proof {
+      sampler_was_told(sampler, earlier, marked)
+      collection_is_exact(sampler, earlier, old @census, address => marked.fate(address))
+    }
+  }
+
   @space.finish_collection()
   @collections += 1
+  proof census_is_true(self, marked, old self)
 }
 
 pub inline fn Heap.release(edit self, take root: Root) {
   require @owns(root)
+  claim @space.has_released(root.slot, old @space)
 
   @space.release(root.slot)
 }
@@ -91,12 +147,14 @@ pub inline fn Heap.release(edit self, take root: Root) {
 // has to be less than the number of references in the object's shape.
 pub fn Heap.link(edit self, from: Root, field: Size, to: Root) {
   require @owns(from), @owns(to)
+  claim @space.has_linked(from.slot, field, @space.roots.object(to.slot), old @space)
 
   @space.link(from.slot, field, to.slot)
 }
 
 pub fn Heap.unlink(edit self, from: Root, field: Size) {
   require @owns(from)
+  claim @space.has_linked(from.slot, field, null, old @space)
 
   @space.unlink(from.slot, field)
 }
@@ -105,6 +163,7 @@ pub fn Heap.unlink(edit self, from: Root, field: Size) {
 pub fn Heap.follow(edit self, from: Root, field: Size) -> Root? {
   require @owns(from)
   claim if result is some(found) { @owns(found) }
+  claim @space.has_followed_link(from.slot, field, result?.slot, old @space)
 
   Root { heap: @id, slot: try @space.follow(from.slot, field) }
 }

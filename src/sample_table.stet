@@ -147,7 +147,7 @@ internal spec fn records_deaths(
   adds_deaths(after, before, dead_among(samples, forward))
 }
 
-spec fn dead_among(samples: [Sample], forward: fn(Address) -> Address?) -> [Sample] {
+internal spec fn dead_among(samples: [Sample], forward: fn(Address) -> Address?) -> [Sample] {
   samples.filter(sample => forward(sample.address) is none)
 }
 

@@ -81,7 +81,8 @@ pub inline fn Sampler.on_allocation(edit self, address: Address, size: Size, sit
   }
 
   // The table is only thinned when it's full, and an object of no bytes is never sampled.
-  claim @thinnings() == (old self).thinnings() or (old self).sample_count() == @settings.table_size
+  claim @thinnings() == (old self).thinnings()
+    or (@thinnings() > (old self).thinnings() and (old self).sample_count() == @settings.table_size)
   claim if size == 0 { identical(self, old self) }
 
   // With an interval of 1 and no thinning, each object gets a sample that weighs just its size.

@@ -90,6 +90,7 @@ internal inline fn Space.allocate(edit self, shape: Shape) -> Size {
   proved require @is_valid()
   claim @is_valid() and @keeps_graph(old self) and @keeps_addresses(old self)
   claim @has_new_object(result, shape, old self)
+    and @used_words() == (old self).used_words() + shape.words()
   claim @next_address() == (old self).next_address() + 1
   claim every address: u64 {
     @leads_to(:root(result), address) == (address == (old self).next_address())
@@ -112,22 +113,6 @@ internal inline fn Space.allocate(edit self, shape: Shape) -> Size {
   slot
 }
 
-// Whether there's one more root, whose object is blank and isn't one that was reachable before.
-internal spec fn Space.has_new_object(self, slot: Size, shape: Shape, before: Space) -> Bool {
-  opaque
-
-  object = @roots.object(slot)
-  not before.roots.holds(slot)
-    and object != null
-    and @objects.is_blank(object, shape)
-    and (every other: Size {
-      other == slot or @roots.holds(other) == before.roots.holds(other)
-    })
-    and every path: Path {
-      if before.roots.holds(path.slot()) { @find(path) != object }
-    }
-}
-
 // An address names an object until the next collection, even if it leaves the nursery before that.
 internal inline fn Space.newest_address(self) -> u64 {
   claim result == @next_address() - 1
@@ -135,17 +120,9 @@ internal inline fn Space.newest_address(self) -> u64 {
   u64(@promoted.position_after_append(@objects.count() - 1, @first_young))
 }
 
-// Whether no object was made, moved or freed.
-internal spec fn Space.has_same_objects(self, before: Space) -> Bool {
-  @used_words() == before.used_words()
-    and @next_address() == before.next_address()
-    and every address: u64 { @object_at(address) == before.object_at(address) }
-}
-
 internal inline fn Space.release(edit self, slot: Size) {
   proved require @is_valid()
-  claim @is_valid() and @has_same_objects(old self) and identical(@objects, old @objects)
-  claim not @roots.holds(slot) and @roots.differs_only_in(slot, old @roots)
+  claim @is_valid() and @has_released(slot, old self)
 
   if @is_young(@roots.get(slot)) { @roots.release_young(slot) } else { @roots.release_old(slot) }
 }
@@ -154,36 +131,33 @@ internal inline fn Space.data(self, slot: Size) -> edit [u64] { @objects.data(@r
 
 internal inline fn Space.link(edit self, from_slot: Size, field: Size, to_slot: Size) {
   proved require @is_valid()
-  claim @is_valid() and @has_same_objects(old self) and identical(@roots, old @roots)
-  claim @objects.is_relinked(old @objects, @roots.object(from_slot), field, @roots.object(to_slot))
+  claim @is_valid() and @has_linked(from_slot, field, @roots.object(to_slot), old self)
 
   (object, target) = (@roots.get(from_slot), @roots.get(to_slot))
   @objects.set_reference(object, field, target)
   if not @is_young(object) and @is_young(target) {
     link = @objects.starts[object].link + field
     if @is_remembered.add(link) { @remembered.push(link) }
+    prove link < @objects.start(@first_young).link
+      and @objects.link_at(link) == @objects.target(object, field)
   }
+
+  prove @has_no_dangling()
+  prove @counts_gaps(@first_young)
+  prove @guards_nursery()
 }
 
 internal fn Space.unlink(edit self, slot: Size, field: Size) {
   proved require @is_valid()
-  claim @is_valid() and @has_same_objects(old self) and identical(@roots, old @roots)
-  claim @objects.is_relinked(old @objects, @roots.object(slot), field, null)
+  claim @is_valid() and @has_linked(slot, field, null, old self)
 
   @objects.set_reference(@roots.get(slot), field, null)
 }
 
 // Returns the slot of a new root for what a reference points at.
 internal fn Space.follow(edit self, slot: Size, field: Size) -> Size? {
-  spec found = (old @objects).target((old @roots).object(slot), field)
-
   proved require @is_valid()
-  claim @is_valid() and @has_same_objects(old self) and identical(@objects, old @objects)
-  claim if result is some(added) {
-    found != null and @roots.has_added(added, found, old @roots)
-  } else {
-    found == null and identical(@roots, old @roots)
-  }
+  claim @is_valid() and @has_followed_link(slot, field, result, old self)
 
   target = @objects.references(@roots.get(slot))[field]
   if target == null { return none }
@@ -375,8 +349,7 @@ fn Space.old_words(self) -> Size { @objects.words_in(null + 1, @first_young) - @
 
 // Returns the address that an object will have after this collection, or none if it's dead.
 internal inline fn Space.forward(self, address: u64) -> u64? {
-  claim if @is_collecting() { (result is not none) == @is_reachable_at(address) }
-  claim if @is_collecting() and result is some(moved) { moved == @new_address(address) }
+  claim if @is_collecting() { result == @fate(address) }
 
   proof if @is_collecting() {
     prove every path: Path { @live.marks(@find(path)) } by { marked_path(self, path) }
@@ -392,10 +365,7 @@ internal simd fn Space.finish_collection(edit self) {
     and @keeps_graph(old self)
     and @has_same_slots(old self)
     and @used_words() == (old self).used_words()
-  claim every path: Path {
-    address = (old @live).position((old self).find(path))
-    @leads_to(path, address) and 0 <= address < @next_address()
-  }
+  claim @has_met_fates(old self)
 
   first = @live.first_moved
   if first < @objects.count() { @roots.update_all(@live) }

@@ -114,6 +114,66 @@ internal spec fn Space.looks_like(self, before: Space) -> Bool {
 
 internal spec fn Space.used_words(self) -> Int { @reserved - @nursery_room }
 
+// Whether there's one more root, whose object is blank and isn't one that was reachable before.
+internal spec fn Space.has_new_object(self, slot: Size, shape: Shape, before: Space) -> Bool {
+  opaque
+
+  object = @roots.object(slot)
+  not before.roots.holds(slot)
+    and object != null
+    and @objects.is_blank(object, shape)
+    and (every other: Size {
+      other == slot or @roots.holds(other) == before.roots.holds(other)
+    })
+    and every path: Path {
+      if before.roots.holds(path.slot()) { @find(path) != object }
+    }
+}
+
+// Whether no object was made, moved or freed.
+spec fn Space.has_same_objects(self, before: Space) -> Bool {
+  @used_words() == before.used_words()
+    and @next_address() == before.next_address()
+    and every address: u64 { @object_at(address) == before.object_at(address) }
+}
+
+internal spec fn Space.has_released(self, slot: Size, before: Space) -> Bool {
+  @has_same_objects(before)
+    and identical(@objects, before.objects)
+    and not @roots.holds(slot)
+    and @roots.differs_only_in(slot, before.roots)
+}
+
+internal spec fn Space.has_linked(
+  self,
+  slot: Size,
+  field: Size,
+  target: Int,
+  before: Space,
+) -> Bool {
+  @has_same_objects(before)
+    and identical(@roots, before.roots)
+    and @objects.is_relinked(before.objects, @roots.object(slot), field, target)
+}
+
+internal spec fn Space.has_followed_link(
+  self,
+  slot: Size,
+  field: Size,
+  added: Size?,
+  before: Space,
+) -> Bool {
+  target = @objects.target(before.roots.object(slot), field)
+  @has_same_objects(before)
+    and identical(@objects, before.objects)
+    and (added is none) == (target == null)
+    and if added is some(root) {
+      @roots.has_added(root, target, before.roots)
+    } else {
+      identical(@roots, before.roots)
+    }
+}
+
 // Whether an object exists, and hasn't been found dead.
 spec fn Space.is_present(self, object: Int) -> Bool {
   0 <= object < @objects.count() and (object >= @first_young or @live.marks(object))
@@ -215,9 +275,27 @@ internal spec fn Space.is_collecting(self) -> Bool {
     }
 }
 
-// The address that a surviving object will have after this collection.
-internal spec fn Space.new_address(self, address: Int) -> Int {
-  @live.position(@object_at(address))
+// The address that an object will have after this collection, or none if it's unreachable.
+internal spec fn Space.fate(self, address: u64) -> u64? {
+  if @is_reachable_at(address) { u64.of(@live.position(@object_at(address))) } else { none }
+}
+
+// Whether a new address names the object that an old one did.
+internal spec fn Space.has_followed(self, from: u64, to: u64, before: Space) -> Bool {
+  every path: Path {
+    if before.roots.holds(path.slot()) and before.leads_to(path, from) { @leads_to(path, to) }
+  }
+}
+
+// Whether each reachable object is at the address that the collection gave it.
+internal spec fn Space.has_met_fates(self, before: Space) -> Bool {
+  every address: u64 {
+    if before.fate(address) is some(moved) {
+      moved < @next_address() and @has_followed(address, moved, before)
+    } else {
+      not before.is_reachable_at(address)
+    }
+  }
 }
 
 // Whether the marked objects and the roots have moved as planned.

@@ -4,7 +4,13 @@ part of heap
 
 // Whether two heaps have the same memory, roots and number of collections.
 internal spec fn Heap.differs_only_in_sampler(self, other: Heap) -> Bool {
-  identical(self, Heap { ..other, id: @id, sampler: @sampler })
+  identical(self, Heap {
+    ..other,
+    id: @id,
+    sampler: @sampler,
+    census: @census,
+    began_exact: @began_exact,
+  })
 }
 
 internal spec fn Root.differs_only_in_heap(self, other: Root) -> Bool { @slot == other.slot }

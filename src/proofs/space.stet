@@ -417,3 +417,18 @@ proof fn unmoved_path(after: Space, before: Space, path: Path) {
   present_path(before, path)
   if path is :field(earlier, _) { unmoved_path(after, before, earlier) }
 }
+
+// To a proof, `forward` gives none if it would panic, so this shows that it doesn't for a survivor.
+internal proof fn forward_is_fate(space: Space, address: u64) {
+  require space.is_collecting()
+  claim space.forward(address) == space.fate(address)
+
+  unfold space.is_collecting()
+  prove every path: Path { space.live.marks(space.find(path)) } by { marked_path(space, path) }
+  if space.is_reachable_at(address) {
+    object = space.object_at(address)
+    prove space.promoted.marks(address) and space.live.marks(object)
+    prove space.promoted.forward(Size(address)) == object
+    prove space.live.forward(object) == space.live.position(object)
+  }
+}
