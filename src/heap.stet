@@ -70,7 +70,11 @@ pub fn Heap.new(capacity_bytes: Size, take sampler: Sampler? = none) -> Heap use
 pub inline fn Heap.owns(self, root: Root) -> Bool { root.heap == @id }
 
 // The size of all the objects, including any garbage that hasn't been collected yet.
-pub fn Heap.used_bytes(self) -> Int { @space.used() * word_bytes }
+pub fn Heap.used_bytes(self) -> Int {
+  claim result == 8 * @space.used_words()
+
+  @space.used() * word_bytes
+}
 
 // Makes an object whose references are empty and whose data is zero.
 pub inline fn Heap.allocate(edit self, shape: Shape, site: Site) -> Root fails HeapFull {

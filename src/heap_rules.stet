@@ -16,6 +16,32 @@ internal fn exact_profile_of(heap: Heap) -> Profile? {
   report(try heap.sampler, heap.census)
 }
 
+// `data` lends just the words of its root's object.
+internal fn read_word(heap: Heap, root: Root, field: Size) -> (u64, Size) {
+  spec object = heap.space.roots.object(root.slot)
+
+  claim result.0 == heap.space.objects.word(object, field)
+    and result.1 == heap.space.objects.word_count(object)
+
+  (heap.data(root)[field], heap.data(root).size)
+}
+
+internal fn write_word(edit heap: Heap, root: Root, field: Size, value: u64) {
+  spec before = old heap.space
+
+  claim heap.space.objects.starts == before.objects.starts
+    and heap.space.objects.links == before.objects.links
+  claim every object: Size {
+    every at: Size {
+      is_written = object == before.roots.object(root.slot) and at == field
+      heap.space.objects.word(object, at)
+        == if is_written { value } else { before.objects.word(object, at) }
+    }
+  }
+
+  heap.data(root)[field] = value
+}
+
 // Whether just the reachable objects of a census have survived, one collection older, and their new
 // addresses name the same objects.
 spec fn has_aged(census: Census, space: Space, before: Heap) -> Bool {
