@@ -203,6 +203,33 @@ test "the decoders agree on an upload with any one byte damaged" {
   }
 }
 
+// The first rows are read from the input itself, and the last ones from a padded copy.
+test "the decoders agree on an upload with any one byte changed, added or removed" {
+  set_time_limit(120s)
+  var rng = random.new(4)
+  upload = bytes.encode(EncodedProfile { sessions: 2, rows: draw_rows(edit rng, each(1, 5), 56) })
+  expect decode_quickly(upload) is not none
+  for at in 0..upload.size {
+    expect_decoders_agree(upload[..at] + upload[at + 1..])
+    for byte in 0..256 {
+      expect_decoders_agree(upload[..at] + [u8(byte)] + upload[at + 1..])
+      expect_decoders_agree(upload[..at] + [u8(byte)] + upload[at..])
+    }
+  }
+}
+
+// If the quick decoder gave up on these, they'd still read back, but slowly.
+test "the quick decoder itself reads back what's encoded" (seed: u64, rows: u8) {
+  var rng = random.new(seed), profile = Profile.of_sessions(1 + Int(draw_edge(edit rng, 56)))
+  for row in draw_rows(edit rng, 1 + rows % 100, 56) {
+    if not profile.cohorts.has(row.cohort()) {
+      profile.add(row.cohort(), row.tally() else panic("it was drawn to be valid"))
+    }
+  }
+
+  expect decode_quickly(profile.encode()) == profile
+}
+
 test "a cohort that's listed twice gets both tallies" {
   var rng = random.new(3)
   rows = draw_rows(edit rng, 3, 32)
