@@ -7,7 +7,7 @@
 // `Heap.new` uses a port, which a method can only do if its type is declared in a public module.
 pub module
 
-part heap_rules, two_heaps
+part heap_rules, two_heaps, proofs/heap
 
 import ../survivors { Count, Profile, Sampler, Shape, Site }
 import ./census { Census, collection_is_exact, is_exact, report }

@@ -1,0 +1,24 @@
+// Why taking an upload's rows back leaves the totals as they were.
+
+part of fleet
+
+proof fn samples_are_within_bytes(rows: [Row], cohort: Cohort) {
+  claim 0
+    <= rows.sum(row => row.share(cohort).live_samples)
+    <= rows.sum(row => row.share(cohort).live_bytes)
+  claim 0
+    <= rows.sum(row => row.share(cohort).dead_samples)
+    <= rows.sum(row => row.share(cohort).dead_bytes)
+}
+
+proof fn same_totals(after: SiteTable, before: SiteTable) {
+  require after.extends(before), has_added(after, before, [])
+  claim after.totals[..before.totals.size] == before.totals
+
+  prove every at, totals in before.totals {
+    every age_band in 0..8 { after.totals[at].by_age[age_band] == totals.by_age[age_band] }
+  } by {
+    cohort = Cohort { site: totals.site, age_band }
+    prove adds_rows(after.tally(cohort), before.tally(cohort), [], cohort)
+  }
+}
