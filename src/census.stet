@@ -149,6 +149,22 @@ proof fn sums_join(a: [Object], b: [Object], cohort: Cohort) {
   claim number_of(a + b, cohort) == number_of(a, cohort) + number_of(b, cohort)
 }
 
+internal proof fn allocation_is_exact(
+  after: Sampler,
+  before: Sampler,
+  census: Census,
+  address: Address,
+  size: Size,
+  site: Site,
+) {
+  require identical(after.deaths, before.deaths)
+  claim if is_exact(before, census)
+      and after.table.samples()
+        == before.table.samples() + [Sample { address, site, weight: size }] {
+    is_exact(after, census.with_new(address, size, site))
+  }
+}
+
 internal proof fn collection_is_exact(
   after: Sampler,
   before: Sampler,

@@ -10,7 +10,7 @@ pub module
 part heap_rules, two_heaps, proofs/heap
 
 import ../survivors { Count, Profile, Sampler, Shape, Site }
-import ./census { Census, collection_is_exact, is_exact, report }
+import ./census { Census, allocation_is_exact, collection_is_exact, is_exact, report }
 import ./objects { null, word_bytes }
 import ./sample_table { are_survivors, records_deaths, dead_among }
 import ./space { Space, forward_is_fate }
@@ -93,7 +93,10 @@ pub inline fn Heap.allocate(edit self, shape: Shape, site: Site) -> Root fails H
     proof_only(@census.with_new(u64.of(@space.next_address() - 1) else 0, shape.bytes(), site))
   prove every object in @census.live { object.address < @space.next_address() }
   if edit @sampler is some(sampler) {
-    sampler.on_allocation(@space.newest_address(), shape.bytes(), site)
+    spec earlier = sampler
+    address = @space.newest_address()
+    sampler.on_allocation(address, shape.bytes(), site)
+    proof allocation_is_exact(sampler, earlier, ready.census, address, shape.bytes(), site)
   }
 
   proof allocating_after_room(self, ready, old self, slot, shape, site)

@@ -145,6 +145,10 @@ pub fn Profile.merge(edit self, other: Profile) fails TooLarge {
     invariant @allocated_bytes
       == old @allocated_bytes
         + bytes_in(other.cohorts.values()[..other.cohorts.size - _rest.size()])
+    invariant every each: Cohort {
+      added = if _rest.has(each) { Tally {} } else { other.tally(each) }
+      @tally(each).is_sum_of((old self).tally(each), added)
+    }
 
     @add(cohort, tally)
   }

@@ -15,7 +15,7 @@ import ./live_map {
 }
 import ./objects { Objects, Pointer, Shape, null }
 import ./roots { Roots }
-import ./tracer { Bound, Tracer, is_closed, is_in, stays_in }
+import ./tracer { Bound, Tracer, is_closed, is_in, is_scanned, stays_in }
 
 // A new heap's nursery starts small and doubles, so that a short session clears little memory.
 const smallest_nursery = 256
@@ -206,13 +206,10 @@ internal simd fn Space.promote_reachable(edit self) {
   prove every object: Size { @is_present(object) == (old self).is_present(object) }
   prove every object in 0..@first_young { @live.marks(object) == (old @live).marks(object) }
   prove every link in @remembered { @live.marks(@objects.link_at(link)) }
-  prove every object: Size {
-    every field: Size {
-      if @live.marks(object) { @live.marks(@objects.target(object, field)) }
-    }
-  }
-
+  proof nursery_is_fully_marked(self)
+  spec marked = self
   @promote_marked()
+  proof marking_is_unseen(self, marked, old self)
 }
 
 fn Space.promote_all(edit self) {
@@ -228,7 +225,9 @@ fn Space.promote_all(edit self) {
       and @is_present(object) == (old self).is_present(object)
   }
 
+  spec marked = self
   @promote_marked()
+  proof marking_is_unseen(self, marked, old self)
 }
 
 simd fn Space.promote_marked(edit self) {

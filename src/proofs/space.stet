@@ -16,6 +16,67 @@ proof fn present_path(space: Space, path: Path) {
   if path is :field(earlier, _) { present_path(space, earlier) }
 }
 
+// An old object's young targets are remembered, so tracing needn't scan it.
+proof fn nursery_is_fully_marked(space: Space) {
+  require space.has_no_dangling(),
+    space.guards_nursery(),
+    space.objects.count() < space.live.end(),
+    null < space.first_young
+  require every object: Size {
+    if space.live.marks(object) { space.is_present(object) }
+  }
+
+  require every slot: Size {
+    if space.roots.is_young(slot) { space.live.marks(space.roots.object(slot)) }
+  }
+
+  require every link in space.remembered { space.live.marks(space.objects.link_at(link)) }
+  require every object in space.first_young..space.live.end() {
+    if space.live.marks(object) { is_scanned(object, space.objects, space.live) }
+  }
+
+  claim space.is_fully_marked()
+
+  prove every object: Size {
+    every field: Size {
+      if space.live.marks(object) { space.live.marks(space.objects.target(object, field)) }
+    }
+  } by {
+    if space.live.marks(object) {
+      target = space.objects.target(object, field)
+      prove space.is_present(target)
+      if object < space.first_young and target >= space.first_young {
+        link = space.objects.start(object).link + field
+        prove space.is_remembered.has(link) and target == space.objects.link_at(link)
+        prove space.remembered.has(link)
+      }
+    }
+  }
+}
+
+proof fn marking_is_unseen(after: Space, marked: Space, before: Space) {
+  require after.looks_like(marked),
+    identical(marked, Space { ..before, live: marked.live, tracer: marked.tracer })
+  claim after.looks_like(before)
+
+  unfold after.looks_like(marked)
+  unfold after.looks_like(before)
+  prove every path: Path { marked.find(path) == before.find(path) }
+  prove after.keeps_graph(before) by {
+    unfold after.keeps_graph(marked)
+    unfold after.keeps_graph(before)
+  }
+
+  prove after.keeps_addresses(before) by {
+    unfold after.keeps_addresses(marked)
+    unfold after.keeps_addresses(before)
+  }
+
+  prove every address: u64 {
+    marked.is_reachable_at(address) == before.is_reachable_at(address)
+  }
+}
+
 proof fn moved_path(after: Space, before: Space, path: Path) {
   require before.is_fully_marked(), after.has_moved(before, before.live)
   claim after.find(path) == before.live.position(before.find(path))
