@@ -95,6 +95,4 @@ pub proof fn upload_order_is_ignored(uploads: [List<u8>], reordered: [List<u8>],
       and a.allocated_bytes == b.allocated_bytes
       and a.tally(cohort) == b.tally(cohort)
   }
-
-  prove is_permutation(profiles_in(uploads), profiles_in(reordered))
 }

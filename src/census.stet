@@ -100,14 +100,6 @@ pub fn exact_profile(seed: u64, table_size: TableSize, events: [Event]) -> Profi
 internal fn report(sampler: Sampler, census: ProofOnly<Census>) -> Profile {
   claim if is_exact(sampler, census) { census.is_reported_by(result) }
 
-  spec samples = sampler.table.samples()
-  prove every cohort: Cohort {
-    weight_in(samples, cohort) == bytes_of(objects_of(samples), cohort)
-      and count_in(samples, cohort) == number_of(objects_of(samples), cohort)
-  } by {
-    sums_alike(samples, cohort)
-  }
-
   sampler.profile()
 }
 

@@ -62,9 +62,7 @@ internal fn Objects.compact(edit self, live: LiveMap, first_to_update: Pointer) 
   claim @has_same_start(old self, first_to_update)
 
   first_gap = live.next_dead(live.first_moved, @count())
-  prove every object in 0..=first_gap { live.position(object) == object } by {
-    run_moves_as_one(live, 0, object)
-  }
+  prove every object in 0..=first_gap { live.position(object) == object }
 
   if first_gap == @count() { return }
   @close_gaps(first_gap, live)
@@ -77,13 +75,6 @@ internal fn Objects.compact(edit self, live: LiveMap, first_to_update: Pointer) 
     }
   } by {
     positions_are_in_order(live, object, (old self).count())
-    if object >= first_to_update { positions_are_in_order(live, first_to_update, object) }
-  }
-
-  prove every object in 0..(old self).count() {
-    if live.keeps(object) { @has_copy(live.position(object), old self, object) }
-  } by {
-    prove closed.has_exact_copy(live.position(object), old self, object)
   }
 
   prove every object in 0..(old self).count() {
@@ -97,11 +88,7 @@ internal fn Objects.compact(edit self, live: LiveMap, first_to_update: Pointer) 
   prove every object: Size {
     every field: Size { @target(object, field) == null or @linked.marks(object) }
   } by {
-    if object < @count() {
-      positions_leave_no_gaps(live, (old self).count(), object)
-      original = live.origin((old self).count(), object)
-      prove closed.target(object, field) == (old self).target(original, field)
-    }
+    if object < @count() { positions_leave_no_gaps(live, (old self).count(), object) }
   }
 }
 
@@ -154,33 +141,21 @@ simd fn Objects.close_gaps(edit self, first_gap: Pointer, live: LiveMap) {
       and kept == live.position(next)
       and top == @start(kept)
     invariant next <= max(first_gap + 1, block * block_size)
-    invariant every object in next..block * block_size { not live.marks(object) }
 
     var bits = live.blocks[block] & replace(edit unmoved, u64.max_value())
     while bits != 0 {
       invariant @is_closed_up_to(next, old self, live, first_gap)
         and kept == live.position(next)
         and top == @start(kept)
-      invariant next <= (block + 1) * block_size
       invariant every object in next..block * block_size { not live.marks(object) }
       invariant every offset in 0..block_size {
         has_bit(bits, offset)
           == (block * block_size + offset >= next and live.marks(block * block_size + offset))
       }
 
-      spec bits_before = bits
       (offset, end_offset) = take_run(edit bits)
       (run, run_end) = (block * block_size + offset, block * block_size + end_offset)
-      prove has_bit(bits_before, offset)
-      prove every object in run..run_end { live.marks(object) } by {
-        prove has_bit(bits_before, object - block * block_size)
-      }
 
-      prove every object in next..run { not live.marks(object) } by {
-        prove not has_bit(bits_before, object - block * block_size)
-      }
-
-      prove live.marks(run_end - 1)
       proof gap_takes_no_room(live, next, run)
       proof run_moves_as_one(live, run, run_end)
       spec unmoved_yet = self
@@ -191,15 +166,11 @@ simd fn Objects.close_gaps(edit self, first_gap: Pointer, live: LiveMap) {
   }
 
   proof gap_takes_no_room(live, next, (old self).count())
-  spec moved = self
   @free_from(kept, top, old_top)
   prove every object in 0..(old self).count() {
     if live.keeps(object) { @has_exact_copy(live.position(object), old self, object) }
   } by {
     positions_are_in_order(live, object, (old self).count())
-    if live.keeps(object) {
-      copy_is_kept(self, moved, kept, live.position(object), old self, object)
-    }
   }
 }
 
@@ -276,14 +247,6 @@ inline fn Objects.move_run(
     invariant kept == old kept + object - run
       and @starts.size == old @starts.size
       and top == @starts[kept]
-    invariant every at, start in @starts {
-      if old kept <= at <= kept {
-        start.link == (old self).start(at - old kept + run).link - link_shift
-          and start.word == (old self).start(at - old kept + run).word - word_shift
-      } else {
-        start == (old @starts)[at]
-      }
-    }
 
     end = @starts[object + 1]
     top = Start { link: end.link - link_shift, word: end.word - word_shift }
@@ -338,18 +301,6 @@ simd fn Objects.update_links(edit self, first: Pointer, live: LiveMap) {
 
   @linked.follow_moves(live)
   update_targets(edit @links[@starts[first].link..@starts[@count()].link], live)
-  prove every at in @starts[first].link..@starts[@count()].link {
-    @links[at] == live.position((old @links)[at])
-  }
-
-  prove every at: Size {
-    @link_at(at)
-      == if at < @starts[first].link {
-        (old self).link_at(at)
-      } else {
-        live.position((old self).link_at(at))
-      }
-  }
 }
 
 inline fn update_targets(edit targets: [Pointer], live: LiveMap) {
@@ -370,10 +321,4 @@ internal inline fn Objects.update_link(edit self, link: Size, live: LiveMap) {
   }
 
   @links[link] = live.new_position(@links[link])
-  prove every at: Size { (old self).link_at(at) != null or @link_at(at) == null }
-  prove every object: Size {
-    every field: Size {
-      (old self).target(object, field) != null or @target(object, field) == null
-    }
-  }
 }

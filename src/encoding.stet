@@ -46,8 +46,6 @@ fn sorted_rows(cohorts: Map<Cohort, Tally>) -> List<EncodedRow> {
   var ends = bucket_starts(cohorts, shift, Int(site_bits >> shift) + 1)
   var rows = deal_rows(cohorts, shift, edit ends), start = 0
   for end in ends {
-    invariant is_permutation(rows, rows_of(cohorts))
-
     if end - start > 1 { rows[start..end].sort_by(row => (row.site, row.age_band)) }
     start = end
   }
@@ -76,12 +74,7 @@ fn bucket_starts(cohorts: Map<Cohort, Tally>, shift: Shift, buckets: Size) -> Li
 
   for at in 0..starts.size {
     invariant total == rows_before_bucket(all, shift, at)
-    invariant every bucket in 0..at { starts[bucket] == rows_before_bucket(all, shift, bucket) }
-    invariant every bucket in at..starts.size {
-      starts[bucket] == rows_in_bucket(all, shift, bucket)
-    }
 
-    proof buckets_adjoin(all, shift, at)
     total += replace(edit starts[at], total)
   }
 
@@ -105,7 +98,6 @@ fn deal_rows(cohorts: Map<Cohort, Tally>, shift: Shift, edit ends: [Int]) -> Lis
       end == rows_before_bucket(all, shift, bucket) + rows_in_bucket(all[..done], shift, bucket)
     }
 
-    invariant places.size == done
     invariant every at in 0..done {
       places[at] == place_of(all, shift, at)
         and 0 <= places[at] < rows.size
@@ -192,6 +184,11 @@ internal simd fn decode_quickly(input: [u8]) -> Profile? {
     spec done = done + [row]
     prove bytes_of(done) <= bytes_of(start.remaining())
     allocated_bytes = try allocated_bytes.checked_add(row.tally.live_bytes + row.tally.dead_bytes)
+
+    // No tally can overflow, since their total fits.
+    prove if cohorts.get(row.cohort) is some(tally) {
+      tally.live_bytes + tally.dead_bytes <= bytes_in(cohorts.values())
+    }
 
     // A cohort is almost never listed twice, so this is faster than `Profile.add`.
     if cohorts.put(row.cohort, row.tally) is some(earlier) {

@@ -104,8 +104,6 @@ pub fn Fleet.rank(self, measure: Measure) -> List<SiteTotals> {
   }
 
   ranked = rank_sites(@sites.totals, measure)
-  proof permutation_distinct(ranked, @sites.totals, totals => totals.site)
-  proof permutation_has_same_items(ranked, @sites.totals)
   ranked
 }
 

@@ -54,7 +54,6 @@ internal simd fn Garbage.add_deaths(edit self, objects: Objects, live: LiveMap) 
 
   @cover(@was_live.size)
   for block in 0..@was_live.size {
-    invariant @was_live.size <= @block_words.size and @was_live == old @was_live
     invariant every object: Size {
       @gap(object)
         == (old self).gap(object)
@@ -77,14 +76,6 @@ fn Garbage.cover(edit self, blocks: Size) {
   @block_words.grow_to(blocks, 0)
   spec zeros = range_list(@gaps.sizes.size, @block_words.size * block_size).map(_ => 0)
   @gaps = proof_only(Gaps { sizes: @gaps.sizes + zeros })
-  prove every block, words in @block_words { words == @gaps.in_block(block) } by {
-    if block < old @block_words.size {
-      prove @gaps.sizes[block * block_size..(block + 1) * block_size]
-        == (old @gaps).sizes[block * block_size..(block + 1) * block_size]
-    } else {
-      prove every size in @gaps.sizes[block * block_size..(block + 1) * block_size] { size == 0 }
-    }
-  }
 }
 
 inline fn Garbage.add_block(edit self, block: Size, dead: u64, objects: Objects) {
@@ -99,18 +90,9 @@ inline fn Garbage.add_block(edit self, block: Size, dead: u64, objects: Objects)
   var died = dead, words = 0
   while died != 0 {
     invariant @gaps.sizes.size == old @gaps.sizes.size and @gaps.sizes.sum() == @words + words
-    invariant every each, size in @block_words {
-      @gaps.in_block(each) == size + if each == block { words } else { 0 }
-    }
 
     invariant every offset in 0..block_size {
       if has_bit(died, offset) { has_bit(dead, offset) }
-    }
-
-    invariant every each, size in @gaps.sizes {
-      is_done =
-        has_bit(dead, each - block * block_size) and not has_bit(died, each - block * block_size)
-      size == (old @gaps).sizes[each] + if is_done { objects.size_of(each) } else { 0 }
     }
 
     proof lowest_bit(died)
@@ -151,8 +133,6 @@ internal fn Garbage.plan_compaction(edit self, objects: Objects, most_words: Siz
   var best_block = 0, best_cost = Int.max_value(), best_left = 0, left = 0
   for block in 0..=@block_words.size {
     invariant left == @gaps.sizes[..min(block, @block_words.size) * block_size].sum()
-    invariant 0 <= best_block <= @block_words.size
-      and best_left == @gaps.sizes[..best_block * block_size].sum()
 
     if left > most_words { break }
     moved = objects.words_in(min(block * block_size, count), count) - (@words - left)

@@ -71,7 +71,6 @@ internal fn LiveMap.of_null() -> LiveMap {
   claim set_before(result.blocks, result.end()) == 1
 
   map = LiveMap { blocks: [1] }
-  proof count_in_block(map.blocks, 0, 64)
   map
 }
 
@@ -187,20 +186,13 @@ internal inline fn LiveMap.follow_moves(edit self, live: LiveMap) {
       }
 
     invariant @has_followed(old self, live, max(block * block_size, live.first_moved))
-    invariant @blocks.size == old @blocks.size
     invariant every object in block * block_size..live.end() {
       if (old self).marks(object) { @marks(object) }
     }
 
-    spec before = self
     spec done = max(block * block_size, live.first_moved)
     var bits = @blocks[block] & moving & live.blocks[block]
     @blocks[block] &= ~replace(edit moving, u64.max_value())
-    prove every object: Size {
-      if before.marks(object) and (object < done or object >= (block + 1) * block_size) {
-        @marks(object)
-      }
-    }
 
     prove every object in 0..done {
       if live.keeps(object) { 0 <= live.position(object) < done }
@@ -208,12 +200,8 @@ internal inline fn LiveMap.follow_moves(edit self, live: LiveMap) {
       positions_are_in_order(live, object, done)
     }
 
-    prove @has_followed(old self, live, done)
     while bits != 0 {
       invariant @has_followed(old self, live, done) and @blocks.size == old @blocks.size
-      invariant every object in (block + 1) * block_size..live.end() {
-        if (old self).marks(object) { @marks(object) }
-      }
 
       invariant every object in done..(block + 1) * block_size {
         if live.marks(object) and (old self).marks(object) {
@@ -251,7 +239,6 @@ internal inline fn LiveMap.next_dead(self, start: Size, end: Size) -> Size {
         == (block * block_size + offset >= start and not @marks(block * block_size + offset))
     }
 
-    proof if bits != 0 { lowest_bit(bits) }
     if bits != 0 { return min(block * block_size + bits.trailing_zeros(), end) }
     mask = u64.max_value()
   }

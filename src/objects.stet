@@ -139,13 +139,6 @@ internal fn Objects.prepare(edit self, shape: Shape, more_words: Size) {
   @links.grow_to(top.link + shape.references + more_words, null)
   @words.grow_to(top.word + shape.data_words + more_words, 0)
   @linked.cover(@count() + 1 + more_words)
-  prove every at: Size {
-    @link_at(at) == (old self).link_at(at) and @word_at(at) == (old self).word_at(at)
-  }
-
-  prove every object: Size {
-    every field: Size { @target(object, field) == (old self).target(object, field) }
-  }
 }
 
 // Makes an object whose references are null and whose data is zero, in memory that was prepared.
@@ -157,9 +150,6 @@ internal inline fn Objects.allocate(edit self, shape: Shape) -> Pointer {
   object = @count()
   top = @starts[object]
   @starts.push(Start { link: top.link + shape.references, word: top.word + shape.data_words })
-  prove every each: Size {
-    every field: Size { @target(each, field) == (old self).target(each, field) }
-  }
 
   object
 }
@@ -188,11 +178,6 @@ internal inline fn Objects.set_reference(edit self, object: Pointer, field: Size
 
   @links[@starts[object].link..@starts[object + 1].link][field] = target
   @linked.mark(object)
-  prove every at: Size {
-    @link_at(at) == if at == @start(object).link + field { target } else { (old self).link_at(at) }
-  }
-
-  prove @is_relinked(old self, object, field, target)
 }
 
 // Whether one reference is all that changed.

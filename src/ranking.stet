@@ -119,8 +119,6 @@ pub fn Profile.rank(self, measure: Measure) -> List<SiteTotals> {
 
   sites = @by_site()
   ranked = rank_sites(sites, measure)
-  proof permutation_distinct(ranked, sites, totals => totals.site)
-  proof permutation_has_same_items(ranked, sites)
   ranked
 }
 
@@ -173,20 +171,11 @@ internal fn rank_sites(sites: [SiteTotals], measure: Measure) -> List<SiteTotals
   })
 
   spec unsorted = keys
-  prove every key in keys { is_key_in(key, sites, measure) }
   prove unsorted.map(key => sites.get(key.position) else sites[0]) == sites
   keys.sort_by(key => key.site)
   keys.sort_by_int(key => -key.bytes)
   prove every key in keys { is_key_in(key, sites, measure) }
-  prove every j in 0..keys.size {
-    every i in 0..j {
-      keys[i].bytes > keys[j].bytes
-        or (keys[i].bytes == keys[j].bytes and keys[i].site <= keys[j].site)
-    }
-  }
 
-  prove is_permutation(keys, unsorted)
-  proof permutation_map(keys, unsorted, key => sites.get(key.position) else sites[0])
   ranked = keys.map(key => sites[key.position])
   prove ranked == keys.map(key => sites.get(key.position) else sites[0])
   ranked

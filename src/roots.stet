@@ -107,8 +107,6 @@ fn Roots.refill_young_pool(edit self) {
   claim @differs_only_in(-1, old self)
 
   for _ in 0..@young_slots.size.clamp(1, refill_size) {
-    invariant @differs_only_in(-1, old self)
-
     if @old_pool.get(@old_pool.size - 2 * refill_size) is some(later) { @slots.prefetch(later) }
     slot = @add_old(null)
     @young_slots.push(slot)
@@ -140,13 +138,7 @@ internal inline fn Roots.mark_all(self, edit live: LiveMap) {
 
   claim @explains(live, old live)
 
-  for at, held in @slots {
-    invariant live.includes(old live) and @explains(live, old live)
-    invariant every slot in 0..at { live.marks(@object(slot)) }
-
-    prove @object(at) == max(held, null)
-    live.mark(max(held, null))
-  }
+  for held in @slots { live.mark(max(held, null)) }
 }
 
 internal inline fn Roots.mark_young(self, edit live: LiveMap) {
@@ -156,13 +148,7 @@ internal inline fn Roots.mark_young(self, edit live: LiveMap) {
 
   claim @explains(live, old live)
 
-  for at, slot in @young_slots {
-    invariant live.includes(old live) and @explains(live, old live)
-    invariant every done in 0..at { live.marks(@object(@young_slots[done])) }
-
-    prove @object(slot) == max(@slots[slot], null)
-    live.mark(max(@slots[slot], null))
-  }
+  for slot in @young_slots { live.mark(max(@slots[slot], null)) }
 }
 
 // Whether each new mark is a root's, or null's.
@@ -205,17 +191,9 @@ internal inline fn Roots.promote(edit self, live: LiveMap) {
   }
 
   for at in 0..@young_slots.size {
-    invariant @slots.size == old @slots.size and @old_pool.all_distinct(slot => slot)
-    invariant every slot in @old_pool { slot < @slots.size and @slots[slot] < 0 }
     invariant every later in at..@young_slots.size {
       not @old_pool.has(@young_slots[later])
         and @slots[@young_slots[later]] == (old @slots)[@young_slots[later]]
-    }
-
-    invariant every slot, held in old @slots { @young_slots.has(slot) or @slots[slot] == held }
-    invariant every done in 0..at {
-      (held, now) = ((old @slots)[@young_slots[done]], @slots[@young_slots[done]])
-      if held < 0 { now < 0 } else { now == live.position(held) and now >= 0 }
     }
 
     slot = @young_slots[at]

@@ -72,12 +72,8 @@ inline fn SiteTable.add_at(edit self, position: Size, cohort: Cohort, tally: Tal
   claim never panics
   claim @is_sum_of(old self, cohort, tally) and @extends(old self)
 
-  prove @totals[position].all_bytes() <= @bytes()
-  prove @tally(cohort).live_bytes + @tally(cohort).dead_bytes <= @totals[position].all_bytes()
   edit total = @totals[position].by_age[cohort.age_band]
   total = total.plus(tally)
-  prove @totals[position].all_bytes()
-    == (old self).totals[position].all_bytes() + tally.live_bytes + tally.dead_bytes
 }
 
 // Undoes an `add`, though the site stays.

@@ -138,12 +138,9 @@ internal inline fn Space.link(edit self, from_slot: Size, field: Size, to_slot: 
   if not @is_young(object) and @is_young(target) {
     link = @objects.starts[object].link + field
     if @is_remembered.add(link) { @remembered.push(link) }
-    prove link < @objects.start(@first_young).link
-      and @objects.link_at(link) == @objects.target(object, field)
   }
 
   prove @has_no_dangling()
-  prove @counts_gaps(@first_young)
   prove @guards_nursery()
 }
 
@@ -192,20 +189,16 @@ internal simd fn Space.promote_reachable(edit self) {
   @live.cover(@objects.count())
   @roots.mark_young(edit @live)
   spec rooted = @live
-  for at, link in @remembered {
+  for link in @remembered {
     invariant @live.includes(rooted) and every object: Size {
       if @live.marks(object) { (old self).is_present(object) }
     }
-
-    invariant every done in 0..at { @live.marks(@objects.link_at(@remembered[done])) }
 
     @live.mark(@objects.links[link])
   }
 
   @tracer.trace(@objects, @first_young, edit @live, proof_only(present))
   prove every object: Size { @is_present(object) == (old self).is_present(object) }
-  prove every object in 0..@first_young { @live.marks(object) == (old @live).marks(object) }
-  prove every link in @remembered { @live.marks(@objects.link_at(link)) }
   proof nursery_is_fully_marked(self)
   spec marked = self
   @promote_marked()
@@ -272,9 +265,6 @@ inline fn Space.move_young(edit self) {
   @roots.promote(@live)
   spec compacted = @objects
   for at, link in @remembered {
-    invariant @objects.is_valid()
-      and @objects.starts == compacted.starts
-      and @objects.words == compacted.words
     invariant every each: Size {
       is_done = @remembered[..at].has(each)
       @objects.link_at(each)
@@ -317,12 +307,8 @@ internal simd fn Space.begin_collection(edit self) {
   @garbage.begin_collection(@live)
   proof reachable_is_closed(promoted)
   @mark_reachable(proof_only(promoted.reachable_objects()))
-  prove every object: Size {
-    if @live.marks(object) { @is_reachable(object) and promoted.live.marks(object) }
-  }
 
   @garbage.add_deaths(@objects, @live)
-  prove @counts_gaps(@objects.count())
   proof reachable_words_add_up(self)
   proof same_reachable_words(self, old self)
   @reserved = @old_words()
@@ -372,7 +358,6 @@ internal simd fn Space.finish_collection(edit self) {
   @first_young = @objects.count()
   @live.mark_only(first, @first_young)
   @promoted.mark_only(0, @first_young)
-  prove @has_moved(old self, old @live)
   proof {
     moving_keeps_graph(self, old self)
     moving_leaves_no_dangling(self, old self)

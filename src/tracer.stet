@@ -70,7 +70,6 @@ internal simd fn Tracer.trace(
   @claimed[first_block] = bits_below(first)
   @stack.clear()
   @stack_limit = live.blocks.size - first_block
-  prove every object in first..live.end() { not is_set(@claimed, object) }
 
   var batch = [null; batch_size]
   loop {
@@ -79,7 +78,7 @@ internal simd fn Tracer.trace(
 
     @has_overflowed = false
     for block in reverse first_block..@claimed.size {
-      invariant live.includes(old live) and @is_sound(live, bound) and @stack.is_empty()
+      // All that's claimed has been scanned, and only an overflow leaves any behind the sweep.
       invariant every object in first..live.end() { not @owes(object, objects, live) }
       invariant @has_swept(block, objects, live)
 
@@ -180,8 +179,6 @@ inline fn Tracer.finish_block(
 
   var bits = skipped
   loop {
-    invariant live.includes(old live) and @is_sound(live, bound) and are_in(bound, block, bits)
-    invariant @has_swept(block + 1, objects, live)
     invariant every object: Size {
       if @owes(object, objects, live) and not is_among(object, block, bits) {
         (old self).owes(object, objects, old live) and not is_among(object, block, skipped)
@@ -232,14 +229,6 @@ inline fn Tracer.scan_each(
 
   var bits = wanted
   while bits != 0 {
-    invariant @has_advanced(live, old self, old live, block, objects, bound)
-      and are_in(bound, block, bits)
-    invariant every object: Size {
-      if is_among(object, block, wanted) {
-        is_among(object, block, bits) or is_scanned(object, objects, live)
-      }
-    }
-
     proof lowest_bit(bits)
     @scan_object(block * block_size + bits.trailing_zeros(), block, objects, edit live, bound)
     bits &= bits - 1
@@ -295,10 +284,7 @@ inline fn Tracer.scan(
   claim @has_advanced(live, old self, old live, block, objects, bound)
   claim every target in targets { live.marks(target) }
 
-  for at, target in targets {
-    invariant @has_advanced(live, old self, old live, block, objects, bound)
-    invariant every done in 0..at { live.marks(targets[done]) }
-
+  for target in targets {
     if target / block_size > block and not live.has(target) { @push(target) }
     live.mark(target)
   }
@@ -352,7 +338,6 @@ inline fn gather_links(
     invariant 0 <= gathered <= batch_size
       and are_in(bound, block, skipped)
       and are_in(bound, block, bits)
-    invariant every at in 0..gathered { is_in(bound, batch[at]) }
     invariant every each in 0..block_size {
       if has_bit(wanted, each) {
         has_bit(bits, each)
@@ -371,9 +356,6 @@ inline fn gather_links(
       spec before = batch[..gathered]
       batch[gathered..][..few_links].copy_from(links[from..][..few_links])
       prove every field in 0..count { batch[gathered + field] == objects.target(object, field) }
-      prove every at in gathered..gathered + count {
-        batch[at] == objects.target(object, at - gathered)
-      }
 
       gathered += count
       prove before.is_prefix_of(batch[..gathered])

@@ -17,11 +17,6 @@ spec fn place_of(rows: [EncodedRow], shift: Shift, at: Int) -> Int {
   rows_before_bucket(rows, shift, bucket) + rows_in_bucket(rows[..at], shift, bucket)
 }
 
-proof fn buckets_adjoin(rows: [EncodedRow], shift: Shift, bucket: Int) {
-  claim rows_before_bucket(rows, shift, bucket + 1)
-    == rows_before_bucket(rows, shift, bucket) + rows_in_bucket(rows, shift, bucket)
-}
-
 proof fn buckets_are_apart(rows: [EncodedRow], shift: Shift, low: Int, high: Int) {
   claim if low < high {
     rows_before_bucket(rows, shift, low) + rows_in_bucket(rows, shift, low)
@@ -37,8 +32,6 @@ proof fn places_differ(rows: [EncodedRow], shift: Shift, i: Int, j: Int) {
   buckets_are_apart(rows, shift, a, b)
   buckets_are_apart(rows, shift, b, a)
   prove rows_in_bucket(rows[..i], shift, a) < rows_in_bucket(rows[..j], shift, a)
-  prove rows_in_bucket(rows[..j], shift, a) <= rows_in_bucket(rows, shift, a)
-  prove rows_in_bucket(rows[..j], shift, b) < rows_in_bucket(rows, shift, b)
 }
 
 proof fn scattering_permutes(rows: [EncodedRow], original: [EncodedRow], places: [Int]) {
@@ -54,8 +47,6 @@ proof fn scattering_permutes(rows: [EncodedRow], original: [EncodedRow], places:
       others,
       places[..others.size].map(place => if place > last { place - 1 } else { place }),
     )
-    prove is_permutation(rows, rows.without(last) + [rows[last]])
-    prove original == others + [rows[last]]
   }
 }
 
@@ -74,15 +65,4 @@ spec fn Profile.has_rows(self, rows: [EncodedRow]) -> Bool {
 proof fn any_order_has_rows(profile: Profile, rows: [EncodedRow]) {
   require is_permutation(rows, rows_of(profile.cohorts))
   claim profile.has_rows(rows)
-
-  all = rows_of(profile.cohorts)
-  entries = profile.cohorts.entry_list()
-  prove every at, entry in entries {
-    all[at].cohort() == entry.key and all[at].tally() == entry.value
-  }
-
-  prove bytes_in_rows(all) == bytes_in(profile.cohorts.values())
-  prove profile.has_rows(all)
-  permutation_distinct(rows, all, row => row.cohort())
-  permutation_has_same_items(rows, all)
 }

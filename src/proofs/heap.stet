@@ -5,10 +5,6 @@ part of heap
 proof fn graph_is_still_kept(after: Space, middle: Space, before: Space) {
   require after.keeps_graph(middle), middle.keeps_graph(before)
   claim after.keeps_graph(before)
-
-  unfold after.keeps_graph(middle)
-  unfold middle.keeps_graph(before)
-  unfold after.keeps_graph(before)
 }
 
 proof fn still_aged(census: Census, after: Space, middle: Space, before: Heap) {
@@ -16,13 +12,6 @@ proof fn still_aged(census: Census, after: Space, middle: Space, before: Heap) {
     after.keeps_addresses(middle),
     middle.has_same_slots(before.space)
   claim has_aged(census, after, before)
-
-  unfold after.keeps_addresses(middle)
-  prove every from: u64 {
-    every to: u64 {
-      if middle.has_followed(from, to, before.space) { after.has_followed(from, to, before.space) }
-    }
-  }
 }
 
 proof fn nursery_after_collection(after: Heap, middle: Heap, before: Heap) {
@@ -30,9 +19,7 @@ proof fn nursery_after_collection(after: Heap, middle: Heap, before: Heap) {
   require after.census == middle.census, after.collections == middle.collections
   claim after.has_collected(before)
 
-  unfold after.space.looks_like(middle.space)
   graph_is_still_kept(after.space, middle.space, before.space)
-  still_aged(after.census, after.space, middle.space, before)
 }
 
 proof fn allocating_after_room(
@@ -55,9 +42,6 @@ proof fn allocating_after_room(
 
   claim after.has_allocated(slot, shape, site, before)
 
-  unfold ready.space.looks_like(before.space)
-  unfold after.space.has_new_object(slot, shape, ready.space)
-  unfold after.space.has_new_object(slot, shape, before.space)
   graph_is_still_kept(after.space, ready.space, before.space)
   prove after.census.live[..after.census.live.size - 1] == ready.census.live
   if ready.has_collected(before) {
@@ -103,7 +87,6 @@ proof fn census_is_true(after: Heap, marked: Space, before: Heap) {
   require after.space.has_met_fates(marked)
   claim after.space.keeps_graph(before.space) and has_aged(after.census, after.space, before)
 
-  graph_is_still_kept(after.space, marked, before.space)
   unfold marked.keeps_addresses(before.space)
   live = before.census.live
   filter_same(
@@ -111,12 +94,4 @@ proof fn census_is_true(after: Heap, marked: Space, before: Heap) {
     object => marked.fate(object.address) is none,
     object => not before.space.is_reachable_at(object.address),
   )
-  filter_same(
-    live,
-    object => marked.fate(object.address) is not none,
-    object => before.space.is_reachable_at(object.address),
-  )
-  prove every from: u64 {
-    if marked.fate(from) is some(to) { after.space.has_followed(from, to, before.space) }
-  }
 }

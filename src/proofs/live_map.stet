@@ -22,9 +22,7 @@ spec fn low_bits(word: u64, count: Int) -> u64 {
 proof fn one_more_bit(word: u64, offset: Int) {
   require 0 <= offset < 64
   claim low_bits(word, offset + 1).count_ones()
-      == low_bits(word, offset).count_ones() + Int(has_bit(word, offset)) by {
-    cases offset
-  }
+    == low_bits(word, offset).count_ones() + Int(has_bit(word, offset))
 }
 
 proof fn count_in_block(blocks: [u64], block: Int, count: Int) {
@@ -66,8 +64,6 @@ internal proof fn positions_are_in_order(live: LiveMap, low: Int, high: Int) {
   claim if low < high and live.keeps(low) { live.position(low) < live.position(high) }
 
   counts_grow(live.blocks, low, high)
-  if live.first_moved <= low { counts_grow(live.blocks, live.first_moved, low) }
-  if live.first_moved <= high { counts_grow(live.blocks, live.first_moved, high) }
 }
 
 internal proof fn gap_takes_no_room(live: LiveMap, from: Int, to: Int) {

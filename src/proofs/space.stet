@@ -44,11 +44,9 @@ proof fn nursery_is_fully_marked(space: Space) {
   } by {
     if space.live.marks(object) {
       target = space.objects.target(object, field)
-      prove space.is_present(target)
       if object < space.first_young and target >= space.first_young {
         link = space.objects.start(object).link + field
         prove space.is_remembered.has(link) and target == space.objects.link_at(link)
-        prove space.remembered.has(link)
       }
     }
   }
@@ -59,22 +57,8 @@ proof fn marking_is_unseen(after: Space, marked: Space, before: Space) {
     identical(marked, Space { ..before, live: marked.live, tracer: marked.tracer })
   claim after.looks_like(before)
 
-  unfold after.looks_like(marked)
-  unfold after.looks_like(before)
   prove every path: Path { marked.find(path) == before.find(path) }
-  prove after.keeps_graph(before) by {
-    unfold after.keeps_graph(marked)
-    unfold after.keeps_graph(before)
-  }
-
-  prove after.keeps_addresses(before) by {
-    unfold after.keeps_addresses(marked)
-    unfold after.keeps_addresses(before)
-  }
-
-  prove every address: u64 {
-    marked.is_reachable_at(address) == before.is_reachable_at(address)
-  }
+  prove after.keeps_graph(before)
 }
 
 proof fn moved_path(after: Space, before: Space, path: Path) {
@@ -84,7 +68,6 @@ proof fn moved_path(after: Space, before: Space, path: Path) {
   if path is :field(earlier, field) {
     moved_path(after, before, earlier)
     marked_path(before, earlier)
-    marked_path(before, path)
   }
 }
 
@@ -109,10 +92,6 @@ proof fn moving_keeps_graph(after: Space, before: Space) {
   } by {
     marked_path(before, path)
     moved_path(after, before, path)
-  }
-
-  prove every path: Path { (after.find(path) == null) == (before.find(path) == null) } by {
-    positions_differ(plan, before.find(path), null)
   }
 
   prove every a: Path {
@@ -150,19 +129,12 @@ proof fn moving_leaves_no_dangling(after: Space, before: Space) {
     if plan.first_moved <= object { positions_are_in_order(plan, plan.first_moved, object) }
   }
 
-  prove plan.position(null) == null
   prove every object: Size {
     every field: Size {
       if after.is_present(object) { after.is_present(after.objects.target(object, field)) }
     }
   } by {
-    if after.is_present(object) {
-      positions_leave_no_gaps(plan, count, object)
-      original = plan.origin(count, object)
-      prove plan.marks(original) and plan.marks(before.objects.target(original, field))
-      prove after.objects.target(object, field)
-        == plan.position(before.objects.target(original, field))
-    }
+    if after.is_present(object) { positions_leave_no_gaps(plan, count, object) }
   }
 }
 
@@ -182,12 +154,6 @@ proof fn moving_keeps_gaps(after: Space, before: Space) {
   }
 
   claim after.counts_gaps(after.first_young)
-
-  prove every object in 0..before.live.first_moved {
-    after.objects.size_of(object) == before.objects.size_of(object)
-  } by {
-    prove before.live.keeps(object) and before.live.position(object) == object
-  }
 }
 
 // Compacting updates the young objects' references, and the remembered links are all the others
@@ -231,16 +197,13 @@ proof fn remembered_links_are_enough(after: Objects, compacted: Objects, before:
     if plan.marks(object) {
       moved = plan.position(object)
       positions_are_in_order(plan, object, objects.count())
-      prove compacted.has_copy(moved, objects, object) and plan.marks(objects.target(object, field))
       if field < objects.link_count(object) {
         link = compacted.start(moved).link + field
         if object < first {
           prove link == objects.start(object).link + field and link < objects.start(first).link
-          prove compacted.link_at(link) == objects.target(object, field)
         } else {
           positions_are_in_order(plan, first, object)
           prove link >= objects.start(first).link and not before.is_remembered.has(link)
-          prove compacted.target(moved, field) == plan.position(objects.target(object, field))
         }
       }
     }
@@ -272,10 +235,7 @@ proof fn promoted_counts(after: Space, before: Space, address: Int) {
       before.live.position(max(address - before.young_shift(), before.first_young))
     }
 
-  if address > 0 {
-    promoted_counts(after, before, address - 1)
-    prove is_set(after.promoted.blocks, address - 1) == after.promoted.marks(address - 1)
-  }
+  if address > 0 { promoted_counts(after, before, address - 1) }
 }
 
 proof fn promoted_address(after: Space, before: Space, address: u64) {
@@ -322,7 +282,6 @@ proof fn promoting_keeps_addresses(after: Space, before: Space) {
     moved_path(after, before, path)
     promoted_address(after, before, address)
     (a, b) = (before.find(path), before.object_at(address))
-    positions_are_in_order(plan, a, a)
     if 0 <= b {
       if a < b { positions_are_in_order(plan, a, b) } else { positions_are_in_order(plan, b, a) }
     }
@@ -334,9 +293,7 @@ proof fn nothing_moves(after: Space, before: Space) {
   require every object in 0..before.objects.count() { before.live.keeps(object) }
   claim after.has_same_places(before)
 
-  prove every object in 0..=before.objects.count() { before.live.position(object) == object } by {
-    run_moves_as_one(before.live, 0, object)
-  }
+  prove every object in 0..=before.objects.count() { before.live.position(object) == object }
 
   prove every path: Path { after.find(path) == before.find(path) } by {
     marked_path(before, path)
@@ -359,12 +316,6 @@ proof fn same_reachable_words(after: Space, before: Space) {
   prove every object in 0..after.objects.count() {
     after.reachable_size(object) == before.reachable_size(object)
   }
-
-  sum_same(
-    range_list(null + 1, after.objects.count()),
-    object => after.reachable_size(object),
-    object => before.reachable_size(object),
-  )
 }
 
 spec fn Space.present_objects(self) -> [Bool] {
@@ -405,9 +356,6 @@ proof fn reachable_is_closed(space: Space) {
   }
 
   prove space.find(:field(:root(0), 1 << 56)) == null
-  prove every object: Size {
-    is_in(space.reachable_objects(), object) == space.is_reachable(object)
-  }
 }
 
 proof fn reachable_words_up_to(space: Space, end: Int) {
@@ -426,10 +374,7 @@ proof fn reachable_words_up_to(space: Space, end: Int) {
       + space.objects.start(end).word
       - space.objects.start(1).word
 
-  if end > 1 {
-    reachable_words_up_to(space, end - 1)
-    prove range_list(1, end) == range_list(1, end - 1) + [end - 1]
-  }
+  if end > 1 { reachable_words_up_to(space, end - 1) }
 }
 
 proof fn reachable_words_add_up(space: Space) {
@@ -463,10 +408,7 @@ proof fn full_map_counts(map: LiveMap, count: Int, end: Int) {
   decreases end
   claim set_before(map.blocks, end) == min(end, count)
 
-  if end > 0 {
-    full_map_counts(map, count, end - 1)
-    prove is_set(map.blocks, end - 1) == map.marks(end - 1)
-  }
+  if end > 0 { full_map_counts(map, count, end - 1) }
 }
 
 proof fn unmoved_path(after: Space, before: Space, path: Path) {
@@ -475,7 +417,6 @@ proof fn unmoved_path(after: Space, before: Space, path: Path) {
   require after.roots.object(path.slot()) == before.roots.object(path.slot())
   claim after.find(path) == before.find(path) and before.is_present(before.find(path))
 
-  present_path(before, path)
   if path is :field(earlier, _) { unmoved_path(after, before, earlier) }
 }
 
@@ -484,12 +425,5 @@ internal proof fn forward_is_fate(space: Space, address: u64) {
   require space.is_collecting()
   claim space.forward(address) == space.fate(address)
 
-  unfold space.is_collecting()
   prove every path: Path { space.live.marks(space.find(path)) } by { marked_path(space, path) }
-  if space.is_reachable_at(address) {
-    object = space.object_at(address)
-    prove space.promoted.marks(address) and space.live.marks(object)
-    prove space.promoted.forward(Size(address)) == object
-    prove space.live.forward(object) == space.live.position(object)
-  }
 }
