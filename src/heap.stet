@@ -42,6 +42,7 @@ pub unique type Heap {
   claim every method except [data, allocate, make_room, collect] {
     @census == old @census and @collections == old @collections
   }
+  claim every method except [data] { (@sampler is none) == (old @sampler is none) }
   claim every method except [data] { @id == old @id and @began_exact == old @began_exact }
 
 // An object didn't fit, even after a collection.
@@ -54,7 +55,7 @@ HeapFull is Shown {
 // A sampler that's passed here can't be following any objects yet, since they aren't in this heap.
 pub fn Heap.new(capacity_bytes: Size, take sampler: Sampler? = none) -> Heap uses Random.below {
   require if sampler is some(given) { given.sample_count() == 0 }
-  claim result.began_exact == is_new_and_exact(sampler)
+  claim identical(result.sampler, sampler) and result.began_exact == is_new_and_exact(sampler)
   claim result.census == Census { live: [], dead: [] } and result.space.used_words() == 0
 
   id = HeapId(Random.below(Int.max_value()))
