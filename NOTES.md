@@ -5,6 +5,9 @@
   the sampler began. It isn't a rate, since the package has no clock.
 - **Is garbage live until it's collected?** Here it is, since only a collection can tell, and
   sampling mustn't cause one. A separate ranking leaves out what no collection has looked at yet.
+- **May the simulated heap need a grant?** Here it does, `may use Random`. Two heaps can be alike in
+  everything that a caller passes, so only a random id lets each refuse the other's roots. The
+  alternative is an id that the caller has to pass and keep unique.
 
 ## Rules that must always hold
 1. Turning sampling on never changes which of my objects survive, or when collections happen.
@@ -14,6 +17,8 @@
 5. The estimates favor no call site: on average they're right, and thinning loses no bytes.
 6. I get the same whole-number totals in whatever order I merge profiles.
 7. A malformed or oversized profile is refused, and leaves my totals as they were.
+8. Every sample weighs at least one byte.
+9. A root only works in the heap that it came from.
 
 ## Other rules
 - Sites that tie in a ranking are listed by their numbers, lowest first.

@@ -9,8 +9,8 @@ It comes with a simulated compacting heap, and its two hooks fit other collector
 
 ## Getting started
 Add the package to your project with `stet add PATH_TO_THIS_FOLDER studio/survivors`. If you use
-the simulated heap, put `may use Random` under its entry in package.stet, since each heap
-draws an id to know its roots by. The sampler, profiles and `Fleet` need no grant.
+the simulated heap, put `may use Random` under its entry in package.stet, since each heap draws an
+id to know its roots by. The sampler, profiles and `Fleet` need no grant.
 
 ```stet
 import studio/survivors { Fleet, Heap, Sampler, Shape, Site }
@@ -119,31 +119,58 @@ Merging 100,000 of those sessions' 178 KB uploads, and ranking after every thous
 a `Fleet` (`studio_fleet`), or 50 s with `Profile.decode` and `merge` (`studio`).
 
 ## What's proved
-These hold for calls that return. Claims about `on_collection` are proved for the `forward`
-functions that this package passes to it.
-- Allocating and collecting leave a heap's memory, roots and count of collections the same, and
-  refuse the same allocations, with any sampler or none.
-- The table keeps the size that it was given, and the allocation hook never allocates memory.
-- With an interval of 1 and no thinning, each object of a byte or more gets a sample that weighs
-  just its size. The table is only thinned when it's full.
-- A collection moves and ages the samples that `forward` keeps, and records the others' bytes as
-  dead. A profile puts each sample's bytes under its cohort. That a cohort has the right site and
-  band, and that the heap tells the hooks the truth, are only tested, against a full census.
+These hold for calls that return, so a panic is only ruled out where that's said.
+
+**The heap** (src/heap.stet, in the words of src/heap_rules.stet and src/space_rules.stet)
+- A collection keeps every object that a root leads to, with its shape, data and references.
+  Afterward `used_bytes` is the size of just those. Emptying the nursery changes nothing that a
+  caller or a sampler can see.
+- A new object is blank, and shares no memory or root with another. `link`, `unlink`, `follow`,
+  `release` and `data` touch only what they're given.
+- An allocation only causes a collection if it doesn't fit, and only fails if it still doesn't.
+- Allocating and collecting leave a heap's memory, roots and count of collections the same, refuse
+  the same allocations and return the same roots, with any sampler or none (src/two_heaps.stet).
+
+**The sampler**
+- The table keeps the size that it was given, and is only thinned when it's full. Each sample weighs
+  at least one byte, and the allocation hook never allocates memory.
+- A collection moves and ages the samples that `forward` keeps, and records the others as dead. A
+  profile puts each sample's bytes, and its count, under its site and band.
 - Neither thinning nor a collection changes the total of estimated bytes, live plus dead.
-- Merging into a `Profile` gives the plain sums, in any order. It fails only if they don't fit, and
-  then changes nothing.
-- Neither `Profile.decode` nor `Profile.merge` can panic, whatever it's given.
+- With an interval of 1 and no thinning, a new sampler's profile gives the true bytes and number of
+  objects, live and dead, for each site and band. In the simulated heap, that's proved all the way
+  from what's allocated and reachable. In your own collector, it's as true as what you tell the
+  hooks (src/census.stet).
+
+The claims about `on_collection` cover any `forward` whose answer depends only on the address, and
+that changes nothing.
+
+**Profiles and fleets** (the laws about order are in proved.stet)
+- Merging into a `Profile` or a `Fleet` gives the plain sums, in any order. It fails only if they
+  don't fit, and then changes nothing.
+- `Fleet.merge_upload` refuses and adds just what `Profile.decode` and `merge` would. A refusal
+  leaves its sites and totals as they were, and `Fleet.profile` returns those totals.
+- `Profile.decode`, both `merge` methods, `merge_upload` and `Fleet.profile` can't panic, whatever
+  they're given.
+- A ranking has the most bytes first, and then the lowest site. It lists each site that has any
+  bytes once, with its tallies.
+- The general decoder reads back what `encode` wrote, for any profile of a session or more, and
+  refuses rows whose totals are impossible. `Profile.decode` tries a quick decoder first, and that
+  the two agree is only tested.
 
 ## What's only tested
-- The heap keeps what's reachable, with its contents, and frees the rest. It's compared with a plain
-  model.
-- Sampling and thinning are unbiased. These are statistical tests, with fixed seeds.
-- Sites are ranked in the right order, a profile reads back as written, and a malformed one is
-  refused.
-- A `Fleet` merges, ranks and refuses as a `Profile` does, and no upload makes it panic.
-- The fast ways of decoding, encoding, ranking and sorting samples agree with their plain versions.
+- The heap doesn't panic when it's used rightly, and stays within its capacity. It's compared with a
+  plain model, at up to 4 MiB, in runs that fill nurseries, overflow the tracer's stack and leave
+  gaps.
+- Sampling and thinning are unbiased. These are statistical tests, with fixed seeds. That a thinned
+  table's samples are still of real objects is tested against a census.
+- A `forward` that changes something is asked once about each sample.
+- The quick decoder agrees with the general one, and bytes that aren't a whole profile are refused.
+  Stet's library doesn't say what its format's bytes are, so there's nothing to prove these from.
+- `encode` writes its rows in order, and thinning's fast sorts agree with their plain versions.
+- A `Fleet`'s ranking lists no site that a `Profile`'s wouldn't.
 
 ## What's checked at run time
 It's a panic to name a field that an object doesn't have, to give a heap a sampler that's already
-following objects, to give a `Root` to a heap that it didn't come from, or for one session's estimate
-to pass 2^63 - 1 bytes.
+following objects, or for one session's estimate to pass 2^63 - 1 bytes. It's also one to give a
+`Root` to a heap that it didn't come from, unless the two heaps drew the same 63-bit id.
