@@ -105,6 +105,8 @@ internal fn report(sampler: Sampler, census: ProofOnly<Census>) -> Profile {
 
 // Whether a sampler has a sample for each live object, and has counted each dead one.
 internal spec fn is_exact(sampler: Sampler, census: Census) -> Bool {
+  opaque
+
   objects_of(sampler.table.samples()) == census.live and counts_deaths(sampler.deaths, census.dead)
 }
 

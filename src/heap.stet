@@ -94,10 +94,18 @@ pub inline fn Heap.allocate(edit self, shape: Shape, site: Site) -> Root fails H
     proof_only(@census.with_new(u64.of(@space.next_address() - 1) else 0, shape.bytes(), site))
   prove every object in @census.live { object.address < @space.next_address() }
   if edit @sampler is some(sampler) {
-    spec earlier = sampler
-    address = @space.newest_address()
-    sampler.on_allocation(address, shape.bytes(), site)
-    proof allocation_is_exact(sampler, earlier, ready.census, address, shape.bytes(), site)
+    sampler.on_allocation(@space.newest_address(), shape.bytes(), site)
+  }
+
+  proof if ready.sampler is some(before) and @sampler is some(after) {
+    allocation_is_exact(
+      after,
+      before,
+      ready.census,
+      @census.live[ready.census.live.size].address,
+      shape.words() * word_bytes,
+      site,
+    )
   }
 
   proof allocating_after_room(self, ready, old self, slot, shape, site)

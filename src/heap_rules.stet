@@ -60,6 +60,8 @@ spec fn has_aged(census: Census, space: Space, before: Heap) -> Bool {
 
 // Whether there was one collection, which kept all that's reachable and nothing else.
 spec fn Heap.has_collected(self, before: Heap) -> Bool {
+  opaque
+
   @collections == before.collections + 1
     and @space.keeps_graph(before.space)
     and @space.has_same_slots(before.space)
@@ -68,6 +70,8 @@ spec fn Heap.has_collected(self, before: Heap) -> Bool {
 }
 
 spec fn Heap.has_made_room(self, before: Heap) -> Bool {
+  opaque
+
   @has_collected(before)
     or (@collections == before.collections
       and @census == before.census
@@ -77,6 +81,8 @@ spec fn Heap.has_made_room(self, before: Heap) -> Bool {
 // Whether there's one new object, with a root and an entry in the census, perhaps after a
 // collection.
 spec fn Heap.has_allocated(self, slot: Size, shape: Shape, site: Site, before: Heap) -> Bool {
+  opaque
+
   newest = @census.live.last() else return false
   others = Census { ..@census, live: @census.live[..@census.live.size - 1] }
   used_by_others = @space.used_words() - shape.words()

@@ -42,7 +42,10 @@ internal fn allocate_in_both(
     unfold Heap.allocate
     unfold Heap.make_room
     unfold Heap.collect
-    cases a.space.fits_in_nursery(shape), a.space.has_room(shape)
+    cases a.space.fits_in_nursery(shape),
+      a.space.has_room(shape),
+      a.sampler is none,
+      b.sampler is none
   }
 
   (try_allocate(edit a, shape, site), try_allocate(edit b, shape, site))
