@@ -144,6 +144,14 @@ test "impossible totals are refused" {
   expect Profile.decode(bytes.encode(forged)) fails :impossible_totals
 }
 
+test "an upload that has bytes with no sample behind them is refused" {
+  sampled =
+    EncodedRow.new(young, Tally { live_bytes: 9, live_samples: 1, dead_bytes: 9, dead_samples: 1 })
+  row = each(EncodedRow { ..sampled, live_samples: 0 }, EncodedRow { ..sampled, dead_samples: 0 })
+  upload = bytes.encode(EncodedProfile { sessions: 1, rows: [row] })
+  expect Profile.decode(upload) fails :impossible_totals
+}
+
 // Each number is one at the edge of a length, so that every length is read and written.
 fn draw_edge(edit rng: random.Rng, most_bits: Int) -> u64 {
   edge = match rng.below(4) {
