@@ -17,6 +17,7 @@ pub type Fleet {
   sites: SiteTable = SiteTable.new(),
 }
   claim @allocated_bytes == @sites.bytes()
+  claim every cohort: Cohort { @sites.tally(cohort).rests_on_samples() }
 
 pub fn Fleet.new() -> Fleet {
   claim result.sessions == 0 and result.allocated_bytes == 0

@@ -7,7 +7,8 @@ fn draw_upload(edit rng: Rng, sites: [Site], most_bytes: Int) -> List<u8> {
   for _ in 0..rng.below(2 * sites.size) {
     cohort = Cohort { site: sites[rng.below(sites.size)], age_band: rng.below(8) }
     (live_bytes, dead_bytes) = (rng.below(2) * rng.below(most_bytes), 1 + rng.below(most_bytes))
-    tally = Tally { live_bytes, live_samples: live_bytes % 30, dead_bytes, dead_samples: 1 }
+    live_samples = min(1 + live_bytes % 30, live_bytes)
+    tally = Tally { live_bytes, live_samples, dead_bytes, dead_samples: 1 }
     profile.add(cohort, tally)
   }
 
@@ -48,9 +49,15 @@ test "a fleet merges, ranks and refuses as a profile does" (seed: u64) {
 test "an upload that would overflow at its last row leaves no trace" {
   var fleet = Fleet.new(), plain = Profile.new()
   var huge = Profile.of_sessions(1), small = Profile.of_sessions(1)
-  huge.add(Cohort { site: Site(1), age_band: 0 }, Tally { live_bytes: Int.max_value() - 2 })
+  huge.add(
+    Cohort { site: Site(1), age_band: 0 },
+    Tally { live_bytes: Int.max_value() - 2, live_samples: 1 },
+  )
   for site in 0..3 {
-    small.add(Cohort { site: Site(u64(site)), age_band: 0 }, Tally { live_bytes: 1 })
+    small.add(
+      Cohort { site: Site(u64(site)), age_band: 0 },
+      Tally { live_bytes: 1, live_samples: 1 },
+    )
   }
 
   expect_merges_alike(edit fleet, edit plain, huge.encode())
@@ -60,7 +67,7 @@ test "an upload that would overflow at its last row leaves no trace" {
 
 test "a fleet refuses too many sessions" {
   var fleet = Fleet.new(), one = Profile.of_sessions(1)
-  one.add(Cohort { site: Site(1), age_band: 0 }, Tally { live_bytes: 1 })
+  one.add(Cohort { site: Site(1), age_band: 0 }, Tally { live_bytes: 1, live_samples: 1 })
   fleet.merge(Profile.of_sessions(Int.max_value()))
   expect fleet.merge_upload(one.encode()) fails TooLarge {}
   expect fleet.rank(:live).is_empty() and fleet.allocated_bytes == 0

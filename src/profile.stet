@@ -49,6 +49,12 @@ pub data Tally {
   dead_samples: Count = 0,
 } where live_samples <= live_bytes and dead_samples <= dead_bytes
 
+// Whether any bytes that it has come from a sample. This isn't in Tally's `where`, so that a caller
+// can still add to one field at a time.
+pub spec fn Tally.rests_on_samples(self) -> Bool {
+  (@live_bytes == 0 or @live_samples >= 1) and (@dead_bytes == 0 or @dead_samples >= 1)
+}
+
 internal fn Tally.plus(self, other: Tally) -> Tally {
   Tally {
     live_bytes: @live_bytes + other.live_bytes,
@@ -88,6 +94,7 @@ pub type Profile {
   pub readonly cohorts: Map<Cohort, Tally> = Map(),
 }
   claim @allocated_bytes == bytes_in(@cohorts.values())
+  claim every _, tally in @cohorts { tally.rests_on_samples() }
 
 internal spec fn bytes_in(tallies: [Tally]) -> Int {
   tallies.sum(tally => tally.live_bytes + tally.dead_bytes)
@@ -108,6 +115,7 @@ internal fn Profile.of_sessions(sessions: Count) -> Profile { Profile { sessions
 pub fn Profile.tally(self, cohort: Cohort) -> Tally { @cohorts.get(cohort) else Tally {} }
 
 internal inline fn Profile.add(edit self, cohort: Cohort, tally: Tally) {
+  proved require tally.rests_on_samples()
   claim @sessions == old @sessions
   claim @allocated_bytes == old @allocated_bytes + tally.live_bytes + tally.dead_bytes
   claim @tally(cohort).is_sum_of((old self).tally(cohort), tally)

@@ -34,8 +34,8 @@ test "merging adds up the cohorts that profiles share, and keeps the others" {
 }
 
 test "totals are exact up to the largest Int, and a merge past it changes nothing" {
-  var merged = session([(young, Tally { live_bytes: Int.max_value() - 1 })])
-  one_byte = session([(aged, Tally { dead_bytes: 1 })])
+  var merged = session([(young, Tally { live_bytes: Int.max_value() - 1, live_samples: 1 })])
+  one_byte = session([(aged, Tally { dead_bytes: 1, dead_samples: 1 })])
   merged.merge(one_byte)
   expect merged.allocated_bytes == Int.max_value()
 
@@ -80,7 +80,13 @@ fn merged_from(sessions: [List<Entry>]) -> Profile {
   var merged = Profile.new()
   for entries in sessions {
     merged.merge(session(entries.map(entry => {
-      tally = Tally { live_bytes: entry.live_bytes, dead_bytes: entry.dead_bytes }
+      tally = Tally {
+        live_bytes: entry.live_bytes,
+        live_samples: min(entry.live_bytes, 1),
+        dead_bytes: entry.dead_bytes,
+        dead_samples: min(entry.dead_bytes, 1),
+      }
+
       (cohort_of(u64(entry.site), entry.age_band), tally)
     })))
   }
@@ -163,16 +169,23 @@ fn draw_edge(edit rng: random.Rng, most_bits: Int) -> u64 {
   edge - u64(rng.below(2))
 }
 
+// Returns some bytes, and a number of samples that could have made them.
+fn draw_counts(edit rng: random.Rng, most_bits: Int) -> (Int, Int) {
+  (a, b) = (Int(draw_edge(edit rng, most_bits)), Int(draw_edge(edit rng, most_bits)))
+  if max(a, b) == 0 { (0, 0) } else { (max(a, b), max(min(a, b), 1)) }
+}
+
 fn draw_rows(edit rng: random.Rng, count: Int, most_bits: Int) -> List<EncodedRow> {
   List.filled_by(count, _ => {
-    counts = List.filled_by(4, _ => Int(draw_edge(edit rng, most_bits)))
+    (live_bytes, live_samples) = draw_counts(edit rng, most_bits)
+    (dead_bytes, dead_samples) = draw_counts(edit rng, most_bits)
     EncodedRow {
       site: Site(if rng.chance(0.5) { rng.next() } else { draw_edge(edit rng, 64) }),
       age_band: rng.below(8),
-      live_bytes: max(counts[0], counts[1]),
-      live_samples: min(counts[0], counts[1]),
-      dead_bytes: max(counts[2], counts[3]),
-      dead_samples: min(counts[2], counts[3]),
+      live_bytes,
+      live_samples,
+      dead_bytes,
+      dead_samples,
     }
   })
 }

@@ -19,6 +19,7 @@ internal spec fn SiteTotals.all_bytes(self) -> Int { bytes_in(@by_age) }
 // Adds a site's tallies, apart from those that are empty.
 internal fn Profile.add_site(edit self, totals: SiteTotals) {
   proved require @allocated_bytes + totals.all_bytes() <= Int.max_value()
+  proved require every tally in totals.by_age { tally.rests_on_samples() }
   claim never panics
   claim @sessions == old @sessions and @allocated_bytes == old @allocated_bytes + totals.all_bytes()
   claim every cohort: Cohort {
