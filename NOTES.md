@@ -23,6 +23,8 @@
 ## Other rules
 - Sites that tie in a ranking are listed by their numbers, lowest first.
 - A ranking lists every site that has a sample, even one with no bytes by that measure.
+- An upload is malformed if a row has more samples than bytes, or bytes but no samples, or if it has
+  rows but no sessions. A row with nothing in it is accepted, and its site is ranked with no bytes.
 - A table has at least two slots, since thinning needs a pair.
 - An allocation of no bytes is never sampled.
 - Thinning doesn't change the sampling interval.

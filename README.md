@@ -154,9 +154,9 @@ that changes nothing.
   they're given.
 - A ranking has the most bytes first, and then the lowest site. It lists each site that has any
   bytes once, with its tallies.
-- The general decoder reads back what `encode` wrote, for any profile of a session or more, and
-  refuses rows whose totals are impossible. `Profile.decode` tries a quick decoder first, and that
-  the two agree is only tested.
+- No `Profile` or `Fleet` has bytes that rest on no samples, or more samples than bytes.
+- The general decoder reads back what `encode` wrote, for any profile of a session or more.
+  `Profile.decode` tries a quick decoder first, and that the two agree is only tested.
 
 ## What's only tested
 - The heap doesn't panic when it's used rightly, and stays within its capacity. It's compared with a

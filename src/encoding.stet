@@ -177,6 +177,7 @@ internal simd fn decode_quickly(input: [u8]) -> Profile? {
     invariant done + reader.remaining() == start.remaining()
       and reader.will_finish() == start.will_finish()
     invariant allocated_bytes == bytes_of(done) and allocated_bytes == bytes_in(cohorts.values())
+    invariant every _, tally in cohorts { tally.rests_on_samples() }
     invariant every cohort: Cohort {
       adds_rows(cohorts.get(cohort) else Tally {}, Tally {}, done, cohort)
     }
@@ -216,7 +217,10 @@ fn Profile.from_rows(encoded: EncodedProfile) -> Profile fails DecodeError {
     == ((encoded.sessions > 0 or rows.is_empty())
       and bytes_in_rows(rows) <= Int.max_value()
       and every row in rows {
-        row.live_samples <= row.live_bytes and row.dead_samples <= row.dead_bytes
+        row.live_samples <= row.live_bytes
+          and row.dead_samples <= row.dead_bytes
+          and (row.live_samples == 0) == (row.live_bytes == 0)
+          and (row.dead_samples == 0) == (row.dead_bytes == 0)
       })
 
   claim if succeeds {
@@ -257,7 +261,8 @@ fn Profile.from_rows(encoded: EncodedProfile) -> Profile fails DecodeError {
 fn EncodedRow.cohort(self) -> Cohort { Cohort { site: @site, age_band: @age_band } }
 
 fn EncodedRow.tally(self) -> Tally? {
-  if @live_samples > @live_bytes or @dead_samples > @dead_bytes { return none }
+  if not could_estimate(@live_bytes, @live_samples) { return none }
+  if not could_estimate(@dead_bytes, @dead_samples) { return none }
   Tally {
     live_bytes: @live_bytes,
     live_samples: @live_samples,

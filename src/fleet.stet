@@ -149,6 +149,13 @@ fn Fleet.merge_quickly(edit self, upload: [u8]) -> Bool {
   sessions = @sessions.checked_add(start.sessions) else return false
   allocated_bytes = add_rows(edit @sites, start, @allocated_bytes) else return false
   (@sessions, @allocated_bytes) = (sessions, allocated_bytes)
+  prove if decode_quickly(upload) is some(other) {
+    every cohort: Cohort {
+      other.tally(cohort).rests_on_samples()
+        and @tally(cohort).is_sum_of((old self).tally(cohort), other.tally(cohort))
+    }
+  }
+
   true
 }
 

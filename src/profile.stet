@@ -55,6 +55,11 @@ pub spec fn Tally.rests_on_samples(self) -> Bool {
   (@live_bytes == 0 or @live_samples >= 1) and (@dead_bytes == 0 or @dead_samples >= 1)
 }
 
+// Whether a sampler could have estimated this many bytes from this many samples.
+internal inline fn could_estimate(bytes: Count, samples: Count) -> Bool {
+  min(bytes, 1) <= samples <= bytes
+}
+
 internal fn Tally.plus(self, other: Tally) -> Tally {
   Tally {
     live_bytes: @live_bytes + other.live_bytes,
