@@ -72,6 +72,18 @@ test "a long chain is collected without running out of stack" {
   expect heap.used_bytes() == 200_000 * 16
 }
 
+// This runs out of time if each collection looks at every root that there has ever been.
+test "collections are quick again once many roots have been released" {
+  var heap = Heap.new(4 << 20)
+  level = List.filled_by(200_000, _ => heap.allocate(Shape {}, site))
+  kept = heap.allocate(Shape { data_words: 1 }, site)
+  heap.data(kept)[0] = 7
+  for root in take level { heap.release(root) }
+
+  for _ in 0..100_000 { heap.collect() }
+  expect heap.used_bytes() == 16 and heap.data(kept)[0] == 7
+}
+
 // Each node points at newer objects than itself, which the collector's sweep has already passed.
 test "a tree is kept whole, whether it's deep or wide" {
   nodes = 3000
