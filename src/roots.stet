@@ -1,7 +1,8 @@
 // The slots that hold a heap's roots.
 //
 // Roots of young objects get their slots from a pool of their own, so that emptying the nursery
-// needn't look at any others.
+// needn't look at any others. When most slots are vacant they're retired, so that a collection
+// needn't look at those.
 
 import ./live_map { LiveMap }
 import ./objects { Pointer, null }
@@ -17,6 +18,10 @@ fn slot_at(link: Int) -> Int { -2 - link }
 
 internal type Roots {
   slots: List<Int> = [],
+  // The slots that hold a root or are in a pool.
+  active_slots: List<Size> = [],
+  // The others, which are used again once the old pool is empty.
+  retired_slots: List<Size> = [],
   // These are scattered, so following links between them would miss the cache each time.
   old_pool: List<Size> = [],
   young_pool: Int = end_of_pool,
@@ -25,6 +30,12 @@ internal type Roots {
   // Each slot that's in the young pool or holds a young object, once.
   internal readonly young_slots: List<Size> = [],
 }
+  claim @active_slots.all_distinct(slot => slot) and @retired_slots.all_distinct(slot => slot)
+  claim every slot in @active_slots { slot < @slots.size }
+  claim every slot in @retired_slots { slot < @slots.size and not @active_slots.has(slot) }
+  claim every slot: Size {
+    if @holds(slot) or @old_pool.has(slot) or @young_slots.has(slot) { @active_slots.has(slot) }
+  }
   claim @old_pool.all_distinct(slot => slot) and @young_slots.all_distinct(slot => slot)
   claim every slot in @old_pool {
     slot < @slots.size and @slots[slot] < 0 and not @young_slots.has(slot)
@@ -88,8 +99,17 @@ internal inline fn Roots.add_old(edit self, object: Pointer) -> Size {
     return slot
   }
 
-  @slots.push(object)
-  @slots.size - 1
+  @add_active(object)
+}
+
+fn Roots.add_active(edit self, object: Pointer) -> Size {
+  claim @has_added(result, object, old self) and not @is_young(result)
+  claim not @young_slots.has(result)
+
+  slot = @retired_slots.pop() else @slots.size
+  if slot == @slots.size { @slots.push(object) } else { @slots[slot] = object }
+  @active_slots.push(slot)
+  slot
 }
 
 internal inline fn Roots.add_young(edit self, object: Pointer) -> Size {
@@ -138,7 +158,7 @@ internal inline fn Roots.mark_all(self, edit live: LiveMap) {
 
   claim @explains(live, old live)
 
-  for held in @slots { live.mark(max(held, null)) }
+  for slot in @active_slots { live.mark(max(@slots[slot], null)) }
 }
 
 internal inline fn Roots.mark_young(self, edit live: LiveMap) {
@@ -168,16 +188,31 @@ internal inline fn Roots.update_all(edit self, live: LiveMap) {
       and @object(slot) == live.position((old self).object(slot))
   }
 
-  update_slots(edit @slots, live)
+  update_slots(edit @slots, @active_slots, live)
 }
 
-inline fn update_slots(edit slots: [Int], live: LiveMap) {
-  proved require live.is_planned()
-  claim every at, held in old slots {
-    if held < 0 { slots[at] == held } else { slots[at] == live.position(held) and slots[at] >= 0 }
+inline fn update_slots(edit slots: [Int], active: [Size], live: LiveMap) {
+  proved require live.is_planned() and active.all_distinct(slot => slot)
+  claim every slot, held in old slots {
+    if held >= 0 and active.has(slot) {
+      slots[slot] == live.position(held) and slots[slot] >= 0
+    } else {
+      slots[slot] == held
+    }
   }
 
-  for edit held in slots { held = min(held, live.new_position(max(held, null))) }
+  for at, slot in active {
+    invariant every each, held in old slots {
+      if held >= 0 and active[..at].has(each) {
+        slots[each] == live.position(held) and slots[each] >= 0
+      } else {
+        slots[each] == held
+      }
+    }
+
+    edit held = slots[slot]
+    held = min(held, live.new_position(max(held, null)))
+  }
 }
 
 // Updates the roots of young objects, which count as old from now on.
@@ -204,4 +239,14 @@ internal inline fn Roots.promote(edit self, live: LiveMap) {
   @young_slots.clear()
   @young_pool = end_of_pool
   @young_pool_slots = proof_only([])
+  if 4 * @old_pool.size > 3 * @active_slots.size { @retire_old_pool() }
+}
+
+fn Roots.retire_old_pool(edit self) {
+  proved require @young_slots.is_empty()
+  claim @slots == old @slots and @young_slots.is_empty()
+
+  @active_slots.retain(slot => @slots[slot] >= 0)
+  @retired_slots.extend(@old_pool)
+  @old_pool.clear()
 }
