@@ -1,6 +1,9 @@
 # Notes
 
 ## Open questions
+- **Should an estimate carry its own error?** Here it only has a count of samples, which overstates
+  its precision after thinning, or after merging sessions with different intervals. The alternative
+  is to add a sum of squared weights to each tally, which changes the uploads' format and size.
 - **What is churn?** SPEC.md doesn't say. Here it's the bytes of the objects that have died since
   the sampler began. It isn't a rate, since the package has no clock.
 - **Is garbage live until it's collected?** Here it is, since only a collection can tell, and

@@ -74,8 +74,11 @@ Besides the table, a sampler keeps one tally for each site and band of ages wher
 come through a collection, and `:churn` is the bytes that have died. An age is a number of
 collections survived, in eight bands: 0, 1, 2-3, 4-7, 8-15, 16-31, 32-63, and 64 or more.
 
-Each estimate says how many samples it rests on. For small objects, 100 samples give an error of
-roughly 10%, and 10,000 roughly 1%.
+Each estimate says how many samples it rests on. If all the sessions had the same interval and none
+was thinned, then for small objects, 100 samples give an error of roughly 10%, and 10,000 roughly 1%.
+Otherwise the estimate is still right on average, but its error can be many times that, since a few
+heavy samples may hold most of the bytes. A profile doesn't record which case it is, so keep exact
+counts out of a sampled fleet, and check `thinnings()` on the phone.
 
 ## Merging a fleet's uploads
 A `Fleet` gives the same totals as decoding each upload and merging it into a `Profile`, about four
@@ -162,8 +165,9 @@ that changes nothing.
 - The heap doesn't panic when it's used rightly, and stays within its capacity. It's compared with a
   plain model, at up to 4 MiB, in runs that fill nurseries, overflow the tracer's stack and leave
   gaps.
-- Sampling and thinning are unbiased. These are statistical tests, with fixed seeds. That a thinned
-  table's samples are still of real objects is tested against a census.
+- Sampling and thinning are unbiased, and errors are of the size that's given above. These are
+  statistical tests, with fixed seeds. That a thinned table's samples are still of real objects is
+  tested against a census.
 - A `forward` that changes something is asked once about each sample.
 - The quick decoder agrees with the general one, and bytes that aren't a whole profile are refused.
   Stet's library doesn't say what its format's bytes are, so there's nothing to prove these from.

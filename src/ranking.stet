@@ -43,7 +43,8 @@ internal fn Profile.add_site(edit self, totals: SiteTotals) {
 }
 
 // Estimated bytes, and the number of samples behind them. For small objects, the error is roughly
-// `bytes / sqrt(samples)`.
+// `bytes / sqrt(samples)`, if all the sessions had the same interval and none was thinned.
+// Otherwise the samples differ in weight, and it can be many times that.
 pub data Estimate { bytes: Count, samples: Count }
 
 pub spec fn SiteTotals.bytes_by(self, measure: Measure) -> Int {

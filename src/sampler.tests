@@ -84,6 +84,29 @@ test "objects smaller and larger than the interval are all estimated without bia
   }
 }
 
+test "with one interval and no thinning, the error is about bytes / sqrt(samples)" {
+  fleets = 200
+  truth = 5 * 1000 * 40
+  var squared_errors = 0.0
+  for fleet in 0..fleets {
+    var merged = Profile.new()
+    for phone in 0..5 {
+      var sampler =
+        Sampler.new(u64(5 * fleet + phone), Settings { mean_interval: 2000, table_size: 64 })
+      for at in 0..1000 { sampler.on_allocation(u64(at), 40, Site(1)) }
+      expect sampler.thinnings() == 0
+      merged.merge(sampler.profile())
+    }
+
+    estimate = merged.rank(:live)[0].estimate(:live)
+    stated_error = F64(estimate.bytes) / F64(estimate.samples).sqrt()
+    squared_errors += (F64(estimate.bytes - truth) / stated_error).powi(2)
+  }
+
+  // The standard error of this ratio is 0.05.
+  expect 0.8 < (squared_errors / F64(fleets)).sqrt() < 1.2
+}
+
 // One object in ten lives on, so the old samples sit through many thinnings among short-lived ones.
 test "early survivors are estimated as well as late ones, despite thinning" {
   sessions = 400
