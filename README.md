@@ -130,7 +130,8 @@ These hold for calls that return, so a panic is only ruled out where that's said
   caller or a sampler can see.
 - A new object is blank, and shares no memory or root with another. `link`, `unlink`, `follow`,
   `release` and `data` touch only what they're given.
-- An allocation only causes a collection if it doesn't fit, and only fails if it still doesn't.
+- An allocation only causes a collection if it doesn't fit in the capacity that you gave, and only
+  fails if it still doesn't.
 - Allocating and collecting leave a heap's memory, roots and count of collections the same, refuse
   the same allocations and return the same roots, with any sampler or none (src/two_heaps.stet).
 

@@ -44,6 +44,7 @@ pub unique type Heap {
   }
   claim every method except [data] { (@sampler is none) == (old @sampler is none) }
   claim every method except [data] { @id == old @id and @began_exact == old @began_exact }
+  claim every method except [data] { @space.capacity == old @space.capacity }
 
 // An object didn't fit, even after a collection.
 pub data HeapFull { wanted_bytes: Size }
@@ -57,6 +58,7 @@ pub fn Heap.new(capacity_bytes: Size, take sampler: Sampler? = none) -> Heap use
   require if sampler is some(given) { given.sample_count() == 0 }
   claim identical(result.sampler, sampler) and result.began_exact == is_new_and_exact(sampler)
   claim result.census == Census { live: [], dead: [] } and result.space.used_words() == 0
+  claim 0 <= capacity_bytes - 8 * result.space.capacity < 8
 
   id = HeapId(Random.below(Int.max_value()))
   Heap {

@@ -25,7 +25,7 @@ const nurseries_skipped_at_once = 7
 
 // All its sizes are in words.
 internal type Space {
-  capacity: Size,
+  internal readonly capacity: Size,
   // What will have been used once the nursery is full.
   reserved: Size = 0,
   nursery_room: Size = 0,
@@ -44,9 +44,11 @@ internal type Space {
   garbage: Garbage = Garbage.new(),
   tracer: Tracer = Tracer.new(),
 }
+  claim every method except [data] { @capacity == old @capacity }
 
 internal fn Space.new(capacity: Size) -> Space {
   claim result.is_valid() and result.used_words() == 0 and result.next_address() > 0
+  claim result.capacity == capacity
 
   Space { capacity }
 }
@@ -54,7 +56,11 @@ internal fn Space.new(capacity: Size) -> Space {
 // The size of the last collection's survivors, and of all that's been allocated since.
 internal fn Space.used(self) -> Size { @reserved - @nursery_room }
 
-internal fn Space.has_room(self, shape: Shape) -> Bool { shape.words() <= @capacity - @used() }
+internal fn Space.has_room(self, shape: Shape) -> Bool {
+  claim result == (@used_words() + 1 + shape.references + shape.data_words <= @capacity)
+
+  shape.words() <= @capacity - @used()
+}
 
 internal fn Space.fits_in_nursery(self, shape: Shape) -> Bool { shape.words() <= @nursery_room }
 
