@@ -52,7 +52,7 @@ The demo finds a leak in a pretend game on 100 phones, and sets its estimates be
 |-|-|
 | `Sampler.new(seed, settings)` | `Settings` has a `mean_interval` between samples (256 KiB by default), and a `table_size` (2,048 samples, of 32 bytes each and 8 more for thinning). |
 | `on_allocation(address, size, site)` | Your collector calls this for each new object. A `Site` is any 64-bit number that means the same on every device. |
-| `on_collection(forward)` | Your collector calls this once per collection. `forward(address)` returns an object's new address, or none if it died. |
+| `on_collection(forward)` | Your collector calls this once per collection. `forward(address)` returns an object's new address, or none if it died. One that wasn't examined keeps its address, and counts as having survived. |
 | `profile()` | Returns what's live now, and all that has died so far. Merge only one from each session, or its bytes are counted twice. |
 | `sample_count()`, `thinnings()` | Say how full the table is, and how often it has been thinned. |
 
@@ -95,14 +95,16 @@ times as fast.
 collects when an allocation doesn't fit, or on `collect()`. `allocate(shape, site)` returns a
 `Root`, which keeps the object alive until `release`, or fails with `HeapFull`. `link`, `unlink` and
 `follow` work on an object's references, and `data` gives its other words. A root only works
-in the heap that `owns` it, and neither can be copied.
+in the heap that `owns` it, and neither can be copied. A root that's dropped without `release`, as
+when a `HeapFull` passes through your function, keeps its object alive for as long as the heap lasts.
 
 `used_bytes`, the collections and the objects' ages are those of a heap that's compacted in full at
 every collection. The real memory is managed for speed: young garbage is reused early, and old
 objects only slide together once their gaps are worth closing. So the capacity isn't a limit on real
 memory. A heap that's half live takes about its capacity, but one that's full of tiny objects can
-take twice that or more, since a header really takes 16 bytes. Memory is kept until the heap is
-dropped.
+take several times that, since a header really takes 16 bytes, and a root's slot up to 32. Memory is
+kept until the heap is dropped, and what held references isn't reused for data, or the reverse. So a
+heap that's filled with one and then the other takes twice its capacity.
 
 ## Speed
     stet build bench/main.stet -o tmp/bench && tmp/bench
@@ -142,9 +144,9 @@ These hold for calls that return, so a panic is only ruled out where that's said
   profile puts each sample's bytes, and its count, under its site and band.
 - Neither thinning nor a collection changes the total of estimated bytes, live plus dead.
 - With an interval of 1 and no thinning, a new sampler's profile gives the true bytes and number of
-  objects, live and dead, for each site and band. In the simulated heap, that's proved all the way
-  from what's allocated and reachable. In your own collector, it's as true as what you tell the
-  hooks (src/census.stet).
+  objects, live and dead, for each site and band. Objects of no bytes aren't counted. In the
+  simulated heap, that's proved all the way from what's allocated and reachable. In your own
+  collector, it's as true as what you tell the hooks (src/census.stet).
 
 The claims about `on_collection` cover any `forward` whose answer depends only on the address, and
 that changes nothing.
@@ -166,6 +168,7 @@ that changes nothing.
 - The heap doesn't panic when it's used rightly, and stays within its capacity. It's compared with a
   plain model, at up to 4 MiB, in runs that fill nurseries, overflow the tracer's stack and leave
   gaps.
+- A collection's time doesn't depend on how much the heap once held (test/collection_time.stet).
 - Sampling and thinning are unbiased, and errors are of the size that's given above. These are
   statistical tests, with fixed seeds. That a thinned table's samples are still of real objects is
   tested against a census.
