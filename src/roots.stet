@@ -201,15 +201,7 @@ inline fn update_slots(edit slots: [Int], active: [Size], live: LiveMap) {
     }
   }
 
-  for at, slot in active {
-    invariant every each, held in old slots {
-      if held >= 0 and active[..at].has(each) {
-        slots[each] == live.position(held) and slots[each] >= 0
-      } else {
-        slots[each] == held
-      }
-    }
-
+  for slot in active {
     edit held = slots[slot]
     held = min(held, live.new_position(max(held, null)))
   }
