@@ -5,8 +5,8 @@
   its precision after thinning, or after merging sessions with different intervals. The alternative
   is to add a sum of squared weights to each tally, which changes the uploads' format and size.
 - **Should the compiler refuse a root that's never released?** Here it doesn't, and the object then
-  shows as a leak. Declaring `Root` as `must finish` would, but callers would then have to catch each
-  failure while they hold a root.
+  shows as a leak. Declaring `Root` as `must finish` would, but callers would then have to catch
+  each failure while they hold a root.
 - **Can uploads be trusted?** Here they are. One that's sent twice counts twice, and a flipped bit
   usually gives other totals with no error. One forged upload can use up all of a fleet's 2^63 - 1
   sessions or bytes, so that every later one is refused. The alternative is a checksum, a session id
@@ -26,7 +26,8 @@
 
 ## Rules that must always hold
 1. Turning sampling on never changes which of my objects survive, or when collections happen.
-2. The heap keeps every object that an unreleased root leads to, with its contents, and nothing else.
+2. The heap keeps every object that an unreleased root leads to, with its contents, and nothing
+   else.
 3. If every allocation is sampled and the table is never thinned, my totals are exact.
 4. The sample table never outgrows the size that I gave it.
 5. The estimates favor no call site: on average they're right, and thinning loses no bytes.
@@ -44,7 +45,8 @@
 - A table has at least two slots, since thinning needs a pair.
 - An allocation of no bytes is never sampled.
 - Thinning doesn't change the sampling interval.
-- A sample's weight is right on average, so one for a large object may be more or less than its size.
+- A sample's weight is right on average, so one for a large object may be more or less than its
+  size.
 - An object in the simulated heap takes 8 bytes for its header and 8 for each field, and all of them
   count toward its site. A heap's capacity is rounded down to a multiple of 8.
 - An allocation that fails with `HeapFull` has still caused a collection.

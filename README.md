@@ -75,10 +75,10 @@ come through a collection, and `:churn` is the bytes that have died. An age is a
 collections survived, in eight bands: 0, 1, 2-3, 4-7, 8-15, 16-31, 32-63, and 64 or more.
 
 Each estimate says how many samples it rests on. If all the sessions had the same interval and none
-was thinned, then for small objects, 100 samples give an error of roughly 10%, and 10,000 roughly 1%.
-Otherwise the estimate is still right on average, but its error can be many times that, since a few
-heavy samples may hold most of the bytes. A profile doesn't record which case it is, so keep exact
-counts out of a sampled fleet, and check `thinnings()` on the phone.
+was thinned, then for small objects, 100 samples give an error of roughly 10%, and 10,000 roughly
+1%. Otherwise the estimate is still right on average, but its error can be many times that, since a
+few heavy samples may hold most of the bytes. A profile doesn't record which case it is, so keep
+exact counts out of a sampled fleet, and check `thinnings()` on the phone.
 
 ## Merging a fleet's uploads
 A `Fleet` gives the same totals as decoding each upload and merging it into a `Profile`, about four
@@ -96,7 +96,8 @@ collects when an allocation doesn't fit, or on `collect()`. `allocate(shape, sit
 `Root`, which keeps the object alive until `release`, or fails with `HeapFull`. `link`, `unlink` and
 `follow` work on an object's references, and `data` gives its other words. A root only works
 in the heap that `owns` it, and neither can be copied. A root that's dropped without `release`, as
-when a `HeapFull` passes through your function, keeps its object alive for as long as the heap lasts.
+when a `HeapFull` passes through your function, keeps its object alive for as long as the heap
+lasts.
 
 `used_bytes`, the collections and the objects' ages are those of a heap that's compacted in full at
 every collection. The real memory is managed for speed: young garbage is reused early, and old
