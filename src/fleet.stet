@@ -10,7 +10,17 @@ import ./profile {
 import ./quick_reader { QuickReader, Row, adds_rows, bytes_of }
 import ./site_table { SiteTable }
 
+// The most that one upload may claim. Its bytes are summed over all of its rows.
+pub data UploadLimits {
+  sessions: Count = 1,
+  // An honest estimate can be larger than the heap, so leave room as README.md advises.
+  live_bytes: Count = 1 << 34,
+  // Live plus dead.
+  allocated_bytes: Count = 1 << 44,
+}
+
 pub type Fleet {
+  pub readonly limits: UploadLimits,
   // These two mean what they do in a Profile.
   pub readonly sessions: Count = 0,
   pub readonly allocated_bytes: Count = 0,
@@ -18,12 +28,13 @@ pub type Fleet {
 }
   claim @allocated_bytes == @sites.bytes()
   claim every cohort: Cohort { @sites.tally(cohort).rests_on_samples() }
+  claim every method { @limits == old @limits }
 
-pub fn Fleet.new() -> Fleet {
-  claim result.sessions == 0 and result.allocated_bytes == 0
+pub fn Fleet.new(limits: UploadLimits = UploadLimits {}) -> Fleet {
+  claim result.limits == limits and result.sessions == 0 and result.allocated_bytes == 0
   claim every cohort: Cohort { result.tally(cohort) == Tally {} }
 
-  Fleet {}
+  Fleet { limits }
 }
 
 pub spec fn Fleet.tally(self, cohort: Cohort) -> Tally { @sites.tally(cohort) }
@@ -62,6 +73,13 @@ pub fn Fleet.merge_upload(edit self, upload: [u8]) fails DecodeError | TooLarge 
     } else {
       fails TooLarge
     }
+  }
+
+  // Whatever a player sends, it only takes so much of the fleet's room, or lifts a tally so far.
+  claim @sessions <= old @sessions + @limits.sessions
+  claim @allocated_bytes <= old @allocated_bytes + @limits.allocated_bytes
+  claim every cohort: Cohort {
+    @tally(cohort).live_bytes <= (old self).tally(cohort).live_bytes + @limits.live_bytes
   }
 
   if not @merge_quickly(upload) { @merge(Profile.decode(upload)) }
