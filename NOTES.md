@@ -7,10 +7,6 @@
 - **Should the compiler refuse a root that's never released?** Here it doesn't, and the object then
   shows as a leak. Declaring `Root` as `must finish` would, but callers would then have to catch
   each failure while they hold a root.
-- **Can uploads be trusted?** Here they are. One that's sent twice counts twice, and a flipped bit
-  usually gives other totals with no error. One forged upload can use up all of a fleet's 2^63 - 1
-  sessions or bytes, so that every later one is refused. The alternative is a checksum, a session id
-  and a limit for each upload.
 - **Should the tallies of deaths have a fixed size too?** Here only the sample table does. They grow
   with the number of sites, and so does an upload, which matters if a site is a hash of the stack.
   The alternative is to lump the rarest sites together.
@@ -36,6 +32,9 @@
 8. Every sample weighs at least one byte.
 9. A root only works in the heap that it came from.
 10. Any bytes in an estimate rest on at least one sample.
+11. An upload over one of my limits is refused, and leaves my fleet as it was.
+12. Whether an upload is over a limit depends on that upload alone, so the order of uploads still
+    doesn't change my totals.
 
 ## Other rules
 - Sites that tie in a ranking are listed by their numbers, lowest first.

@@ -81,14 +81,32 @@ few heavy samples may hold most of the bytes. A profile doesn't record which cas
 exact counts out of a sampled fleet, and check `thinnings()` on the phone.
 
 ## Merging a fleet's uploads
-A `Fleet` gives the same totals as decoding each upload and merging it into a `Profile`, about four
-times as fast.
+A `Fleet` refuses any upload that's over its limits. For the others, it gives the same totals as
+decoding each and merging it into a `Profile`, about four times as fast.
 
 | Call | What it does |
 |-|-|
-| `merge_upload(bytes)` | Adds an encoded profile. It refuses just what `decode` and `merge` would, and then changes nothing. |
-| `merge(profile)`, `rank(measure)`, `sessions`, `allocated_bytes` | Work as a `Profile`'s do. |
+| `Fleet.new(limits)` | Takes optional `UploadLimits`, as in `Fleet.new(UploadLimits { live_bytes: 1 << 30 })`. |
+| `merge_upload(bytes)` | Adds an encoded profile. It fails with a `DecodeError` if that's malformed, or else with `OverLimit` if it's over a limit, or else with `TooLarge` if it doesn't fit. A refusal changes nothing. |
+| `merge(profile)`, `rank(measure)`, `sessions`, `allocated_bytes` | Work as a `Profile`'s do. The limits don't apply, so use `Profile.decode` and `merge` for your own totals. |
 | `profile()` | Returns the totals, to encode or to merge with another fleet's. It leaves out any cohort that has no bytes. |
+
+### Limits on one upload
+A player can send anything, so a fleet limits what one upload may claim. Each limit can be any whole
+number from 0 to 2^63 - 1.
+
+| Field of `UploadLimits` | Limit on | Default | Case of `OverLimit` |
+|-|-|-|-|
+| `sessions` | Sessions | 1 | `:sessions` |
+| `live_bytes` | Live bytes | 2^34 (16 GiB) | `:live_bytes` |
+| `allocated_bytes` | Allocated bytes, live plus dead | 2^44 (16 TiB) | `:allocated_bytes` |
+
+The bytes are summed over all of the upload's rows, and an upload that's exactly at a limit is within
+it. If it's over several, the error names the first in this table.
+
+No rule can tell a plausible lie from the truth, so **an upload within the limits is still
+believed.** Repeats and damage in transit are for your channel to stop. So is a flood, since 2^19
+uploads at the default limit on allocated bytes don't fit in a fleet.
 
 ## The simulated heap
 `Heap.new(capacity_bytes, sampler)` makes a mark-compact heap, whose sampler is optional. It
@@ -155,8 +173,13 @@ that changes nothing.
 **Profiles and fleets** (the laws about order are in proved.stet)
 - Merging into a `Profile` or a `Fleet` gives the plain sums, in any order. It fails only if they
   don't fit, and then changes nothing.
-- `Fleet.merge_upload` refuses and adds just what `Profile.decode` and `merge` would. A refusal
-  leaves its sites and totals as they were, and `Fleet.profile` returns those totals.
+- `Fleet.merge_upload` refuses an upload that's over the limits that you gave, and names the first.
+  Otherwise it refuses and adds just what `Profile.decode` and `merge` would, and a malformed upload
+  gets `decode`'s error whatever the limits. A refusal leaves its sites and totals as they were, and
+  `Fleet.profile` returns those totals.
+- Whatever an upload holds, it adds no more than the limits to a fleet's sessions, to its allocated
+  bytes or to any tally's live bytes. The order of uploads doesn't change a fleet's totals, provided
+  that those within the limits all fit.
 - `Profile.decode`, both `merge` methods, `merge_upload` and `Fleet.profile` can't panic, whatever
   they're given.
 - A ranking has the most bytes first, and then the lowest site. It lists each site that has any

@@ -1,6 +1,6 @@
 // Laws about several calls. This file is only here for its proofs.
 import ./src/census
-import ./src/fleet { Fleet }
+import ./src/fleet { Fleet, UploadLimits }
 import ./src/heap
 import ./src/profile { Cohort, Profile, Tally, TooLarge }
 
@@ -45,22 +45,23 @@ pub proof fn merge_order_is_ignored(profiles: [Profile], reordered: [Profile], c
   }
 }
 
-// A fleet gets the plain sums of the well-formed uploads, and gives up only if those don't fit.
-pub fn merge_uploads(uploads: [List<u8>]) -> Fleet? {
-  spec profiles = profiles_in(uploads)
+// A fleet gets the plain sums of the uploads that are well formed and within its limits, and gives
+// up only if those don't fit.
+pub fn merge_uploads(uploads: [List<u8>], limits: UploadLimits) -> Fleet? {
+  spec profiles = profiles_in(uploads, limits)
 
   claim (result is not none)
     == (profiles.sum(each => each.sessions) <= Int.max_value()
       and profiles.sum(each => each.allocated_bytes) <= Int.max_value())
   claim if result is some(merged) { fleet_has_sums_of(merged, profiles) }
 
-  var fleet = Fleet.new()
+  var fleet = Fleet.new(limits)
   for at, upload in uploads {
-    invariant fleet_has_sums_of(fleet, profiles[..at])
+    invariant fleet.limits == limits and fleet_has_sums_of(fleet, profiles[..at])
 
     // This call shows the proof that decoding returns.
     next = decoded(upload) else Profile.new()
-    prove identical(profiles[at], next)
+    prove identical(profiles[at], if limits.allow(next) { next } else { Profile.new() })
     prove profiles[..at + 1].sum(each => each.sessions) <= profiles.sum(each => each.sessions)
     prove profiles[..at + 1].sum(each => each.allocated_bytes)
       <= profiles.sum(each => each.allocated_bytes)
@@ -76,8 +77,10 @@ pub fn decoded(upload: [u8]) -> Profile? {
   Profile.decode(upload) catch _ { return none }
 }
 
-pub spec fn profiles_in(uploads: [List<u8>]) -> [Profile] {
-  uploads.map(upload => decoded(upload) else Profile.new())
+pub spec fn profiles_in(uploads: [List<u8>], limits: UploadLimits) -> [Profile] {
+  uploads.map(upload => {
+    if decoded(upload) is some(profile) and limits.allow(profile) { profile } else { Profile.new() }
+  })
 }
 
 pub spec fn fleet_has_sums_of(fleet: Fleet, profiles: [Profile]) -> Bool {
@@ -86,11 +89,17 @@ pub spec fn fleet_has_sums_of(fleet: Fleet, profiles: [Profile]) -> Bool {
     and every cohort: Cohort { is_total_of(fleet.tally(cohort), profiles, cohort) }
 }
 
-pub proof fn upload_order_is_ignored(uploads: [List<u8>], reordered: [List<u8>], cohort: Cohort) {
+pub proof fn upload_order_is_ignored(
+  uploads: [List<u8>],
+  reordered: [List<u8>],
+  limits: UploadLimits,
+  cohort: Cohort,
+) {
   require is_permutation(uploads, reordered)
 
-  claim (merge_uploads(uploads) is none) == (merge_uploads(reordered) is none)
-  claim if merge_uploads(uploads) is some(a) and merge_uploads(reordered) is some(b) {
+  claim (merge_uploads(uploads, limits) is none) == (merge_uploads(reordered, limits) is none)
+  claim if merge_uploads(uploads, limits) is some(a)
+      and merge_uploads(reordered, limits) is some(b) {
     a.sessions == b.sessions
       and a.allocated_bytes == b.allocated_bytes
       and a.tally(cohort) == b.tally(cohort)

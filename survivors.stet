@@ -32,6 +32,7 @@ pub type DecodeError = profile.DecodeError
 // The fastest way to merge many uploads.
 pub type Fleet = fleet.Fleet
 pub type UploadLimits = fleet.UploadLimits
+pub type OverLimit = fleet.OverLimit
 
 // A simulated compacting heap, which can host a sampler.
 pub type Heap = heap.Heap

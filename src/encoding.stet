@@ -164,6 +164,7 @@ internal simd fn decode_quickly(input: [u8]) -> Profile? {
   claim if QuickReader.of(input) is some(start) and result is some(profile) {
     profile.sessions == start.sessions
       and profile.allocated_bytes == bytes_of(start.remaining())
+      and live_bytes_in(profile.cohorts.values()) == live_bytes_of(start.remaining())
       and every cohort: Cohort {
         adds_rows(profile.tally(cohort), Tally {}, start.remaining(), cohort)
       }
@@ -177,6 +178,7 @@ internal simd fn decode_quickly(input: [u8]) -> Profile? {
     invariant done + reader.remaining() == start.remaining()
       and reader.will_finish() == start.will_finish()
     invariant allocated_bytes == bytes_of(done) and allocated_bytes == bytes_in(cohorts.values())
+    invariant live_bytes_in(cohorts.values()) == live_bytes_of(done)
     invariant every _, tally in cohorts { tally.rests_on_samples() }
     invariant every cohort: Cohort {
       adds_rows(cohorts.get(cohort) else Tally {}, Tally {}, done, cohort)

@@ -5,9 +5,9 @@ part proofs/fleet
 
 import ./profile {
   Cohort, Count, DecodeError, Measure, Profile, SiteTotals, Tally, TooLarge, age_band_count,
-  is_ranked, bytes_in, decode_quickly, rank_sites,
+  is_ranked, bytes_in, decode_quickly, live_bytes_in, rank_sites,
 }
-import ./quick_reader { QuickReader, Row, adds_rows, bytes_of }
+import ./quick_reader { QuickReader, Row, adds_rows, bytes_of, live_bytes_of }
 import ./site_table { SiteTable }
 
 // The most that one upload may claim. Its bytes are summed over all of its rows.
@@ -17,6 +17,35 @@ pub data UploadLimits {
   live_bytes: Count = 1 << 34,
   // Live plus dead.
   allocated_bytes: Count = 1 << 44,
+}
+
+// The limit that an upload was over. If it was over several, this is the first.
+pub type OverLimit = sessions | live_bytes | allocated_bytes
+
+OverLimit is Shown {
+  fn text(self) -> Text { "the upload is over the fleet's `{@name}` limit" }
+}
+
+fn UploadLimits.first_exceeded(
+  self,
+  sessions: Count,
+  live_bytes: Count,
+  allocated_bytes: Count,
+) -> OverLimit? {
+  if sessions > @sessions { return :sessions }
+  if live_bytes > @live_bytes { return :live_bytes }
+  if allocated_bytes > @allocated_bytes { return :allocated_bytes }
+  none
+}
+
+pub spec fn UploadLimits.allow(self, upload: Profile) -> Bool {
+  claim if result {
+    every cohort: Cohort { upload.tally(cohort).live_bytes <= @live_bytes }
+  }
+
+  upload.sessions <= @sessions
+    and live_bytes_in(upload.cohorts.values()) <= @live_bytes
+    and upload.allocated_bytes <= @allocated_bytes
 }
 
 pub type Fleet {
@@ -60,15 +89,21 @@ pub spec fn Fleet.looks_like(self, other: Fleet) -> Bool {
     and every cohort: Cohort { @tally(cohort) == other.tally(cohort) }
 }
 
-// Adds what `Profile.encode` wrote. It refuses just what `Profile.decode` and `merge` would, and
-// then changes nothing.
-pub fn Fleet.merge_upload(edit self, upload: [u8]) fails DecodeError | TooLarge {
+// Adds what `Profile.encode` wrote. It refuses what `Profile.decode` would, then what's over a
+// limit, and then what `merge` would. A refusal changes nothing.
+pub fn Fleet.merge_upload(edit self, upload: [u8]) fails DecodeError | OverLimit | TooLarge {
   claim never panics
   claim if fails { @looks_like(old self) }
   claim if Profile.decode(upload) fails :not_a_profile { fails :not_a_profile }
   claim if Profile.decode(upload) fails :impossible_totals { fails :impossible_totals }
   claim if Profile.decode(upload) returns other {
-    if (old self).has_room_for(other) {
+    if other.sessions > @limits.sessions {
+      fails :sessions
+    } else if live_bytes_in(other.cohorts.values()) > @limits.live_bytes {
+      fails :live_bytes
+    } else if other.allocated_bytes > @limits.allocated_bytes {
+      fails :allocated_bytes
+    } else if (old self).has_room_for(other) {
       succeeds and @is_sum_of(old self, other)
     } else {
       fails TooLarge
@@ -82,10 +117,18 @@ pub fn Fleet.merge_upload(edit self, upload: [u8]) fails DecodeError | TooLarge 
     @tally(cohort).live_bytes <= (old self).tally(cohort).live_bytes + @limits.live_bytes
   }
 
-  if not @merge_quickly(upload) { @merge(Profile.decode(upload)) }
+  if not @merge_quickly(upload) {
+    other = Profile.decode(upload)
+    exceeded = @limits.first_exceeded(other.sessions, other.live_bytes(), other.allocated_bytes)
+    if exceeded is some(limit) { fail limit }
+    prove @limits.allow(other)
+    @merge(other)
+  }
+
   @sites.sort_if_it_pays()
 }
 
+// Adds the studio's own totals, so the limits on an upload don't apply.
 pub fn Fleet.merge(edit self, other: Profile) fails TooLarge {
   claim never panics
   claim succeeds == (old self).has_room_for(other)
@@ -154,18 +197,19 @@ pub fn Fleet.profile(self) -> Profile {
   profile
 }
 
-// Returns false, with nothing changed, if the quick reader gives up or the totals don't fit.
+// Returns false, with nothing changed, if the quick reader gives up, the upload is over a limit or
+// the totals don't fit.
 fn Fleet.merge_quickly(edit self, upload: [u8]) -> Bool {
   claim never panics
   claim if result {
-    decode_quickly(upload) is some(other) and @is_sum_of(old self, other)
+    decode_quickly(upload) is some(other) and @limits.allow(other) and @is_sum_of(old self, other)
   } else {
     @looks_like(old self)
   }
 
   start = QuickReader.of(upload) else return false
   sessions = @sessions.checked_add(start.sessions) else return false
-  allocated_bytes = add_rows(edit @sites, start, @allocated_bytes) else return false
+  allocated_bytes = add_rows(edit @sites, start, @allocated_bytes, @limits) else return false
   (@sessions, @allocated_bytes) = (sessions, allocated_bytes)
   prove if decode_quickly(upload) is some(other) {
     every cohort: Cohort {
@@ -177,9 +221,14 @@ fn Fleet.merge_quickly(edit self, upload: [u8]) -> Bool {
   true
 }
 
-// Adds each row as it's read, and returns the new total of bytes. If the reader gives up or the
-// total doesn't fit, this takes them back and returns none.
-simd fn add_rows(edit sites: SiteTable, start: QuickReader, earlier_bytes: Count) -> Count? {
+// Adds each row as it's read, and returns the new total of bytes. If the reader gives up, the
+// upload is over a limit or the total doesn't fit, this takes them back and returns none.
+simd fn add_rows(
+  edit sites: SiteTable,
+  start: QuickReader,
+  earlier_bytes: Count,
+  limits: UploadLimits,
+) -> Count? {
   spec rows = start.remaining()
 
   proved require earlier_bytes == sites.bytes()
@@ -189,26 +238,33 @@ simd fn add_rows(edit sites: SiteTable, start: QuickReader, earlier_bytes: Count
       and total == sites.bytes()
       and total == earlier_bytes + bytes_of(rows)
       and has_added(sites, old sites, rows)
+      and start.sessions <= limits.sessions
+      and live_bytes_of(rows) <= limits.live_bytes
+      and bytes_of(rows) <= limits.allocated_bytes
   } else {
     sites.totals == old sites.totals and has_added(sites, old sites, [])
   }
 
   site_count = sites.totals.size
   var reader = copy start, cursor: Size = 0, total = earlier_bytes, added: Size = 0
+  var live_bytes: Count = 0
   loop {
     invariant added + reader.rows_left == start.rows_left
     invariant added <= rows.size and reader.remaining() == rows[added..]
     invariant reader.will_finish() == start.will_finish()
     invariant total == sites.bytes() and total == earlier_bytes + bytes_of(rows[..added])
+    invariant live_bytes == live_bytes_of(rows[..added]) and live_bytes <= total
     invariant sites.extends(old sites) and has_added(sites, old sites, rows[..added])
     invariant every at in 0..added { sites.positions.has(rows[at].cohort.site) }
 
     row = reader.next_row() else {
-      if reader.is_finished() { return total }
+      exceeded = limits.first_exceeded(start.sessions, live_bytes, total - earlier_bytes)
+      if reader.is_finished() and exceeded is none { return total }
       break
     }
 
     total = total.checked_add(row.tally.live_bytes + row.tally.dead_bytes) else break
+    live_bytes += row.tally.live_bytes
     prove rows[..added + 1] == rows[..added] + [row]
     sites.add_near(edit cursor, row.cohort, row.tally)
     added += 1

@@ -23,6 +23,13 @@ fn draw_upload(edit rng: Rng, sites: [Site], most_bytes: Int) -> List<u8> {
   upload
 }
 
+// With these, a fleet refuses no more than a profile does.
+const no_limits = UploadLimits {
+  sessions: Int.max_value(),
+  live_bytes: Int.max_value(),
+  allocated_bytes: Int.max_value(),
+}
+
 fn refusal_of<E: Shown>(merge: fn() fails E) -> Text? {
   merge() catch problem { return "{problem}" }
   none
@@ -36,7 +43,7 @@ fn expect_merges_alike(edit fleet: Fleet, edit plain: Profile, upload: [u8]) {
 }
 
 test "a fleet merges, ranks and refuses as a profile does" (seed: u64) {
-  var rng = random.new(seed), fleet = Fleet.new(), plain = Profile.new()
+  var rng = random.new(seed), fleet = Fleet.new(no_limits), plain = Profile.new()
   sites = List.filled_by(30, at => Site(if at % 3 == 0 { u64(at) } else { rng.next() }))
 
   // With the largest of these, the totals soon don't fit.
@@ -47,7 +54,7 @@ test "a fleet merges, ranks and refuses as a profile does" (seed: u64) {
 }
 
 test "an upload that would overflow at its last row leaves no trace" {
-  var fleet = Fleet.new(), plain = Profile.new()
+  var fleet = Fleet.new(no_limits), plain = Profile.new()
   var huge = Profile.of_sessions(1), small = Profile.of_sessions(1)
   huge.add(
     Cohort { site: Site(1), age_band: 0 },

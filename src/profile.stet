@@ -5,7 +5,7 @@
 part encoding, ranking, proofs/encoding
 
 import bytes { Bytes }
-import ./quick_reader { QuickReader, Row, adds_rows, bytes_of }
+import ./quick_reader { QuickReader, Row, adds_rows, bytes_of, live_bytes_of }
 
 // Names a call site. Any number will do, such as an offset in the code or a hash of the stack, as
 // long as it means the same on every device.
@@ -105,6 +105,8 @@ internal spec fn bytes_in(tallies: [Tally]) -> Int {
   tallies.sum(tally => tally.live_bytes + tally.dead_bytes)
 }
 
+pub spec fn live_bytes_in(tallies: [Tally]) -> Int { tallies.sum(tally => tally.live_bytes) }
+
 // The merged bytes or sessions wouldn't fit in an Int.
 pub data TooLarge {}
 
@@ -118,6 +120,13 @@ pub fn Profile.new() -> Profile { Profile { sessions: 0 } }
 internal fn Profile.of_sessions(sessions: Count) -> Profile { Profile { sessions } }
 
 pub fn Profile.tally(self, cohort: Cohort) -> Tally { @cohorts.get(cohort) else Tally {} }
+
+internal fn Profile.live_bytes(self) -> Count {
+  claim never panics
+  claim result == live_bytes_in(@cohorts.values())
+
+  live_in(@cohorts.values()).bytes
+}
 
 internal inline fn Profile.add(edit self, cohort: Cohort, tally: Tally) {
   proved require tally.rests_on_samples()

@@ -55,6 +55,8 @@ internal spec fn bytes_of(rows: [Row]) -> Int {
   rows.sum(row => row.tally.live_bytes + row.tally.dead_bytes)
 }
 
+internal spec fn live_bytes_of(rows: [Row]) -> Int { rows.sum(row => row.tally.live_bytes) }
+
 // Whether a cohort's tally grew by just that cohort's rows.
 internal spec fn adds_rows(after: Tally, before: Tally, rows: [Row], cohort: Cohort) -> Bool {
   after.live_bytes == before.live_bytes + rows.sum(row => row.share(cohort).live_bytes)

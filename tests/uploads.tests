@@ -1,7 +1,7 @@
 // What a fleet does with the uploads that a player could send.
 
 import bytes { Bytes }
-import survivors { Fleet, Measure }
+import survivors { Fleet, Measure, OverLimit, Profile, TooLarge, UploadLimits }
 
 // The uploads' format, written out again so that these tests can forge anything.
 data Upload is Bytes { sessions: Int = 1, rows: List<Row> }
@@ -42,3 +42,75 @@ test "one forged upload neither shuts a fleet nor tops its ranking" {
   expect fleet.sessions == 1000 and fleet.allocated_bytes == 400_000
   expect ranked_sites(fleet) == [7, 9]
 }
+
+test "a fleet refuses the most sessions, and carries on" {
+  var fleet = Fleet.new()
+  expect fleet.merge_upload(most_sessions) fails :sessions
+  for _ in 0..1000 { fleet.merge_upload(honest()) }
+  expect fleet.sessions == 1000 and fleet.allocated_bytes == 400_000
+}
+
+test "an upload may be exactly at a default limit, whatever came before it" {
+  var fleet = Fleet.new()
+  fleet.merge_upload(session([live(1, 1 << 34)]))
+  fleet.merge_upload(session([live(1, 1 << 34)]))
+  expect fleet.merge_upload(session([live(1, (1 << 34) + 1)])) fails :live_bytes
+  fleet.merge_upload(session([dead(1, 1 << 44)]))
+  expect fleet.merge_upload(session([dead(1, 1 << 44), live(2, 1)])) fails :allocated_bytes
+  expect fleet.sessions == 3 and fleet.allocated_bytes == (1 << 35) + (1 << 44)
+}
+
+const small_limits = UploadLimits { live_bytes: 1000, allocated_bytes: 5000 }
+
+test "the limits are on the sum of an upload's rows" {
+  var fleet = Fleet.new(small_limits)
+  fleet.merge_upload(honest())
+  expect fleet.merge_upload(session([live(1, 400), live(2, 400), live(3, 201)])) fails :live_bytes
+  expect ranked_sites(fleet) == [7, 9]
+  expect fleet.merge_upload(session([live(1, 600), live(1, 600)])) fails :live_bytes
+
+  fleet.merge_upload(session([live(1, 400), live(2, 400), live(3, 200)]))
+  expect fleet.sessions == 2 and fleet.allocated_bytes == 1400
+  expect ranked_sites(fleet) == [1, 2, 3, 7, 9]
+}
+
+test "the first limit that's exceeded is named, unless the upload is malformed" {
+  var fleet = Fleet.new(small_limits)
+  rows: List<Row> = [live(1, 2000), dead(2, 9000)]
+  (two, one) = (bytes.encode(Upload { sessions: 2, rows }), session(rows))
+  expect fleet.merge_upload(two) fails :sessions
+  expect fleet.merge_upload(one) fails :live_bytes
+  expect fleet.merge_upload(two[..two.size - 1]) fails :not_a_profile
+  expect fleet.merge_upload(one[..one.size - 1]) fails :not_a_profile
+  expect fleet.merge_upload(session(rows + [live(3, Int.max_value())])) fails :impossible_totals
+}
+
+fn two_honest_sessions() -> List<u8> {
+  var merged = Profile.decode(honest())
+  merged.merge(merged)
+  expect merged.sessions == 2 and merged.allocated_bytes == 800
+  merged.encode()
+}
+
+test "a studio's own totals have no limits" {
+  var fleet = Fleet.new(), roomy = Fleet.new(UploadLimits { sessions: 2 })
+  expect fleet.merge_upload(two_honest_sessions()) fails :sessions
+  fleet.merge(Profile.decode(two_honest_sessions()))
+  roomy.merge_upload(two_honest_sessions())
+  expect fleet.sessions == 2 and fleet.allocated_bytes == 800 and roomy.profile() == fleet.profile()
+}
+
+test "TooLarge is only for an upload that's within the limits" {
+  most = Int.max_value()
+  var unlimited =
+    Fleet.new(UploadLimits { sessions: most, live_bytes: most, allocated_bytes: most })
+  unlimited.merge_upload(most_sessions)
+  expect unlimited.merge_upload(honest()) fails TooLarge {}
+
+  var fleet = Fleet.new()
+  fleet.merge(Profile.decode(most_sessions))
+  expect fleet.merge_upload(honest()) fails TooLarge {}
+  expect fleet.merge_upload(two_honest_sessions()) fails :sessions
+}
+
+expect "{OverLimit.live_bytes}" == "the upload is over the fleet's `live_bytes` limit"
