@@ -1,7 +1,7 @@
 // What a fleet does with the uploads that a player could send.
 
 import bytes { Bytes }
-import survivors { Fleet, Measure, OverLimit, Profile, TooLarge, UploadLimits }
+import survivors { Fleet, Measure, OverLimit, Profile, Sampler, TooLarge, UploadLimits }
 
 // The uploads' format, written out again so that these tests can forge anything.
 data Upload is Bytes { sessions: Int = 1, rows: List<Row> }
@@ -114,3 +114,20 @@ test "TooLarge is only for an upload that's within the limits" {
 }
 
 expect "{OverLimit.live_bytes}" == "the upload is over the fleet's `live_bytes` limit"
+
+// It's a row like any other to the format, but no sampler writes one.
+const empty_row = Row { site: 5 }
+
+test "an upload with a row that has nothing in it is refused" {
+  var fleet = Fleet.new()
+  upload = session(each([empty_row] + honest_rows, honest_rows + [empty_row]))
+  expect Profile.decode(upload) fails :impossible_totals
+  expect fleet.merge_upload(upload) fails :impossible_totals
+  expect ranked_sites(fleet).is_empty() and fleet.sessions == 0
+}
+
+test "a sampler that has sampled nothing still counts as a session" {
+  var fleet = Fleet.new()
+  fleet.merge_upload(Sampler.new(1).profile().encode())
+  expect fleet.sessions == 1 and fleet.allocated_bytes == 0 and ranked_sites(fleet).is_empty()
+}
