@@ -2,7 +2,7 @@
 import ./src/census
 import ./src/fleet { Fleet, UploadLimits }
 import ./src/heap
-import ./src/profile { Cohort, Profile, Tally, TooLarge }
+import ./src/profile { Cohort, Measure, Profile, Tally, TooLarge }
 
 // Merging gives the plain sums, and fails only if those don't fit.
 pub fn merge_all(profiles: [Profile]) -> Profile? {
@@ -104,4 +104,8 @@ pub proof fn upload_order_is_ignored(
       and a.allocated_bytes == b.allocated_bytes
       and a.tally(cohort) == b.tally(cohort)
   }
+}
+
+pub proof fn fleet_ranks_as_its_profile(fleet: Fleet, measure: Measure) {
+  claim fleet.rank(measure) == fleet.profile().rank(measure)
 }

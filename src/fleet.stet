@@ -57,6 +57,7 @@ pub type Fleet {
 }
   claim @allocated_bytes == @sites.bytes()
   claim every cohort: Cohort { @sites.tally(cohort).rests_on_samples() }
+  claim @sites.are_all_sampled()
   claim every method { @limits == old @limits }
 
 pub fn Fleet.new(limits: UploadLimits = UploadLimits {}) -> Fleet {
@@ -155,6 +156,7 @@ pub fn Fleet.merge(edit self, other: Profile) fails TooLarge {
 // Lists every site, as `Profile.rank` does.
 pub fn Fleet.rank(self, measure: Measure) -> List<SiteTotals> {
   claim is_ranked(result, measure) and result.all_distinct(totals => totals.site)
+  claim every totals in result { totals.has_sample() }
   claim every totals in result {
     every age_band in 0..age_band_count {
       totals.by_age[age_band] == @tally(Cohort { site: totals.site, age_band })

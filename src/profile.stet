@@ -55,6 +55,8 @@ pub spec fn Tally.rests_on_samples(self) -> Bool {
   (@live_bytes == 0 or @live_samples >= 1) and (@dead_bytes == 0 or @dead_samples >= 1)
 }
 
+pub spec fn Tally.has_sample(self) -> Bool { @live_samples >= 1 or @dead_samples >= 1 }
+
 // Whether a sampler could have estimated this many bytes from this many samples.
 internal inline fn could_estimate(bytes: Count, samples: Count) -> Bool {
   min(bytes, 1) <= samples <= bytes
@@ -99,7 +101,7 @@ pub type Profile {
   pub readonly cohorts: Map<Cohort, Tally> = Map(),
 }
   claim @allocated_bytes == bytes_in(@cohorts.values())
-  claim every _, tally in @cohorts { tally.rests_on_samples() }
+  claim every _, tally in @cohorts { tally.rests_on_samples() and tally.has_sample() }
 
 internal spec fn bytes_in(tallies: [Tally]) -> Int {
   tallies.sum(tally => tally.live_bytes + tally.dead_bytes)
@@ -129,7 +131,7 @@ internal fn Profile.live_bytes(self) -> Count {
 }
 
 internal inline fn Profile.add(edit self, cohort: Cohort, tally: Tally) {
-  proved require tally.rests_on_samples()
+  proved require tally.rests_on_samples() and tally.has_sample()
   claim @sessions == old @sessions
   claim @allocated_bytes == old @allocated_bytes + tally.live_bytes + tally.dead_bytes
   claim @tally(cohort).is_sum_of((old self).tally(cohort), tally)

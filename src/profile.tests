@@ -15,7 +15,7 @@ const young = Cohort { site: Site(1), age_band: 0 }
 const aged = Cohort { site: Site(1), age_band: 7 }
 
 fn session(entries: [(Cohort, Tally)]) -> Profile {
-  proved require every entry in entries { entry.1.rests_on_samples() }
+  proved require every entry in entries { entry.1.rests_on_samples() and entry.1.has_sample() }
 
   var profile = Profile.of_sessions(1)
   for (cohort, tally) in entries { profile.add(cohort, tally) }

@@ -16,6 +16,10 @@ internal fn SiteTotals.blank(site: Site) -> SiteTotals {
 
 internal spec fn SiteTotals.all_bytes(self) -> Int { bytes_in(@by_age) }
 
+pub spec fn SiteTotals.has_sample(self) -> Bool {
+  any tally in @by_age { tally.has_sample() }
+}
+
 // Adds a site's tallies, apart from those that are empty.
 internal fn Profile.add_site(edit self, totals: SiteTotals) {
   proved require @allocated_bytes + totals.all_bytes() <= Int.max_value()
@@ -118,6 +122,7 @@ pub spec fn Profile.has_totals(self, totals: SiteTotals) -> Bool {
 // order in which profiles were merged doesn't show.
 pub fn Profile.rank(self, measure: Measure) -> List<SiteTotals> {
   claim is_ranked(result, measure) and @is_listed_by(result)
+  claim every totals in result { totals.has_sample() }
 
   sites = @by_site()
   ranked = rank_sites(sites, measure)

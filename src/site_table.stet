@@ -26,6 +26,10 @@ internal spec fn SiteTable.tally(self, cohort: Cohort) -> Tally {
 
 internal spec fn SiteTable.bytes(self) -> Int { @totals.sum(totals => totals.all_bytes()) }
 
+internal spec fn SiteTable.are_all_sampled(self) -> Bool {
+  every totals in @totals { totals.has_sample() }
+}
+
 // Whether it has another's sites in the same places, and perhaps more unsorted ones.
 internal spec fn SiteTable.extends(self, before: SiteTable) -> Bool {
   @sorted_sites == before.sorted_sites
