@@ -35,12 +35,14 @@
 11. An upload over one of my limits is refused, and leaves my fleet as it was.
 12. Whether an upload is over a limit depends on that upload alone, so the order of uploads still
     doesn't change my totals.
+13. Every site in a ranking has a sample, and a fleet ranks just as the profile that it returns
+    does.
 
 ## Other rules
 - Sites that tie in a ranking are listed by their numbers, lowest first.
 - A ranking lists every site that has a sample, even one with no bytes by that measure.
-- An upload is malformed if a row has more samples than bytes, or bytes but no samples, or if it has
-  rows but no sessions. A row with nothing in it is accepted, and its site is ranked with no bytes.
+- An upload is malformed if a row has more samples than bytes, bytes but no samples, or nothing in
+  it at all, or if it has rows but no sessions.
 - A table has at least two slots, since thinning needs a pair.
 - An allocation of no bytes is never sampled.
 - Thinning doesn't change the sampling interval.

@@ -89,7 +89,7 @@ decoding each and merging it into a `Profile`, about four times as fast.
 | `Fleet.new(limits)` | Takes optional `UploadLimits`, as in `Fleet.new(UploadLimits { live_bytes: 1 << 30 })`. |
 | `merge_upload(bytes)` | Adds an encoded profile. It fails with a `DecodeError` if that's malformed, or else with `OverLimit` if it's over a limit, or else with `TooLarge` if it doesn't fit. A refusal changes nothing. |
 | `merge(profile)`, `rank(measure)`, `sessions`, `allocated_bytes` | Work as a `Profile`'s do. The limits don't apply, so use `Profile.decode` and `merge` for your own totals. |
-| `profile()` | Returns the totals, to encode or to merge with another fleet's. It leaves out any cohort that has no bytes. |
+| `profile()` | Returns the totals, to encode or to merge with another fleet's. |
 
 ### Limits on one upload
 A player can send anything, so a fleet limits what one upload may claim. Each limit can be any whole
@@ -182,9 +182,11 @@ that changes nothing.
   that those within the limits all fit.
 - `Profile.decode`, both `merge` methods, `merge_upload` and `Fleet.profile` can't panic, whatever
   they're given.
-- A ranking has the most bytes first, and then the lowest site. It lists each site that has any
-  bytes once, with its tallies.
-- No `Profile` or `Fleet` has bytes that rest on no samples, or more samples than bytes.
+- A ranking has the most bytes first, and then the lowest site. It lists each site that has a
+  sample once, with its tallies, and no others. A `Fleet` ranks just as the profile that it returns
+  does.
+- No `Profile` or `Fleet` has bytes that rest on no samples, or more samples than bytes, and no
+  `Profile` has an empty cohort.
 - The general decoder reads back what `encode` wrote, for any profile of a session or more.
   `Profile.decode` tries a quick decoder first, and that the two agree is only tested.
 
@@ -200,7 +202,6 @@ that changes nothing.
 - The quick decoder agrees with the general one, and bytes that aren't a whole profile are refused.
   Stet's library doesn't say what its format's bytes are, so there's nothing to prove these from.
 - `encode` writes its rows in order, and thinning's fast sorts agree with their plain versions.
-- A `Fleet`'s ranking lists no site that a `Profile`'s wouldn't.
 
 ## What's checked at run time
 It's a panic to name a field that an object doesn't have, to give a heap a sampler that's already

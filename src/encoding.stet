@@ -179,7 +179,7 @@ internal simd fn decode_quickly(input: [u8]) -> Profile? {
       and reader.will_finish() == start.will_finish()
     invariant allocated_bytes == bytes_of(done) and allocated_bytes == bytes_in(cohorts.values())
     invariant live_bytes_in(cohorts.values()) == live_bytes_of(done)
-    invariant every _, tally in cohorts { tally.rests_on_samples() }
+    invariant every _, tally in cohorts { tally.rests_on_samples() and tally.has_sample() }
     invariant every cohort: Cohort {
       adds_rows(cohorts.get(cohort) else Tally {}, Tally {}, done, cohort)
     }
@@ -223,6 +223,7 @@ fn Profile.from_rows(encoded: EncodedProfile) -> Profile fails DecodeError {
           and row.dead_samples <= row.dead_bytes
           and (row.live_samples == 0) == (row.live_bytes == 0)
           and (row.dead_samples == 0) == (row.dead_bytes == 0)
+          and row.live_samples + row.dead_samples > 0
       })
 
   claim if succeeds {
@@ -263,8 +264,7 @@ fn Profile.from_rows(encoded: EncodedProfile) -> Profile fails DecodeError {
 fn EncodedRow.cohort(self) -> Cohort { Cohort { site: @site, age_band: @age_band } }
 
 fn EncodedRow.tally(self) -> Tally? {
-  if not could_estimate(@live_bytes, @live_samples) { return none }
-  if not could_estimate(@dead_bytes, @dead_samples) { return none }
+  if not could_report(@live_bytes, @live_samples, @dead_bytes, @dead_samples) { return none }
   Tally {
     live_bytes: @live_bytes,
     live_samples: @live_samples,

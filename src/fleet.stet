@@ -56,8 +56,7 @@ pub type Fleet {
   sites: SiteTable = SiteTable.new(),
 }
   claim @allocated_bytes == @sites.bytes()
-  claim every cohort: Cohort { @sites.tally(cohort).rests_on_samples() }
-  claim @sites.are_all_sampled()
+  claim @sites.rests_on_samples()
   claim every method { @limits == old @limits }
 
 pub fn Fleet.new(limits: UploadLimits = UploadLimits {}) -> Fleet {
@@ -171,8 +170,7 @@ pub fn Fleet.rank(self, measure: Measure) -> List<SiteTotals> {
   ranked
 }
 
-// Returns the totals so far, to encode or to merge elsewhere. It leaves out any cohort that has no
-// bytes, though no sampler reports one.
+// Returns the totals so far, to encode or to merge elsewhere.
 pub fn Fleet.profile(self) -> Profile {
   claim never panics
   claim result.sessions == @sessions and result.allocated_bytes == @allocated_bytes
@@ -209,17 +207,14 @@ fn Fleet.merge_quickly(edit self, upload: [u8]) -> Bool {
     @looks_like(old self)
   }
 
+  claim every cohort: Cohort {
+    @tally(cohort).live_bytes <= (old self).tally(cohort).live_bytes + @limits.live_bytes
+  }
+
   start = QuickReader.of(upload) else return false
   sessions = @sessions.checked_add(start.sessions) else return false
   allocated_bytes = add_rows(edit @sites, start, @allocated_bytes, @limits) else return false
   (@sessions, @allocated_bytes) = (sessions, allocated_bytes)
-  prove if decode_quickly(upload) is some(other) {
-    every cohort: Cohort {
-      other.tally(cohort).rests_on_samples()
-        and @tally(cohort).is_sum_of((old self).tally(cohort), other.tally(cohort))
-    }
-  }
-
   true
 }
 
@@ -233,8 +228,9 @@ simd fn add_rows(
 ) -> Count? {
   spec rows = start.remaining()
 
-  proved require earlier_bytes == sites.bytes()
+  proved require earlier_bytes == sites.bytes() and sites.rests_on_samples()
   claim never panics
+  claim sites.rests_on_samples()
   claim if result is some(total) {
     start.will_finish()
       and total == sites.bytes()
@@ -257,6 +253,7 @@ simd fn add_rows(
     invariant total == sites.bytes() and total == earlier_bytes + bytes_of(rows[..added])
     invariant live_bytes == live_bytes_of(rows[..added]) and live_bytes <= total
     invariant sites.extends(old sites) and has_added(sites, old sites, rows[..added])
+    invariant sites.rests_on_samples()
     invariant every at in 0..added { sites.positions.has(rows[at].cohort.site) }
 
     row = reader.next_row() else {

@@ -57,10 +57,20 @@ pub spec fn Tally.rests_on_samples(self) -> Bool {
 
 pub spec fn Tally.has_sample(self) -> Bool { @live_samples >= 1 or @dead_samples >= 1 }
 
-// Whether a sampler could have estimated this many bytes from this many samples.
-internal inline fn could_estimate(bytes: Count, samples: Count) -> Bool {
-  min(bytes, 1) <= samples <= bytes
+// Whether a sampler could have written a row with these counts.
+internal inline fn could_report(
+  live_bytes: Count,
+  live_samples: Count,
+  dead_bytes: Count,
+  dead_samples: Count,
+) -> Bool {
+  could_estimate(live_bytes, live_samples)
+    and could_estimate(dead_bytes, dead_samples)
+    and max(live_samples, dead_samples) > 0
 }
+
+// Whether a sampler could have estimated this many bytes from this many samples.
+inline fn could_estimate(bytes: Count, samples: Count) -> Bool { min(bytes, 1) <= samples <= bytes }
 
 internal fn Tally.plus(self, other: Tally) -> Tally {
   Tally {

@@ -76,7 +76,9 @@ expect Profile.new().rank(:live).is_empty()
 
 // With so few values, profiles often share cohorts and sites often tie.
 type Few = Int where 0 <= it <= 3
+
 data Entry { site: Few, age_band: Few, live_bytes: Few, dead_bytes: Few }
+  where live_bytes + dead_bytes > 0
 
 fn merged_from(sessions: [List<Entry>]) -> Profile {
   var merged = Profile.new()
@@ -180,7 +182,8 @@ fn draw_counts(edit rng: random.Rng, most_bits: Int) -> (Int, Int) {
 fn draw_rows(edit rng: random.Rng, count: Int, most_bits: Int) -> List<EncodedRow> {
   List.filled_by(count, _ => {
     (live_bytes, live_samples) = draw_counts(edit rng, most_bits)
-    (dead_bytes, dead_samples) = draw_counts(edit rng, most_bits)
+    drawn = draw_counts(edit rng, most_bits)
+    (dead_bytes, dead_samples) = if live_bytes == 0 and drawn.0 == 0 { (1, 1) } else { drawn }
     EncodedRow {
       site: Site(if rng.chance(0.5) { rng.next() } else { draw_edge(edit rng, 64) }),
       age_band: rng.below(8),
@@ -211,6 +214,18 @@ test "the quick decoder agrees with the general one" (seed: u64, rows: u8) {
   sessions = Int(draw_edge(edit rng, 63))
   encoded = EncodedProfile { sessions, rows: draw_rows(edit rng, rows % 40, each(56, 63)) }
   expect_decoders_agree(bytes.encode(encoded))
+}
+
+test "an empty row is refused wherever it is, even if its cohort has another" (
+  seed: u64,
+  size: u8,
+) {
+  var rng = random.new(seed), rows = draw_rows(edit rng, size % 40, each(56, 63))
+  cohort = if rng.choice(rows) is some(row) and rng.chance(0.5) { row.cohort() } else { young }
+  rows.insert(rng.below(rows.size + 1), EncodedRow.new(cohort, Tally {}))
+  upload = bytes.encode(EncodedProfile { sessions: 1, rows })
+  expect Profile.decode(upload) fails :impossible_totals
+  expect_decoders_agree(upload)
 }
 
 test "the decoders agree on an upload with any one byte damaged" {

@@ -3,7 +3,7 @@
 // It gives up on anything else: a malformed profile, impossible totals, a count of 2^56 or more, or
 // one of the other layouts that Stet's binary format allows. The general decoder then decides.
 
-import ./profile { AgeBand, Cohort, Count, Site, Tally, could_estimate }
+import ./profile { AgeBand, Cohort, Count, Site, Tally, could_report }
 
 // A record, and the names `sessions` and `rows`.
 const profile_header: [u8; 5] = [0x82, 0xc9, 0x60, 0xaf, 0x99]
@@ -94,7 +94,7 @@ internal inline fn QuickReader.of(input: [u8]) -> QuickReader? {
 internal inline fn QuickReader.next_row(edit self) -> Row? {
   claim never panics
   claim @sessions == old @sessions and @will_finish() == (old self).will_finish()
-  claim if result is some(row) { row.tally.rests_on_samples() }
+  claim if result is some(row) { row.tally.rests_on_samples() and row.tally.has_sample() }
   claim if result is some(row) {
     (old self).remaining() == [row] + @remaining() and @rows_left == old @rows_left - 1
   } else {
@@ -136,7 +136,7 @@ inline fn first_row(input: [u8]) -> (Row, Int)? {
   claim never panics
   claim terminates
   claim if result is some((row, length)) {
-    0 <= length <= input.size and row.tally.rests_on_samples()
+    0 <= length <= input.size and row.tally.rests_on_samples() and row.tally.has_sample()
   }
 
   if input.size >= window_size { read_row(input[..window_size]) } else { read_padded_row(input) }
@@ -163,8 +163,7 @@ inline fn read_row(window: [u8]) -> (Row, Int)? {
   site = try read_site(window, edit at)
   live_bytes = try read_any(window, edit at)
 
-  if not could_estimate(live_bytes, live_samples) { return none }
-  if not could_estimate(dead_bytes, dead_samples) { return none }
+  if not could_report(live_bytes, live_samples, dead_bytes, dead_samples) { return none }
   tally = Tally { live_bytes, live_samples, dead_bytes, dead_samples }
   (Row { cohort: Cohort { site, age_band }, tally }, at)
 }

@@ -26,8 +26,10 @@ internal spec fn SiteTable.tally(self, cohort: Cohort) -> Tally {
 
 internal spec fn SiteTable.bytes(self) -> Int { @totals.sum(totals => totals.all_bytes()) }
 
-internal spec fn SiteTable.are_all_sampled(self) -> Bool {
-  every totals in @totals { totals.has_sample() }
+// Whether each site has a sample, and so do any bytes in a tally.
+internal spec fn SiteTable.rests_on_samples(self) -> Bool {
+  (every totals in @totals { totals.has_sample() })
+    and every cohort: Cohort { @tally(cohort).rests_on_samples() }
 }
 
 // Whether it has another's sites in the same places, and perhaps more unsorted ones.
