@@ -244,11 +244,15 @@ simd fn add_rows(
   }
 
   site_count = sites.totals.size
-  var reader = copy start, cursor: Size = 0, total = earlier_bytes, added: Size = 0
-  var live_bytes: Count = 0
+  var reader = copy start, cursor: Size = 0, total = earlier_bytes, live_bytes: Count = 0
+
+  // Following the reader's own count is faster than keeping a count of the rows that were added.
+  var rows_to_add: Size = reader.rows_left
   loop {
-    invariant added + reader.rows_left == start.rows_left
-    invariant added <= rows.size and reader.remaining() == rows[added..]
+    spec added = start.rows_left - rows_to_add
+
+    invariant rows_to_add == reader.rows_left
+    invariant 0 <= added <= rows.size and reader.remaining() == rows[added..]
     invariant reader.will_finish() == start.will_finish()
     invariant total == sites.bytes() and total == earlier_bytes + bytes_of(rows[..added])
     invariant live_bytes == live_bytes_of(rows[..added]) and live_bytes <= total
@@ -266,10 +270,10 @@ simd fn add_rows(
     live_bytes += row.tally.live_bytes
     prove rows[..added + 1] == rows[..added] + [row]
     sites.add_near(edit cursor, row.cohort, row.tally)
-    added += 1
+    rows_to_add = reader.rows_left
   }
 
-  take_back(edit sites, start, added, proof_only(old sites))
+  take_back(edit sites, start, start.rows_left - rows_to_add, proof_only(old sites))
   prove sites.totals[..site_count] == old sites.totals by { same_totals(sites, old sites) }
   sites.truncate(site_count)
   none

@@ -66,11 +66,16 @@ internal inline fn could_report(
 ) -> Bool {
   could_estimate(live_bytes, live_samples)
     and could_estimate(dead_bytes, dead_samples)
-    and max(live_samples, dead_samples) > 0
+    and (live_samples | dead_samples) != 0
 }
 
 // Whether a sampler could have estimated this many bytes from this many samples.
-inline fn could_estimate(bytes: Count, samples: Count) -> Bool { min(bytes, 1) <= samples <= bytes }
+inline fn could_estimate(bytes: Count, samples: Count) -> Bool {
+  claim result == (min(bytes, 1) <= samples <= bytes)
+
+  // This form is faster. A count of 0 wraps to the largest u64, so 0 samples need 0 bytes.
+  samples <= bytes and u64.wrap(samples - 1) <= u64.wrap(bytes - 1)
+}
 
 internal fn Tally.plus(self, other: Tally) -> Tally {
   Tally {

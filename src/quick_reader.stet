@@ -135,15 +135,19 @@ spec fn is_just_rows(input: [u8], count: Int) -> Bool {
 inline fn first_row(input: [u8]) -> (Row, Int)? {
   claim never panics
   claim terminates
-  claim if result is some((row, length)) {
-    0 <= length <= input.size and row.tally.rests_on_samples() and row.tally.has_sample()
-  }
+  claim if result is some((row, _)) { row.tally.rests_on_samples() and row.tally.has_sample() }
+
+  // These take guards out of the fleet's loop, so long as they're short and both readers have them.
+  claim if result is some((row, _)) { row.tally.live_bytes + row.tally.dead_bytes <= 1 << 57 }
+  claim if result is some((_, length)) { 0 <= length <= input.size }
 
   if input.size >= window_size { read_row(input[..window_size]) } else { read_padded_row(input) }
 }
 
 fn read_padded_row(input: [u8]) -> (Row, Int)? {
   require input.size < window_size
+  claim if result is some((row, _)) { row.tally.live_bytes + row.tally.dead_bytes <= 1 << 57 }
+  claim if result is some((_, length)) { 0 <= length <= input.size }
 
   var padded = [u8(0); window_size]
   padded[..input.size].copy_from(input)
@@ -153,6 +157,8 @@ fn read_padded_row(input: [u8]) -> (Row, Int)? {
 
 inline fn read_row(window: [u8]) -> (Row, Int)? {
   require window.size == window_size
+  claim if result is some((row, _)) { row.tally.live_bytes + row.tally.dead_bytes <= 1 << 57 }
+  claim if result is some((_, length)) { 0 <= length <= window_size }
 
   var at = 0
   live_samples = try read_small(window, edit at)
