@@ -1,7 +1,10 @@
 // What a fleet does with the uploads that a player could send.
 
 import bytes { Bytes }
-import survivors { Fleet, Measure, OverLimit, Profile, Sampler, TooLarge, UploadLimits }
+import random { Rng }
+import survivors {
+  DecodeError, Fleet, Measure, OverLimit, Profile, Sampler, TooLarge, UploadLimits,
+}
 
 // The uploads' format, written out again so that these tests can forge anything.
 data Upload is Bytes { sessions: Int = 1, rows: List<Row> }
@@ -130,4 +133,85 @@ test "a sampler that has sampled nothing still counts as a session" {
   var fleet = Fleet.new()
   fleet.merge_upload(Sampler.new(1).profile().encode())
   expect fleet.sessions == 1 and fleet.allocated_bytes == 0 and ranked_sites(fleet).is_empty()
+}
+
+// Small amounts often land just on a limit. Large ones need the general decoder, or don't fit.
+fn draw_amount(edit rng: Rng, small_amounts: Int) -> Int {
+  large = [(1 << 56) - 1, 1 << 56, 1 << 62, Int.max_value()]
+  if rng.chance(0.85) { rng.below(small_amounts) } else { large[rng.below(large.size)] }
+}
+
+fn draw_upload(edit rng: Rng) -> Upload {
+  rows = List.filled_by(rng.below(4), _ => {
+    (live_bytes, dead_bytes) = (draw_amount(edit rng, 4), draw_amount(edit rng, 4))
+    Row {
+      site: u64(rng.below(5)),
+      age_band: rng.below(2),
+      live_bytes,
+      live_samples: min(live_bytes, 1),
+      dead_bytes,
+      dead_samples: min(dead_bytes, 1),
+    }
+  })
+
+  Upload { sessions: if rng.chance(0.5) { 1 } else { draw_amount(edit rng, 4) }, rows }
+}
+
+type Verdict = accepted | malformed | over(OverLimit) | too_large
+
+fn verdict_of(edit fleet: Fleet, upload: Upload) -> Verdict {
+  fleet.merge_upload(bytes.encode(upload)) catch problem {
+    return match problem {
+      DecodeError(_) => :malformed
+      OverLimit(limit) => :over(limit)
+      TooLarge(_) => :too_large
+    }
+  }
+
+  :accepted
+}
+
+// The rules, worked out from an upload's rows with none of the package's code.
+fn plain_verdict(limits: UploadLimits, earlier: Profile, upload: Upload) -> Verdict {
+  var live_bytes: i128 = 0, allocated_bytes: i128 = 0
+  for row in upload.rows {
+    if upload.sessions == 0 or (row.live_bytes == 0 and row.dead_bytes == 0) { return :malformed }
+    live_bytes += row.live_bytes
+    allocated_bytes += i128(row.live_bytes) + row.dead_bytes
+  }
+
+  if allocated_bytes > Int.max_value() { return :malformed }
+  if upload.sessions > limits.sessions { return :over(:sessions) }
+  if live_bytes > limits.live_bytes { return :over(:live_bytes) }
+  if allocated_bytes > limits.allocated_bytes { return :over(:allocated_bytes) }
+  if upload.sessions > Int.max_value() - earlier.sessions { return :too_large }
+  if allocated_bytes > Int.max_value() - earlier.allocated_bytes { return :too_large }
+  :accepted
+}
+
+test "with any limits, a fleet holds just the uploads that the rules accept" (seed: u64) {
+  var rng = random.new(seed), accepted = Profile.new()
+  limits = UploadLimits {
+    sessions: draw_amount(edit rng, 3),
+    live_bytes: draw_amount(edit rng, 8),
+    allocated_bytes: draw_amount(edit rng, 14),
+  }
+
+  var fleet = Fleet.new(limits)
+  if each(false, true) {
+    // This leaves room for only a few more sessions and bytes.
+    most = Int.max_value()
+    own_totals = Upload { sessions: most - rng.below(9), rows: [dead(0, most - rng.below(30))] }
+    accepted = Profile.decode(bytes.encode(own_totals))
+    fleet.merge(accepted)
+  }
+
+  for _ in 0..40 {
+    upload = draw_upload(edit rng)
+    verdict = plain_verdict(limits, accepted, upload)
+    expect verdict_of(edit fleet, upload) == verdict
+    if verdict is :accepted { accepted.merge(Profile.decode(bytes.encode(upload))) }
+    expect fleet.profile() == accepted
+    expect Measure.all.all(measure => fleet.rank(measure) == accepted.rank(measure))
+  }
 }
