@@ -101,12 +101,20 @@ number from 0 to 2^63 - 1.
 | `live_bytes` | Live bytes | 2^34 (16 GiB) | `:live_bytes` |
 | `allocated_bytes` | Allocated bytes, live plus dead | 2^44 (16 TiB) | `:allocated_bytes` |
 
-The bytes are summed over all of the upload's rows, and an upload that's exactly at a limit is within
-it. If it's over several, the error names the first in this table.
+The bytes are summed over all of the upload's rows, and an upload that's exactly at a limit is
+within it. If it's over several, the error names the first in this table.
 
 No rule can tell a plausible lie from the truth, so **an upload within the limits is still
 believed.** Repeats and damage in transit are for your channel to stop. So is a flood, since 2^19
 uploads at the default limit on allocated bytes don't fit in a fleet.
+
+**Set the live limit to twice the largest heap that your game can have, plus 32 times its
+`mean_interval`.** For a 256 MiB heap at the default settings, that's 520 MiB. Don't use the heap's
+size itself. An honest estimate of a full heap is often over it, and refusing those uploads would
+bias your totals. The 32 intervals are for small heaps, where one sample is a large share.
+This advice is for a table that has at least 256 slots or is never thinned. With only a few slots,
+one sample can come to weigh many times the heap. If you allow an upload several sessions, multiply
+both limits on bytes by their number.
 
 ## The simulated heap
 `Heap.new(capacity_bytes, sampler)` makes a mark-compact heap, whose sampler is optional. It
@@ -171,7 +179,7 @@ The claims about `on_collection` cover any `forward` whose answer depends only o
 that changes nothing.
 
 **Profiles and fleets** (the laws about order are in proved.stet)
-- Merging into a `Profile` or a `Fleet` gives the plain sums, in any order. It fails only if they
+- `merge`, on a `Profile` or a `Fleet`, gives the plain sums in any order. It fails only if they
   don't fit, and then changes nothing.
 - `Fleet.merge_upload` refuses an upload that's over the limits that you gave, and names the first.
   Otherwise it refuses and adds just what `Profile.decode` and `merge` would, and a malformed upload
@@ -198,6 +206,10 @@ that changes nothing.
 - Sampling and thinning are unbiased, and errors are of the size that's given above. These are
   statistical tests, with fixed seeds. That a thinned table's samples are still of real objects is
   tested against a census.
+- The advised live limit accepts honest estimates of a full heap. That's a statistical test too, and
+  no limit can promise it for every session.
+- The general decoder's live bytes, which the live limit judges, are the sum over an upload's rows.
+  A fleet is compared with a plain model of the limits (tests/uploads.tests).
 - A `forward` that changes something is asked once about each sample.
 - The quick decoder agrees with the general one, and bytes that aren't a whole profile are refused.
   Stet's library doesn't say what its format's bytes are, so there's nothing to prove these from.

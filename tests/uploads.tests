@@ -3,7 +3,7 @@
 import bytes { Bytes }
 import random { Rng }
 import survivors {
-  DecodeError, Fleet, Measure, OverLimit, Profile, Sampler, TooLarge, UploadLimits,
+  DecodeError, Fleet, Measure, OverLimit, Profile, Sampler, Settings, Site, TooLarge, UploadLimits,
 }
 
 // The uploads' format, written out again so that these tests can forge anything.
@@ -214,4 +214,39 @@ test "with any limits, a fleet holds just the uploads that the rules accept" (se
     expect fleet.profile() == accepted
     expect Measure.all.all(measure => fleet.rank(measure) == accepted.rank(measure))
   }
+}
+
+const object_size = 1024
+
+// Fills a heap again and again, while half of it stays live, and uploads when it's full.
+fn upload_of_full_heap(heap_bytes: Int, settings: Settings, seed: u64) -> List<u8> {
+  objects = heap_bytes / object_size
+  var sampler = Sampler.new(seed, settings)
+  for at in 0..objects { sampler.on_allocation(u64(at), object_size, Site(1)) }
+  for _ in 0..10 {
+    sampler.on_collection(address => if address < u64(objects / 2) { address } else { none })
+    for at in objects / 2..objects { sampler.on_allocation(u64(at), object_size, Site(2)) }
+  }
+
+  sampler.profile().encode()
+}
+
+test "the advised live limit accepts honest estimates that the heap's size would refuse" {
+  set_time_limit(120s)
+  (heap_bytes, settings) = each(
+    (64 << 10, Settings {}),
+    (1 << 20, Settings {}),
+    (1 << 20, Settings { mean_interval: 4096 }),
+    (1 << 20, Settings { mean_interval: 1, table_size: 256 }),
+  )
+
+  var advised = Fleet.new(UploadLimits { live_bytes: 2 * heap_bytes + 32 * settings.mean_interval })
+  var tight = Fleet.new(UploadLimits { live_bytes: heap_bytes })
+  for seed in 0..100 {
+    upload = upload_of_full_heap(heap_bytes, settings, u64(seed))
+    advised.merge_upload(upload)
+    tight.merge_upload(upload) catch :live_bytes {}
+  }
+
+  expect advised.sessions == 100 and tight.sessions < 90
 }
