@@ -1,24 +1,7 @@
 # Notes
 
 ## Open questions
-- **Should an estimate carry its own error?** Here it only has a count of samples, which overstates
-  its precision after thinning, or after merging sessions with different intervals. The alternative
-  is to add a sum of squared weights to each tally, which changes the uploads' format and size.
-- **Should the compiler refuse a root that's never released?** Here it doesn't, and the object then
-  shows as a leak. Declaring `Root` as `must finish` would, but callers would then have to catch
-  each failure while they hold a root.
-- **Should the tallies of deaths have a fixed size too?** Here only the sample table does. They grow
-  with the number of sites, and so does an upload, which matters if a site is a hash of the stack.
-  The alternative is to lump the rarest sites together.
-- **What is churn?** SPEC.md doesn't say. Here it's the bytes of the objects that have died since
-  the sampler began. It isn't a rate, since the package has no clock.
-- **Is garbage live until it's collected?** Here it is, since only a collection can tell, and
-  sampling mustn't cause one. A separate ranking leaves out what was allocated since the last one.
-  If a collector only examines part of its heap, garbage in the rest counts as having survived,
-  since `forward` has no way to say that it didn't look.
-- **May the simulated heap need a grant?** Here it does, `may use Random`. Two heaps can be alike in
-  everything that a caller passes, so only a random id lets each refuse the other's roots. The
-  alternative is an id that the caller has to pass and keep unique.
+None.
 
 ## Rules that must always hold
 1. Turning sampling on never changes which of my objects survive, or when collections happen.
