@@ -81,9 +81,10 @@ pub spec fn Fleet.is_sum_of(self, before: Fleet, other: Profile) -> Bool {
     }
 }
 
-// Whether two fleets have the same sites and totals. That's all that a caller can see of them.
+// Whether two fleets have the same limits, sites and totals, which is all that a caller can see.
 pub spec fn Fleet.looks_like(self, other: Fleet) -> Bool {
-  @sessions == other.sessions
+  @limits == other.limits
+    and @sessions == other.sessions
     and @allocated_bytes == other.allocated_bytes
     and @sites.totals == other.sites.totals
     and every cohort: Cohort { @tally(cohort) == other.tally(cohort) }
