@@ -111,7 +111,6 @@ pub proof fn fleet_ranks_as_its_profile(fleet: Fleet, measure: Measure) {
 
   profile = fleet.profile()
   (a, b) = (fleet.rank(measure), profile.rank(measure))
-  prove every totals in a { profile.has_totals(totals) }
   one_way_to_rank(profile, a, b, measure)
 }
 
@@ -120,18 +119,8 @@ proof fn one_way_to_rank(profile: Profile, a: [SiteTotals], b: [SiteTotals], mea
   require profile.is_listed_by(b), is_ranked(b, measure)
   claim a == b
 
-  prove every totals in a { b.has(totals) } by { lists_totals(profile, b, totals) }
-  prove every totals in b { a.has(totals) } by { lists_totals(profile, a, totals) }
-
   same_members_sorted(a, b, (x, y) => {
     x.bytes_by(measure) > y.bytes_by(measure)
       or (x.bytes_by(measure) == y.bytes_by(measure) and x.site < y.site)
   })
-}
-
-proof fn lists_totals(profile: Profile, sites: [SiteTotals], totals: SiteTotals) {
-  require profile.is_listed_by(sites), profile.has_totals(totals)
-  claim sites.has(totals)
-
-  prove any listed in sites { listed.site == totals.site }
 }
