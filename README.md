@@ -106,7 +106,9 @@ within it. If it's over several, the error names the first in this table.
 
 No rule can tell a plausible lie from the truth, so **an upload within the limits is still
 believed.** Repeats and damage in transit are for your channel to stop. So is a flood, since 2^19
-uploads at the default limit on allocated bytes don't fit in a fleet.
+uploads at the default limit on allocated bytes don't fit in a fleet. Have it cap an upload's size
+too. Nothing here limits the rows, and a fleet takes over 300 bytes for each site that they name,
+and keeps that memory even if it refuses the upload.
 
 **Set the live limit to twice the largest heap that your game can have, plus 32 times its
 `mean_interval`.** For a 256 MiB heap at the default settings, that's 520 MiB. Don't use the heap's
