@@ -10,8 +10,8 @@ None.
 3. If every allocation is sampled and the table is never thinned, my totals are exact.
 4. The sample table never outgrows the size that I gave it.
 5. The estimates favor no call site: on average they're right, and thinning loses no bytes.
-6. I get the same whole-number totals in whatever order I merge profiles.
-7. A malformed or oversized profile is refused, and leaves my totals as they were.
+6. I get the same whole-number totals, peaks included, in whatever order I merge profiles.
+7. A malformed or oversized profile is refused, and leaves my totals and peaks as they were.
 8. Every sample weighs at least one byte.
 9. A root only works in the heap that it came from.
 10. Any bytes in an estimate rest on at least one sample.
@@ -20,12 +20,22 @@ None.
     doesn't change my totals.
 13. Every site in a ranking has a sample, and a fleet ranks just as the profile that it returns
     does.
+14. My peak bytes are exactly what a profile would have shown as live just after my fullest
+    collection, whatever has died or been thinned since.
+15. My peak bytes are right on average for every site, and exact if every allocation was sampled and
+    nothing had been thinned by then.
+16. The memory that a peak takes is bounded by the table's size.
 
 ## Other rules
 - Sites that tie in a ranking are listed by their numbers, lowest first.
-- A ranking lists every site that has a sample, even one with no bytes by that measure.
-- An upload is malformed if a row has more samples than bytes, bytes but no samples, or nothing in
-  it at all, or if it has rows but no sessions.
+- A ranking lists every site that has a sample, even one with no bytes by that measure. A sample at
+  the peak counts.
+- An upload is malformed if a row has more samples than bytes or bytes but no samples, whether live,
+  dead or at the peak. So is one with a row that has none of the three, or with rows but no
+  sessions.
+- It's also malformed if it has more peak bytes than allocated bytes, more sessions with a peak than
+  sessions, or peak bytes or a peak size above 0 where no session has a peak.
+- A collection's size is believed, so peak bytes may be more or less than their peak's size.
 - A table has at least two slots, since thinning needs a pair.
 - An allocation of no bytes is never sampled.
 - Thinning doesn't change the sampling interval.
@@ -33,4 +43,4 @@ None.
   size.
 - An object in the simulated heap takes 8 bytes for its header and 8 for each field, and all of them
   count toward its site. A heap's capacity is rounded down to a multiple of 8.
-- An allocation that fails with `HeapFull` has still caused a collection.
+- An allocation that fails with `HeapFull` has still caused a collection, which may be the peak.
