@@ -22,6 +22,7 @@ pub type Profile = profile.Profile
 pub type Cohort = profile.Cohort
 pub type AgeBand = profile.AgeBand
 pub type Tally = profile.Tally
+pub type Peaks = profile.Peaks
 pub type Count = profile.Count
 pub type Measure = profile.Measure
 pub type SiteTotals = profile.SiteTotals

@@ -4,8 +4,9 @@
 part proofs/fleet
 
 import ./profile {
-  Cohort, Count, DecodeError, Measure, Profile, SiteTotals, Tally, TooLarge, age_band_count,
-  is_ranked, bytes_in, decode_quickly, live_bytes_in, rank_sites,
+  Cohort, Count, DecodeError, Measure, Peaks, Profile, SiteTotals, Tally, TooLarge, add_site,
+  age_band_count, all_have_samples, bytes_in, decode_quickly, is_ranked, live_bytes_in,
+  peak_bytes_in, rank_sites, tally_in,
 }
 import ./quick_reader { QuickReader, Row, adds_rows, bytes_of, live_bytes_of }
 import ./site_table { SiteTable }
@@ -50,18 +51,20 @@ pub spec fn UploadLimits.allow(self, upload: Profile) -> Bool {
 
 pub type Fleet {
   pub readonly limits: UploadLimits,
-  // These two mean what they do in a Profile.
+  // These three mean what they do in a Profile.
   pub readonly sessions: Count = 0,
   pub readonly allocated_bytes: Count = 0,
+  pub readonly peaks: Peaks = Peaks {},
   sites: SiteTable = SiteTable.new(),
 }
   claim @allocated_bytes == @sites.bytes()
+  claim @peaks.are_possible(@sessions, @sites.peak_bytes(), @allocated_bytes)
   claim @sites.rests_on_samples()
   claim every method { @limits == old @limits }
 
 pub fn Fleet.new(limits: UploadLimits = UploadLimits {}) -> Fleet {
   claim result.limits == limits and result.sessions == 0 and result.allocated_bytes == 0
-  claim every cohort: Cohort { result.tally(cohort) == Tally {} }
+  claim result.peaks == Peaks {} and every cohort: Cohort { result.tally(cohort) == Tally {} }
 
   Fleet { limits }
 }
@@ -71,11 +74,13 @@ pub spec fn Fleet.tally(self, cohort: Cohort) -> Tally { @sites.tally(cohort) }
 pub spec fn Fleet.has_room_for(self, other: Profile) -> Bool {
   @sessions + other.sessions <= Int.max_value()
     and @allocated_bytes + other.allocated_bytes <= Int.max_value()
+    and @peaks.size_sum + other.peaks.size_sum <= Int.max_value()
 }
 
 pub spec fn Fleet.is_sum_of(self, before: Fleet, other: Profile) -> Bool {
   @sessions == before.sessions + other.sessions
     and @allocated_bytes == before.allocated_bytes + other.allocated_bytes
+    and @peaks.is_sum_of(before.peaks, other.peaks)
     and every cohort: Cohort {
       @tally(cohort).is_sum_of(before.tally(cohort), other.tally(cohort))
     }
@@ -86,6 +91,7 @@ pub spec fn Fleet.looks_like(self, other: Fleet) -> Bool {
   @limits == other.limits
     and @sessions == other.sessions
     and @allocated_bytes == other.allocated_bytes
+    and @peaks == other.peaks
     and @sites.totals == other.sites.totals
     and every cohort: Cohort { @tally(cohort) == other.tally(cohort) }
 }
@@ -135,13 +141,15 @@ pub fn Fleet.merge(edit self, other: Profile) fails TooLarge {
   claim succeeds == (old self).has_room_for(other)
   claim if succeeds { @is_sum_of(old self, other) } else { identical(self, old self) }
 
+  sessions = @sessions.checked_add(other.sessions) else fail TooLarge {}
   allocated_bytes = @allocated_bytes.checked_add(other.allocated_bytes) else fail TooLarge {}
-  @sessions = @sessions.checked_add(other.sessions) else fail TooLarge {}
-  @allocated_bytes = allocated_bytes
+  peaks = @peaks.plus(other.peaks) else fail TooLarge {}
+  (@sessions, @allocated_bytes, @peaks) = (sessions, allocated_bytes, peaks)
   for cohort, tally in other.cohorts {
-    invariant @sites.bytes()
-      == old @allocated_bytes
-        + bytes_in(other.cohorts.values()[..other.cohorts.size - _rest.size()])
+    spec done = other.cohorts.values()[..other.cohorts.size - _rest.size()]
+
+    invariant @sites.bytes() == old @allocated_bytes + bytes_in(done)
+    invariant @sites.peak_bytes() == (old @sites).peak_bytes() + peak_bytes_in(done)
     invariant every each: Cohort {
       @sites.tally(each).is_sum_of(
         (old self).tally(each),
@@ -175,15 +183,17 @@ pub fn Fleet.rank(self, measure: Measure) -> List<SiteTotals> {
 pub fn Fleet.profile(self) -> Profile {
   claim never panics
   claim result.sessions == @sessions and result.allocated_bytes == @allocated_bytes
-  claim every cohort: Cohort { result.tally(cohort) == @tally(cohort) }
+  claim result.peaks == @peaks and every cohort: Cohort { result.tally(cohort) == @tally(cohort) }
 
-  var profile = Profile.of_sessions(@sessions)
+  var cohorts = Map<Cohort, Tally>()
   for at, totals in @sites.totals {
-    spec bytes_before = @sites.totals[..at].sum(each => each.all_bytes())
+    spec done = @sites.totals[..at]
 
-    invariant profile.sessions == @sessions and profile.allocated_bytes == bytes_before
+    invariant bytes_in(cohorts.values()) == done.sum(each => each.all_bytes())
+    invariant peak_bytes_in(cohorts.values()) == done.sum(each => each.peak_bytes())
+    invariant all_have_samples(cohorts)
     invariant every cohort: Cohort {
-      profile.tally(cohort)
+      tally_in(cohorts, cohort)
         == if @sites.positions.get(cohort.site) is some(place) and place < at {
           @tally(cohort)
         } else {
@@ -192,10 +202,11 @@ pub fn Fleet.profile(self) -> Profile {
     }
 
     prove @sites.totals[..at + 1].sum(each => each.all_bytes()) <= @allocated_bytes
-    profile.add_site(totals)
+    prove @sites.totals[..at + 1].sum(each => each.peak_bytes()) <= @sites.peak_bytes()
+    add_site(edit cohorts, totals)
   }
 
-  profile
+  Profile.of_totals(@sessions, @allocated_bytes, @peaks, cohorts)
 }
 
 // Returns false, with nothing changed, if the quick reader gives up, the upload is over a limit or

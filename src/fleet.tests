@@ -79,3 +79,18 @@ test "a fleet refuses too many sessions" {
   expect fleet.merge_upload(one.encode()) fails TooLarge {}
   expect fleet.rank(:live).is_empty() and fleet.allocated_bytes == 0
 }
+
+test "a fleet adds up and ranks peaks as a profile does, until their sizes don't fit" {
+  var fleet = Fleet.new(), plain = Profile.new()
+  var one = Profile.of_totals(1, 0, Peaks { sessions: 1, size_sum: (1 << 62) - 1 }, Map())
+  one.add(Cohort { site: Site(1), age_band: 0 }, Tally { live_bytes: 9, live_samples: 1 })
+  one.add(Cohort { site: Site(2), age_band: 1 }, Tally { peak_bytes: 7, peak_samples: 2 })
+  for _ in 0..2 {
+    fleet.merge(one)
+    plain.merge(one)
+  }
+
+  expect fleet.merge(one) fails TooLarge {}
+  expect fleet.profile() == plain and fleet.peaks.sessions == 2
+  expect Measure.all.all(measure => fleet.rank(measure) == plain.rank(measure))
+}

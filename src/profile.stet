@@ -37,7 +37,7 @@ pub fn age_band(age: Count) -> AgeBand {
   min(Int(u64(age).bit_width()), age_band_count - 1)
 }
 
-// The objects from one site that are now, or were at their deaths, in one band of ages.
+// The objects from one site that are in one band of ages: now, at their deaths or at the peak.
 pub data Cohort { site: Site, age_band: AgeBand }
 
 // Estimated bytes, and how many samples each estimate rests on. A sample stands for at least one
@@ -47,15 +47,23 @@ pub data Tally {
   live_samples: Count = 0,
   dead_bytes: Count = 0,
   dead_samples: Count = 0,
-} where live_samples <= live_bytes and dead_samples <= dead_bytes
+  // What was live at the peak. Those bytes are also live or dead now, so they aren't allocated
+  // again.
+  peak_bytes: Count = 0,
+  peak_samples: Count = 0,
+} where live_samples <= live_bytes and dead_samples <= dead_bytes and peak_samples <= peak_bytes
 
 // Whether any bytes that it has come from a sample. This isn't in Tally's `where`, so that a caller
 // can still add to one field at a time.
 pub spec fn Tally.rests_on_samples(self) -> Bool {
-  (@live_bytes == 0 or @live_samples >= 1) and (@dead_bytes == 0 or @dead_samples >= 1)
+  (@live_bytes == 0 or @live_samples >= 1)
+    and (@dead_bytes == 0 or @dead_samples >= 1)
+    and (@peak_bytes == 0 or @peak_samples >= 1)
 }
 
-pub spec fn Tally.has_sample(self) -> Bool { @live_samples >= 1 or @dead_samples >= 1 }
+pub spec fn Tally.has_sample(self) -> Bool {
+  @live_samples >= 1 or @dead_samples >= 1 or @peak_samples >= 1
+}
 
 // Whether a sampler could have written a row with these counts.
 internal inline fn could_report(
@@ -83,6 +91,8 @@ internal fn Tally.plus(self, other: Tally) -> Tally {
     live_samples: @live_samples + other.live_samples,
     dead_bytes: @dead_bytes + other.dead_bytes,
     dead_samples: @dead_samples + other.dead_samples,
+    peak_bytes: @peak_bytes + other.peak_bytes,
+    peak_samples: @peak_samples + other.peak_samples,
   }
 }
 
@@ -90,6 +100,7 @@ internal fn Tally.plus(self, other: Tally) -> Tally {
 internal spec fn Tally.includes(self, other: Tally) -> Bool {
   0 <= @live_samples - other.live_samples <= @live_bytes - other.live_bytes
     and 0 <= @dead_samples - other.dead_samples <= @dead_bytes - other.dead_bytes
+    and 0 <= @peak_samples - other.peak_samples <= @peak_bytes - other.peak_bytes
 }
 
 internal fn Tally.minus(self, other: Tally) -> Tally {
@@ -98,6 +109,8 @@ internal fn Tally.minus(self, other: Tally) -> Tally {
     live_samples: @live_samples - other.live_samples,
     dead_bytes: @dead_bytes - other.dead_bytes,
     dead_samples: @dead_samples - other.dead_samples,
+    peak_bytes: @peak_bytes - other.peak_bytes,
+    peak_samples: @peak_samples - other.peak_samples,
   }
 }
 
@@ -106,17 +119,49 @@ pub spec fn Tally.is_sum_of(self, a: Tally, b: Tally) -> Bool {
     and @live_samples == a.live_samples + b.live_samples
     and @dead_bytes == a.dead_bytes + b.dead_bytes
     and @dead_samples == a.dead_samples + b.dead_samples
+    and @peak_bytes == a.peak_bytes + b.peak_bytes
+    and @peak_samples == a.peak_samples + b.peak_samples
+}
+
+// How many sessions have a peak, and the sum of those peaks' true sizes. A session's peak is the
+// collection that left its heap fullest.
+pub data Peaks { sessions: Count = 0, size_sum: Count = 0 }
+
+// Whether samplers could have had these peaks, along with a profile's other totals.
+pub spec fn Peaks.are_possible(self, sessions: Int, peak_bytes: Int, allocated_bytes: Int) -> Bool {
+  @sessions <= sessions
+    and peak_bytes <= allocated_bytes
+    and (@sessions > 0 or (@size_sum == 0 and peak_bytes == 0))
+}
+
+// Returns none if the sums don't fit.
+internal fn Peaks.plus(self, other: Peaks) -> Peaks? {
+  Peaks {
+    sessions: try @sessions.checked_add(other.sessions),
+    size_sum: try @size_sum.checked_add(other.size_sum),
+  }
+}
+
+pub spec fn Peaks.is_sum_of(self, a: Peaks, b: Peaks) -> Bool {
+  @sessions == a.sessions + b.sessions and @size_sum == a.size_sum + b.size_sum
 }
 
 pub type Profile {
   // How many samplers' profiles were merged to make this one.
   pub readonly sessions: Count,
-  // All the estimated bytes, live and dead. Since this fits in an Int, so does any part of it.
+  // All the estimated bytes, live and dead. Since this fits in an Int, so does any part of it, and
+  // so do the peak bytes.
   pub readonly allocated_bytes: Count = 0,
+  pub readonly peaks: Peaks = Peaks {},
   pub readonly cohorts: Map<Cohort, Tally> = Map(),
 }
   claim @allocated_bytes == bytes_in(@cohorts.values())
-  claim every _, tally in @cohorts { tally.rests_on_samples() and tally.has_sample() }
+  claim @peaks.are_possible(@sessions, peak_bytes_in(@cohorts.values()), @allocated_bytes)
+  claim all_have_samples(@cohorts)
+
+internal spec fn all_have_samples(cohorts: Map<Cohort, Tally>) -> Bool {
+  every _, tally in cohorts { tally.rests_on_samples() and tally.has_sample() }
+}
 
 internal spec fn bytes_in(tallies: [Tally]) -> Int {
   tallies.sum(tally => tally.live_bytes + tally.dead_bytes)
@@ -124,7 +169,9 @@ internal spec fn bytes_in(tallies: [Tally]) -> Int {
 
 pub spec fn live_bytes_in(tallies: [Tally]) -> Int { tallies.sum(tally => tally.live_bytes) }
 
-// The merged bytes or sessions wouldn't fit in an Int.
+pub spec fn peak_bytes_in(tallies: [Tally]) -> Int { tallies.sum(tally => tally.peak_bytes) }
+
+// The merged bytes, sessions or peak sizes wouldn't fit in an Int.
 pub data TooLarge {}
 
 TooLarge is Shown {
@@ -136,7 +183,23 @@ pub fn Profile.new() -> Profile { Profile { sessions: 0 } }
 
 internal fn Profile.of_sessions(sessions: Count) -> Profile { Profile { sessions } }
 
-pub fn Profile.tally(self, cohort: Cohort) -> Tally { @cohorts.get(cohort) else Tally {} }
+internal fn Profile.of_totals(
+  sessions: Count,
+  allocated_bytes: Count,
+  peaks: Peaks,
+  take cohorts: Map<Cohort, Tally>,
+) -> Profile {
+  proved require allocated_bytes == bytes_in(cohorts.values()) and all_have_samples(cohorts)
+  proved require peaks.are_possible(sessions, peak_bytes_in(cohorts.values()), allocated_bytes)
+
+  Profile { sessions, allocated_bytes, peaks, cohorts }
+}
+
+pub fn Profile.tally(self, cohort: Cohort) -> Tally { tally_in(@cohorts, cohort) }
+
+internal fn tally_in(cohorts: Map<Cohort, Tally>, cohort: Cohort) -> Tally {
+  cohorts.get(cohort) else Tally {}
+}
 
 internal fn Profile.live_bytes(self) -> Count {
   claim never panics
@@ -147,8 +210,15 @@ internal fn Profile.live_bytes(self) -> Count {
 
 internal inline fn Profile.add(edit self, cohort: Cohort, tally: Tally) {
   proved require tally.rests_on_samples() and tally.has_sample()
-  claim @sessions == old @sessions
+  proved require @peaks.are_possible(
+    @sessions,
+    peak_bytes_in(@cohorts.values()) + tally.peak_bytes,
+    @allocated_bytes + tally.live_bytes + tally.dead_bytes,
+  )
+  claim @sessions == old @sessions and @peaks == old @peaks
   claim @allocated_bytes == old @allocated_bytes + tally.live_bytes + tally.dead_bytes
+  claim peak_bytes_in(@cohorts.values())
+    == peak_bytes_in((old @cohorts).values()) + tally.peak_bytes
   claim @tally(cohort).is_sum_of((old self).tally(cohort), tally)
   claim every other: Cohort { other == cohort or @tally(other) == (old self).tally(other) }
   claim every other: Cohort {
@@ -156,7 +226,23 @@ internal inline fn Profile.add(edit self, cohort: Cohort, tally: Tally) {
   }
 
   @allocated_bytes += tally.live_bytes + tally.dead_bytes
-  edit total = @cohorts.get_or_insert(cohort, Tally {})
+  add_tally(edit @cohorts, cohort, tally)
+}
+
+// This takes just the cohorts, since part of a profile can have more peak bytes than allocated
+// ones.
+inline fn add_tally(edit cohorts: Map<Cohort, Tally>, cohort: Cohort, tally: Tally) {
+  claim bytes_in(cohorts.values())
+    == bytes_in((old cohorts).values()) + tally.live_bytes + tally.dead_bytes
+  claim peak_bytes_in(cohorts.values()) == peak_bytes_in((old cohorts).values()) + tally.peak_bytes
+  claim tally_in(cohorts, cohort).is_sum_of(tally_in(old cohorts, cohort), tally)
+  claim every other: Cohort {
+    other == cohort or cohorts.get(other) == (old cohorts).get(other)
+  }
+
+  claim cohorts.has(cohort)
+
+  edit total = cohorts.get_or_insert(cohort, Tally {})
   total = total.plus(tally)
 }
 
@@ -164,12 +250,14 @@ internal inline fn Profile.add(edit self, cohort: Cohort, tally: Tally) {
 pub fn Profile.merge(edit self, other: Profile) fails TooLarge {
   claim fails
     == (old @sessions + other.sessions > Int.max_value()
-      or old @allocated_bytes + other.allocated_bytes > Int.max_value())
+      or old @allocated_bytes + other.allocated_bytes > Int.max_value()
+      or old @peaks.size_sum + other.peaks.size_sum > Int.max_value())
   claim never panics
   claim if fails { identical(self, old self) }
   claim if succeeds {
     @sessions == old @sessions + other.sessions
       and @allocated_bytes == old @allocated_bytes + other.allocated_bytes
+      and @peaks.is_sum_of(old @peaks, other.peaks)
   }
 
   claim if succeeds {
@@ -178,17 +266,22 @@ pub fn Profile.merge(edit self, other: Profile) fails TooLarge {
     }
   }
 
-  if @allocated_bytes.checked_add(other.allocated_bytes) is none { fail TooLarge {} }
-  @sessions = @sessions.checked_add(other.sessions) else fail TooLarge {}
+  sessions = @sessions.checked_add(other.sessions) else fail TooLarge {}
+  allocated_bytes = @allocated_bytes.checked_add(other.allocated_bytes) else fail TooLarge {}
+  peaks = @peaks.plus(other.peaks) else fail TooLarge {}
+  (@sessions, @allocated_bytes, @peaks) = (sessions, allocated_bytes, peaks)
   for cohort, tally in other.cohorts {
-    invariant @allocated_bytes
-      == old @allocated_bytes
-        + bytes_in(other.cohorts.values()[..other.cohorts.size - _rest.size()])
+    spec done = other.cohorts.values()[..other.cohorts.size - _rest.size()]
+
+    invariant bytes_in(@cohorts.values()) == old @allocated_bytes + bytes_in(done)
+    invariant peak_bytes_in(@cohorts.values())
+      == peak_bytes_in((old @cohorts).values()) + peak_bytes_in(done)
+    invariant all_have_samples(@cohorts)
     invariant every each: Cohort {
       added = if _rest.has(each) { Tally {} } else { other.tally(each) }
-      @tally(each).is_sum_of((old self).tally(each), added)
+      tally_in(@cohorts, each).is_sum_of((old self).tally(each), added)
     }
 
-    @add(cohort, tally)
+    add_tally(edit @cohorts, cohort, tally)
   }
 }

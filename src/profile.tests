@@ -16,6 +16,7 @@ const aged = Cohort { site: Site(1), age_band: 7 }
 
 fn session(entries: [(Cohort, Tally)]) -> Profile {
   proved require every entry in entries { entry.1.rests_on_samples() and entry.1.has_sample() }
+  proved require every entry in entries { entry.1.peak_bytes == 0 }
 
   var profile = Profile.of_sessions(1)
   for (cohort, tally) in entries { profile.add(cohort, tally) }
@@ -47,6 +48,36 @@ test "totals are exact up to the largest Int, and a merge past it changes nothin
   expect merged == before
 }
 
+// A session that has 1,000 dead bytes in `young`, and a peak.
+fn peaked_session(size: Count, cohort: Cohort, peak_bytes: Count, peak_samples: Count) -> Profile {
+  proved require 1 <= peak_samples <= peak_bytes <= 1000
+
+  var profile = Profile { sessions: 1, peaks: Peaks { sessions: 1, size_sum: size } }
+  profile.add(young, Tally { dead_bytes: 1000, dead_samples: 1 })
+  profile.add(cohort, Tally { peak_bytes, peak_samples })
+  profile
+}
+
+test "merging adds up the peaks, whose bytes aren't allocated again" {
+  var merged = session([(young, Tally { live_bytes: 10, live_samples: 1 })])
+  merged.merge(peaked_session(500, aged, 400, 4))
+  merged.merge(peaked_session(70, aged, 90, 1))
+
+  expect merged.sessions == 3 and merged.allocated_bytes == 2010
+  expect merged.peaks == Peaks { sessions: 2, size_sum: 570 }
+  expect merged.tally(aged) == Tally { peak_bytes: 490, peak_samples: 5 }
+}
+
+test "peak sizes are exact up to the largest Int, and a merge past it changes nothing" {
+  var merged = peaked_session(1 << 62, aged, 1, 1)
+  before = merged
+  expect merged.merge(before) fails TooLarge {}
+  expect merged == before
+
+  merged.merge(peaked_session((1 << 62) - 1, aged, 1, 1))
+  expect merged.peaks == Peaks { sessions: 2, size_sum: Int.max_value() }
+}
+
 fn cohort_of(site: u64, age_band: AgeBand) -> Cohort { Cohort { site: Site(site), age_band } }
 
 fn three_sites() -> Profile {
@@ -70,6 +101,18 @@ test ranked_sites {
   :live     => [(1, 90, 9), (2, 70, 4), (3, 5, 1)]
   :survived => [(2, 70, 4), (1, 0, 0), (3, 0, 0)]
   :churn    => [(3, 900, 9), (2, 600, 1), (1, 0, 0)]
+  :peak     => [(1, 0, 0), (2, 0, 0), (3, 0, 0)]
+}
+
+test "a site that only has samples at the peak is in every ranking" {
+  var merged = peaked_session(900, cohort_of(5, 1), 300, 3)
+  merged.merge(peaked_session(900, cohort_of(5, 4), 500, 2))
+  expect merged.rank(:peak).map(totals => (totals.site, totals.estimate(:peak))) == [
+    (Site(5), Estimate { bytes: 800, samples: 5 }),
+    (Site(1), Estimate { bytes: 0, samples: 0 }),
+  ]
+  expect merged.rank(each(:live, :survived, :churn)).map(totals => totals.site)
+    == [Site(1), Site(5)]
 }
 
 expect Profile.new().rank(:live).is_empty()

@@ -5,7 +5,8 @@ part of profile
 // - `live`: bytes that no collection has found dead, so including the newest garbage.
 // - `survived`: the live bytes that have come through at least one collection.
 // - `churn`: bytes that were allocated and have since died.
-pub type Measure = live | survived | churn
+// - `peak`: bytes that were live just after each session's fullest collection.
+pub type Measure = live | survived | churn | peak
 
 // One site's tallies, indexed by AgeBand.
 pub data SiteTotals { site: Site, by_age: [Tally; age_band_count] }
@@ -16,33 +17,46 @@ internal fn SiteTotals.blank(site: Site) -> SiteTotals {
 
 internal spec fn SiteTotals.all_bytes(self) -> Int { bytes_in(@by_age) }
 
+internal spec fn SiteTotals.peak_bytes(self) -> Int { peak_bytes_in(@by_age) }
+
 pub spec fn SiteTotals.has_sample(self) -> Bool {
   any tally in @by_age { tally.has_sample() }
 }
 
 // Adds a site's tallies, apart from those that are empty.
-internal fn Profile.add_site(edit self, totals: SiteTotals) {
-  proved require @allocated_bytes + totals.all_bytes() <= Int.max_value()
-  proved require every tally in totals.by_age { tally.rests_on_samples() }
+internal fn add_site(edit cohorts: Map<Cohort, Tally>, totals: SiteTotals) {
+  spec bytes_before = bytes_in((old cohorts).values())
+  spec peak_before = peak_bytes_in((old cohorts).values())
+
+  proved require bytes_in(cohorts.values()) + totals.all_bytes() <= Int.max_value()
+  proved require peak_bytes_in(cohorts.values()) + totals.peak_bytes() <= Int.max_value()
+  proved require all_have_samples(cohorts)
+    and every tally in totals.by_age { tally.rests_on_samples() }
   claim never panics
-  claim @sessions == old @sessions and @allocated_bytes == old @allocated_bytes + totals.all_bytes()
+  claim all_have_samples(cohorts)
+    and bytes_in(cohorts.values()) == bytes_before + totals.all_bytes()
+  claim peak_bytes_in(cohorts.values()) == peak_before + totals.peak_bytes()
   claim every cohort: Cohort {
     added = if cohort.site == totals.site { totals.by_age[cohort.age_band] } else { Tally {} }
-    @tally(cohort).is_sum_of((old self).tally(cohort), added)
+    tally_in(cohorts, cohort).is_sum_of(tally_in(old cohorts, cohort), added)
   }
 
   for age_band, tally in totals.by_age {
-    invariant @sessions == old @sessions
-      and @allocated_bytes == old @allocated_bytes + bytes_in(totals.by_age[..age_band])
+    invariant all_have_samples(cohorts)
+    invariant bytes_in(cohorts.values()) == bytes_before + bytes_in(totals.by_age[..age_band])
+    invariant peak_bytes_in(cohorts.values())
+      == peak_before + peak_bytes_in(totals.by_age[..age_band])
     invariant every cohort: Cohort {
       is_done = cohort.site == totals.site and cohort.age_band < age_band
-      @tally(cohort).is_sum_of(
-        (old self).tally(cohort),
+      tally_in(cohorts, cohort).is_sum_of(
+        tally_in(old cohorts, cohort),
         if is_done { totals.by_age[cohort.age_band] } else { Tally {} },
       )
     }
 
-    if tally != Tally {} { @add(Cohort { site: totals.site, age_band }, tally) }
+    if tally != Tally {} {
+      add_tally(edit cohorts, Cohort { site: totals.site, age_band }, tally)
+    }
   }
 }
 
@@ -56,6 +70,7 @@ pub spec fn SiteTotals.bytes_by(self, measure: Measure) -> Int {
     :live => @by_age.sum(tally => tally.live_bytes)
     :survived => @by_age.sum(tally => tally.live_bytes) - @by_age[0].live_bytes
     :churn => @by_age.sum(tally => tally.dead_bytes)
+    :peak => @by_age.sum(tally => tally.peak_bytes)
   }
 }
 
@@ -64,6 +79,7 @@ pub spec fn SiteTotals.samples_by(self, measure: Measure) -> Int {
     :live => @by_age.sum(tally => tally.live_samples)
     :survived => @by_age.sum(tally => tally.live_samples) - @by_age[0].live_samples
     :churn => @by_age.sum(tally => tally.dead_samples)
+    :peak => @by_age.sum(tally => tally.peak_samples)
   }
 }
 
@@ -74,6 +90,7 @@ pub fn SiteTotals.estimate(self, measure: Measure) -> Estimate {
     :live => live_in(@by_age)
     :survived => live_in(@by_age[1..])
     :churn => dead_in(@by_age)
+    :peak => peak_in(@by_age)
   }
 }
 
@@ -88,6 +105,13 @@ fn dead_in(tallies: [Tally]) -> Estimate {
   Estimate {
     bytes: tallies.sum(tally => Int(tally.dead_bytes)),
     samples: tallies.sum(tally => Int(tally.dead_samples)),
+  }
+}
+
+fn peak_in(tallies: [Tally]) -> Estimate {
+  Estimate {
+    bytes: tallies.sum(tally => Int(tally.peak_bytes)),
+    samples: tallies.sum(tally => Int(tally.peak_samples)),
   }
 }
 

@@ -26,6 +26,13 @@ internal spec fn SiteTable.tally(self, cohort: Cohort) -> Tally {
 
 internal spec fn SiteTable.bytes(self) -> Int { @totals.sum(totals => totals.all_bytes()) }
 
+internal spec fn SiteTable.peak_bytes(self) -> Int { @totals.sum(totals => totals.peak_bytes()) }
+
+internal spec fn SiteTable.has_room_for(self, tally: Tally) -> Bool {
+  @bytes() + tally.live_bytes + tally.dead_bytes <= Int.max_value()
+    and @peak_bytes() + tally.peak_bytes <= Int.max_value()
+}
+
 // Whether each site has a sample, and so do any bytes in a tally.
 internal spec fn SiteTable.rests_on_samples(self) -> Bool {
   (every totals in @totals { totals.has_sample() })
@@ -47,12 +54,13 @@ internal spec fn SiteTable.is_sum_of(
   tally: Tally,
 ) -> Bool {
   @bytes() == before.bytes() + tally.live_bytes + tally.dead_bytes
+    and @peak_bytes() == before.peak_bytes() + tally.peak_bytes
     and @tally(cohort).is_sum_of(before.tally(cohort), tally)
     and every other: Cohort { other == cohort or @tally(other) == before.tally(other) }
 }
 
 internal inline fn SiteTable.add(edit self, cohort: Cohort, tally: Tally) {
-  proved require @bytes() + tally.live_bytes + tally.dead_bytes <= Int.max_value()
+  proved require @has_room_for(tally)
   claim never panics
   claim @is_sum_of(old self, cohort, tally)
 
@@ -63,7 +71,7 @@ internal inline fn SiteTable.add(edit self, cohort: Cohort, tally: Tally) {
 // This is faster than `add` if the site is at the cursor or just after it. It moves the cursor
 // there, if the site is a sorted one.
 internal inline fn SiteTable.add_near(edit self, edit cursor: Size, cohort: Cohort, tally: Tally) {
-  proved require @bytes() + tally.live_bytes + tally.dead_bytes <= Int.max_value()
+  proved require @has_room_for(tally)
   claim never panics
   claim @is_sum_of(old self, cohort, tally) and @extends(old self) and @positions.has(cohort.site)
 
@@ -74,7 +82,7 @@ internal inline fn SiteTable.add_near(edit self, edit cursor: Size, cohort: Coho
 
 inline fn SiteTable.add_at(edit self, position: Size, cohort: Cohort, tally: Tally) {
   proved require @positions.get(cohort.site) == position
-  proved require @bytes() + tally.live_bytes + tally.dead_bytes <= Int.max_value()
+  proved require @has_room_for(tally)
   claim never panics
   claim @is_sum_of(old self, cohort, tally) and @extends(old self)
 
@@ -111,7 +119,7 @@ internal fn SiteTable.truncate(edit self, site_count: Size) {
 
 internal fn SiteTable.sort_if_it_pays(edit self) {
   claim never panics
-  claim @bytes() == (old self).bytes()
+  claim @bytes() == (old self).bytes() and @peak_bytes() == (old self).peak_bytes()
   claim every cohort: Cohort { @tally(cohort) == (old self).tally(cohort) }
 
   // Past this, looking up the unsorted sites has cost about as much as sorting them will.
@@ -139,6 +147,7 @@ internal fn SiteTable.sort_if_it_pays(edit self) {
 spec fn SiteTable.has_tallies_of(self, before: SiteTable) -> Bool {
   @extends(before)
     and @bytes() == before.bytes()
+    and @peak_bytes() == before.peak_bytes()
     and every cohort: Cohort { @tally(cohort) == before.tally(cohort) }
 }
 
