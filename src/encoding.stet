@@ -2,8 +2,14 @@
 
 part of profile
 
-// The rows are flat because Stet's binary format then names their fields only once.
-data EncodedProfile is Bytes { sessions: Count, rows: List<EncodedRow> }
+// The rows are flat because Stet's binary format then names their fields only once. What was
+// written before there were peaks lacks their fields, which then get their defaults.
+data EncodedProfile is Bytes {
+  sessions: Count,
+  peak_sessions: Count = 0,
+  peak_size_sum: Count = 0,
+  rows: List<EncodedRow>,
+}
 
 data EncodedRow {
   site: Site,
@@ -12,6 +18,8 @@ data EncodedRow {
   live_samples: Count,
   dead_bytes: Count,
   dead_samples: Count,
+  peak_bytes: Count = 0,
+  peak_samples: Count = 0,
 }
 
 pub type DecodeError = not_a_profile | impossible_totals
@@ -27,7 +35,12 @@ DecodeError is Shown {
 
 // The rows are sorted, so the order in which profiles were merged doesn't show.
 pub fn Profile.encode(self) -> List<u8> {
-  bytes.encode(EncodedProfile { sessions: @sessions, rows: sorted_rows(@cohorts) })
+  bytes.encode(EncodedProfile {
+    sessions: @sessions,
+    peak_sessions: @peaks.sessions,
+    peak_size_sum: @peaks.size_sum,
+    rows: sorted_rows(@cohorts),
+  })
 }
 
 spec fn rows_of(cohorts: Map<Cohort, Tally>) -> [EncodedRow] {
@@ -135,6 +148,8 @@ fn EncodedRow.new(cohort: Cohort, tally: Tally) -> EncodedRow {
     live_samples: tally.live_samples,
     dead_bytes: tally.dead_bytes,
     dead_samples: tally.dead_samples,
+    peak_bytes: tally.peak_bytes,
+    peak_samples: tally.peak_samples,
   }
 }
 
@@ -158,19 +173,22 @@ pub fn Profile.decode(input: [u8]) -> Profile fails DecodeError {
 internal simd fn decode_quickly(input: [u8]) -> Profile? {
   claim never panics
   claim if QuickReader.of(input) is some(start) {
-    (result is not none) == (start.will_finish() and bytes_of(start.remaining()) <= Int.max_value())
+    (result is not none) == (start.will_finish() and start.has_possible_totals())
   }
 
   claim if QuickReader.of(input) is some(start) and result is some(profile) {
     profile.sessions == start.sessions
+      and profile.peaks == start.peaks
       and profile.allocated_bytes == bytes_of(start.remaining())
       and live_bytes_in(profile.cohorts.values()) == live_bytes_of(start.remaining())
+      and peak_bytes_in(profile.cohorts.values()) == peak_bytes_of(start.remaining())
       and every cohort: Cohort {
         adds_rows(profile.tally(cohort), Tally {}, start.remaining(), cohort)
       }
   }
 
-  var reader = try QuickReader.of(input), cohorts = Map<Cohort, Tally>(), allocated_bytes: Count = 0
+  var reader = try QuickReader.of(input), cohorts = Map<Cohort, Tally>()
+  var allocated_bytes: Count = 0, peak_bytes: Count = 0
   cohorts.reserve(reader.rows_left)
   spec start = reader
   spec var done: [Row] = []
@@ -179,28 +197,31 @@ internal simd fn decode_quickly(input: [u8]) -> Profile? {
       and reader.will_finish() == start.will_finish()
     invariant allocated_bytes == bytes_of(done) and allocated_bytes == bytes_in(cohorts.values())
     invariant live_bytes_in(cohorts.values()) == live_bytes_of(done)
-    invariant every _, tally in cohorts { tally.rests_on_samples() and tally.has_sample() }
-    invariant every cohort: Cohort {
-      adds_rows(cohorts.get(cohort) else Tally {}, Tally {}, done, cohort)
-    }
+    invariant peak_bytes == peak_bytes_of(done) and peak_bytes == peak_bytes_in(cohorts.values())
+    invariant all_have_samples(cohorts)
+    invariant every cohort: Cohort { adds_rows(tally_in(cohorts, cohort), Tally {}, done, cohort) }
 
     spec done = done + [row]
     prove bytes_of(done) <= bytes_of(start.remaining())
     allocated_bytes = try allocated_bytes.checked_add(row.tally.live_bytes + row.tally.dead_bytes)
+    prove peak_bytes_of(done) <= peak_bytes_of(start.remaining())
+    peak_bytes = try peak_bytes.checked_add(row.tally.peak_bytes)
 
-    // No tally can overflow, since their total fits.
+    // No tally can overflow, since their totals fit.
     prove if cohorts.get(row.cohort) is some(tally) {
       tally.live_bytes + tally.dead_bytes <= bytes_in(cohorts.values())
+        and tally.peak_bytes <= peak_bytes_in(cohorts.values())
     }
 
-    // A cohort is almost never listed twice, so this is faster than `Profile.add`.
+    // A cohort is almost never listed twice, so this is faster than `add_tally`.
     if cohorts.put(row.cohort, row.tally) is some(earlier) {
       cohorts[row.cohort] = earlier.plus(row.tally)
     }
   }
 
   if not reader.is_finished() { return none }
-  Profile { sessions: reader.sessions, allocated_bytes, cohorts }
+  if not reader.peaks.agree_with(reader.sessions, peak_bytes, allocated_bytes) { return none }
+  Profile { sessions: reader.sessions, allocated_bytes, peaks: reader.peaks, cohorts }
 }
 
 fn decode_any_layout(input: [u8]) -> Profile fails DecodeError {
@@ -212,22 +233,33 @@ spec fn bytes_in_rows(rows: [EncodedRow]) -> Int {
   rows.sum(row => row.live_bytes + row.dead_bytes)
 }
 
+spec fn peak_bytes_in_rows(rows: [EncodedRow]) -> Int { rows.sum(row => row.peak_bytes) }
+
 fn Profile.from_rows(encoded: EncodedProfile) -> Profile fails DecodeError {
   spec rows = encoded.rows
 
   claim succeeds
     == ((encoded.sessions > 0 or rows.is_empty())
       and bytes_in_rows(rows) <= Int.max_value()
+      and peak_bytes_in_rows(rows) <= bytes_in_rows(rows)
+      and encoded.peak_sessions <= encoded.sessions
+      and (encoded.peak_sessions > 0 or encoded.peak_size_sum + peak_bytes_in_rows(rows) == 0)
       and every row in rows {
         row.live_samples <= row.live_bytes
           and row.dead_samples <= row.dead_bytes
+          and row.peak_samples <= row.peak_bytes
           and (row.live_samples == 0) == (row.live_bytes == 0)
           and (row.dead_samples == 0) == (row.dead_bytes == 0)
-          and row.live_samples + row.dead_samples > 0
+          and (row.peak_samples == 0) == (row.peak_bytes == 0)
+          and row.live_samples + row.dead_samples + row.peak_samples > 0
       })
 
   claim if succeeds {
-    result.sessions == encoded.sessions and result.allocated_bytes == bytes_in_rows(rows)
+    result.sessions == encoded.sessions
+      and result.allocated_bytes == bytes_in_rows(rows)
+      and result.peaks.sessions == encoded.peak_sessions
+      and result.peaks.size_sum == encoded.peak_size_sum
+      and peak_bytes_in(result.cohorts.values()) == peak_bytes_in_rows(rows)
   }
 
   claim if succeeds and rows.all_distinct(row => row.cohort()) { result.has_rows(rows) }
@@ -235,40 +267,53 @@ fn Profile.from_rows(encoded: EncodedProfile) -> Profile fails DecodeError {
   // A caller that averages over sessions would divide by zero.
   if encoded.sessions == 0 and not encoded.rows.is_empty() { fail :impossible_totals }
 
-  var profile = Profile.of_sessions(encoded.sessions)
-  profile.cohorts.reserve(encoded.rows.size)
+  var cohorts = Map<Cohort, Tally>(), allocated_bytes: Count = 0, peak_bytes: Count = 0
+  cohorts.reserve(encoded.rows.size)
   for at, row in encoded.rows {
-    invariant profile.sessions == encoded.sessions
-      and profile.allocated_bytes == bytes_in_rows(rows[..at])
+    invariant allocated_bytes == bytes_in_rows(rows[..at])
+      and allocated_bytes == bytes_in(cohorts.values())
+    invariant peak_bytes == peak_bytes_in_rows(rows[..at])
+      and peak_bytes == peak_bytes_in(cohorts.values())
+    invariant all_have_samples(cohorts)
     invariant every done in 0..at { rows[done].tally() is not none }
-    invariant every cohort, _ in profile.cohorts {
+    invariant every cohort, _ in cohorts {
       any done in 0..at { rows[done].cohort() == cohort }
     }
 
     invariant if rows.all_distinct(each => each.cohort()) {
-      every done in 0..at {
-        profile.cohorts.get(rows[done].cohort()) == rows[done].tally()
-      }
+      every done in 0..at { cohorts.get(rows[done].cohort()) == rows[done].tally() }
     }
 
     prove bytes_in_rows(rows[..at + 1]) <= bytes_in_rows(rows)
+    prove peak_bytes_in_rows(rows[..at + 1]) <= peak_bytes_in_rows(rows)
     tally = row.tally() else fail :impossible_totals
-    room = Int.max_value() - profile.allocated_bytes
+    room = Int.max_value() - allocated_bytes
     if tally.live_bytes > room - tally.dead_bytes { fail :impossible_totals }
-    profile.add(row.cohort(), tally)
+    allocated_bytes += tally.live_bytes + tally.dead_bytes
+    peak_bytes = peak_bytes.checked_add(tally.peak_bytes) else fail :impossible_totals
+    add_tally(edit cohorts, row.cohort(), tally)
   }
 
-  profile
+  peaks = Peaks { sessions: encoded.peak_sessions, size_sum: encoded.peak_size_sum }
+  if not peaks.agree_with(encoded.sessions, peak_bytes, allocated_bytes) { fail :impossible_totals }
+  Profile { sessions: encoded.sessions, allocated_bytes, peaks, cohorts }
 }
 
 fn EncodedRow.cohort(self) -> Cohort { Cohort { site: @site, age_band: @age_band } }
 
 fn EncodedRow.tally(self) -> Tally? {
-  if not could_report(@live_bytes, @live_samples, @dead_bytes, @dead_samples) { return none }
+  if not could_report(
+    @live_bytes, @live_samples, @dead_bytes, @dead_samples, @peak_bytes, @peak_samples,
+  ) {
+    return none
+  }
+
   Tally {
     live_bytes: @live_bytes,
     live_samples: @live_samples,
     dead_bytes: @dead_bytes,
     dead_samples: @dead_samples,
+    peak_bytes: @peak_bytes,
+    peak_samples: @peak_samples,
   }
 }

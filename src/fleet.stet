@@ -8,7 +8,7 @@ import ./profile {
   age_band_count, all_have_samples, bytes_in, decode_quickly, is_ranked, live_bytes_in,
   peak_bytes_in, rank_sites, tally_in,
 }
-import ./quick_reader { QuickReader, Row, adds_rows, bytes_of, live_bytes_of }
+import ./quick_reader { QuickReader, Row, adds_rows, bytes_of, live_bytes_of, peak_bytes_of }
 import ./site_table { SiteTable }
 
 // The most that one upload may claim. Its bytes are summed over all of its rows.
@@ -209,8 +209,8 @@ pub fn Fleet.profile(self) -> Profile {
   Profile.of_totals(@sessions, @allocated_bytes, @peaks, cohorts)
 }
 
-// Returns false, with nothing changed, if the quick reader gives up, the upload is over a limit or
-// the totals don't fit.
+// Returns false, with nothing changed, if the quick reader gives up, the upload is impossible or
+// over a limit, or the totals don't fit.
 fn Fleet.merge_quickly(edit self, upload: [u8]) -> Bool {
   claim never panics
   claim if result {
@@ -225,13 +225,15 @@ fn Fleet.merge_quickly(edit self, upload: [u8]) -> Bool {
 
   start = QuickReader.of(upload) else return false
   sessions = @sessions.checked_add(start.sessions) else return false
+  peaks = @peaks.plus(start.peaks) else return false
   allocated_bytes = add_rows(edit @sites, start, @allocated_bytes, @limits) else return false
-  (@sessions, @allocated_bytes) = (sessions, allocated_bytes)
+  (@sessions, @allocated_bytes, @peaks) = (sessions, allocated_bytes, peaks)
   true
 }
 
 // Adds each row as it's read, and returns the new total of bytes. If the reader gives up, the
-// upload is over a limit or the total doesn't fit, this takes them back and returns none.
+// upload is impossible or over a limit, or the total doesn't fit, this takes them back and returns
+// none.
 simd fn add_rows(
   edit sites: SiteTable,
   start: QuickReader,
@@ -241,10 +243,13 @@ simd fn add_rows(
   spec rows = start.remaining()
 
   proved require earlier_bytes == sites.bytes() and sites.rests_on_samples()
+  proved require sites.peak_bytes() <= earlier_bytes
   claim never panics
   claim sites.rests_on_samples()
   claim if result is some(total) {
     start.will_finish()
+      and start.has_possible_totals()
+      and sites.peak_bytes() == (old sites).peak_bytes() + peak_bytes_of(rows)
       and total == sites.bytes()
       and total == earlier_bytes + bytes_of(rows)
       and has_added(sites, old sites, rows)
@@ -258,6 +263,9 @@ simd fn add_rows(
   site_count = sites.totals.size
   var reader = copy start, cursor: Size = 0, total = earlier_bytes, live_bytes: Count = 0
 
+  // The table's peak bytes are no more than this, so they fit if it does.
+  var peak_bound = earlier_bytes
+
   // Following the reader's own count is faster than keeping a count of the rows that were added.
   var rows_to_add: Size = reader.rows_left
   loop {
@@ -268,17 +276,22 @@ simd fn add_rows(
     invariant reader.will_finish() == start.will_finish()
     invariant total == sites.bytes() and total == earlier_bytes + bytes_of(rows[..added])
     invariant live_bytes == live_bytes_of(rows[..added]) and live_bytes <= total
+    invariant peak_bound == earlier_bytes + peak_bytes_of(rows[..added])
+    invariant sites.peak_bytes() == (old sites).peak_bytes() + peak_bytes_of(rows[..added])
     invariant sites.extends(old sites) and has_added(sites, old sites, rows[..added])
     invariant sites.rests_on_samples()
     invariant every at in 0..added { sites.positions.has(rows[at].cohort.site) }
 
     row = reader.next_row() else {
-      exceeded = limits.first_exceeded(start.sessions, live_bytes, total - earlier_bytes)
-      if reader.is_finished() and exceeded is none { return total }
+      (peak_bytes, allocated_bytes) = (peak_bound - earlier_bytes, total - earlier_bytes)
+      is_possible = start.peaks.agree_with(start.sessions, peak_bytes, allocated_bytes)
+      exceeded = limits.first_exceeded(start.sessions, live_bytes, allocated_bytes)
+      if reader.is_finished() and is_possible and exceeded is none { return total }
       break
     }
 
     total = total.checked_add(row.tally.live_bytes + row.tally.dead_bytes) else break
+    peak_bound = peak_bound.checked_add(row.tally.peak_bytes) else break
     live_bytes += row.tally.live_bytes
     prove rows[..added + 1] == rows[..added] + [row]
     sites.add_near(edit cursor, row.cohort, row.tally)

@@ -3,13 +3,19 @@ import ./profile { Site }
 
 // Each upload has its own share of the sites, so the cursor meets short gaps and long ones.
 fn draw_upload(edit rng: Rng, sites: [Site], most_bytes: Int) -> List<u8> {
-  var profile = Profile.of_sessions(1)
+  has_peak = rng.chance(0.7)
+  peaks = if has_peak { Peaks { sessions: 1, size_sum: rng.below(most_bytes) } } else { Peaks {} }
+  var profile = Profile.of_totals(1, 0, peaks, Map())
   for _ in 0..rng.below(2 * sites.size) {
     cohort = Cohort { site: sites[rng.below(sites.size)], age_band: rng.below(8) }
     (live_bytes, dead_bytes) = (rng.below(2) * rng.below(most_bytes), 1 + rng.below(most_bytes))
     live_samples = min(1 + live_bytes % 30, live_bytes)
     tally = Tally { live_bytes, live_samples, dead_bytes, dead_samples: 1 }
     profile.add(cohort, tally)
+    if has_peak and rng.chance(0.5) {
+      at_peak = Cohort { site: sites[rng.below(sites.size)], age_band: rng.below(8) }
+      profile.add(at_peak, Tally { peak_bytes: 1 + rng.below(dead_bytes), peak_samples: 1 })
+    }
   }
 
   var upload = profile.encode()

@@ -5,7 +5,7 @@
 part encoding, ranking, proofs/encoding
 
 import bytes { Bytes }
-import ./quick_reader { QuickReader, Row, adds_rows, bytes_of, live_bytes_of }
+import ./quick_reader { QuickReader, Row, adds_rows, bytes_of, live_bytes_of, peak_bytes_of }
 
 // Names a call site. Any number will do, such as an offset in the code or a hash of the stack, as
 // long as it means the same on every device.
@@ -71,10 +71,13 @@ internal inline fn could_report(
   live_samples: Count,
   dead_bytes: Count,
   dead_samples: Count,
+  peak_bytes: Count,
+  peak_samples: Count,
 ) -> Bool {
   could_estimate(live_bytes, live_samples)
     and could_estimate(dead_bytes, dead_samples)
-    and (live_samples | dead_samples) != 0
+    and could_estimate(peak_bytes, peak_samples)
+    and (live_samples | dead_samples | peak_samples) != 0
 }
 
 // Whether a sampler could have estimated this many bytes from this many samples.
@@ -132,6 +135,18 @@ pub spec fn Peaks.are_possible(self, sessions: Int, peak_bytes: Int, allocated_b
   @sessions <= sessions
     and peak_bytes <= allocated_bytes
     and (@sessions > 0 or (@size_sum == 0 and peak_bytes == 0))
+}
+
+internal fn Peaks.agree_with(
+  self,
+  sessions: Count,
+  peak_bytes: Count,
+  allocated_bytes: Count,
+) -> Bool {
+  claim result == @are_possible(sessions, peak_bytes, allocated_bytes)
+
+  if @sessions == 0 { return @size_sum == 0 and peak_bytes == 0 }
+  @sessions <= sessions and peak_bytes <= allocated_bytes
 }
 
 // Returns none if the sums don't fit.

@@ -205,6 +205,30 @@ test "an upload that has bytes with no sample behind them is refused" {
   expect Profile.decode(upload) fails :impossible_totals
 }
 
+test "impossible peaks are refused, and the nearest possible ones aren't" {
+  row = EncodedRow.new(young, Tally { dead_bytes: 9, dead_samples: 1 })
+  peak = EncodedRow.new(aged, Tally { peak_bytes: 9, peak_samples: 9 })
+  honest = EncodedProfile { sessions: 2, peak_sessions: 2, peak_size_sum: 1, rows: [peak, row] }
+  expect Profile.decode(bytes.encode(honest)) succeeds
+
+  half = EncodedRow { ..peak, peak_bytes: 1 << 62 }
+  forged = each(
+    EncodedProfile { ..honest, rows: [EncodedRow { ..row, peak_bytes: 1 }] },
+    EncodedProfile { ..honest, rows: [EncodedRow { ..row, peak_samples: 1 }] },
+    EncodedProfile { ..honest, rows: [EncodedRow { ..peak, peak_samples: 10 }, row] },
+    EncodedProfile { ..honest, rows: [EncodedRow { ..peak, peak_bytes: 10 }, row] },
+    EncodedProfile { ..honest, rows: [peak, row, peak] },
+    EncodedProfile { ..honest, rows: [half, half, row] },
+    EncodedProfile { ..honest, peak_sessions: 3 },
+    EncodedProfile { ..honest, peak_sessions: 0, peak_size_sum: 0 },
+    EncodedProfile { ..honest, peak_sessions: 0, rows: [row] },
+    EncodedProfile { ..honest, peak_sessions: 0, rows: [] },
+    EncodedProfile { ..honest, sessions: 0, rows: [] },
+  )
+
+  expect Profile.decode(bytes.encode(forged)) fails :impossible_totals
+}
+
 // Each number is one at the edge of a length, so that every length is read and written.
 fn draw_edge(edit rng: random.Rng, most_bits: Int) -> u64 {
   edge = match rng.below(4) {
@@ -238,6 +262,63 @@ fn draw_rows(edit rng: random.Rng, count: Int, most_bits: Int) -> List<EncodedRo
   })
 }
 
+// The format as it was before there were peaks.
+data OldProfile is Bytes { sessions: Count, rows: List<OldRow> }
+
+data OldRow {
+  site: Site,
+  age_band: AgeBand,
+  live_bytes: Count,
+  live_samples: Count,
+  dead_bytes: Count,
+  dead_samples: Count,
+}
+
+fn encode_as_before(sessions: Count, rows: [EncodedRow]) -> List<u8> {
+  old_rows = rows.map(row => OldRow {
+    site: row.site,
+    age_band: row.age_band,
+    live_bytes: row.live_bytes,
+    live_samples: row.live_samples,
+    dead_bytes: row.dead_bytes,
+    dead_samples: row.dead_samples,
+  })
+
+  bytes.encode(OldProfile { sessions, rows: old_rows })
+}
+
+// Some of the rows' dead bytes were live at a peak, in the same cohort or in a row of their own.
+fn encode_with_peaks(edit rng: random.Rng, sessions: Count, rows: [EncodedRow]) -> List<u8> {
+  var peaked = List<EncodedRow>()
+  for row in rows {
+    (peak_bytes, peak_samples) = (row.dead_bytes, row.dead_samples)
+    if peak_bytes == 0 or rng.chance(0.25) {
+      peaked.push(row)
+    } else if rng.chance(0.7) {
+      peaked.push(EncodedRow { ..row, peak_bytes, peak_samples })
+    } else {
+      cohort = cohort_of(rng.next(), row.age_band)
+      peaked.extend([EncodedRow.new(cohort, Tally { peak_bytes, peak_samples }), row])
+    }
+  }
+
+  bytes.encode(EncodedProfile {
+    sessions,
+    peak_sessions: min(1 + Int(draw_edge(edit rng, 56)), sessions),
+    peak_size_sum: Int(draw_edge(edit rng, 56)),
+    rows: peaked,
+  })
+}
+
+// A test that calls this runs for an old upload, and for new ones without and with peaks.
+fn encode_each_way(edit rng: random.Rng, sessions: Count, rows: [EncodedRow]) -> List<u8> {
+  match each(0, 1, 2) {
+    0 => encode_as_before(sessions, rows)
+    1 => bytes.encode(EncodedProfile { sessions, rows })
+    else => encode_with_peaks(edit rng, sessions, rows)
+  }
+}
+
 fn expect_decoders_agree(input: [u8]) {
   plain = decode_any_layout(input) catch problem {
     _ = Profile.decode(input) catch same_problem {
@@ -255,8 +336,8 @@ fn expect_decoders_agree(input: [u8]) {
 test "the quick decoder agrees with the general one" (seed: u64, rows: u8) {
   var rng = random.new(seed)
   sessions = Int(draw_edge(edit rng, 63))
-  encoded = EncodedProfile { sessions, rows: draw_rows(edit rng, rows % 40, each(56, 63)) }
-  expect_decoders_agree(bytes.encode(encoded))
+  drawn = draw_rows(edit rng, rows % 40, each(56, 63))
+  expect_decoders_agree(encode_each_way(edit rng, sessions, drawn))
 }
 
 test "an empty row is refused wherever it is, even if its cohort has another" (
@@ -266,14 +347,15 @@ test "an empty row is refused wherever it is, even if its cohort has another" (
   var rng = random.new(seed), rows = draw_rows(edit rng, size % 40, each(56, 63))
   cohort = if rng.choice(rows) is some(row) and rng.chance(0.5) { row.cohort() } else { young }
   rows.insert(rng.below(rows.size + 1), EncodedRow.new(cohort, Tally {}))
-  upload = bytes.encode(EncodedProfile { sessions: 1, rows })
+  upload = encode_each_way(edit rng, 1, rows)
   expect Profile.decode(upload) fails :impossible_totals
   expect_decoders_agree(upload)
 }
 
 test "the decoders agree on an upload with any one byte damaged" {
   var rng = random.new(each(1, 2))
-  upload = bytes.encode(EncodedProfile { sessions: 300, rows: draw_rows(edit rng, 5, 56) })
+  rows = draw_rows(edit rng, 5, 56)
+  upload = encode_each_way(edit rng, 300, rows)
   expect decode_quickly(upload) is not none
   for at in 0..upload.size {
     for byte in [0, 1, 8, 23, 24, 25, 30, 31, 32, 96, 164, 166, 224, 255] {
@@ -288,7 +370,8 @@ test "the decoders agree on an upload with any one byte damaged" {
 test "the decoders agree on an upload with any one byte changed, added or removed" {
   set_time_limit(120s)
   var rng = random.new(4)
-  upload = bytes.encode(EncodedProfile { sessions: 2, rows: draw_rows(edit rng, each(1, 5), 56) })
+  rows = draw_rows(edit rng, each(1, 5), 56)
+  upload = encode_each_way(edit rng, 2, rows)
   expect decode_quickly(upload) is not none
   for at in 0..upload.size {
     expect_decoders_agree(upload[..at] + upload[at + 1..])
@@ -309,6 +392,17 @@ test "the quick decoder itself reads back what's encoded" (seed: u64, rows: u8) 
   }
 
   expect decode_quickly(profile.encode()) == profile
+}
+
+test "the quick decoder itself reads old uploads, and peaks" (seed: u64, count: u8) {
+  var rng = random.new(seed)
+  rows = draw_rows(edit rng, 1 + count % 100, 56)
+  sessions = 1 + Int(draw_edge(edit rng, 56))
+  peakless = decode_any_layout(bytes.encode(EncodedProfile { sessions, rows }))
+  expect decode_quickly(encode_as_before(sessions, rows)) == peakless
+
+  peaked = decode_any_layout(encode_with_peaks(edit rng, sessions, rows))
+  expect peaked.peaks.sessions > 0 and decode_quickly(peaked.encode()) == peaked
 }
 
 test "a cohort that's listed twice gets both tallies" {
@@ -333,13 +427,14 @@ fn Profile.plain_rank(self, measure: Measure) -> List<SiteTotals> {
 fn Profile.plain_encode(self) -> List<u8> {
   var rows = @cohorts.map((cohort, tally) => EncodedRow.new(cohort, tally))
   rows.sort_by(row => (row.site, row.age_band))
-  bytes.encode(EncodedProfile { sessions: @sessions, rows })
+  (peak_sessions, peak_size_sum) = (@peaks.sessions, @peaks.size_sum)
+  bytes.encode(EncodedProfile { sessions: @sessions, peak_sessions, peak_size_sum, rows })
 }
 
 test "ranking and encoding agree with their plain versions" (seed: u64, rows: u8) {
   var rng = random.new(seed)
-  encoded = EncodedProfile { sessions: 1, rows: draw_rows(edit rng, Int(rows) * each(1, 8), 48) }
-  profile = Profile.decode(bytes.encode(encoded))
+  drawn = draw_rows(edit rng, Int(rows) * each(1, 8), 48)
+  profile = Profile.decode(encode_with_peaks(edit rng, 1, drawn))
   expect profile.encode() == profile.plain_encode()
   expect Measure.all.all(measure => profile.rank(measure) == profile.plain_rank(measure))
 }

@@ -1,15 +1,26 @@
-// Reads a profile that's laid out just as `encode` writes one, without the general decoder.
+// Reads a profile that's laid out just as `encode` writes one, or as it did before there were
+// peaks, without the general decoder.
 //
 // It gives up on anything else: a malformed profile, impossible totals, a count of 2^56 or more, or
 // one of the other layouts that Stet's binary format allows. The general decoder then decides.
 
-import ./profile { AgeBand, Cohort, Count, Site, Tally, could_report }
+import ./profile { AgeBand, Cohort, Count, Peaks, Site, Tally, could_report }
 
-// A record, and the names `sessions` and `rows`.
-const profile_header: [u8; 5] = [0x82, 0xc9, 0x60, 0xaf, 0x99]
+type Layout = with_peaks | before_peaks
 
-// The names of a row's six fields, in the order that `read_row` reads them.
-const row_names: [u8; 13] = [
+// A record, and the names `sessions`, `peak_size_sum`, `peak_sessions` and `rows`.
+const profile_header: [u8; 9] = [0x84, 0xc9, 0x60, 0x15, 0x6f, 0x9c, 0x81, 0xaf, 0x99]
+
+// The names of a row's eight fields, in the order that `read_row` reads them.
+const row_names: [u8; 17] = [
+  0x08, 0xe1, 0x1e, 0x9f, 0x40, 0x66, 0x6b, 0xde, 0x96, 0xbd, 0xd6, 0xdf, 0xd9, 0x16, 0xea, 0xbb,
+  0xf7,
+]
+
+// The same two, without the names that begin with `peak`.
+const header_before_peaks: [u8; 5] = [0x82, 0xc9, 0x60, 0xaf, 0x99]
+
+const row_names_before_peaks: [u8; 13] = [
   0x06, 0xe1, 0x1e, 0x9f, 0x40, 0x66, 0x6b, 0xde, 0x96, 0xdf, 0xd9, 0xbb, 0xf7,
 ]
 
@@ -57,12 +68,16 @@ internal spec fn bytes_of(rows: [Row]) -> Int {
 
 internal spec fn live_bytes_of(rows: [Row]) -> Int { rows.sum(row => row.tally.live_bytes) }
 
+internal spec fn peak_bytes_of(rows: [Row]) -> Int { rows.sum(row => row.tally.peak_bytes) }
+
 // Whether a cohort's tally grew by just that cohort's rows.
 internal spec fn adds_rows(after: Tally, before: Tally, rows: [Row], cohort: Cohort) -> Bool {
   after.live_bytes == before.live_bytes + rows.sum(row => row.share(cohort).live_bytes)
     and after.live_samples == before.live_samples + rows.sum(row => row.share(cohort).live_samples)
     and after.dead_bytes == before.dead_bytes + rows.sum(row => row.share(cohort).dead_bytes)
     and after.dead_samples == before.dead_samples + rows.sum(row => row.share(cohort).dead_samples)
+    and after.peak_bytes == before.peak_bytes + rows.sum(row => row.share(cohort).peak_bytes)
+    and after.peak_samples == before.peak_samples + rows.sum(row => row.share(cohort).peak_samples)
 }
 
 internal spec fn Row.share(self, cohort: Cohort) -> Tally {
@@ -71,7 +86,9 @@ internal spec fn Row.share(self, cohort: Cohort) -> Tally {
 
 internal type QuickReader {
   internal readonly sessions: Count,
+  internal readonly peaks: Peaks,
   internal readonly rows_left: Size,
+  layout: Layout,
   rest: [u8],
 }
 
@@ -79,21 +96,40 @@ internal inline fn QuickReader.of(input: [u8]) -> QuickReader? {
   claim never panics
   claim if result is some(reader) { reader.sessions > 0 }
 
-  var rest = try input.strip_prefix(profile_header)
-  (sessions, sessions_length) = try read_number(rest.load_le64_padded())
-  rest = try rest.slice(sessions_length, rest.size)
-  (rows, rows_length) = try read_number(rest.load_le64_padded() ^ rows_kind)
-  rest = try (try rest.slice(rows_length, rest.size)).strip_prefix(row_names)
+  layout: Layout = if input.starts_with(profile_header) { :with_peaks } else { :before_peaks }
+  (header, names) = match layout {
+    :with_peaks => (profile_header[..], row_names[..])
+    :before_peaks => (header_before_peaks[..], row_names_before_peaks[..])
+  }
+
+  body = try input.strip_prefix(header)
+  var at: Size = 0, peaks = Peaks {}
+  sessions = try read_total(body, edit at)
+  if layout is :with_peaks {
+    peaks.size_sum = try read_total(body, edit at)
+    peaks.sessions = try read_total(body, edit at)
+  }
+
+  rows = try read_total(body, edit at, rows_kind)
+  rest = try (try body.slice(at, body.size)).strip_prefix(names)
 
   // Each field takes a byte at least, so a caller can safely reserve memory for this many rows.
   if sessions == 0 or rows == 0 or rows > rest.size / 6 { return none }
-  QuickReader { sessions, rows_left: rows, rest }
+  QuickReader { sessions, peaks, rows_left: rows, layout, rest }
+}
+
+// Reads one of the numbers that come before the rows, where there's no window.
+inline fn read_total(input: [u8], edit at: Size, kind: u64 = 0) -> Size? {
+  (number, length) = try read_number((try input.slice(at, input.size)).load_le64_padded() ^ kind)
+  at += length
+  number
 }
 
 // Returns none at the end, or where it gives up.
 internal inline fn QuickReader.next_row(edit self) -> Row? {
   claim never panics
-  claim @sessions == old @sessions and @will_finish() == (old self).will_finish()
+  claim @sessions == old @sessions and @peaks == old @peaks
+  claim @will_finish() == (old self).will_finish()
   claim if result is some(row) { row.tally.rests_on_samples() and row.tally.has_sample() }
   claim if result is some(row) {
     (old self).remaining() == [row] + @remaining() and @rows_left == old @rows_left - 1
@@ -105,7 +141,7 @@ internal inline fn QuickReader.next_row(edit self) -> Row? {
 
   if @rows_left == 0 { return none }
   @rest.prefetch(1024)
-  (row, length) = try first_row(@rest)
+  (row, length) = try first_row(@rest, @layout)
   @rest = @rest[length..]
   @rows_left -= 1
   row
@@ -115,24 +151,30 @@ internal inline fn QuickReader.next_row(edit self) -> Row? {
 internal inline fn QuickReader.is_finished(self) -> Bool { @rows_left == 0 and @rest.is_empty() }
 
 // The rows that it will give from now on.
-internal spec fn QuickReader.remaining(self) -> [Row] { rows_in(@rest, @rows_left) }
+internal spec fn QuickReader.remaining(self) -> [Row] { rows_in(@rest, @layout, @rows_left) }
 
-internal spec fn QuickReader.will_finish(self) -> Bool { is_just_rows(@rest, @rows_left) }
+internal spec fn QuickReader.will_finish(self) -> Bool { is_just_rows(@rest, @layout, @rows_left) }
 
-spec fn rows_in(input: [u8], most: Int) -> [Row] {
-  if most <= 0 { return [] }
-  (row, length) = first_row(input) else return []
-  [row] + rows_in(input[length..], most - 1)
+// Whether a profile could have its sessions, its peaks and the rows that it will give.
+internal spec fn QuickReader.has_possible_totals(self) -> Bool {
+  bytes_of(@remaining()) <= Int.max_value()
+    and @peaks.are_possible(@sessions, peak_bytes_of(@remaining()), bytes_of(@remaining()))
 }
 
-spec fn is_just_rows(input: [u8], count: Int) -> Bool {
+spec fn rows_in(input: [u8], layout: Layout, most: Int) -> [Row] {
+  if most <= 0 { return [] }
+  (row, length) = first_row(input, layout) else return []
+  [row] + rows_in(input[length..], layout, most - 1)
+}
+
+spec fn is_just_rows(input: [u8], layout: Layout, count: Int) -> Bool {
   if count <= 0 { return input.is_empty() }
-  (_, length) = first_row(input) else return false
-  is_just_rows(input[length..], count - 1)
+  (_, length) = first_row(input, layout) else return false
+  is_just_rows(input[length..], layout, count - 1)
 }
 
 // Returns the row that the input begins with, and its length.
-inline fn first_row(input: [u8]) -> (Row, Int)? {
+inline fn first_row(input: [u8], layout: Layout) -> (Row, Int)? {
   claim never panics
   claim terminates
   claim if result is some((row, _)) { row.tally.rests_on_samples() and row.tally.has_sample() }
@@ -141,21 +183,25 @@ inline fn first_row(input: [u8]) -> (Row, Int)? {
   claim if result is some((row, _)) { row.tally.live_bytes + row.tally.dead_bytes <= 1 << 57 }
   claim if result is some((_, length)) { 0 <= length <= input.size }
 
-  if input.size >= window_size { read_row(input[..window_size]) } else { read_padded_row(input) }
+  if input.size >= window_size {
+    read_row(input[..window_size], layout)
+  } else {
+    read_padded_row(input, layout)
+  }
 }
 
-fn read_padded_row(input: [u8]) -> (Row, Int)? {
+fn read_padded_row(input: [u8], layout: Layout) -> (Row, Int)? {
   require input.size < window_size
   claim if result is some((row, _)) { row.tally.live_bytes + row.tally.dead_bytes <= 1 << 57 }
   claim if result is some((_, length)) { 0 <= length <= input.size }
 
   var padded = [u8(0); window_size]
   padded[..input.size].copy_from(input)
-  (row, length) = try read_row(padded)
+  (row, length) = try read_row(padded, layout)
   if length <= input.size { (row, length) } else { none }
 }
 
-inline fn read_row(window: [u8]) -> (Row, Int)? {
+inline fn read_row(window: [u8], layout: Layout) -> (Row, Int)? {
   require window.size == window_size
   claim if result is some((row, _)) { row.tally.live_bytes + row.tally.dead_bytes <= 1 << 57 }
   claim if result is some((_, length)) { 0 <= length <= window_size }
@@ -166,11 +212,18 @@ inline fn read_row(window: [u8]) -> (Row, Int)? {
   dead_samples = try read_small(window, edit at)
   age_band = try AgeBand.of(Int(window[at]))
   at += 1
+  peak_samples = if layout is :with_peaks { try read_small(window, edit at) } else { 0 }
   site = try read_site(window, edit at)
+  peak_bytes = if layout is :with_peaks { try read_any(window, edit at) } else { 0 }
   live_bytes = try read_any(window, edit at)
 
-  if not could_report(live_bytes, live_samples, dead_bytes, dead_samples) { return none }
-  tally = Tally { live_bytes, live_samples, dead_bytes, dead_samples }
+  if not could_report(
+    live_bytes, live_samples, dead_bytes, dead_samples, peak_bytes, peak_samples,
+  ) {
+    return none
+  }
+
+  tally = Tally { live_bytes, live_samples, dead_bytes, dead_samples, peak_bytes, peak_samples }
   (Row { cohort: Cohort { site, age_band }, tally }, at)
 }
 

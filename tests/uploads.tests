@@ -1,13 +1,20 @@
 // What a fleet does with the uploads that a player could send.
 
 import bytes { Bytes }
+import codec
 import random { Rng }
 import survivors {
-  DecodeError, Fleet, Measure, OverLimit, Profile, Sampler, Settings, Site, TooLarge, UploadLimits,
+  DecodeError, Fleet, Measure, OverLimit, Peaks, Profile, Sampler, Settings, Site, TooLarge,
+  UploadLimits,
 }
 
 // The uploads' format, written out again so that these tests can forge anything.
-data Upload is Bytes { sessions: Int = 1, rows: List<Row> }
+data Upload is Bytes {
+  sessions: Int = 1,
+  peak_sessions: Int = 0,
+  peak_size_sum: Int = 0,
+  rows: List<Row>,
+}
 
 data Row {
   site: u64,
@@ -16,6 +23,8 @@ data Row {
   live_samples: Int = 0,
   dead_bytes: Int = 0,
   dead_samples: Int = 0,
+  peak_bytes: Int = 0,
+  peak_samples: Int = 0,
 }
 
 fn live(site: u64, live_bytes: Int) -> Row { Row { site, live_bytes, live_samples: 1 } }
@@ -135,6 +144,30 @@ test "a sampler that has sampled nothing still counts as a session" {
   expect fleet.sessions == 1 and fleet.allocated_bytes == 0 and ranked_sites(fleet).is_empty()
 }
 
+test "an upload from before there were peaks is a session with no peak" {
+  upload = codec.from_hex("82c960af9901a206e11e9f40666bde96dfd9bbf70100000107186400192c0101000900")
+    else panic("it's hex")
+  var fleet = Fleet.new()
+  expect Fleet.new(UploadLimits { live_bytes: 99 }).merge_upload(upload) fails :live_bytes
+  fleet.merge_upload(upload)
+  expect fleet.sessions == 1 and fleet.peaks == Peaks {}
+  expect fleet.profile() == Profile.decode(honest()) and fleet.profile() == Profile.decode(upload)
+}
+
+fn at_peak(site: u64, peak_bytes: Int) -> Row { Row { site, peak_bytes, peak_samples: 1 } }
+
+test "peak bytes that would overflow a fleet's tally are refused, and leave no trace" {
+  var fleet = Fleet.new()
+  most = Int.max_value() - 400
+  own_totals = Upload { peak_sessions: 1, rows: [at_peak(1, most), dead(2, most)] }
+  fleet.merge(Profile.decode(bytes.encode(own_totals)))
+  before = fleet.profile()
+
+  forged = Upload { peak_sessions: 1, rows: [at_peak(3, 1), at_peak(1, 401), dead(2, 400)] }
+  expect fleet.merge_upload(bytes.encode(forged)) fails :impossible_totals
+  expect fleet.profile() == before and ranked_sites(fleet, :peak) == [1, 2]
+}
+
 // Small amounts often land just on a limit. Large ones need the general decoder, or don't fit.
 fn draw_amount(edit rng: Rng, small_amounts: Int) -> Int {
   large = [(1 << 56) - 1, 1 << 56, 1 << 62, Int.max_value()]
@@ -142,7 +175,14 @@ fn draw_amount(edit rng: Rng, small_amounts: Int) -> Int {
 }
 
 fn draw_upload(edit rng: Rng) -> Upload {
+  has_peak = rng.chance(0.5)
   rows = List.filled_by(rng.below(4), _ => {
+    peak_bytes = if rng.chance(if has_peak { 0.7 } else { 0.05 }) {
+      draw_amount(edit rng, 5)
+    } else {
+      0
+    }
+
     (live_bytes, dead_bytes) = (draw_amount(edit rng, 4), draw_amount(edit rng, 4))
     Row {
       site: u64(rng.below(5)),
@@ -151,10 +191,17 @@ fn draw_upload(edit rng: Rng) -> Upload {
       live_samples: min(live_bytes, 1),
       dead_bytes,
       dead_samples: min(dead_bytes, 1),
+      peak_bytes,
+      peak_samples: min(peak_bytes, 1),
     }
   })
 
-  Upload { sessions: if rng.chance(0.5) { 1 } else { draw_amount(edit rng, 4) }, rows }
+  Upload {
+    sessions: if rng.chance(0.5) { 1 } else { draw_amount(edit rng, 4) },
+    peak_sessions: if rng.chance(0.9) { Int(has_peak) } else { draw_amount(edit rng, 3) },
+    peak_size_sum: if has_peak or rng.chance(0.05) { draw_amount(edit rng, 8) } else { 0 },
+    rows,
+  }
 }
 
 type Verdict = accepted | malformed | over(OverLimit) | too_large
@@ -173,19 +220,27 @@ fn verdict_of(edit fleet: Fleet, upload: Upload) -> Verdict {
 
 // The rules, worked out from an upload's rows with none of the package's code.
 fn plain_verdict(limits: UploadLimits, earlier: Profile, upload: Upload) -> Verdict {
-  var live_bytes: i128 = 0, allocated_bytes: i128 = 0
+  var live_bytes: i128 = 0, allocated_bytes: i128 = 0, peak_bytes: i128 = 0
   for row in upload.rows {
-    if upload.sessions == 0 or (row.live_bytes == 0 and row.dead_bytes == 0) { return :malformed }
+    is_empty = row.live_bytes == 0 and row.dead_bytes == 0 and row.peak_bytes == 0
+    if upload.sessions == 0 or is_empty { return :malformed }
+    peak_bytes += row.peak_bytes
     live_bytes += row.live_bytes
     allocated_bytes += i128(row.live_bytes) + row.dead_bytes
   }
 
   if allocated_bytes > Int.max_value() { return :malformed }
+  if peak_bytes > allocated_bytes or upload.peak_sessions > upload.sessions { return :malformed }
+  if upload.peak_sessions == 0 and (peak_bytes > 0 or upload.peak_size_sum > 0) {
+    return :malformed
+  }
+
   if upload.sessions > limits.sessions { return :over(:sessions) }
   if live_bytes > limits.live_bytes { return :over(:live_bytes) }
   if allocated_bytes > limits.allocated_bytes { return :over(:allocated_bytes) }
   if upload.sessions > Int.max_value() - earlier.sessions { return :too_large }
   if allocated_bytes > Int.max_value() - earlier.allocated_bytes { return :too_large }
+  if upload.peak_size_sum > Int.max_value() - earlier.peaks.size_sum { return :too_large }
   :accepted
 }
 
@@ -199,14 +254,21 @@ test "with any limits, a fleet holds just the uploads that the rules accept" (se
 
   var fleet = Fleet.new(limits)
   if each(false, true) {
-    // This leaves room for only a few more sessions and bytes.
+    // This leaves room for only a few more sessions, bytes and peak sizes.
     most = Int.max_value()
-    own_totals = Upload { sessions: most - rng.below(9), rows: [dead(0, most - rng.below(30))] }
+    full = most - rng.below(30)
+    own_totals = Upload {
+      sessions: most - rng.below(9),
+      peak_sessions: 1,
+      peak_size_sum: most - rng.below(30),
+      rows: [dead(0, full), at_peak(0, full)],
+    }
+
     accepted = Profile.decode(bytes.encode(own_totals))
     fleet.merge(accepted)
   }
 
-  for _ in 0..40 {
+  for _ in 0..80 {
     upload = draw_upload(edit rng)
     verdict = plain_verdict(limits, accepted, upload)
     expect verdict_of(edit fleet, upload) == verdict

@@ -60,6 +60,7 @@ spec fn Profile.has_rows(self, rows: [EncodedRow]) -> Bool {
       any row in rows { row.cohort() == cohort }
     })
     and bytes_in_rows(rows) == @allocated_bytes
+    and peak_bytes_in_rows(rows) == peak_bytes_in(@cohorts.values())
 }
 
 proof fn any_order_has_rows(profile: Profile, rows: [EncodedRow]) {

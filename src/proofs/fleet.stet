@@ -9,6 +9,9 @@ proof fn samples_are_within_bytes(rows: [Row], cohort: Cohort) {
   claim 0
     <= rows.sum(row => row.share(cohort).dead_samples)
     <= rows.sum(row => row.share(cohort).dead_bytes)
+  claim 0
+    <= rows.sum(row => row.share(cohort).peak_samples)
+    <= rows.sum(row => row.share(cohort).peak_bytes)
 }
 
 proof fn same_totals(after: SiteTable, before: SiteTable) {
