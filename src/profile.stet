@@ -210,6 +210,13 @@ internal fn Profile.of_totals(
   Profile { sessions, allocated_bytes, peaks, cohorts }
 }
 
+// Gives one session's profile its peak. Its peak bytes can then be added.
+internal fn Profile.set_peak_size(edit self, size: Count) {
+  proved require @sessions == 1
+
+  @peaks = Peaks { sessions: 1, size_sum: size }
+}
+
 pub fn Profile.tally(self, cohort: Cohort) -> Tally { tally_in(@cohorts, cohort) }
 
 internal fn tally_in(cohorts: Map<Cohort, Tally>, cohort: Cohort) -> Tally {

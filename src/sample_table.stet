@@ -94,7 +94,8 @@ internal fn SampleTable.sweep(edit self, edit deaths: Profile, forward: fn(Addre
   claim weight_of(@samples()) + deaths.allocated_bytes == total
   claim are_survivors(@samples(), before, forward)
   claim records_deaths(deaths, old deaths, before, forward)
-  claim deaths.sessions == old deaths.sessions and @thinnings == old @thinnings
+  claim deaths.sessions == old deaths.sessions and deaths.peaks == old deaths.peaks
+  claim @thinnings == old @thinnings
 
   var kept = 0
   for at in 0..@size {

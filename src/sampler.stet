@@ -6,10 +6,10 @@
 // comparison and one subtraction.
 
 import random { Rng }
-import ./profile { Cohort, Count, Profile, Site, Tally }
+import ./profile { Cohort, Count, Peaks, Profile, Site, Tally, peak_bytes_in }
 import ./sample_table {
-  Address, Sample, SampleTable, TableSize, are_survivors, count_in, records_deaths, weight_in,
-  weight_of,
+  Address, Sample, SampleTable, TableSize, all_have_weight, are_survivors, count_in, records_deaths,
+  weight_in, weight_of,
 }
 
 // A game may seed its own generator with the sampler's seed. If they then drew the same numbers,
@@ -21,7 +21,8 @@ pub type Interval = Size where it >= 1
 pub data Settings {
   // The mean number of allocated bytes between samples. With 1, every allocation is sampled.
   mean_interval: Interval = 256 * 1024,
-  // The most objects to follow at once. Each takes 32 bytes, and 8 more if the table is thinned.
+  // The most objects to follow at once. Each takes 32 bytes, 8 more if the table is thinned, and
+  // 32 more if there's a peak.
   table_size: TableSize = 2048,
 }
 
@@ -33,16 +34,22 @@ pub type Sampler {
   rng: Rng,
   internal readonly table: SampleTable,
   internal readonly deaths: Profile,
+  // The largest size that a collection has had, and a copy of the samples that it left.
+  internal readonly peak_size: Count? = none,
+  internal readonly peak_samples: List<Sample> = [],
 }
   claim @table.slots.size == @settings.table_size
   claim if @settings.mean_interval == 1 { @gap == 0 }
-  claim @deaths.sessions == 1
+  claim @deaths.sessions == 1 and @deaths.peaks == Peaks {}
   claim every cohort: Cohort { @deaths.tally(cohort).live_bytes == 0 }
+  claim @peak_samples.size <= @settings.table_size and all_have_weight(@peak_samples)
+  claim weight_of(@peak_samples) <= weight_of(@table.samples()) + @deaths.allocated_bytes
+  claim if @peak_size is none { @peak_samples.is_empty() }
 
 // Give each session a seed of its own, so that their errors cancel when profiles are merged.
 pub fn Sampler.new(seed: u64, settings: Settings = Settings {}) -> Sampler {
   claim result.settings == settings and result.estimated_bytes() == 0
-  claim result.sample_count() == 0 and result.thinnings() == 0
+  claim result.sample_count() == 0 and result.thinnings() == 0 and result.peak_size is none
 
   var rng = random.stream(seed, private_stream)
   log_miss_chance = log_miss_chance_of(settings.mean_interval)
@@ -72,10 +79,23 @@ pub spec fn Sampler.estimated_bytes(self) -> Int {
   weight_of(@table.samples()) + @deaths.allocated_bytes
 }
 
+pub spec fn Sampler.has_peak_of(self, other: Sampler) -> Bool {
+  @peak_size == other.peak_size and @peak_samples == other.peak_samples
+}
+
+// Whether a collection of this size became the peak just if it was larger than all before it.
+pub spec fn Sampler.has_judged_peak(self, heap_size: Int?, before: Sampler) -> Bool {
+  if heap_size is some(size) and size > (before.peak_size else -1) {
+    @peak_size == size and @peak_samples == @table.samples()
+  } else {
+    @has_peak_of(before)
+  }
+}
+
 // Call this for every new object, after any collection that made room for it.
 pub inline fn Sampler.on_allocation(edit self, address: Address, size: Size, site: Site) {
   claim never allocates
-  claim @settings == old @settings and identical(@deaths, old @deaths)
+  claim @settings == old @settings and identical(@deaths, old @deaths) and @has_peak_of(old self)
   claim if @settings.mean_interval == 1 {
     @estimated_bytes() == (old self).estimated_bytes() + size
   }
@@ -106,17 +126,33 @@ fn Sampler.take_sample(edit self, address: Address, size: Size, site: Site) {
 // Call this once for each collection, when it's known what survives and before the next allocation.
 // `forward` is given a followed object's old address, and returns its new one, or none if it died.
 // For an object that stayed where it was, or wasn't examined, it returns the same address.
-pub fn Sampler.on_collection(edit self, forward: fn(Address) -> Address?) {
+//
+// `heap_size` is the true bytes that the collection leaves. The first collection to have the
+// largest size is the session's peak, and one that has no size never is.
+pub fn Sampler.on_collection(
+  edit self,
+  forward: fn(Address) -> Address?,
+  heap_size: Count? = none,
+) {
   claim @settings == old @settings and @thinnings() == (old self).thinnings()
   claim @estimated_bytes() == (old self).estimated_bytes()
   claim are_survivors(@table.samples(), (old self).table.samples(), forward)
   claim records_deaths(@deaths, old @deaths, (old self).table.samples(), forward)
+  claim @has_judged_peak(heap_size, old self)
 
   @table.sweep(edit @deaths, forward)
+  size = heap_size else return
+  if @peak_size is some(largest) and size <= largest { return }
+  @peak_size = size
+
+  // With room for a whole table, the list is allocated once and never grows past that.
+  @peak_samples.clear()
+  @peak_samples.reserve(@settings.table_size)
+  @peak_samples.extend(@table.samples())
 }
 
-// Returns what's live now, and all that has died since the sampler was made. A later profile
-// includes the same deaths, so merge only one from each session.
+// Returns what's live now, what was live at the peak, and all that has died since the sampler was
+// made. A later profile includes the same deaths, so merge only one from each session.
 pub fn Sampler.profile(self) -> Profile {
   claim result.sessions == 1 and result.allocated_bytes == @estimated_bytes()
   claim every cohort: Cohort {
@@ -126,9 +162,21 @@ pub fn Sampler.profile(self) -> Profile {
       and result.tally(cohort).dead_samples == @deaths.tally(cohort).dead_samples
   }
 
+  claim result.peaks.sessions == Int(@peak_size is not none)
+    and result.peaks.size_sum == (@peak_size else 0)
+  claim every cohort: Cohort {
+    result.tally(cohort).peak_bytes == weight_in(@peak_samples, cohort)
+      and result.tally(cohort).peak_samples == count_in(@peak_samples, cohort)
+  }
+
   var profile = @deaths
   for sample in @table.samples() {
     profile.add(sample.cohort(), Tally { live_bytes: sample.weight, live_samples: 1 })
+  }
+
+  if @peak_size is some(size) { profile.set_peak_size(size) }
+  for sample in @peak_samples {
+    profile.add(sample.cohort(), Tally { peak_bytes: sample.weight, peak_samples: 1 })
   }
 
   profile
