@@ -133,7 +133,7 @@ fn Heap.make_room(edit self, shape: Shape) {
   proof if @collections > old @collections { nursery_after_collection(self, ready, old self) }
 }
 
-// Frees every object that no root leads to.
+// Frees every object that no root leads to, and tells the sampler the size of what's left.
 pub fn Heap.collect(edit self) {
   claim @has_collected(old self)
 
@@ -142,7 +142,7 @@ pub fn Heap.collect(edit self) {
   @census = proof_only(@census.after_collection(address => marked.fate(address)))
   if edit @sampler is some(sampler) {
     spec earlier = sampler
-    sampler.on_collection(address => @space.forward(address))
+    sampler.on_collection(address => @space.forward(address), @space.used() * word_bytes)
     proof {
       sampler_was_told(sampler, earlier, marked)
       collection_is_exact(sampler, earlier, old @census, address => marked.fate(address))

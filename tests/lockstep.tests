@@ -94,6 +94,11 @@ pub fn Lockstep.expect_same_heaps(edit self) {
   expect @heap.collections == @model.collections
   expect @heap.used_bytes() == @model.used_bytes
   expect @roots.size == @model.roots.size
+  if @heap.sampler?.profile().peaks is some(peaks) {
+    expect peaks.sessions == min(@model.collections, 1)
+      and peaks.size_sum == (@model.peak?.size else 0)
+  }
+
   var seen = Set<Int>()
   for at, root in @roots {
     expect_same_graph(edit @heap, root, @model, @model.roots[at], edit seen)
@@ -133,12 +138,16 @@ pub fn long_run(seed: u8) -> List<Step> {
   })
 }
 
-// Counts every object that the model has ever had.
+fn cohort_of(object: Object) -> Cohort {
+  age_band = [1, 2, 4, 8, 16, 32, 64].count(first_age => object.age >= first_age)
+  Cohort { site: Site(u64(object.site)), age_band }
+}
+
+// Counts every object that the model has ever had, and those that it had at its peak.
 pub fn census(model: Model) -> Map<Cohort, Tally> {
   var cohorts = Map<Cohort, Tally>()
   for object in model.objects {
-    age_band = [1, 2, 4, 8, 16, 32, 64].count(first_age => object.age >= first_age)
-    edit tally = cohorts.get_or_insert(Cohort { site: Site(u64(object.site)), age_band }, Tally {})
+    edit tally = cohorts.get_or_insert(cohort_of(object), Tally {})
     if object.is_dead {
       tally.dead_bytes += object.bytes()
       tally.dead_samples += 1
@@ -146,6 +155,13 @@ pub fn census(model: Model) -> Map<Cohort, Tally> {
       tally.live_bytes += object.bytes()
       tally.live_samples += 1
     }
+  }
+
+  peak = model.peak else return cohorts
+  for object in peak.objects {
+    edit tally = cohorts.get_or_insert(cohort_of(object), Tally {})
+    tally.peak_bytes += object.bytes()
+    tally.peak_samples += 1
   }
 
   cohorts

@@ -17,7 +17,11 @@ pub data Model {
   roots: List<Int> = [],
   collections: Int = 0,
   used_bytes: Int = 0,
+  peak: Peak? = none,
 }
+
+// What the fullest collection left, or the earliest of those that tie.
+pub data Peak { size: Int, objects: List<Object> }
 
 // Adds an object and a root for it, or returns false if it doesn't fit.
 pub fn Model.allocate(edit self, take object: Object) -> Bool {
@@ -38,6 +42,8 @@ pub fn Model.collect(edit self) {
 
   @used_bytes = @objects.sum(object => if object.is_dead { 0 } else { object.bytes() })
   @collections += 1
+  if @peak is some(peak) and peak.size >= @used_bytes { return }
+  @peak = Peak { size: @used_bytes, objects: @objects.filter(object => not object.is_dead) }
 }
 
 fn Model.visit(self, id: Int, edit reached: Set<Int>) {

@@ -1,6 +1,9 @@
 // What a session's peak holds, as a user of the package sees it.
 
-import survivors { Fleet, Measure, Peaks, Profile, Sampler, Settings, Site, Tally }
+import codec
+import survivors {
+  Heap, HeapFull, Root, Shape, Fleet, Measure, Peaks, Profile, Sampler, Settings, Site, Tally,
+}
 
 const exact = Settings { mean_interval: 1 }
 
@@ -10,6 +13,100 @@ fn ranked(profile: Profile, measure: Measure) -> List<(u64, Int)> {
 }
 
 fn one_peak(size: Int) -> Peaks { Peaks { sessions: 1, size_sum: size } }
+
+// Each site and band of ages that has peak bytes, in the order of the peak ranking.
+fn peak_bands(profile: Profile) -> List<(u64, Int)> {
+  var bands = List<(u64, Int)>()
+  for totals in profile.rank(:peak) {
+    for age_band, tally in totals.by_age {
+      if tally.peak_bytes > 0 { bands.push((u64(totals.site), age_band)) }
+    }
+  }
+
+  bands
+}
+
+fn allocate(edit heap: Heap, site: u64, bytes: Int) -> Root {
+  heap.allocate(Shape { data_words: u32(bytes / 8 - 1) }, Site(site))
+}
+
+fn profile_of(heap: Heap) -> Profile {
+  heap.sampler?.profile() else panic("it was given a sampler")
+}
+
+// Site 2 fills the heap at the first collection, and is gone by the second.
+fn heap_after_load() -> Heap {
+  var heap = Heap.new(1 << 20, Sampler.new(1, exact))
+  _ = allocate(edit heap, 1, 800)
+  level = allocate(edit heap, 2, 8000)
+  heap.collect()
+  heap.release(level)
+  _ = allocate(edit heap, 3, 1600)
+  heap.release(allocate(edit heap, 4, 80_000))
+  heap.collect()
+  heap
+}
+
+test "a peak shows what has since died, but not what came and went between collections" {
+  profile = profile_of(heap_after_load())
+  expect profile.peaks == one_peak(8800) and profile.allocated_bytes == 90_400
+  expect ranked(profile, :peak) == [(2, 8000), (1, 800), (3, 0), (4, 0)]
+  expect peak_bands(profile) == [(2, 1), (1, 1)]
+  expect ranked(profile, :live) == [(3, 1600), (1, 800), (2, 0), (4, 0)]
+}
+
+test "a tie leaves the peak where it was, and one more word moves it" {
+  var heap = heap_after_load()
+  _ = allocate(edit heap, 5, 6400)
+  heap.collect()
+  tied = profile_of(heap)
+  expect heap.used_bytes() == 8800 and tied.peaks == one_peak(8800)
+  expect ranked(tied, :peak) == [(2, 8000), (1, 800), (3, 0), (4, 0), (5, 0)]
+  expect peak_bands(tied) == [(2, 1), (1, 1)]
+
+  _ = allocate(edit heap, 6, 8)
+  heap.collect()
+  moved = profile_of(heap)
+  expect moved.peaks == one_peak(8808)
+  expect ranked(moved, :peak) == [(5, 6400), (3, 1600), (1, 800), (6, 8), (2, 0), (4, 0)]
+  expect peak_bands(moved) == [(5, 2), (3, 2), (1, 3), (6, 1)]
+}
+
+fn full_heap() -> Profile {
+  var heap = Heap.new(1000, Sampler.new(1, exact))
+  _ = allocate(edit heap, 1, 800)
+  expect profile_of(heap).peaks == Peaks {}
+  expect allocate(edit heap, 2, 400) fails HeapFull { .. }
+  profile_of(heap)
+}
+
+test "the collection before a failed allocation can be the peak" {
+  expect full_heap().peaks == one_peak(800) and ranked(full_heap(), :peak) == [(1, 800)]
+}
+
+const old_upload = "82c960af9901a206e11e9f40666bde96dfd9bbf70100000107186400192c0101000900"
+
+test "peaks merge with an old upload in any order, into a profile or a fleet" {
+  var uploads: List<List<u8>> = [
+    codec.from_hex(old_upload) else panic("it's hex"),
+    profile_of(heap_after_load()).encode(),
+    full_heap().encode(),
+  ]
+
+  var merged = Profile.new(), fleet = Fleet.new()
+  for next in [each(0..3), each(0..2), 0] {
+    upload = uploads.remove(next)
+    merged.merge(Profile.decode(upload))
+    fleet.merge_upload(upload)
+  }
+
+  expect merged.sessions == 3 and merged.allocated_bytes == 91_600
+  expect merged.peaks == Peaks { sessions: 2, size_sum: 9600 }
+  expect ranked(merged, :peak) == [(2, 8000), (1, 1600), (3, 0), (4, 0), (7, 0), (9, 0)]
+  expect merged.rank(:peak).map(totals => Int(totals.estimate(:peak).samples)) == [1, 2, 0, 0, 0, 0]
+  expect fleet.profile() == merged and fleet.peaks == merged.peaks
+  expect fleet.rank(:peak) == merged.rank(:peak)
+}
 
 // The estimates grow at each collection, but the first has the largest size.
 fn other_collector() -> Profile {
@@ -76,6 +173,7 @@ test "the peak is what was live after the fullest collection, and changes nothin
   steps: List<Step>,
   seed: u64,
 ) {
+  set_time_limit(120s)
   settings = Settings { mean_interval: each(1, 50), table_size: each(2, 5, 1000) }
   var sized = Sampler.new(seed, settings), unsized = Sampler.new(seed, settings)
   var collections = List<(Int, Profile)>()

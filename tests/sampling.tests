@@ -43,6 +43,7 @@ test "over a long, thinned run, the heap is undisturbed and each sample is of a 
   for cohort, tally in sampler_of(run.heap).profile().cohorts {
     expect tally.live_samples <= truth[cohort].live_samples
     expect tally.dead_samples <= truth[cohort].dead_samples
+    expect tally.peak_samples <= truth[cohort].peak_samples
   }
 }
 
