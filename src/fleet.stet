@@ -14,7 +14,8 @@ import ./site_table { SiteTable }
 // The most that one upload may claim. Its bytes are summed over all of its rows.
 pub data UploadLimits {
   sessions: Count = 1,
-  // An honest estimate can be larger than the heap, so leave room as README.md advises.
+  // This judges the live bytes, the peak bytes and the sum of the peaks' sizes, each by itself. An
+  // honest estimate can be larger than the heap, so leave room as README.md advises.
   live_bytes: Count = 1 << 34,
   // Live plus dead.
   allocated_bytes: Count = 1 << 44,
@@ -30,22 +31,29 @@ OverLimit is Shown {
 fn UploadLimits.first_exceeded(
   self,
   sessions: Count,
+  peaks: Peaks,
   live_bytes: Count,
+  peak_bytes: Count,
   allocated_bytes: Count,
 ) -> OverLimit? {
   if sessions > @sessions { return :sessions }
-  if live_bytes > @live_bytes { return :live_bytes }
+  if max(live_bytes, max(peak_bytes, peaks.size_sum)) > @live_bytes { return :live_bytes }
   if allocated_bytes > @allocated_bytes { return :allocated_bytes }
   none
 }
 
 pub spec fn UploadLimits.allow(self, upload: Profile) -> Bool {
   claim if result {
-    every cohort: Cohort { upload.tally(cohort).live_bytes <= @live_bytes }
+    every cohort: Cohort {
+      upload.tally(cohort).live_bytes <= @live_bytes
+        and upload.tally(cohort).peak_bytes <= @live_bytes
+    }
   }
 
   upload.sessions <= @sessions
     and live_bytes_in(upload.cohorts.values()) <= @live_bytes
+    and peak_bytes_in(upload.cohorts.values()) <= @live_bytes
+    and upload.peaks.size_sum <= @live_bytes
     and upload.allocated_bytes <= @allocated_bytes
 }
 
@@ -106,7 +114,9 @@ pub fn Fleet.merge_upload(edit self, upload: [u8]) fails DecodeError | OverLimit
   claim if Profile.decode(upload) returns other {
     if other.sessions > @limits.sessions {
       fails :sessions
-    } else if live_bytes_in(other.cohorts.values()) > @limits.live_bytes {
+    } else if live_bytes_in(other.cohorts.values()) > @limits.live_bytes
+        or peak_bytes_in(other.cohorts.values()) > @limits.live_bytes
+        or other.peaks.size_sum > @limits.live_bytes {
       fails :live_bytes
     } else if other.allocated_bytes > @limits.allocated_bytes {
       fails :allocated_bytes
@@ -120,13 +130,21 @@ pub fn Fleet.merge_upload(edit self, upload: [u8]) fails DecodeError | OverLimit
   // Whatever a player sends, it only takes so much of the fleet's room, or lifts a tally so far.
   claim @sessions <= old @sessions + @limits.sessions
   claim @allocated_bytes <= old @allocated_bytes + @limits.allocated_bytes
+  claim @peaks.size_sum <= old @peaks.size_sum + @limits.live_bytes
   claim every cohort: Cohort {
     @tally(cohort).live_bytes <= (old self).tally(cohort).live_bytes + @limits.live_bytes
+      and @tally(cohort).peak_bytes <= (old self).tally(cohort).peak_bytes + @limits.live_bytes
   }
 
   if not @merge_quickly(upload) {
     other = Profile.decode(upload)
-    exceeded = @limits.first_exceeded(other.sessions, other.live_bytes(), other.allocated_bytes)
+    exceeded = @limits.first_exceeded(
+      other.sessions,
+      other.peaks,
+      other.live_bytes(),
+      other.peak_bytes(),
+      other.allocated_bytes,
+    )
     if exceeded is some(limit) { fail limit }
     prove @limits.allow(other)
     @merge(other)
@@ -221,6 +239,7 @@ fn Fleet.merge_quickly(edit self, upload: [u8]) -> Bool {
 
   claim every cohort: Cohort {
     @tally(cohort).live_bytes <= (old self).tally(cohort).live_bytes + @limits.live_bytes
+      and @tally(cohort).peak_bytes <= (old self).tally(cohort).peak_bytes + @limits.live_bytes
   }
 
   start = QuickReader.of(upload) else return false
@@ -255,6 +274,8 @@ simd fn add_rows(
       and has_added(sites, old sites, rows)
       and start.sessions <= limits.sessions
       and live_bytes_of(rows) <= limits.live_bytes
+      and peak_bytes_of(rows) <= limits.live_bytes
+      and start.peaks.size_sum <= limits.live_bytes
       and bytes_of(rows) <= limits.allocated_bytes
   } else {
     sites.totals == old sites.totals and has_added(sites, old sites, [])
@@ -285,7 +306,8 @@ simd fn add_rows(
     row = reader.next_row() else {
       (peak_bytes, allocated_bytes) = (peak_bound - earlier_bytes, total - earlier_bytes)
       is_possible = start.peaks.agree_with(start.sessions, peak_bytes, allocated_bytes)
-      exceeded = limits.first_exceeded(start.sessions, live_bytes, allocated_bytes)
+      exceeded =
+        limits.first_exceeded(start.sessions, start.peaks, live_bytes, peak_bytes, allocated_bytes)
       if reader.is_finished() and is_possible and exceeded is none { return total }
       break
     }

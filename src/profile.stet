@@ -230,6 +230,13 @@ internal fn Profile.live_bytes(self) -> Count {
   live_in(@cohorts.values()).bytes
 }
 
+internal fn Profile.peak_bytes(self) -> Count {
+  claim never panics
+  claim result == peak_bytes_in(@cohorts.values())
+
+  peak_in(@cohorts.values()).bytes
+}
+
 internal inline fn Profile.add(edit self, cohort: Cohort, tally: Tally) {
   proved require tally.rests_on_samples() and tally.has_sample()
   proved require @peaks.are_possible(

@@ -2,7 +2,8 @@
 
 import codec
 import survivors {
-  Heap, HeapFull, Root, Shape, Fleet, Measure, Peaks, Profile, Sampler, Settings, Site, Tally,
+  Fleet, Heap, HeapFull, Measure, Peaks, Profile, Root, Sampler, Settings, Shape, Site, Tally,
+  UploadLimits,
 }
 
 const exact = Settings { mean_interval: 1 }
@@ -154,6 +155,29 @@ test "thinning after the peak leaves it exact, here and at the studio" (seed: u6
     expect Measure.all.all(measure => profile.rank(measure).size == 3)
     expect Measure.all.all(measure => profile.rank(measure) == fleet.rank(measure))
   }
+}
+
+// The collector gives a size that's far below the estimate.
+fn understated_peak() -> Profile {
+  var sampler = Sampler.new(1, exact)
+  sampler.on_allocation(0, 900, Site(1))
+  sampler.on_collection(address => address, heap_size: 10)
+  sampler.on_collection(_ => none, heap_size: 0)
+  sampler.profile()
+}
+
+test "the live limit judges live bytes, peak bytes and peak sizes, each by itself" {
+  (profile, limit) = each(
+    (profile_of(heap_after_load()), 8800),
+    (other_collector(), 5000),
+    (understated_peak(), 900),
+  )
+
+  var roomy = Fleet.new(UploadLimits { live_bytes: limit })
+  var tight = Fleet.new(UploadLimits { live_bytes: limit - 1 })
+  roomy.merge_upload(profile.encode())
+  expect tight.merge_upload(profile.encode()) fails :live_bytes
+  expect roomy.profile() == profile and tight.profile() == Profile.new()
 }
 
 // With so few sizes, collections often tie.

@@ -168,6 +168,41 @@ test "peak bytes that would overflow a fleet's tally are refused, and leave no t
   expect fleet.profile() == before and ranked_sites(fleet, :peak) == [1, 2]
 }
 
+test "a forged peak neither shuts a fleet nor tops its ranking" {
+  var fleet = Fleet.new()
+  forged = each(
+    Upload { peak_sessions: 1, peak_size_sum: Int.max_value(), rows: honest_rows },
+    Upload { peak_sessions: 1, rows: [at_peak(1, 1 << 44), dead(1, 1 << 44)] },
+  )
+
+  expect fleet.merge_upload(bytes.encode(forged)) fails :live_bytes
+  fleet.merge_upload(bytes.encode(Upload { peak_sessions: 1, peak_size_sum: 1, rows: honest_rows }))
+  expect fleet.peaks == Peaks { sessions: 1, size_sum: 1 } and ranked_sites(fleet, :peak) == [7, 9]
+}
+
+test "an impossible peak is refused whatever the limits" {
+  rows: List<Row> = [
+    Row { ..at_peak(1, 800), age_band: 1 },
+    Row { ..live(1, 800), age_band: 2 },
+    Row { ..dead(2, 8000), age_band: 1, peak_bytes: 8000, peak_samples: 1 },
+    Row { ..live(3, 1600), age_band: 1 },
+    dead(4, 80_000),
+  ]
+
+  var upload = Upload { peak_sessions: 1, peak_size_sum: 8800, rows }
+  expect Fleet.new().merge_upload(bytes.encode(upload)) succeeds
+  if each(false, true) {
+    upload.peak_sessions = each(2, 0)
+  } else {
+    upload.rows[2].peak_bytes = 90_000
+  }
+
+  limit = each(0, 8800, Int.max_value())
+  var fleet = Fleet.new(UploadLimits { sessions: limit, live_bytes: limit, allocated_bytes: limit })
+  expect fleet.merge_upload(bytes.encode(upload)) fails :impossible_totals
+  expect fleet.profile() == Profile.new()
+}
+
 // Small amounts often land just on a limit. Large ones need the general decoder, or don't fit.
 fn draw_amount(edit rng: Rng, small_amounts: Int) -> Int {
   large = [(1 << 56) - 1, 1 << 56, 1 << 62, Int.max_value()]
@@ -236,7 +271,8 @@ fn plain_verdict(limits: UploadLimits, earlier: Profile, upload: Upload) -> Verd
   }
 
   if upload.sessions > limits.sessions { return :over(:sessions) }
-  if live_bytes > limits.live_bytes { return :over(:live_bytes) }
+  if live_bytes > limits.live_bytes or peak_bytes > limits.live_bytes { return :over(:live_bytes) }
+  if upload.peak_size_sum > limits.live_bytes { return :over(:live_bytes) }
   if allocated_bytes > limits.allocated_bytes { return :over(:allocated_bytes) }
   if upload.sessions > Int.max_value() - earlier.sessions { return :too_large }
   if allocated_bytes > Int.max_value() - earlier.allocated_bytes { return :too_large }
@@ -285,6 +321,9 @@ fn upload_of_full_heap(heap_bytes: Int, settings: Settings, seed: u64) -> List<u
   objects = heap_bytes / object_size
   var sampler = Sampler.new(seed, settings)
   for at in 0..objects { sampler.on_allocation(u64(at), object_size, Site(1)) }
+
+  // This collection frees nothing, so the peak is of a full heap too.
+  sampler.on_collection(address => address, heap_bytes)
   for _ in 0..10 {
     sampler.on_collection(address => if address < u64(objects / 2) { address } else { none })
     for at in objects / 2..objects { sampler.on_allocation(u64(at), object_size, Site(2)) }
