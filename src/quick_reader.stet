@@ -183,22 +183,23 @@ inline fn first_row(input: [u8], layout: Layout) -> (Row, Int)? {
   claim if result is some((row, _)) { row.tally.live_bytes + row.tally.dead_bytes <= 1 << 57 }
   claim if result is some((_, length)) { 0 <= length <= input.size }
 
-  if input.size >= window_size {
-    read_row(input[..window_size], layout)
-  } else {
-    read_padded_row(input, layout)
-  }
-}
-
-fn read_padded_row(input: [u8], layout: Layout) -> (Row, Int)? {
-  require input.size < window_size
-  claim if result is some((row, _)) { row.tally.live_bytes + row.tally.dead_bytes <= 1 << 57 }
-  claim if result is some((_, length)) { 0 <= length <= input.size }
-
+  // If the last rows had a function of their own, every row would be returned through memory.
   var padded = [u8(0); window_size]
-  padded[..input.size].copy_from(input)
-  (row, length) = try read_row(padded, layout)
-  if length <= input.size { (row, length) } else { none }
+  window = if input.size >= window_size {
+    input[..window_size]
+  } else {
+    padded[..input.size].copy_from(input)
+    padded[..]
+  }
+
+  // This gives each layout its own code, so that an old row doesn't pay for what it lacks.
+  (row, length) = match layout {
+    :with_peaks => try read_row(window, :with_peaks)
+    :before_peaks => try read_row(window, :before_peaks)
+  }
+
+  if length > input.size { return none }
+  (row, length)
 }
 
 inline fn read_row(window: [u8], layout: Layout) -> (Row, Int)? {
@@ -214,7 +215,7 @@ inline fn read_row(window: [u8], layout: Layout) -> (Row, Int)? {
   at += 1
   peak_samples = if layout is :with_peaks { try read_small(window, edit at) } else { 0 }
   site = try read_site(window, edit at)
-  peak_bytes = if layout is :with_peaks { try read_any(window, edit at) } else { 0 }
+  peak_bytes = if layout is :with_peaks { try read_small(window, edit at) } else { 0 }
   live_bytes = try read_any(window, edit at)
 
   if not could_report(
@@ -227,8 +228,8 @@ inline fn read_row(window: [u8], layout: Layout) -> (Row, Int)? {
   (Row { cohort: Cohort { site, age_band }, tally }, at)
 }
 
-// Most counts of samples take one byte, and a hashed site takes nine. When a branch predicts that,
-// the processor can start on the next field at once.
+// Most counts of samples take one byte, most rows have no peak bytes, and a hashed site takes nine.
+// When a branch predicts that, the processor can start on the next field at once.
 inline fn read_small(window: [u8], edit at: Int) -> Size? {
   tag = window[at]
   if tag >= first_long_tag { return read_any(window, edit at) }
