@@ -2,13 +2,14 @@
 import ./src/census
 import ./src/fleet { Fleet, UploadLimits }
 import ./src/heap
-import ./src/profile { Cohort, Measure, Profile, SiteTotals, Tally, TooLarge, is_ranked }
+import ./src/profile { Cohort, Measure, Peaks, Profile, SiteTotals, Tally, TooLarge, is_ranked }
 
 // Merging gives the plain sums, and fails only if those don't fit.
 pub fn merge_all(profiles: [Profile]) -> Profile? {
   claim (result is not none)
     == (profiles.sum(each => each.sessions) <= Int.max_value()
-      and profiles.sum(each => each.allocated_bytes) <= Int.max_value())
+      and profiles.sum(each => each.allocated_bytes) <= Int.max_value()
+      and profiles.sum(each => each.peaks.size_sum) <= Int.max_value())
   claim if result is some(merged) { has_sums_of(merged, profiles) }
 
   var merged = Profile.new()
@@ -24,7 +25,13 @@ pub fn merge_all(profiles: [Profile]) -> Profile? {
 pub spec fn has_sums_of(merged: Profile, profiles: [Profile]) -> Bool {
   merged.sessions == profiles.sum(each => each.sessions)
     and merged.allocated_bytes == profiles.sum(each => each.allocated_bytes)
+    and has_peaks_of(merged.peaks, profiles)
     and every cohort: Cohort { is_total_of(merged.tally(cohort), profiles, cohort) }
+}
+
+pub spec fn has_peaks_of(total: Peaks, profiles: [Profile]) -> Bool {
+  total.sessions == profiles.sum(each => each.peaks.sessions)
+    and total.size_sum == profiles.sum(each => each.peaks.size_sum)
 }
 
 pub spec fn is_total_of(total: Tally, profiles: [Profile], cohort: Cohort) -> Bool {
@@ -32,6 +39,8 @@ pub spec fn is_total_of(total: Tally, profiles: [Profile], cohort: Cohort) -> Bo
     and total.live_samples == profiles.sum(each => each.tally(cohort).live_samples)
     and total.dead_bytes == profiles.sum(each => each.tally(cohort).dead_bytes)
     and total.dead_samples == profiles.sum(each => each.tally(cohort).dead_samples)
+    and total.peak_bytes == profiles.sum(each => each.tally(cohort).peak_bytes)
+    and total.peak_samples == profiles.sum(each => each.tally(cohort).peak_samples)
 }
 
 pub proof fn merge_order_is_ignored(profiles: [Profile], reordered: [Profile], cohort: Cohort) {
@@ -41,6 +50,7 @@ pub proof fn merge_order_is_ignored(profiles: [Profile], reordered: [Profile], c
   claim if merge_all(profiles) is some(a) and merge_all(reordered) is some(b) {
     a.sessions == b.sessions
       and a.allocated_bytes == b.allocated_bytes
+      and a.peaks == b.peaks
       and a.tally(cohort) == b.tally(cohort)
   }
 }
@@ -52,7 +62,8 @@ pub fn merge_uploads(uploads: [List<u8>], limits: UploadLimits) -> Fleet? {
 
   claim (result is not none)
     == (profiles.sum(each => each.sessions) <= Int.max_value()
-      and profiles.sum(each => each.allocated_bytes) <= Int.max_value())
+      and profiles.sum(each => each.allocated_bytes) <= Int.max_value()
+      and profiles.sum(each => each.peaks.size_sum) <= Int.max_value())
   claim if result is some(merged) { fleet_has_sums_of(merged, profiles) }
 
   var fleet = Fleet.new(limits)
@@ -65,6 +76,8 @@ pub fn merge_uploads(uploads: [List<u8>], limits: UploadLimits) -> Fleet? {
     prove profiles[..at + 1].sum(each => each.sessions) <= profiles.sum(each => each.sessions)
     prove profiles[..at + 1].sum(each => each.allocated_bytes)
       <= profiles.sum(each => each.allocated_bytes)
+    prove profiles[..at + 1].sum(each => each.peaks.size_sum)
+      <= profiles.sum(each => each.peaks.size_sum)
     fleet.merge_upload(upload) catch problem {
       if problem is TooLarge(_) { return none }
     }
@@ -86,6 +99,7 @@ pub spec fn profiles_in(uploads: [List<u8>], limits: UploadLimits) -> [Profile] 
 pub spec fn fleet_has_sums_of(fleet: Fleet, profiles: [Profile]) -> Bool {
   fleet.sessions == profiles.sum(each => each.sessions)
     and fleet.allocated_bytes == profiles.sum(each => each.allocated_bytes)
+    and has_peaks_of(fleet.peaks, profiles)
     and every cohort: Cohort { is_total_of(fleet.tally(cohort), profiles, cohort) }
 }
 
@@ -102,6 +116,7 @@ pub proof fn upload_order_is_ignored(
       and merge_uploads(reordered, limits) is some(b) {
     a.sessions == b.sessions
       and a.allocated_bytes == b.allocated_bytes
+      and a.peaks == b.peaks
       and a.tally(cohort) == b.tally(cohort)
   }
 }

@@ -221,6 +221,10 @@ pub fn Fleet.profile(self) -> Profile {
 
     prove @sites.totals[..at + 1].sum(each => each.all_bytes()) <= @allocated_bytes
     prove @sites.totals[..at + 1].sum(each => each.peak_bytes()) <= @sites.peak_bytes()
+    prove every age_band, tally in totals.by_age { tally.rests_on_samples() } by {
+      prove tally == @sites.tally(Cohort { site: totals.site, age_band })
+    }
+
     add_site(edit cohorts, totals)
   }
 

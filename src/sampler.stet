@@ -170,16 +170,56 @@ pub fn Sampler.profile(self) -> Profile {
   }
 
   var profile = @deaths
-  for sample in @table.samples() {
+  add_live(edit profile, @table.samples())
+  if @peak_size is some(size) { add_peak(edit profile, size, @peak_samples) }
+  profile
+}
+
+fn add_live(edit profile: Profile, samples: [Sample]) {
+  proved require all_have_weight(samples)
+  claim profile.sessions == old profile.sessions and profile.peaks == old profile.peaks
+  claim profile.allocated_bytes == old profile.allocated_bytes + weight_of(samples)
+  claim adds_samples(profile, old profile, samples, [])
+
+  for at, sample in samples {
+    invariant profile.sessions == old profile.sessions and profile.peaks == old profile.peaks
+    invariant profile.allocated_bytes == old profile.allocated_bytes + weight_of(samples[..at])
+    invariant adds_samples(profile, old profile, samples[..at], [])
+
     profile.add(sample.cohort(), Tally { live_bytes: sample.weight, live_samples: 1 })
   }
+}
 
-  if @peak_size is some(size) { profile.set_peak_size(size) }
-  for sample in @peak_samples {
+fn add_peak(edit profile: Profile, size: Count, samples: [Sample]) {
+  proved require profile.sessions == 1 and profile.peaks == Peaks {}
+  proved require all_have_weight(samples) and weight_of(samples) <= profile.allocated_bytes
+  claim profile.sessions == 1 and profile.peaks == Peaks { sessions: 1, size_sum: size }
+  claim profile.allocated_bytes == old profile.allocated_bytes
+  claim adds_samples(profile, old profile, [], samples)
+
+  profile.set_peak_size(size)
+  for at, sample in samples {
+    invariant profile.sessions == 1 and profile.peaks == Peaks { sessions: 1, size_sum: size }
+    invariant profile.allocated_bytes == old profile.allocated_bytes
+    invariant peak_bytes_in(profile.cohorts.values()) == weight_of(samples[..at])
+    invariant adds_samples(profile, old profile, [], samples[..at])
+
+    prove weight_of(samples[..at + 1]) <= weight_of(samples)
     profile.add(sample.cohort(), Tally { peak_bytes: sample.weight, peak_samples: 1 })
   }
+}
 
-  profile
+// Whether each cohort's tally grew by just its live samples, and its samples at the peak.
+spec fn adds_samples(after: Profile, before: Profile, live: [Sample], peak: [Sample]) -> Bool {
+  every cohort: Cohort {
+    (now, then) = (after.tally(cohort), before.tally(cohort))
+    now.live_bytes == then.live_bytes + weight_in(live, cohort)
+      and now.live_samples == then.live_samples + count_in(live, cohort)
+      and now.dead_bytes == then.dead_bytes
+      and now.dead_samples == then.dead_samples
+      and now.peak_bytes == then.peak_bytes + weight_in(peak, cohort)
+      and now.peak_samples == then.peak_samples + count_in(peak, cohort)
+  }
 }
 
 // The logarithm of the chance that a byte isn't chosen.

@@ -86,6 +86,8 @@ inline fn SiteTable.add_at(edit self, position: Size, cohort: Cohort, tally: Tal
   claim never panics
   claim @is_sum_of(old self, cohort, tally) and @extends(old self)
 
+  prove @tally(cohort).peak_bytes <= @totals[position].peak_bytes()
+  prove @totals[position].peak_bytes() <= @peak_bytes()
   edit total = @totals[position].by_age[cohort.age_band]
   total = total.plus(tally)
 }
