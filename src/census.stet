@@ -1,15 +1,17 @@
 // A full count of every object, to compare a sampler's with. This file is only here for proofs.
 
-import ./profile { Cohort, Profile, Site, band_of }
+part peak_rules
+
+import ./profile { Cohort, Count, Peaks, Profile, Site, band_of }
 import ./sample_table {
   Address, Sample, TableSize, are_survivors, count_in, records_deaths, weight_in,
 }
 import ./sampler { Sampler, Settings }
 
-// What a collector tells the hooks. A collection lists its survivors' old and new addresses. That
-// can stand for any `forward` that goes by the address alone, so the hooks' own claims are proved
-// for all of those too.
-pub type Event = allocated(Address, Size, Site) | collected(Map<Address, Address>)
+// What a collector tells the hooks. A collection lists its survivors' old and new addresses, and
+// may give the heap's size. The list can stand for any `forward` that goes by the address alone, so
+// the hooks' own claims are proved for all of those too.
+pub type Event = allocated(Address, Size, Site) | collected(Map<Address, Address>, Count?)
 
 pub spec data Object { address: Address, site: Site, bytes: Int, age: Int }
 
@@ -22,7 +24,7 @@ pub spec fn census_of(events: [Event]) -> Census {
   match last {
     :allocated(_, 0, _) => before
     :allocated(address, bytes, site) => before.with_new(address, bytes, site)
-    :collected(moves) => before.after_collection(address => moves.get(address))
+    :collected(moves, _) => before.after_collection(address => moves.get(address))
   }
 }
 
@@ -86,9 +88,9 @@ pub fn exact_profile(seed: u64, table_size: TableSize, events: [Event]) -> Profi
         prove size == 0 or after.live.size == before.live.size + 1
         if sampler.thinnings() > 0 { return none }
       }
-      :collected(moves) => {
+      :collected(moves, heap_size) => {
         spec earlier = sampler
-        sampler.on_collection(address => moves.get(address))
+        sampler.on_collection(address => moves.get(address), heap_size)
         proof collection_is_exact(sampler, earlier, before, address => moves.get(address))
       }
     }

@@ -136,6 +136,9 @@ fn Heap.make_room(edit self, shape: Shape) {
 // Frees every object that no root leads to, and tells the sampler the size of what's left.
 pub fn Heap.collect(edit self) {
   claim @has_collected(old self)
+  claim if old @sampler is some(before) and @sampler is some(after) {
+    after.has_judged_peak(8 * @space.used_words(), before)
+  }
 
   @space.begin_collection()
   spec marked = @space
