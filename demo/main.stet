@@ -30,13 +30,16 @@ fn merge_fleet(phone_count: Int, settings: Settings) -> Profile {
 
 fn report(fleet: Profile, census: Profile, measure: Measure) -> Text {
   true_bytes = Map.of(census.rank(measure), totals => (totals.site, totals.estimate(measure).bytes))
+
+  // The two played the same games, so they have the same sessions and peaks.
+  sessions = if measure is :peak { fleet.peaks.sessions } else { fleet.sessions }
   var rows: List<List<Text>> = [["KiB {measure.name}, per phone", "estimate", "truth", "samples"]]
   for totals in fleet.rank(measure) {
     estimate = totals.estimate(measure)
     rows.push([
       CallSite.all[Int(u64(totals.site))].name,
-      (estimate.bytes / fleet.sessions / 1024).with_commas(),
-      (true_bytes[totals.site] / census.sessions / 1024).with_commas(),
+      (estimate.bytes / sessions / 1024).with_commas(),
+      (true_bytes[totals.site] / sessions / 1024).with_commas(),
       estimate.samples.with_commas(),
     ])
   }
@@ -48,6 +51,8 @@ fn main() {
   fleet = merge_fleet(phones, sampled)
   census = merge_fleet(phones, exact)
   Console.print("{fleet.sessions} phones each followed at most {sampled.table_size} objects.")
+  mean_peak = fleet.peaks.size_sum / fleet.peaks.sessions
+  Console.print("Their fullest collections left {(mean_peak / 1024).with_commas()} KiB on average.")
   Console.print("Their merged profile takes {fleet.encode().size} bytes.\n")
   for measure in Measure.all { Console.print(report(fleet, census, measure)) }
 }
