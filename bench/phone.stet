@@ -20,14 +20,17 @@ pub data Session {
 pub data Outcome { collections: Int, thinnings: Int, upload: List<u8> }
 
 // An address has the collections that its object has left in its low 16 bits, so this collector
-// needs no memory of its own.
+// needs no memory of its own. It gives sizes that always grow, since a new peak costs the most.
 pub fn Session.run_hooks(self, workload: Workload, seed: u64) -> Outcome {
   var sampler = Sampler.new(seed, @settings), rng = random.new(seed)
   var collections = 0, upload = List<u8>()
   for lap in 1..=@allocations / lap_size {
     report_lap(edit sampler, workload, u32(lap), edit rng)
     if lap % laps_per_collection != 0 { continue }
-    sampler.on_collection(address => if u16.wrap(address) == 0 { none } else { address - 1 })
+    sampler.on_collection(
+      address => if u16.wrap(address) == 0 { none } else { address - 1 },
+      collections,
+    )
     collections += 1
     if collections % collections_per_upload == 0 { upload = sampler.profile().encode() }
   }
