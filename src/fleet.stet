@@ -233,7 +233,7 @@ pub fn Fleet.profile(self) -> Profile {
 
 // Returns false, with nothing changed, if the quick reader gives up, the upload is impossible or
 // over a limit, or the totals don't fit.
-fn Fleet.merge_quickly(edit self, upload: [u8]) -> Bool {
+simd fn Fleet.merge_quickly(edit self, upload: [u8]) -> Bool {
   claim never panics
   claim if result {
     decode_quickly(upload) is some(other) and @limits.allow(other) and @is_sum_of(old self, other)
@@ -249,7 +249,15 @@ fn Fleet.merge_quickly(edit self, upload: [u8]) -> Bool {
   start = QuickReader.of(upload) else return false
   sessions = @sessions.checked_add(start.sessions) else return false
   peaks = @peaks.plus(start.peaks) else return false
-  allocated_bytes = add_rows(edit @sites, start, @allocated_bytes, @limits) else return false
+
+  // The arms are alike, but each gets a copy of the loop that's compiled for just its layout. An
+  // old upload then doesn't pay for peaks.
+  total = match start.layout {
+    :with_peaks => add_rows(edit @sites, start, @allocated_bytes, @limits)
+    :before_peaks => add_rows(edit @sites, start, @allocated_bytes, @limits)
+  }
+
+  allocated_bytes = total else return false
   (@sessions, @allocated_bytes, @peaks) = (sessions, allocated_bytes, peaks)
   true
 }
@@ -257,7 +265,7 @@ fn Fleet.merge_quickly(edit self, upload: [u8]) -> Bool {
 // Adds each row as it's read, and returns the new total of bytes. If the reader gives up, the
 // upload is impossible or over a limit, or the total doesn't fit, this takes them back and returns
 // none.
-simd fn add_rows(
+inline fn add_rows(
   edit sites: SiteTable,
   start: QuickReader,
   earlier_bytes: Count,

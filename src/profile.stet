@@ -99,6 +99,19 @@ internal fn Tally.plus(self, other: Tally) -> Tally {
   }
 }
 
+// This is faster than `plus` in a large table, since most of an upload's rows have no peak bytes.
+internal inline fn Tally.add(edit self, other: Tally) {
+  claim @is_sum_of(old self, other)
+
+  @live_bytes += other.live_bytes
+  @live_samples += other.live_samples
+  @dead_bytes += other.dead_bytes
+  @dead_samples += other.dead_samples
+  if other.peak_bytes == 0 { return }
+  @peak_bytes += other.peak_bytes
+  @peak_samples += other.peak_samples
+}
+
 // Whether taking another tally away would leave a valid one.
 internal spec fn Tally.includes(self, other: Tally) -> Bool {
   0 <= @live_samples - other.live_samples <= @live_bytes - other.live_bytes

@@ -6,7 +6,7 @@
 
 import ./profile { AgeBand, Cohort, Count, Peaks, Site, Tally, could_report }
 
-type Layout = with_peaks | before_peaks
+internal type Layout = with_peaks | before_peaks
 
 // A record, and the names `sessions`, `peak_size_sum`, `peak_sessions` and `rows`.
 const profile_header: [u8; 9] = [0x84, 0xc9, 0x60, 0x15, 0x6f, 0x9c, 0x81, 0xaf, 0x99]
@@ -88,7 +88,7 @@ internal type QuickReader {
   internal readonly sessions: Count,
   internal readonly peaks: Peaks,
   internal readonly rows_left: Size,
-  layout: Layout,
+  internal readonly layout: Layout,
   rest: [u8],
 }
 
@@ -192,12 +192,7 @@ inline fn first_row(input: [u8], layout: Layout) -> (Row, Int)? {
     padded[..]
   }
 
-  // This gives each layout its own code, so that an old row doesn't pay for what it lacks.
-  (row, length) = match layout {
-    :with_peaks => try read_row(window, :with_peaks)
-    :before_peaks => try read_row(window, :before_peaks)
-  }
-
+  (row, length) = try read_row(window, layout)
   if length > input.size { return none }
   (row, length)
 }
@@ -213,23 +208,39 @@ inline fn read_row(window: [u8], layout: Layout) -> (Row, Int)? {
   dead_samples = try read_small(window, edit at)
   age_band = try AgeBand.of(Int(window[at]))
   at += 1
-  peak_samples = if layout is :with_peaks { try read_small(window, edit at) } else { 0 }
-  site = try read_site(window, edit at)
-  peak_bytes = if layout is :with_peaks { try read_small(window, edit at) } else { 0 }
-  live_bytes = try read_any(window, edit at)
 
-  if not could_report(
-    live_bytes, live_samples, dead_bytes, dead_samples, peak_bytes, peak_samples,
-  ) {
-    return none
+  // Most rows have no peak samples, and are faster if they share no code with those that do.
+  if layout is :with_peaks and window[at] != 0 {
+    peak_samples = try read_small(window, edit at)
+    site = try read_site(window, edit at)
+    peak_bytes = try read_any(window, edit at)
+    live_bytes = try read_any(window, edit at)
+    if not could_report(
+      live_bytes, live_samples, dead_bytes, dead_samples, peak_bytes, peak_samples,
+    ) {
+      return none
+    }
+
+    tally = Tally { live_bytes, live_samples, dead_bytes, dead_samples, peak_bytes, peak_samples }
+    return (Row { cohort: Cohort { site, age_band }, tally }, at)
   }
 
-  tally = Tally { live_bytes, live_samples, dead_bytes, dead_samples, peak_bytes, peak_samples }
+  if layout is :with_peaks { at += 1 }
+  site = try read_site(window, edit at)
+  if layout is :with_peaks {
+    // With no peak samples, there can be no peak bytes.
+    if window[at] != 0 { return none }
+    at += 1
+  }
+
+  live_bytes = try read_any(window, edit at)
+  if not could_report(live_bytes, live_samples, dead_bytes, dead_samples, 0, 0) { return none }
+  tally = Tally { live_bytes, live_samples, dead_bytes, dead_samples }
   (Row { cohort: Cohort { site, age_band }, tally }, at)
 }
 
-// Most counts of samples take one byte, most rows have no peak bytes, and a hashed site takes nine.
-// When a branch predicts that, the processor can start on the next field at once.
+// Most counts of samples take one byte, and a hashed site takes nine. When a branch predicts that,
+// the processor can start on the next field at once.
 inline fn read_small(window: [u8], edit at: Int) -> Size? {
   tag = window[at]
   if tag >= first_long_tag { return read_any(window, edit at) }

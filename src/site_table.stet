@@ -88,8 +88,7 @@ inline fn SiteTable.add_at(edit self, position: Size, cohort: Cohort, tally: Tal
 
   prove @tally(cohort).peak_bytes <= @totals[position].peak_bytes()
   prove @totals[position].peak_bytes() <= @peak_bytes()
-  edit total = @totals[position].by_age[cohort.age_band]
-  total = total.plus(tally)
+  @totals[position].by_age[cohort.age_band].add(tally)
 }
 
 // Undoes an `add`, though the site stays.
