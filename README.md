@@ -3,7 +3,8 @@
 A Stet package that tells you what fills a garbage-collected heap, for about a nanosecond an
 allocation. It samples allocations at random byte intervals, follows the chosen objects through
 moves and deaths without keeping them alive, and estimates bytes by call site and age. Profiles from
-many devices merge into one, which ranks call sites by live bytes or by churn.
+many devices merge into one, which ranks call sites by live bytes, by churn or by what filled the
+heap at its peak.
 
 It comes with a simulated compacting heap, and its two hooks fit other collectors too.
 
@@ -40,6 +41,14 @@ fn main() {
     churn = totals.estimate(:churn).bytes
     Console.print("site {totals.site}: {live} bytes live, {churn} churned")
   }
+
+  // Only the sessions that have a peak count toward its means.
+  peaks = fleet.peaks
+  if peaks.sessions == 0 { return }
+  Console.print("the mean peak is {peaks.size_sum / peaks.sessions} bytes")
+  for totals in fleet.rank(:peak) {
+    Console.print("site {totals.site}: {totals.estimate(:peak).bytes / peaks.sessions} of them")
+  }
 }
 ```
 
@@ -50,10 +59,10 @@ The demo finds a leak in a pretend game on 100 phones, and sets its estimates be
 ## The sampler
 | Call | What it does |
 |-|-|
-| `Sampler.new(seed, settings)` | `Settings` has a `mean_interval` between samples (256 KiB by default), and a `table_size` (2,048 samples, of 32 bytes each and 8 more for thinning). |
+| `Sampler.new(seed, settings)` | `Settings` has a `mean_interval` between samples (256 KiB by default), and a `table_size` (2,048 samples, of 32 bytes each, 8 more for thinning and 32 more for a peak). |
 | `on_allocation(address, size, site)` | Your collector calls this for each new object. A `Site` is any 64-bit number that means the same on every device. |
-| `on_collection(forward)` | Your collector calls this once per collection. `forward(address)` returns an object's new address, or none if it died. One that wasn't examined keeps its address, and counts as having survived. |
-| `profile()` | Returns what's live now, and all that has died so far. Merge only one from each session, or its bytes are counted twice. |
+| `on_collection(forward, heap_size)` | Your collector calls this once per collection. `forward(address)` returns an object's new address, or none if it died. One that wasn't examined keeps its address, and counts as having survived. `heap_size` is optional, and is the true bytes that the collection leaves. |
+| `profile()` | Returns what's live now, what was live at the peak, and all that has died so far. Merge only one from each session, or its bytes are counted twice. |
 | `sample_count()`, `thinnings()` | Say how full the table is, and how often it has been thinned. |
 
 Each sample has a whole-number weight, which is the bytes that it stands for. When a sample arrives
@@ -65,10 +74,11 @@ Besides the table, a sampler keeps one tally for each site and band of ages wher
 ## Profiles
 | Call | What it does |
 |-|-|
-| `merge(other)` | Adds another profile, whatever its settings were. It fails with `TooLarge` past 2^63 - 1 bytes or sessions. |
-| `rank(measure)` | Lists the sites, largest first, by `:live`, `:survived` or `:churn`. Each has an `estimate(measure)`, and its tallies `by_age`. |
-| `encode()`, `Profile.decode(bytes)` | Write and read a profile, at about 12 bytes for each site and band, or 17 if sites are 64-bit hashes. There's no checksum or signature, so trust the channel that brings it. |
+| `merge(other)` | Adds another profile, whatever its settings were. It fails with `TooLarge` if the bytes, the sessions or the peaks' sizes would pass 2^63 - 1. |
+| `rank(measure)` | Lists the sites, largest first, by `:live`, `:survived`, `:churn` or `:peak`. Each has an `estimate(measure)`, and its tallies `by_age`. |
+| `encode()`, `Profile.decode(bytes)` | Write and read a profile, at about 14 bytes for each site and band, or 19 if sites are 64-bit hashes. There's no checksum or signature, so trust the channel that brings it. What was written before there were peaks opens as sessions with no peak. |
 | `sessions`, `allocated_bytes`, `cohorts` | Give the raw totals. Divide by `sessions` for the mean on one device. |
+| `peaks.sessions`, `peaks.size_sum` | Say how many sessions have a peak, and give the sum of those peaks' sizes. |
 
 `:live` includes garbage that no collection has found yet. `:survived` is the live bytes that have
 come through a collection, and `:churn` is the bytes that have died. An age is a number of
@@ -80,15 +90,29 @@ was thinned, then for small objects, 100 samples give an error of roughly 10%, a
 few heavy samples may hold most of the bytes. A profile doesn't record which case it is, so keep
 exact counts out of a sampled fleet, and check `thinnings()` on the phone.
 
+### Peaks
+A session's peak is the collection that was given the largest `heap_size`, and the earliest of any
+that tie. Estimates have no say in that. A collection with no size is never the peak, so a session
+that was given none has no peak.
+
+`:peak` is the estimated live bytes just after that collection, by site and by age at that time,
+whatever has died or been thinned since. They aren't added to the live, dead or allocated bytes. For
+a mean, divide them or `peaks.size_sum` by `peaks.sessions`, which may be 0, and not by `sessions`.
+
+- **What comes and goes between two collections is in no peak.** Nor is what was allocated after the
+  last one, so a heap may have been fuller than its peak says.
+- **A merged peak sums different moments,** one from each session. No one heap need ever have held
+  that mix of sites.
+
 ## Merging a fleet's uploads
 A `Fleet` refuses any upload that's over its limits. For the others, it gives the same totals as
-decoding each and merging it into a `Profile`, about four times as fast.
+decoding each and merging it into a `Profile`, two to four times as fast.
 
 | Call | What it does |
 |-|-|
 | `Fleet.new(limits)` | Takes optional `UploadLimits`, as in `Fleet.new(UploadLimits { live_bytes: 1 << 30 })`. |
 | `merge_upload(bytes)` | Adds an encoded profile. It fails with a `DecodeError` if that's malformed, or else with `OverLimit` if it's over a limit, or else with `TooLarge` if it doesn't fit. A refusal changes nothing. |
-| `merge(profile)`, `rank(measure)`, `sessions`, `allocated_bytes` | Work as a `Profile`'s do. The limits don't apply, so use `Profile.decode` and `merge` for your own totals. |
+| `merge(profile)`, `rank(measure)`, `sessions`, `allocated_bytes`, `peaks` | Work as a `Profile`'s do. The limits don't apply, so use `Profile.decode` and `merge` for your own totals. |
 | `profile()` | Returns the totals, to encode or to merge with another fleet's. |
 
 ### Limits on one upload
@@ -98,7 +122,7 @@ number from 0 to 2^63 - 1.
 | Field of `UploadLimits` | Limit on | Default | Case of `OverLimit` |
 |-|-|-|-|
 | `sessions` | Sessions | 1 | `:sessions` |
-| `live_bytes` | Live bytes | 2^34 (16 GiB) | `:live_bytes` |
+| `live_bytes` | Live bytes, peak bytes and the sum of the peaks' sizes, each by itself | 2^34 (16 GiB) | `:live_bytes` |
 | `allocated_bytes` | Allocated bytes, live plus dead | 2^44 (16 TiB) | `:allocated_bytes` |
 
 The bytes are summed over all of the upload's rows, and an upload that's exactly at a limit is
@@ -107,7 +131,7 @@ within it. If it's over several, the error names the first in this table.
 No rule can tell a plausible lie from the truth, so **an upload within the limits is still
 believed.** Repeats and damage in transit are for your channel to stop. So is a flood, since 2^19
 uploads at the default limit on allocated bytes don't fit in a fleet. Have it cap an upload's size
-too. Nothing here limits the rows, and a fleet takes over 300 bytes for each site that they name,
+too. Nothing here limits the rows, and a fleet takes over 400 bytes for each site that they name,
 and keeps that memory even if it refuses the upload.
 
 **Set the live limit to twice the largest heap that your game can have, plus 32 times its
@@ -116,16 +140,17 @@ size itself. An honest estimate of a full heap is often over it, and refusing th
 bias your totals. The 32 intervals are for small heaps, where one sample is a large share.
 This advice is for a table that has at least 256 slots or is never thinned. With only a few slots,
 one sample can come to weigh many times the heap. If you allow an upload several sessions, multiply
-both limits on bytes by their number.
+both limits on bytes by their number. Only the live limit bounds the peaks' sizes, so with none, one
+forged size can leave a fleet no room for more peaks.
 
 ## The simulated heap
 `Heap.new(capacity_bytes, sampler)` makes a mark-compact heap, whose sampler is optional. It
-collects when an allocation doesn't fit, or on `collect()`. `allocate(shape, site)` returns a
-`Root`, which keeps the object alive until `release`, or fails with `HeapFull`. `link`, `unlink` and
-`follow` work on an object's references, and `data` gives its other words. A root only works
-in the heap that `owns` it, and neither can be copied. A root that's dropped without `release`, as
-when a `HeapFull` passes through your function, keeps its object alive for as long as the heap
-lasts.
+collects when an allocation doesn't fit, or on `collect()`, and always gives the sampler its size.
+`allocate(shape, site)` returns a `Root`, which keeps the object alive until `release`, or fails
+with `HeapFull`. `link`, `unlink` and `follow` work on an object's references, and `data` gives its
+other words. A root only works in the heap that `owns` it, and neither can be copied. A root that's
+dropped without `release`, as when a `HeapFull` passes through your function, keeps its object alive
+for as long as the heap lasts.
 
 `used_bytes`, the collections and the objects' ages are those of a heap that's compacted in full at
 every collection. The real memory is managed for speed: young garbage is reused early, and old
@@ -149,8 +174,8 @@ are from one core of a shared x86-64 server. No phone has been timed.
 | A session that samples every 4 KiB (`thinned_hooks`, `thinned_heap`) | 1.8 s | 15 s |
 | An exact count of 5 million allocations (`exact_hooks`, `exact_heap`) | 0.15 s | 0.42 s |
 
-Merging 100,000 of those sessions' 178 KB uploads, and ranking after every thousand, takes 12 s with
-a `Fleet` (`studio_fleet`), or 50 s with `Profile.decode` and `merge` (`studio`).
+Merging 100,000 of those sessions' 200 KB uploads, and ranking after every thousand, takes 20 s with
+a `Fleet` (`studio_fleet`), or 53 s with `Profile.decode` and `merge` (`studio`).
 
 ## What's proved
 These hold for calls that return, so a panic is only ruled out where that's said.
@@ -159,6 +184,7 @@ These hold for calls that return, so a panic is only ruled out where that's said
 - A collection keeps every object that a root leads to, with its shape, data and references.
   Afterward `used_bytes` is the size of just those. Emptying the nursery changes nothing that a
   caller or a sampler can see.
+- `collect` reports that size to the sampler, which judges its peak by it.
 - A new object is blank, and shares no memory or root with another. `link`, `unlink`, `follow`,
   `release` and `data` touch only what they're given.
 - An allocation only causes a collection if it doesn't fit in the capacity that you gave, and only
@@ -176,27 +202,32 @@ These hold for calls that return, so a panic is only ruled out where that's said
   objects, live and dead, for each site and band. Objects of no bytes aren't counted. In the
   simulated heap, that's proved all the way from what's allocated and reachable. In your own
   collector, it's as true as what you tell the hooks (src/census.stet).
+- With any settings, a session's peak has the size of its fullest collection, and the peak bytes and
+  samples are just what a profile showed as live after it. They're exact if the interval is 1 and
+  nothing had been thinned by then. With no sizes there's no peak (src/peak_rules.stet).
+- A peak never holds more samples than the table can.
 
 The claims about `on_collection` cover any `forward` whose answer depends only on the address, and
 that changes nothing.
 
 **Profiles and fleets** (the laws about order are in proved.stet)
-- `merge`, on a `Profile` or a `Fleet`, gives the plain sums in any order. It fails only if they
-  don't fit, and then changes nothing.
+- `merge`, on a `Profile` or a `Fleet`, gives the plain sums in any order, peaks included. It fails
+  only if they don't fit, and then changes nothing.
 - `Fleet.merge_upload` refuses an upload that's over the limits that you gave, and names the first.
   Otherwise it refuses and adds just what `Profile.decode` and `merge` would, and a malformed upload
   gets `decode`'s error whatever the limits. A refusal leaves its sites and totals as they were, and
   `Fleet.profile` returns those totals.
 - Whatever an upload holds, it adds no more than the limits to a fleet's sessions, to its allocated
-  bytes or to any tally's live bytes. The order of uploads doesn't change a fleet's totals, provided
-  that those within the limits all fit.
+  bytes, to its peaks' sizes or to any tally's live or peak bytes. The order of uploads doesn't
+  change a fleet's totals, provided that those within the limits all fit.
 - `Profile.decode`, both `merge` methods, `merge_upload` and `Fleet.profile` can't panic, whatever
   they're given.
 - A ranking has the most bytes first, and then the lowest site. It lists each site that has a
   sample once, with its tallies, and no others. A `Fleet` ranks just as the profile that it returns
   does.
 - No `Profile` or `Fleet` has bytes that rest on no samples, or more samples than bytes, and no
-  `Profile` has an empty cohort.
+  `Profile` has an empty cohort. None has more peak bytes than allocated bytes, more sessions with a
+  peak than sessions, or peak bytes or sizes where no session has a peak.
 - The general decoder reads back what `encode` wrote, for any profile of a session or more.
   `Profile.decode` tries a quick decoder first, and that the two agree is only tested.
 
@@ -205,9 +236,11 @@ that changes nothing.
   plain model, at up to 4 MiB, in runs that fill nurseries, overflow the tracer's stack and leave
   gaps.
 - A collection's time doesn't depend on how much the heap once held (test/collection_time.stet).
-- Sampling and thinning are unbiased, and errors are of the size that's given above. These are
-  statistical tests, with fixed seeds. That a thinned table's samples are still of real objects is
-  tested against a census.
+- Over a whole run of the simulated heap, an exact sampler's peak is the plain model's.
+- Sampling and thinning are unbiased, at the peak too, and errors are of the size that's given
+  above. These are statistical tests, with fixed seeds. That a thinned table's samples are still of
+  real objects is tested against a census.
+- Giving sizes changes neither the live bytes nor the deaths that a seed gives.
 - The advised live limit accepts honest estimates of a full heap. That's a statistical test too, and
   no limit can promise it for every session.
 - The general decoder's live bytes, which the live limit judges, are the sum over an upload's rows.
@@ -215,6 +248,7 @@ that changes nothing.
 - A `forward` that changes something is asked once about each sample.
 - The quick decoder agrees with the general one, and bytes that aren't a whole profile are refused.
   Stet's library doesn't say what its format's bytes are, so there's nothing to prove these from.
+- Uploads from before there were peaks still open.
 - `encode` writes its rows in order, and thinning's fast sorts agree with their plain versions.
 
 ## What's checked at run time
