@@ -182,8 +182,6 @@ fn add_live(edit profile: Profile, samples: [Sample]) {
   claim adds_samples(profile, old profile, samples, [])
 
   for at, sample in samples {
-    invariant profile.sessions == old profile.sessions and profile.peaks == old profile.peaks
-    invariant profile.allocated_bytes == old profile.allocated_bytes + weight_of(samples[..at])
     invariant adds_samples(profile, old profile, samples[..at], [])
 
     profile.add(sample.cohort(), Tally { live_bytes: sample.weight, live_samples: 1 })
@@ -199,8 +197,6 @@ fn add_peak(edit profile: Profile, size: Count, samples: [Sample]) {
 
   profile.set_peak_size(size)
   for at, sample in samples {
-    invariant profile.sessions == 1 and profile.peaks == Peaks { sessions: 1, size_sum: size }
-    invariant profile.allocated_bytes == old profile.allocated_bytes
     invariant peak_bytes_in(profile.cohorts.values()) == weight_of(samples[..at])
     invariant adds_samples(profile, old profile, [], samples[..at])
 
