@@ -184,7 +184,7 @@ These hold for calls that return, so a panic is only ruled out where that's said
 - A collection keeps every object that a root leads to, with its shape, data and references.
   Afterward `used_bytes` is the size of just those. Emptying the nursery changes nothing that a
   caller or a sampler can see.
-- `collect` reports that size to the sampler, which judges its peak by it.
+- `collect` gives the sampler the `used_bytes` that it leaves, as the heap's size.
 - A new object is blank, and shares no memory or root with another. `link`, `unlink`, `follow`,
   `release` and `data` touch only what they're given.
 - An allocation only causes a collection if it doesn't fit in the capacity that you gave, and only
