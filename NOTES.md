@@ -1,7 +1,11 @@
 # Notes
 
 ## Open questions
-None.
+- **What should give when the watched site fills the table?** Thinning is to pass over its samples,
+  but it can have any number of objects. Refusing a sample or dropping another site's would break
+  rules 5, 17 or 18, and growing would break rule 4. So for now its samples are thinned as a last
+  resort, as "Other rules" says, and the sampler counts those thinnings. Its totals are then right
+  on average, and no longer exact.
 
 ## Rules that must always hold
 1. Turning sampling on never changes which of my objects survive, or when collections happen.
@@ -25,6 +29,8 @@ None.
 15. My peak bytes are right on average for every site, and exact if every allocation was sampled and
     nothing had been thinned by then.
 16. The memory that a peak takes is bounded by the table's size.
+17. Every allocation of a byte or more from my watched site is sampled, at its true size.
+18. Watching a site leaves the other sites' estimates right on average.
 
 ## Other rules
 - Sites that tie in a ranking are listed by their numbers, lowest first.
@@ -37,10 +43,15 @@ None.
   sessions, or peak bytes or a peak size above 0 where no session has a peak.
 - A collection's size is believed, so peak bytes may be more or less than their peak's size.
 - A table has at least two slots, since thinning needs a pair.
-- An allocation of no bytes is never sampled.
+- An allocation of no bytes is never sampled, even from the watched site.
+- Thinning passes over the watched site's samples, so its live, dead and peak totals are exact, for
+  as long as they leave one slot for the other sites. Those may have to share a single sample.
+- If a sample arrives at a full table, and the watched site's samples, counting the new one, would
+  take every slot, then its older samples are thinned among themselves. In a table of two slots
+  there may be just one, which is then paired with the other site's sample.
 - Thinning doesn't change the sampling interval.
-- A sample's weight is right on average, so one for a large object may be more or less than its
-  size.
+- Except at the watched site, a sample's weight is only right on average, so one for a large object
+  may be more or less than its size.
 - An object in the simulated heap takes 8 bytes for its header and 8 for each field, and all of them
   count toward its site. A heap's capacity is rounded down to a multiple of 8.
 - An allocation that fails with `HeapFull` has still caused a collection, which may be the peak.
