@@ -4,6 +4,8 @@
 // of both, with odds in proportion to their weights. So each sample's expected weight is unchanged,
 // the total is exactly the same, and the weights stay whole. Unlike a coin toss for each sample, it
 // always frees a known number of slots.
+//
+// It passes over the watched site's samples, unless they would leave no slot for the other sites.
 
 import random { Rng }
 import ./profile { Cohort, Count, Profile, Site, Tally, age_band, band_of }
@@ -33,13 +35,22 @@ internal type SampleTable {
   // The first `size` slots are in use.
   internal readonly size: Size = 0,
   internal readonly thinnings: Count = 0,
+  internal readonly watched_site: Site?,
+  // How many of the thinnings couldn't pass over the watched site.
+  internal readonly watched_thinnings: Count = 0,
+  // The first `gathered` samples are known to be the watched site's. Without this, a table that's
+  // nearly full of them would be searched from the start for every few samples that it took.
+  gathered: Size = 0,
   // Scratch space for thinning, which mustn't allocate.
   sort_keys: List<u64>,
 } where slots.size >= 2
   claim @size <= @slots.size
   // This isn't a range on the field, because the unused slots have to be all zeros.
   claim all_have_weight(@slots[..@size])
-  claim every method { @slots.size == old @slots.size }
+  claim @gathered <= @size and every sample in @slots[..@gathered] { sample.site == @watched_site }
+  claim every method {
+    @slots.size == old @slots.size and @watched_site == old @watched_site
+  }
 
 // Whether each sample stands for at least one byte.
 internal spec fn all_have_weight(samples: [Sample]) -> Bool {
@@ -57,12 +68,14 @@ internal spec fn count_in(samples: [Sample], cohort: Cohort) -> Int {
   samples.count(sample => sample.is_in(cohort))
 }
 
-internal fn SampleTable.new(capacity: TableSize) -> SampleTable {
+internal fn SampleTable.new(capacity: TableSize, watched_site: Site? = none) -> SampleTable {
   claim result.slots.size == capacity and result.size == 0 and result.thinnings == 0
+  claim result.watched_site == watched_site and result.watched_thinnings == 0
 
   // The system only gives memory to slots of zeros once they're used.
   SampleTable {
     slots: List.filled(capacity, Sample { address: 0, site: Site(0), weight: 0 }),
+    watched_site,
     sort_keys: List.filled(capacity, u64(0)),
   }
 }
@@ -77,13 +90,52 @@ internal fn SampleTable.add(edit self, sample: Sample, edit rng: Rng) {
   claim if old @size < @slots.size { @samples() == (old self).samples() + [sample] }
 
   if @size == @slots.size {
-    @size = thin(edit @slots, edit @sort_keys, edit rng)
     @thinnings += 1
+    @gather_watched()
+    others = @size - @gathered
+    if others >= 2 {
+      @thin_others(edit rng)
+    } else if others == 1 and sample.site != @watched_site {
+      // The new sample makes up the pair, and the two share the last slot.
+      @slots[@gathered] = draw_one(@slots[@gathered], sample, edit rng)
+      return
+    } else {
+      @thin_watched(edit rng)
+    }
   }
 
   @slots.prefetch(@size + 64)
   @slots[@size] = sample
   @size += 1
+}
+
+// Moves all of the watched site's samples to the front. If it has none, nothing moves.
+fn SampleTable.gather_watched(edit self) {
+  site = @watched_site else return
+  for at in @gathered..@size {
+    if @slots[at].site != site { continue }
+    @slots.swap(@gathered, at)
+    @gathered += 1
+  }
+}
+
+fn SampleTable.thin_others(edit self, edit rng: Rng) {
+  @size = @gathered + thin(edit @slots[@gathered..], edit @sort_keys[@gathered..], edit rng)
+}
+
+// The last resort, for a table with at most one other sample. The table mustn't grow, and dropping
+// a sample would bias its site.
+fn SampleTable.thin_watched(edit self, edit rng: Rng) {
+  // The other sample is left out, so that no bytes move between sites, unless a pair needs it.
+  end = max(@gathered, 2)
+  @size = thin(edit @slots[..end], edit @sort_keys[..end], edit rng)
+  if end < @slots.size {
+    @slots[@size] = @slots[end]
+    @size += 1
+  }
+
+  @gathered = 0
+  @watched_thinnings += 1
 }
 
 // Gives each survivor its new address and age, and moves the weight of the others to `deaths`.
@@ -95,7 +147,7 @@ internal fn SampleTable.sweep(edit self, edit deaths: Profile, forward: fn(Addre
   claim are_survivors(@samples(), before, forward)
   claim records_deaths(deaths, old deaths, before, forward)
   claim deaths.sessions == old deaths.sessions and deaths.peaks == old deaths.peaks
-  claim @thinnings == old @thinnings
+  claim @thinnings == old @thinnings and @watched_thinnings == old @watched_thinnings
 
   var kept = 0
   for at in 0..@size {
@@ -121,6 +173,7 @@ internal fn SampleTable.sweep(edit self, edit deaths: Profile, forward: fn(Addre
   }
 
   @size = kept
+  @gathered = 0
 }
 
 // Whether `after` is just the samples whose objects survived, moved and one collection older.

@@ -9,7 +9,7 @@ test "a table stays within its size, and keeps all the weight" (
   weights: List<u16>,
   seed: u8,
 ) {
-  var table = SampleTable.new(capacity), rng = random.new(seed), total = 0
+  var table = SampleTable.new(capacity, each(none, Site(0))), rng = random.new(seed), total = 0
   for at, extra in weights {
     table.add(sample_of(at, at % 3, 1 + Int(extra)), edit rng)
     total += 1 + Int(extra)
@@ -47,9 +47,12 @@ test "on average, each sample keeps its own weight through many thinnings" {
   runs = 40_000
   weights = [9, 1, 4, 20, 2, 2, 7, 1, 13, 5]
   capacity = each(2, 3, 8)
+
+  // Site 0 has four samples, which only the largest table can pass over.
+  watched_site: Site? = each(none, Site(0))
   var rng = random.new(3), sums = [0; 10]
   for _ in 0..runs {
-    var table = SampleTable.new(capacity)
+    var table = SampleTable.new(capacity, watched_site)
     for at, weight in weights { table.add(sample_of(at, at % 3, weight), edit rng) }
     for sample in table.samples() { sums[Int(sample.address)] += sample.weight }
   }
@@ -58,5 +61,41 @@ test "on average, each sample keeps its own weight through many thinnings" {
   for at, weight in weights {
     standard_error = (F64(weight * weights.sum()) / F64(runs)).sqrt()
     expect (F64(sums[at]) / F64(runs) - F64(weight)).abs() < 4.0 * standard_error
+  }
+}
+
+fn watched_in(table: SampleTable) -> List<Sample> {
+  table.samples().filter(sample => sample.site == table.watched_site)
+}
+
+// A step adds a sample from site 0 or 1, or is a collection in which a third of them die.
+type Step = add(Bool, u8) | sweep
+
+test "thinning passes over the watched site, unless that would leave no slot for the others" (
+  capacity: SmallTableSize,
+  steps: List<Step>,
+  seed: u8,
+) {
+  var table = SampleTable.new(capacity, Site(0)), rng = random.new(seed)
+  var deaths = Profile.of_sessions(1)
+  for at, step in steps + steps + steps {
+    :add(is_watched, extra) = step else {
+      table.sweep(edit deaths, address => if (Int(address) + at) % 3 == 0 { none } else { address })
+      continue
+    }
+
+    before = table
+    sample = sample_of(at, Int(not is_watched), 1 + Int(extra))
+    var wanted = watched_in(table)
+    if is_watched { wanted.push(sample) }
+    table.add(sample, edit rng)
+
+    is_crowded = before.size == capacity and wanted.size >= capacity
+    expect table.watched_thinnings == before.watched_thinnings + Int(is_crowded)
+    expect is_crowded or watched_in(table) == wanted
+    expect not is_watched or table.samples().has(sample)
+    if capacity > 2 {
+      expect watched_in(table).sum(kept => Int(kept.weight)) == wanted.sum(kept => Int(kept.weight))
+    }
   }
 }
