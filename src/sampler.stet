@@ -3,7 +3,8 @@
 // Each allocated byte is chosen with a chance of one in `mean_interval`, independently of the
 // others, so no rhythm in a program's allocations can hide a site. An object is sampled if any of
 // its bytes is chosen. The sampler counts down to the next such byte, so most allocations cost one
-// comparison and one subtraction.
+// comparison and one subtraction. The watched site's objects are all sampled, and their bytes are
+// left out of that count.
 
 import random { Rng }
 import ./profile { Cohort, Count, Peaks, Profile, Site, Tally, peak_bytes_in }
@@ -24,6 +25,9 @@ pub data Settings {
   // The most objects to follow at once. Each takes 32 bytes, 8 more if the table is thinned, and
   // 32 more if there's a peak.
   table_size: TableSize = 2048,
+  // A site whose every allocation is sampled, at its true size. Its totals are exact as long as it
+  // has fewer objects than `table_size`, counting any garbage that hasn't been collected yet.
+  watched_site: Site? = none,
 }
 
 pub type Sampler {
@@ -38,7 +42,7 @@ pub type Sampler {
   internal readonly peak_size: Count? = none,
   internal readonly peak_samples: List<Sample> = [],
 }
-  claim @table.slots.size == @settings.table_size
+  claim @table.slots.size == @settings.table_size and @table.watched_site == @settings.watched_site
   claim if @settings.mean_interval == 1 { @gap == 0 }
   claim @deaths.sessions == 1 and @deaths.peaks == Peaks {}
   claim every cohort: Cohort { @deaths.tally(cohort).live_bytes == 0 }
@@ -59,7 +63,7 @@ pub fn Sampler.new(seed: u64, settings: Settings = Settings {}) -> Sampler {
     gap,
     log_miss_chance,
     rng,
-    table: SampleTable.new(settings.table_size),
+    table: SampleTable.new(settings.table_size, settings.watched_site),
     deaths: Profile.of_sessions(1),
   }
 }
@@ -73,6 +77,10 @@ pub fn Sampler.sample_count(self) -> Size {
 
 // How many times the table has been thinned to make room.
 pub fn Sampler.thinnings(self) -> Count { @table.thinnings }
+
+// How many of those thinnings included the watched site, because it had filled the table. While
+// this is 0, that site's totals are exact.
+pub fn Sampler.watched_thinnings(self) -> Count { @table.watched_thinnings }
 
 // The estimate of all the bytes allocated so far.
 pub spec fn Sampler.estimated_bytes(self) -> Int {
@@ -110,7 +118,19 @@ pub inline fn Sampler.on_allocation(edit self, address: Address, size: Size, sit
     @table.samples() == (old self).table.samples() + [Sample { address, site, weight: size }]
   }
 
-  if size <= @gap { @gap -= size } else { @take_sample(address, size, site) }
+  if site == @settings.watched_site {
+    @take_watched(address, size, site)
+  } else if size <= @gap {
+    @gap -= size
+  } else {
+    @take_sample(address, size, site)
+  }
+}
+
+fn Sampler.take_watched(edit self, address: Address, size: Size, site: Site) {
+  if size > 0 {
+    @table.add(Sample { address, site, weight: size }, edit @rng)
+  }
 }
 
 fn Sampler.take_sample(edit self, address: Address, size: Size, site: Site) {
