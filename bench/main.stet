@@ -15,6 +15,8 @@ type Part =
   | thinned_heap
   | exact_hooks
   | exact_heap
+  | watched_hooks
+  | watched_heap
   | studio
   | studio_fleet
   | short_frames
@@ -43,6 +45,8 @@ fn run(part: Part, workload: Workload, uploads: [List<u8>]) -> Text {
     :thinned_heap => repeat(1, seed => thinned.run_heap(workload, seed))
     :exact_hooks => repeat(20, seed => exact.run_hooks(workload, seed))
     :exact_heap => repeat(10, seed => exact.run_heap(workload, seed))
+    :watched_hooks => repeat(20, seed => watching(workload).run_hooks(workload, seed))
+    :watched_heap => repeat(1, seed => watching(workload).run_heap(workload, seed))
     :studio => run_studio(uploads)
     :studio_fleet => run_studio_fleet(uploads)
     :short_frames => repeat(1, seed => with_frames(1).run_heap(workload, seed))
@@ -51,6 +55,10 @@ fn run(part: Part, workload: Workload, uploads: [List<u8>]) -> Text {
     :long_chains => describe(unusual.long_chains().encode())
     :tiny_sessions => describe(unusual.tiny_sessions().encode())
   }
+}
+
+fn watching(workload: Workload) -> Session {
+  Session { settings: Settings { watched_site: workload.quiet_site } }
 }
 
 fn with_frames(frame_size: Size) -> Session { Session { allocations: 50_000_000, frame_size } }

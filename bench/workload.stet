@@ -14,7 +14,12 @@ pub data Request { data_words: u32, references: u8, lifetime: u16 }
 
 pub fn Request.shape(self) -> Shape { Shape { references: @references, data_words: @data_words } }
 
-pub type Workload { pub readonly requests: List<Request>, sites: List<Site> }
+pub type Workload {
+  pub readonly requests: List<Request>,
+  sites: List<Site>,
+  // One to watch, whose objects fit in a table of the default size.
+  pub readonly quiet_site: Site,
+}
 
 pub fn Workload.new() -> Workload {
   var rng = random.new(1)
@@ -27,7 +32,7 @@ pub fn Workload.new() -> Workload {
     hashes[F64(call_sites + 1).pow(rng.float()).to_int_clamped(1, call_sites) - 1]
   })
 
-  Workload { requests, sites }
+  Workload { requests, sites, quiet_site: hashes[999] }
 }
 
 // Returns a site for each of a lap's requests.

@@ -34,6 +34,9 @@ pub type Sampler {
   pub readonly settings: Settings,
   // How many more bytes will be passed over before one is chosen.
   gap: Count,
+  // If a site is watched, this counts down instead, and `gap` stays at 0 so that every allocation
+  // gets a closer look. Other sessions then pay nothing to test for the site.
+  gap_while_watching: Count,
   log_miss_chance: F64,
   rng: Rng,
   internal readonly table: SampleTable,
@@ -43,7 +46,8 @@ pub type Sampler {
   internal readonly peak_samples: List<Sample> = [],
 }
   claim @table.slots.size == @settings.table_size and @table.watched_site == @settings.watched_site
-  claim if @settings.mean_interval == 1 { @gap == 0 }
+  claim if @settings.mean_interval == 1 { @gap == 0 and @gap_while_watching == 0 }
+  claim if @settings.watched_site is not none { @gap == 0 }
   claim @deaths.sessions == 1 and @deaths.peaks == Peaks {}
   claim every cohort: Cohort { @deaths.tally(cohort).live_bytes == 0 }
   claim @peak_samples.size <= @settings.table_size and all_have_weight(@peak_samples)
@@ -58,9 +62,11 @@ pub fn Sampler.new(seed: u64, settings: Settings = Settings {}) -> Sampler {
   var rng = random.stream(seed, private_stream)
   log_miss_chance = log_miss_chance_of(settings.mean_interval)
   gap = draw_gap(settings.mean_interval, log_miss_chance, edit rng)
+  is_watching = settings.watched_site is not none
   Sampler {
     settings,
-    gap,
+    gap: if is_watching { 0 } else { gap },
+    gap_while_watching: if is_watching { gap } else { 0 },
     log_miss_chance,
     rng,
     table: SampleTable.new(settings.table_size, settings.watched_site),
@@ -118,29 +124,32 @@ pub inline fn Sampler.on_allocation(edit self, address: Address, size: Size, sit
     @table.samples() == (old self).table.samples() + [Sample { address, site, weight: size }]
   }
 
-  if site == @settings.watched_site {
-    @take_watched(address, size, site)
-  } else if size <= @gap {
-    @gap -= size
-  } else {
-    @take_sample(address, size, site)
-  }
+  if size <= @gap { @gap -= size } else { @look_closer(address, size, site) }
 }
 
-fn Sampler.take_watched(edit self, address: Address, size: Size, site: Site) {
-  if size > 0 {
-    @table.add(Sample { address, site, weight: size }, edit @rng)
-  }
-}
-
-fn Sampler.take_sample(edit self, address: Address, size: Size, site: Site) {
+fn Sampler.look_closer(edit self, address: Address, size: Size, site: Site) {
   require @gap < size
+
+  if @settings.watched_site is none {
+    @gap = @take_sample(address, size, site, @gap)
+  } else if site == @settings.watched_site {
+    @table.add(Sample { address, site, weight: size }, edit @rng)
+  } else if size <= @gap_while_watching {
+    @gap_while_watching -= size
+  } else {
+    @gap_while_watching = @take_sample(address, size, site, @gap_while_watching)
+  }
+}
+
+// Samples an object whose chosen byte comes after `gap` others, and returns the next gap.
+fn Sampler.take_sample(edit self, address: Address, size: Size, site: Site, gap: Count) -> Count {
+  require gap < size
 
   // The chosen byte stands for a whole interval. The bytes after it were never drawn for, so each
   // stands for itself. That makes an object's expected weight its size, with nothing to round.
-  weight = @settings.mean_interval + (size - @gap - 1)
+  weight = @settings.mean_interval + (size - gap - 1)
   @table.add(Sample { address, site, weight }, edit @rng)
-  @gap = draw_gap(@settings.mean_interval, @log_miss_chance, edit @rng)
+  draw_gap(@settings.mean_interval, @log_miss_chance, edit @rng)
 }
 
 // Call this once for each collection, when it's known what survives and before the next allocation.
