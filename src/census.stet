@@ -1,10 +1,10 @@
 // A full count of every object, to compare a sampler's with. This file is only here for proofs.
 
-part peak_rules
+part peak_rules, watch_rules
 
 import ./profile { Cohort, Count, Peaks, Profile, Site, band_of }
 import ./sample_table {
-  Address, Sample, TableSize, are_survivors, count_in, records_deaths, weight_in,
+  Address, Sample, TableSize, are_survivors, count_in, from_site, records_deaths, weight_in,
 }
 import ./sampler { Sampler, Settings }
 
@@ -101,6 +101,22 @@ pub fn exact_profile(seed: u64, table_size: TableSize, events: [Event]) -> Profi
 
 internal fn report(sampler: Sampler, census: ProofOnly<Census>) -> Profile {
   claim if is_exact(sampler, census) { census.is_reported_by(result) }
+  claim if is_watch_exact(sampler, census) {
+    census.is_reported_for(sampler.settings.watched_site, result)
+  }
+
+  spec site = sampler.settings.watched_site
+  spec samples = sampler.table.samples()
+  proof if is_watch_exact(sampler, census) {
+    prove every cohort: Cohort {
+      if cohort.site == site {
+        weight_in(samples, cohort) == bytes_of(census.live, cohort)
+          and count_in(samples, cohort) == number_of(census.live, cohort)
+      }
+    } by {
+      if cohort.site == site { site_sums_alike(samples, census.live, site, cohort) }
+    }
+  }
 
   sampler.profile()
 }

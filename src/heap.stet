@@ -39,7 +39,7 @@ pub unique type Heap {
   claim if @began_exact and @sampler is some(sampler) and sampler.thinnings() == 0 {
     sampler.settings.mean_interval == 1 and is_exact(sampler, @census)
   }
-  claim every method except [data, allocate, make_room, collect] {
+  claim every method except [data, allocate, record_newest, make_room, collect] {
     @census == old @census and @collections == old @collections
   }
   claim every method except [data] { (@sampler is none) == (old @sampler is none) }
@@ -92,26 +92,26 @@ pub inline fn Heap.allocate(edit self, shape: Shape, site: Site) -> Root fails H
   spec ready = self
   prove ready.has_made_room(old self)
   slot = @space.allocate(shape)
-  @census =
-    proof_only(@census.with_new(u64.of(@space.next_address() - 1) else 0, shape.bytes(), site))
-  prove every object in @census.live { object.address < @space.next_address() }
-  if edit @sampler is some(sampler) {
-    sampler.on_allocation(@space.newest_address(), shape.bytes(), site)
-  }
-
-  proof if ready.sampler is some(before) and @sampler is some(after) {
-    allocation_is_exact(
-      after,
-      before,
-      ready.census,
-      @census.live[ready.census.live.size].address,
-      shape.words() * word_bytes,
-      site,
-    )
-  }
-
+  @record_newest(shape.bytes(), site)
   proof allocating_after_room(self, ready, old self, slot, shape, site)
   Root { heap: @id, slot }
+}
+
+// Tells the census and the sampler about the object that was just made. The proof about two heaps
+// goes by these claims, so it doesn't have to look at how the sampler works.
+inline fn Heap.record_newest(edit self, size: Size, site: Site) {
+  proved require size > 0 and @space.next_address() >= 1
+  claim identical(self, Heap { ..old self, sampler: @sampler, census: @census })
+  claim u64.of(@space.next_address() - 1) is some(newest)
+    and @census == (old @census).with_new(newest, size, site)
+
+  @census = proof_only(@census.with_new(u64.of(@space.next_address() - 1) else 0, size, site))
+  if edit @sampler is some(sampler) {
+    spec earlier = sampler
+    address = @space.newest_address()
+    sampler.on_allocation(address, size, site)
+    proof allocation_is_exact(sampler, earlier, old @census, address, size, site)
+  }
 }
 
 fn Heap.make_room(edit self, shape: Shape) {

@@ -37,9 +37,15 @@ pub fn profiles_of_peak(
     census_of(events[..fullest + 1]).is_reported_by(result.1)
   }
 
+  // The watched site's share is exact if that site hadn't been thinned by then.
+  claim if result.0.watched_thinnings() == 0 {
+    census_of(events[..fullest + 1]).is_reported_for(settings.watched_site, result.1)
+  }
+
   var sampler = Sampler.new(seed, settings)
   for at, event in events[..fullest + 1] {
     invariant sampler.settings == settings and follows(sampler, events[..at])
+    invariant follows_watched(sampler, events[..at])
     invariant if at <= fullest {
       (sampler.peak_size else -1) < size
     } else {
@@ -81,6 +87,10 @@ spec fn follows(sampler: Sampler, events: [Event]) -> Bool {
   }
 }
 
+spec fn follows_watched(sampler: Sampler, events: [Event]) -> Bool {
+  if sampler.watched_thinnings() == 0 { is_watch_exact(sampler, census_of(events)) }
+}
+
 fn tell(edit sampler: Sampler, event: Event, earlier: ProofOnly<[Event]>) {
   claim sampler.settings == old sampler.settings
   claim sampler.has_judged_peak(
@@ -88,6 +98,12 @@ fn tell(edit sampler: Sampler, event: Event, earlier: ProofOnly<[Event]>) {
     old sampler,
   )
   claim if follows(old sampler, earlier) { follows(sampler, earlier + [event]) }
+  claim if follows_watched(old sampler, earlier) { follows_watched(sampler, earlier + [event]) }
+  claim if is_watch_exact(old sampler, census_of(earlier))
+      and sampler.watched_thinnings() != (old sampler).watched_thinnings() {
+    objects_from(census_of(earlier + [event]).live, sampler.settings.watched_site).size
+      >= sampler.settings.table_size
+  }
 
   spec before = census_of(earlier)
   prove (earlier + [event])[..earlier.size] == earlier
@@ -99,6 +115,7 @@ fn tell(edit sampler: Sampler, event: Event, earlier: ProofOnly<[Event]>) {
     :collected(moves, heap_size) => {
       sampler.on_collection(address => moves.get(address), heap_size)
       proof collection_is_exact(sampler, old sampler, before, address => moves.get(address))
+      proof watched_collection_is_exact(sampler, old sampler, before, address => moves.get(address))
     }
   }
 }

@@ -68,6 +68,15 @@ internal spec fn count_in(samples: [Sample], cohort: Cohort) -> Int {
   samples.count(sample => sample.is_in(cohort))
 }
 
+// The samples that are from one site, in their order.
+internal spec fn from_site(samples: [Sample], site: Site?) -> [Sample] {
+  samples.filter(sample => sample.site == site)
+}
+
+spec fn none_from(samples: [Sample], site: Site?) -> Bool {
+  every sample in samples { sample.site != site }
+}
+
 internal fn SampleTable.new(capacity: TableSize, watched_site: Site? = none) -> SampleTable {
   claim result.slots.size == capacity and result.size == 0 and result.thinnings == 0
   claim result.watched_site == watched_site and result.watched_thinnings == 0
@@ -82,22 +91,51 @@ internal fn SampleTable.new(capacity: TableSize, watched_site: Site? = none) -> 
 
 internal fn SampleTable.samples(self) -> [Sample] { @slots[..@size] }
 
+internal spec fn SampleTable.watched(self) -> [Sample] { from_site(@samples(), @watched_site) }
+
+// Whether the watched site's samples are just at the front.
+spec fn SampleTable.is_gathered(self) -> Bool { none_from(@slots[@gathered..@size], @watched_site) }
+
+proof fn front_is_watched(table: SampleTable) {
+  require table.is_gathered()
+  claim table.watched() == table.slots[..table.gathered]
+
+  (front, back) = (table.slots[..table.gathered], table.slots[table.gathered..table.size])
+  prove table.samples() == front + back
+  filter_join(front, back, sample => sample.site == table.watched_site)
+  filter_all(front, sample => sample.site == table.watched_site)
+  filter_none(back, sample => sample.site == table.watched_site)
+}
+
 // Adds a sample, after thinning the table if it's full.
 internal fn SampleTable.add(edit self, sample: Sample, edit rng: Rng) {
   proved require sample.weight >= 1
   claim weight_of(@samples()) == weight_of((old self).samples()) + sample.weight
   claim @thinnings == old @thinnings + Int(old @size == @slots.size)
   claim if old @size < @slots.size { @samples() == (old self).samples() + [sample] }
+  claim if sample.site == @watched_site { @samples().last() == sample }
+
+  // The watched site's samples are left alone, unless they would take every slot of a full table.
+  spec wanted = (old self).watched() + from_site([sample], old @watched_site)
+  spec is_crowded = old @size == old @slots.size and wanted.size >= old @slots.size
+  claim @watched_thinnings == old @watched_thinnings + Int(is_crowded)
+  claim is_crowded or @watched() == wanted
 
   if @size == @slots.size {
     @thinnings += 1
     @gather_watched()
+    prove (old self).watched().size == @gathered
+    prove from_site([sample], @watched_site).size == Int(sample.site == @watched_site)
     others = @size - @gathered
     if others >= 2 {
       @thin_others(edit rng)
+      proof front_is_watched(self)
+      prove @watched() == (old self).watched()
     } else if others == 1 and sample.site != @watched_site {
       // The new sample makes up the pair, and the two share the last slot.
       @slots[@gathered] = draw_one(@slots[@gathered], sample, edit rng)
+      proof front_is_watched(self)
+      prove @watched() == (old self).watched()
       return
     } else {
       @thin_watched(edit rng)
@@ -105,14 +143,25 @@ internal fn SampleTable.add(edit self, sample: Sample, edit rng: Rng) {
   }
 
   @slots.prefetch(@size + 64)
+  spec roomy = @samples()
   @slots[@size] = sample
   @size += 1
+  prove @samples() == roomy + [sample]
+  proof filter_join(roomy, [sample], each => each.site == @watched_site)
 }
 
 // Moves all of the watched site's samples to the front. If it has none, nothing moves.
 fn SampleTable.gather_watched(edit self) {
+  claim @is_gathered() and @slots[..@gathered] == (old self).watched()
+  claim is_permutation(@samples(), (old self).samples())
+
   site = @watched_site else return
   for at in @gathered..@size {
+    invariant @gathered <= at and none_from(@slots[@gathered..at], site)
+    invariant @slots[..@gathered] == from_site((old @slots)[..at], site)
+    invariant every later in at..@size { @slots[later] == (old @slots)[later] }
+    invariant is_permutation(@samples(), (old self).samples())
+
     if @slots[at].site != site { continue }
     @slots.swap(@gathered, at)
     @gathered += 1
@@ -120,12 +169,19 @@ fn SampleTable.gather_watched(edit self) {
 }
 
 fn SampleTable.thin_others(edit self, edit rng: Rng) {
+  proved require @size == @slots.size and @is_gathered()
+  claim @size < old @size and weight_of(@samples()) == weight_of((old self).samples())
+  claim @is_gathered() and @slots[..@gathered] == old @slots[..@gathered]
+
   @size = @gathered + thin(edit @slots[@gathered..], edit @sort_keys[@gathered..], edit rng)
 }
 
 // The last resort, for a table with at most one other sample. The table mustn't grow, and dropping
 // a sample would bias its site.
 fn SampleTable.thin_watched(edit self, edit rng: Rng) {
+  proved require @size == @slots.size and @gathered >= @size - 1
+  claim @size < old @size and weight_of(@samples()) == weight_of((old self).samples())
+
   // The other sample is left out, so that no bytes move between sites, unless a pair needs it.
   end = max(@gathered, 2)
   @size = thin(edit @slots[..end], edit @sort_keys[..end], edit rng)
@@ -236,12 +292,19 @@ proof fn one_more_death(
   claim adds_deaths(after, first, dead + [sample])
 }
 
+spec fn has_no_new_site(after: [Sample], before: [Sample]) -> Bool {
+  every site: Site? {
+    if none_from(before, site) { none_from(after, site) }
+  }
+}
+
 // Drops a quarter of the samples, moves the others to the front, and returns how many those are.
 fn thin(edit samples: [Sample], edit keys: [u64], edit rng: Rng) -> Size {
   require samples.size >= 2
   proved require all_have_weight(samples)
   claim result < samples.size and all_have_weight(samples)
   claim weight_of(samples[..result]) == weight_of(old samples)
+  claim has_no_new_site(samples, old samples)
 
   pairs = max(1, samples.size / 4)
   heavy = samples.size - 2 * pairs
@@ -259,11 +322,13 @@ fn halve(edit samples: [Sample], edit keys: [u64], edit rng: Rng) {
   proved require all_have_weight(samples)
   claim all_have_weight(samples)
   claim weight_of(samples[..samples.size / 2]) == weight_of(old samples)
+  claim has_no_new_site(samples, old samples)
 
   // Any pairing would be unbiased. With this one, little weight moves between sites or ages.
   sort_for_pairing(edit samples, edit keys)
   for pair in 0..samples.size / 2 {
     invariant weight_of(samples[..pair]) + weight_of(samples[2 * pair..]) == weight_of(old samples)
+    invariant has_no_new_site(samples, old samples)
 
     samples[pair] = draw_one(samples[2 * pair], samples[2 * pair + 1], edit rng)
   }

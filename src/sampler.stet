@@ -58,6 +58,7 @@ pub type Sampler {
 pub fn Sampler.new(seed: u64, settings: Settings = Settings {}) -> Sampler {
   claim result.settings == settings and result.estimated_bytes() == 0
   claim result.sample_count() == 0 and result.thinnings() == 0 and result.peak_size is none
+  claim result.watched_thinnings() == 0
 
   var rng = random.stream(seed, private_stream)
   log_miss_chance = log_miss_chance_of(settings.mean_interval)
@@ -106,6 +107,20 @@ pub spec fn Sampler.has_judged_peak(self, heap_size: Int?, before: Sampler) -> B
   }
 }
 
+// Whether the watched site's samples are as they were, but for any that an allocation is due. They
+// may only have been thinned if they would have taken every slot.
+internal spec fn Sampler.has_watched(self, exact: Sample, before: Sampler) -> Bool {
+  opaque
+
+  is_due = exact.site == @settings.watched_site and exact.weight > 0
+  wanted = if is_due { before.table.watched() + [exact] } else { before.table.watched() }
+  if @watched_thinnings() == before.watched_thinnings() {
+    @table.watched() == wanted
+  } else {
+    @watched_thinnings() > before.watched_thinnings() and wanted.size >= @settings.table_size
+  }
+}
+
 // Call this for every new object, after any collection that made room for it.
 pub inline fn Sampler.on_allocation(edit self, address: Address, size: Size, site: Site) {
   claim never allocates
@@ -123,6 +138,13 @@ pub inline fn Sampler.on_allocation(edit self, address: Address, size: Size, sit
   claim if @settings.mean_interval == 1 and size > 0 and @thinnings() == (old self).thinnings() {
     @table.samples() == (old self).table.samples() + [Sample { address, site, weight: size }]
   }
+
+  // So does each of the watched site's objects, whatever the interval and however full the table.
+  claim if site == @settings.watched_site and size > 0 {
+    @table.samples().last() == Sample { address, site, weight: size }
+  }
+
+  claim @has_watched(Sample { address, site, weight: size }, old self)
 
   if size <= @gap { @gap -= size } else { @look_closer(address, size, site) }
 }
@@ -164,6 +186,7 @@ pub fn Sampler.on_collection(
   heap_size: Count? = none,
 ) {
   claim @settings == old @settings and @thinnings() == (old self).thinnings()
+  claim @watched_thinnings() == (old self).watched_thinnings()
   claim @estimated_bytes() == (old self).estimated_bytes()
   claim are_survivors(@table.samples(), (old self).table.samples(), forward)
   claim records_deaths(@deaths, old @deaths, (old self).table.samples(), forward)
