@@ -10,7 +10,10 @@ pub module
 part heap_rules, two_heaps, proofs/heap
 
 import ../survivors { Count, Profile, Sampler, Shape, Site }
-import ./census { Census, allocation_is_exact, collection_is_exact, is_exact, report }
+import ./census {
+  Census, allocation_is_exact, collection_is_exact, is_exact, is_watch_exact, report,
+  watched_allocation_is_exact, watched_collection_is_exact,
+}
 import ./objects { null, word_bytes }
 import ./sample_table { are_survivors, records_deaths, dead_among }
 import ./space { Space, forward_is_fate }
@@ -33,17 +36,23 @@ pub unique type Heap {
   census: ProofOnly<Census> = proof_only(Census { live: [], dead: [] }),
   // Whether it was given a new sampler that samples every allocation.
   began_exact: ProofOnly<Bool>,
+  // Whether it was given a new sampler, with any settings.
+  began_new: ProofOnly<Bool>,
 }
   claim @space.is_valid()
   claim every object in @census.live { object.address < @space.next_address() }
   claim if @began_exact and @sampler is some(sampler) and sampler.thinnings() == 0 {
     sampler.settings.mean_interval == 1 and is_exact(sampler, @census)
   }
+  claim if @began_new and @sampler is some(sampler) and sampler.watched_thinnings() == 0 {
+    is_watch_exact(sampler, @census)
+  }
   claim every method except [data, allocate, record_newest, make_room, collect] {
     @census == old @census and @collections == old @collections
   }
   claim every method except [data] { (@sampler is none) == (old @sampler is none) }
   claim every method except [data] { @id == old @id and @began_exact == old @began_exact }
+  claim every method except [data] { @began_new == old @began_new }
   claim every method except [data] { @space.capacity == old @space.capacity }
 
 // An object didn't fit, even after a collection.
@@ -57,6 +66,7 @@ HeapFull is Shown {
 pub fn Heap.new(capacity_bytes: Size, take sampler: Sampler? = none) -> Heap uses Random.below {
   require if sampler is some(given) { given.sample_count() == 0 }
   claim identical(result.sampler, sampler) and result.began_exact == is_new_and_exact(sampler)
+  claim result.began_new == is_new(sampler)
   claim result.census == Census { live: [], dead: [] } and result.space.used_words() == 0
   claim 0 <= capacity_bytes - 8 * result.space.capacity < 8
 
@@ -65,6 +75,7 @@ pub fn Heap.new(capacity_bytes: Size, take sampler: Sampler? = none) -> Heap use
     id,
     space: Space.new(capacity_bytes / word_bytes),
     began_exact: proof_only(is_new_and_exact(sampler)),
+    began_new: proof_only(is_new(sampler)),
     sampler,
   }
 }
@@ -110,7 +121,10 @@ inline fn Heap.record_newest(edit self, size: Size, site: Site) {
     spec earlier = sampler
     address = @space.newest_address()
     sampler.on_allocation(address, size, site)
-    proof allocation_is_exact(sampler, earlier, old @census, address, size, site)
+    proof {
+      allocation_is_exact(sampler, earlier, old @census, address, size, site)
+      watched_allocation_is_exact(sampler, earlier, old @census, address, size, site)
+    }
   }
 }
 
@@ -149,6 +163,7 @@ pub fn Heap.collect(edit self) {
     proof {
       sampler_was_told(sampler, earlier, marked)
       collection_is_exact(sampler, earlier, old @census, address => marked.fate(address))
+      watched_collection_is_exact(sampler, earlier, old @census, address => marked.fate(address))
     }
   }
 

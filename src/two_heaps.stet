@@ -10,6 +10,7 @@ internal spec fn Heap.differs_only_in_sampler(self, other: Heap) -> Bool {
     sampler: @sampler,
     census: @census,
     began_exact: @began_exact,
+    began_new: @began_new,
   })
 }
 

@@ -88,6 +88,24 @@ proof fn sites_collect_apart(live: [Object], site: Site?, forward: fn(Address) -
   claim objects_from(all.live, site) == own.live and objects_from(all.dead, site) == own.dead
 }
 
+internal proof fn watched_allocation_is_exact(
+  after: Sampler,
+  before: Sampler,
+  census: Census,
+  address: Address,
+  size: Size,
+  site: Site,
+) {
+  require after.settings == before.settings, identical(after.deaths, before.deaths), size > 0
+  require after.has_watched(Sample { address, site, weight: size }, before)
+  claim if after.watched_thinnings() == 0 {
+    before.watched_thinnings() == 0
+      and if is_watch_exact(before, census) {
+        is_watch_exact(after, census.with_new(address, size, site))
+      }
+  }
+}
+
 internal proof fn watched_collection_is_exact(
   after: Sampler,
   before: Sampler,

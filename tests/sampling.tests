@@ -47,6 +47,19 @@ test "over a long, thinned run, the heap is undisturbed and each sample is of a 
   }
 }
 
+test "over a long, thinned run, the heap is undisturbed and the watched site's totals are exact" {
+  settings = Settings { mean_interval: each(1, 30), table_size: 16, watched_site: Site(1) }
+  run = run_undisturbed(settings, 9, long_run(7))
+  sampler = sampler_of(run.heap)
+  expect sampler.thinnings() > 0 and sampler.watched_thinnings() == 0
+
+  (profile, truth) = (sampler.profile(), census(run.model))
+  for age_band in 0..8 {
+    cohort = Cohort { site: Site(1), age_band }
+    expect profile.tally(cohort) == (truth.get(cohort) else Tally {})
+  }
+}
+
 test "a sampled object dies as soon as it's unreachable" {
   var heap = Heap.new(1024, Sampler.new(1, Settings { mean_interval: 1 }))
   object = heap.allocate(Shape { data_words: 3 }, Site(9))

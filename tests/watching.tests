@@ -146,3 +146,31 @@ test "every site is right on average, however little room the watched one leaves
     expect (tally_of(merged, site, 0).dead_bytes - truth).abs() < 4 * standard_error
   }
 }
+
+test "until a thinning, other sites get the samples that they would if the watched one were idle" (
+  requests: List<(Bool, u8)>,
+  seed: u64,
+) {
+  settings = Settings { mean_interval: 100, table_size: requests.size + 2 }
+  var plain = Sampler.new(seed, settings)
+  var watched = Sampler.new(seed, Settings { ..settings, watched_site: Site(7) })
+  for (is_watched, size) in requests {
+    watched.on_allocation(0, size, Site(if is_watched { 7 } else { 1 }))
+    if not is_watched { plain.on_allocation(0, size, Site(1)) }
+  }
+
+  expect tally_of(watched.profile(), 1) == tally_of(plain.profile(), 1)
+}
+
+// Each of site 1's objects causes a thinning. This would time out if they all read the whole table.
+test "thinning stays quick when the watched site nearly fills a large table" {
+  objects = 200_000
+  var sampler =
+    Sampler.new(1, Settings { ..watching, mean_interval: 1, table_size: objects + each(1, 2) })
+  for site in [7, 1] {
+    for at in 0..objects { sampler.on_allocation(u64(at), 8, Site(u64(site))) }
+  }
+
+  expect tally_of(sampler.profile(), 7) == Tally { live_bytes: 8 * objects, live_samples: objects }
+  expect tally_of(sampler.profile(), 1).live_bytes == 8 * objects
+}
