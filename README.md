@@ -59,17 +59,56 @@ The demo finds a leak in a pretend game on 100 phones, and sets its estimates be
 ## The sampler
 | Call | What it does |
 |-|-|
-| `Sampler.new(seed, settings)` | `Settings` has a `mean_interval` between samples (256 KiB by default), and a `table_size` (2,048 samples, of 32 bytes each, 8 more for thinning and 32 more for a peak). |
+| `Sampler.new(seed, settings)` | `Settings` has a `mean_interval` between samples (256 KiB by default), a `table_size` (2,048 samples, of 32 bytes each, 8 more for thinning and 32 more for a peak), and an optional `watched_site`. |
 | `on_allocation(address, size, site)` | Your collector calls this for each new object. A `Site` is any 64-bit number that means the same on every device. |
 | `on_collection(forward, heap_size)` | Your collector calls this once per collection. `forward(address)` returns an object's new address, or none if it died. One that wasn't examined keeps its address, and counts as having survived. `heap_size` is optional, and is the true bytes that the collection leaves. |
 | `profile()` | Returns what's live now, what was live at the peak, and all that has died so far. Merge only one from each session, or its bytes are counted twice. |
 | `sample_count()`, `thinnings()` | Say how full the table is, and how often it has been thinned. |
+| `watched_thinnings()` | Says how many of those thinnings couldn't pass over the watched site. |
 
 Each sample has a whole-number weight, which is the bytes that it stands for. When a sample arrives
 at a full table, the lighter half are paired up, and one of each pair is drawn to carry the weight
 of both. With `mean_interval: 1` and no thinnings, a profile is exact.
 
 Besides the table, a sampler keeps one tally for each site and band of ages where a sample has died.
+
+### Watching one site
+Sampling usually misses a small leak. If you suspect a site, watch it for a session:
+
+```stet
+import studio/survivors { Heap, Sampler, Settings, Shape, Site }
+
+fn main() {
+  suspect = Site(7)
+  sampling = Sampler.new(Random.bytes(8).load_le64(0), Settings { watched_site: suspect })
+  var heap = Heap.new(1 << 20, sampling)
+  for _ in 0..40 { _ = heap.allocate(Shape { data_words: 7 }, suspect) }
+  heap.collect()
+
+  sampler = heap.sampler else panic("the heap was given a sampler")
+  if sampler.watched_thinnings() > 0 { Console.print("not exact: use a larger table_size") }
+
+  // This prints "2560 bytes in 40 objects".
+  for totals in sampler.profile().rank(:live) {
+    if totals.site != suspect { continue }
+    live = totals.estimate(:live)
+    Console.print("{live.bytes} bytes in {live.samples} objects")
+  }
+}
+```
+
+Each of its allocations of a byte or more is sampled at its true size, and thinning passes over
+those samples. So its live, dead and peak totals are its true bytes and numbers of objects, in each
+band of age. Other sites are sampled at the mean interval, and are still right on average.
+
+- **Its objects have to fit in the table.** Each takes a slot until a collection finds it dead, so
+  garbage counts. The site is exact if it always has fewer objects than `table_size`. Otherwise its
+  older samples may be thinned too, and its totals are then only right on average.
+  `watched_thinnings()` is 0 unless that has happened.
+- **Leave room for the other sites.** They share the slots that are left, and the fewer those are,
+  the larger their errors. So add the most objects that you expect of the site to `table_size`.
+- **An upload doesn't say which site was watched,** or whether it stayed exact. It merges like any
+  other, but then that site's count of samples no longer tells you its error.
 
 ## Profiles
 | Call | What it does |
@@ -84,11 +123,11 @@ Besides the table, a sampler keeps one tally for each site and band of ages wher
 come through a collection, and `:churn` is the bytes that have died. An age is a number of
 collections survived, in eight bands: 0, 1, 2-3, 4-7, 8-15, 16-31, 32-63, and 64 or more.
 
-Each estimate says how many samples it rests on. If all the sessions had the same interval and none
-was thinned, then for small objects, 100 samples give an error of roughly 10%, and 10,000 roughly
-1%. Otherwise the estimate is still right on average, but its error can be many times that, since a
-few heavy samples may hold most of the bytes. A profile doesn't record which case it is, so keep
-exact counts out of a sampled fleet, and check `thinnings()` on the phone.
+Each estimate says how many samples it rests on. If all the sessions had the same interval, and
+none was thinned or watched that site, then for small objects, 100 samples give an error of roughly
+10%, and 10,000 roughly 1%. Otherwise the estimate is still right on average, but its error can be
+many times that, since a few heavy samples may hold most of the bytes. A profile doesn't record
+which case it is, so keep exact counts out of a sampled fleet, and check `thinnings()` on the phone.
 
 ### Peaks
 A session's peak is the collection that was given the largest `heap_size`, and the earliest of any
@@ -138,10 +177,10 @@ and keeps that memory even if it refuses the upload.
 `mean_interval`.** For a 256 MiB heap at the default settings, that's 520 MiB. Don't use the heap's
 size itself. An honest estimate of a full heap is often over it, and refusing those uploads would
 bias your totals. The 32 intervals are for small heaps, where one sample is a large share.
-This advice is for a table that has at least 256 slots or is never thinned. With only a few slots,
-one sample can come to weigh many times the heap. If you allow an upload several sessions, multiply
-both limits on bytes by their number. Only the live limit bounds the peaks' sizes, so with none, one
-forged size can leave a fleet no room for more peaks.
+This advice is for a table that's never thinned, or has at least 256 slots besides those that a
+watched site takes. With only a few slots, one sample can come to weigh many times the heap. If you
+allow an upload several sessions, multiply both limits on bytes by their number. Only the live limit
+bounds the peaks' sizes, so with none, one forged size can leave a fleet no room for more peaks.
 
 ## The simulated heap
 `Heap.new(capacity_bytes, sampler)` makes a mark-compact heap, whose sampler is optional. It
@@ -173,6 +212,9 @@ are from one core of a shared x86-64 server. No phone has been timed.
 | A session at the default settings (`hooks`, `heap`) | 0.25 s | 13 s |
 | A session that samples every 4 KiB (`thinned_hooks`, `thinned_heap`) | 1.8 s | 15 s |
 | An exact count of 5 million allocations (`exact_hooks`, `exact_heap`) | 0.15 s | 0.42 s |
+
+Watching a site (`watched_hooks`, `watched_heap`) makes a default session take about half as long
+again through the hooks alone, and about as long as before in the heap.
 
 Merging 100,000 of those sessions' 200 KB uploads, and ranking after every thousand, takes 20 s with
 a `Fleet` (`studio_fleet`), or 53 s with `Profile.decode` and `merge` (`studio`).
@@ -206,6 +248,12 @@ These hold for calls that return, so a panic is only ruled out where that's said
   samples are just what a profile showed as live after it. They're exact if the interval is 1 and
   nothing had been thinned by then. With no sizes there's no peak (src/peak_rules.stet).
 - A peak never holds more samples than the table can.
+- Each of the watched site's allocations of a byte or more gets a sample that weighs its size,
+  whatever the interval and however full the table.
+- With any settings, a new sampler's profile gives the watched site's true bytes and number of
+  objects, live and dead, in each band, as long as `watched_thinnings()` is 0. That's proved for the
+  hooks and for the simulated heap. For the hooks, it's also proved of the peak, and the count stays
+  0 if the site always has fewer objects than the table has slots (src/watch_rules.stet).
 
 The claims about `on_collection` cover any `forward` whose answer depends only on the address, and
 that changes nothing.
@@ -236,10 +284,14 @@ that changes nothing.
   plain model, at up to 4 MiB, in runs that fill nurseries, overflow the tracer's stack and leave
   gaps.
 - A collection's time doesn't depend on how much the heap once held (test/collection_time.stet).
-- Over a whole run of the simulated heap, an exact sampler's peak is the plain model's.
+- Over a whole run of the simulated heap, the peak of an exact sampler or of a watched site is the
+  plain model's.
 - Sampling and thinning are unbiased, at the peak too, and errors are of the size that's given
   above. These are statistical tests, with fixed seeds. That a thinned table's samples are still of
   real objects is tested against a census.
+- Watching a site leaves the others unbiased, and it's unbiased itself if it overflows the table.
+  These are statistical tests too. Watching a site that allocates nothing leaves an upload as it
+  was.
 - Giving sizes changes neither the live bytes nor the deaths that a seed gives.
 - The advised live limit accepts honest estimates of a full heap. That's a statistical test too, and
   no limit can promise it for every session.
