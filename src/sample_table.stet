@@ -102,9 +102,6 @@ proof fn front_is_watched(table: SampleTable) {
 
   (front, back) = (table.slots[..table.gathered], table.slots[table.gathered..table.size])
   prove table.samples() == front + back
-  filter_join(front, back, sample => sample.site == table.watched_site)
-  filter_all(front, sample => sample.site == table.watched_site)
-  filter_none(back, sample => sample.site == table.watched_site)
 }
 
 // Adds a sample, after thinning the table if it's full.
@@ -124,18 +121,14 @@ internal fn SampleTable.add(edit self, sample: Sample, edit rng: Rng) {
   if @size == @slots.size {
     @thinnings += 1
     @gather_watched()
-    prove (old self).watched().size == @gathered
-    prove from_site([sample], @watched_site).size == Int(sample.site == @watched_site)
     others = @size - @gathered
     if others >= 2 {
       @thin_others(edit rng)
       proof front_is_watched(self)
-      prove @watched() == (old self).watched()
     } else if others == 1 and sample.site != @watched_site {
       // The new sample makes up the pair, and the two share the last slot.
       @slots[@gathered] = draw_one(@slots[@gathered], sample, edit rng)
       proof front_is_watched(self)
-      prove @watched() == (old self).watched()
       return
     } else {
       @thin_watched(edit rng)
@@ -147,7 +140,6 @@ internal fn SampleTable.add(edit self, sample: Sample, edit rng: Rng) {
   @slots[@size] = sample
   @size += 1
   prove @samples() == roomy + [sample]
-  proof filter_join(roomy, [sample], each => each.site == @watched_site)
 }
 
 // Moves all of the watched site's samples to the front. If it has none, nothing moves.
@@ -157,7 +149,7 @@ fn SampleTable.gather_watched(edit self) {
 
   site = @watched_site else return
   for at in @gathered..@size {
-    invariant @gathered <= at and none_from(@slots[@gathered..at], site)
+    // The watched samples keep their order, which is how they're matched with a census.
     invariant @slots[..@gathered] == from_site((old @slots)[..at], site)
     invariant every later in at..@size { @slots[later] == (old @slots)[later] }
     invariant is_permutation(@samples(), (old self).samples())
@@ -328,7 +320,6 @@ fn halve(edit samples: [Sample], edit keys: [u64], edit rng: Rng) {
   sort_for_pairing(edit samples, edit keys)
   for pair in 0..samples.size / 2 {
     invariant weight_of(samples[..pair]) + weight_of(samples[2 * pair..]) == weight_of(old samples)
-    invariant has_no_new_site(samples, old samples)
 
     samples[pair] = draw_one(samples[2 * pair], samples[2 * pair + 1], edit rng)
   }

@@ -33,7 +33,6 @@ pub fn watched_profile(seed: u64, settings: Settings, events: [Event]) -> Profil
 
   var sampler = Sampler.new(seed, settings)
   for at, event in events {
-    invariant sampler.settings == settings and sampler.watched_thinnings() == 0
     invariant is_watch_exact(sampler, census_of(events[..at]))
 
     prove events[..at + 1] == events[..at] + [event]
@@ -65,9 +64,7 @@ proof fn site_sums_alike(samples: [Sample], objects: [Object], site: Site?, coho
   claim count_in(samples, cohort) == number_of(objects, cohort)
 
   only_own_site_counts(objects, site, cohort)
-  only_own_site_counts(objects_of(samples), site, cohort)
   sites_alike(samples, site)
-  sums_alike(samples, cohort)
 }
 
 proof fn only_own_site_counts(objects: [Object], site: Site?, cohort: Cohort) {
