@@ -220,19 +220,20 @@ Merging 100,000 of those sessions' 200 KB uploads, and ranking after every thous
 a `Fleet` (`studio_fleet`), or 53 s with `Profile.decode` and `merge` (`studio`).
 
 ## What's proved
-These hold for calls that return, so a panic is only ruled out where that's said.
+These hold for calls that return, so a panic is only ruled out where that's said. Nothing here
+bounds a call's time, and a call that can't panic can still run out of memory, as on a huge upload.
 
 **The heap** (src/heap.stet, in the words of src/heap_rules.stet and src/space_rules.stet)
 - A collection keeps every object that a root leads to, with its shape, data and references.
-  Afterward `used_bytes` is the size of just those. Emptying the nursery changes nothing that a
-  caller or a sampler can see.
+  Afterward `used_bytes` is the size of just those. Reusing young garbage between collections
+  changes nothing that a caller or a sampler can see.
 - `collect` gives the sampler the `used_bytes` that it leaves, as the heap's size.
 - A new object is blank, and shares no memory or root with another. `link`, `unlink`, `follow`,
   `release` and `data` touch only what they're given.
 - An allocation only causes a collection if it doesn't fit in the capacity that you gave, and only
   fails if it still doesn't.
-- Allocating and collecting leave a heap's memory, roots and count of collections the same, refuse
-  the same allocations and return the same roots, with any sampler or none (src/two_heaps.stet).
+- Sampling doesn't change what a heap does. With any sampler or none, it has the same objects, roots
+  and collections, and refuses the same allocations (src/two_heaps.stet).
 
 **The sampler**
 - The table keeps the size that it was given, and is only thinned when it's full. Each sample weighs
@@ -240,23 +241,26 @@ These hold for calls that return, so a panic is only ruled out where that's said
 - A collection moves and ages the samples that `forward` keeps, and records the others as dead. A
   profile puts each sample's bytes, and its count, under its site and band.
 - Neither thinning nor a collection changes the total of estimated bytes, live plus dead.
-- With an interval of 1 and no thinning, a new sampler's profile gives the true bytes and number of
-  objects, live and dead, for each site and band. Objects of no bytes aren't counted. In the
-  simulated heap, that's proved all the way from what's allocated and reachable. In your own
-  collector, it's as true as what you tell the hooks (src/census.stet).
+- With an interval of 1 and no thinning, a profile gives the true bytes and number of objects, live
+  and dead, for each site and band. Objects of no bytes aren't counted (src/census.stet).
 - With any settings, a session's peak has the size of its fullest collection, and the peak bytes and
   samples are just what a profile showed as live after it. They're exact if the interval is 1 and
   nothing had been thinned by then. With no sizes there's no peak (src/peak_rules.stet).
 - A peak never holds more samples than the table can.
 - Each of the watched site's allocations of a byte or more gets a sample that weighs its size,
-  whatever the interval and however full the table.
-- With any settings, a new sampler's profile gives the watched site's true bytes and number of
-  objects, live and dead, in each band, as long as `watched_thinnings()` is 0. That's proved for the
-  hooks and for the simulated heap. For the hooks, it's also proved of the peak, and the count stays
-  0 if the site always has fewer objects than the table has slots (src/watch_rules.stet).
+  whatever the interval and however full the table. It may still be thinned later.
+- While `watched_thinnings()` is 0, a profile gives the watched site's true bytes and number of
+  objects in each band: live, dead and at the peak (src/watch_rules.stet).
+- `watched_thinnings()` stays 0 if the watched site always has fewer objects than the table has
+  slots. Garbage counts among those objects until a collection finds it.
 
-The claims about `on_collection` cover any `forward` whose answer depends only on the address, and
-that changes nothing.
+Those rules are proved for a sampler's whole session, and are as true as what your collector tells
+the hooks. They assume that `forward` changes nothing, and that its answer depends only on the
+address.
+
+In the simulated heap, the exact live and dead totals are also proved all the way from what's
+allocated and reachable. There, a session's peak and the rule that `watched_thinnings()` stays 0 are
+only tested.
 
 **Profiles and fleets** (the laws about order are in proved.stet)
 - `merge`, on a `Profile` or a `Fleet`, gives the plain sums in any order, peaks included. It fails
@@ -276,8 +280,9 @@ that changes nothing.
 - No `Profile` or `Fleet` has bytes that rest on no samples, or more samples than bytes, and no
   `Profile` has an empty cohort. None has more peak bytes than allocated bytes, more sessions with a
   peak than sessions, or peak bytes or sizes where no session has a peak.
-- The general decoder reads back what `encode` wrote, for any profile of a session or more.
-  `Profile.decode` tries a quick decoder first, and that the two agree is only tested.
+- A profile of a session or more reads back as `encode` wrote it. That's proved for the general
+  decoder, which is the fallback. Ordinary uploads go through a quick decoder, in both
+  `Profile.decode` and `merge_upload`, and that the two decoders agree is only tested.
 
 ## What's only tested
 - The heap doesn't panic when it's used rightly, and stays within its capacity. It's compared with a
