@@ -76,3 +76,78 @@ README.md or NOTES.md names each of these, so they aren't counted as bugs.
    limits, an honest upload is refused. That's 23 MB of traffic.
 4. **A heap's capacity doesn't bound its memory.** A 256 MiB heap full of rooted 8-byte objects took
    1,071 MiB.
+
+## 2027-01-08, a second review, at 5b06ec6
+One new bug: a program that calls `Fleet.merge_upload` can't be released. No wrong total, lost object
+or unexpected panic was found. The code hasn't changed since the review above, so its bug still
+stands, and wasn't tried again.
+
+### What was tried
+All but the benchmark was through separate projects that added the package as README.md says.
+- Releasing those projects, and not just building them, with each part of the package in turn.
+- Misuse, in a released program: a missing field, another heap's root in each call, a sampler that's
+  in use, and an estimate past 2^63 - 1. Each panicked, as README.md says. The compiler refused to
+  copy or reuse a root, to forge a `Profile`, or to edit a heap's sampler or a fleet's limits.
+- Other targets. Sixty thinned sessions, half with a watched site, and one with sizes near 2^56 gave
+  the same checksums of their uploads in native, `--dev`, JavaScript and Wasm builds. Valgrind found
+  nothing in the native one. It builds for 64-bit Arm, which wasn't run.
+- Sessions of 5,000 collections with 256 slots, hashed sites, and 1%, 50% or 90% of the heap live.
+  The means of 20 seeds were within 1% of the truth, and no estimate seen passed 105% of the heap.
+- Collecting chains, trees and shuffled lists of 1 and 8 million objects. The time grew about in
+  proportion, and was at most 3 s.
+- A half-live heap of 256 MiB, with four shapes of object, which took 257 to 294 MiB.
+- 2,000 refused uploads of new sites, and one of a million sites. They left a fleet's sites, and its
+  speed, as they were.
+- The whole benchmark, which met README's times. But README's "two to four times as fast" doesn't
+  hold for small uploads that share few sites. A million uploads, each with 20 of 100,000 sites,
+  took a `Fleet` 1.4 s and a `Profile` 0.4 s. That's too little time to count as a bug.
+
+### Bug 1: a program that calls `Fleet.merge_upload` can't be released
+**Input.** README's first example, with its grant, or this shorter program, which needs none. Run
+`stet new studio tool`, remove the starter's rules and tests, and put this in src/main.stet:
+
+```stet
+import studio/survivors { Fleet, Sampler }
+
+fn main() {
+  var fleet = Fleet.new()
+  fleet.merge_upload(Sampler.new(1).profile().encode())
+  Console.print("{fleet.sessions}")
+}
+```
+
+Then run `stet add PATH_TO_THIS_FOLDER studio/survivors`, and `stet release`.
+
+**Right answer.** It's released, and prints 1. SPEC.md asks for "a package that other programs
+import", and this is how README.md tells a studio to merge its uploads. It's also the only call that
+applies the limits on an upload.
+
+**What it did.** It exited with 1, and built nothing. The program has no claim of its own.
+
+```
+deps/studio.survivors/src/encoding.stet:101: not proved: it depends on `rows_in`, which isn't proved. The search got stuck at quick_reader.stet:166.
+  It couldn't prove `input.size <= 1 << 48` for `first_row(input, layout)` (quick_reader.stet:166).
+...
+release: FAILED: the claim at deps/studio.survivors/src/encoding.stet:101 isn't proved.
+```
+
+It says the same of `is_just_rows`, at quick_reader.stet:172. README's example fails in that way
+too, but names compaction.stet:59. So do that example's `stet prove`, with or without `--thorough`,
+and `stet release --lib c` of a library that makes the call. Copying in proofs/found/ doesn't help.
+
+It's easy to miss. The caller's `stet check`, `stet build` and `stet prove deps` all pass, and so
+does `stet release` of the package itself. Programs that use the hooks, the heap, `Profile.decode`
+or `Fleet.merge` are released. So README's example can ship if it uses `Profile.decode` and `merge`
+in place of a `Fleet`, but it then has no limits on an upload.
+
+### Known gaps, for the owner to decide
+README.md names each of these, and the review above didn't try them. The owner has already settled
+the second and third as built, so those are just measurements.
+
+1. **Damage in transit is often believed.** A fleet with the default limits accepted 2,027 of the
+   4,280 ways to flip one bit of an upload. The worst raised its live bytes from 44 MB to 53 MB.
+   Should an upload have a checksum, or is that left to the channel?
+2. **A dropped root can fill a heap.** A function holds 320 KB, and then gets `HeapFull` for 800 KB
+   more. After five such calls and a collection, 960,024 bytes of a 1 MiB heap are still in use.
+3. **An upload grows with the sites that have had a death.** At the default settings, 200 million
+   allocations of 200 bytes from a million hashed sites gave an upload of 2.7 MB.
