@@ -1,17 +1,8 @@
 #!/bin/sh
-# A program that merges uploads into a fleet can be released. The package's own release doesn't
-# show that, since a caller's proves the package's claims again, for just the code that it uses.
+# A program that merges uploads into a fleet can be released. slow/releases.sh tries the other calls.
 set -eu
 
-package=$PWD
-work=$(mktemp -d)
-trap 'rm -rf "$work"' EXIT
-
-cd "$work"
-stet new studio tool empty
-cd studio
-stet add "$package" studio/survivors
-cat > src/main.stet <<'END'
+printed=$(callers/release.sh <<'END'
 import studio/survivors { Fleet, Sampler }
 
 fn main() {
@@ -20,6 +11,6 @@ fn main() {
   Console.print("{fleet.sessions}")
 }
 END
+)
 
-stet release
-test "$(out/main)" = 1
+test "$printed" = 1
