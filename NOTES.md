@@ -31,6 +31,7 @@
 16. The memory that a peak takes is bounded by the table's size.
 17. Every allocation of a byte or more from my watched site is sampled, at its true size.
 18. Watching a site leaves the other sites' estimates right on average.
+19. My program can be released, whichever of the package's calls it makes.
 
 ## Other rules
 - Sites that tie in a ranking are listed by their numbers, lowest first.

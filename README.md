@@ -11,7 +11,8 @@ It comes with a simulated compacting heap, and its two hooks fit other collector
 ## Getting started
 Add the package to your project with `stet add PATH_TO_THIS_FOLDER studio/survivors`. If you use
 the simulated heap, put `may use Random` under its entry in package.stet, since each heap draws an
-id to know its roots by. The sampler, profiles and `Fleet` need no grant.
+id to know its roots by. The sampler, profiles and `Fleet` need no grant. Your first
+`stet release` proves the package's claims about the code that you use, which takes about a minute.
 
 ```stet
 import studio/survivors { Fleet, Heap, Sampler, Shape, Site }
@@ -285,6 +286,11 @@ only tested.
   `Profile.decode` and `merge_upload`, and that the two decoders agree is only tested.
 
 ## What's only tested
+- A project of your own can be released, whichever calls it makes. That's tried with a fleet
+  (test/release.sh), and with every call and the examples above (slow/releases.sh, which you run by
+  hand). The exception is a program that says `must not panic`. That line asks for a proof of each
+  of the package's guards, and refuses even `merge_upload`. To be sure that such a call can't panic,
+  put `claim never panics` on your function that makes it.
 - The heap doesn't panic when it's used rightly, and stays within its capacity. It's compared with a
   plain model, at up to 4 MiB, in runs that fill nurseries, overflow the tracer's stack and leave
   gaps.

@@ -161,14 +161,17 @@ internal spec fn QuickReader.has_possible_totals(self) -> Bool {
     and @peaks.are_possible(@sessions, peak_bytes_of(@remaining()), bytes_of(@remaining()))
 }
 
+// A proof's lists have no limit, but `first_row` is ordinary code. No real input is too long for
+// it, and a caller's release fails unless these two rule out the others.
 spec fn rows_in(input: [u8], layout: Layout, most: Int) -> [Row] {
-  if most <= 0 { return [] }
+  if most <= 0 or input.size > Size.max_items() { return [] }
   (row, length) = first_row(input, layout) else return []
   [row] + rows_in(input[length..], layout, most - 1)
 }
 
 spec fn is_just_rows(input: [u8], layout: Layout, count: Int) -> Bool {
   if count <= 0 { return input.is_empty() }
+  if input.size > Size.max_items() { return false }
   (_, length) = first_row(input, layout) else return false
   is_just_rows(input[length..], layout, count - 1)
 }
