@@ -32,6 +32,7 @@
 17. Every allocation of a byte or more from my watched site is sampled, at its true size.
 18. Watching a site leaves the other sites' estimates right on average.
 19. My program can be released, whichever of the package's calls it makes.
+20. The other sites' samples are never thinned while they hold fewer slots than are kept for them.
 
 ## Other rules
 - Sites that tie in a ranking are listed by their numbers, lowest first.

@@ -77,6 +77,9 @@ spec fn none_from(samples: [Sample], site: Site?) -> Bool {
   every sample in samples { sample.site != site }
 }
 
+// How many of a table's slots are kept for the sites that aren't watched.
+internal spec fn kept_slots(table_size: Int) -> Int { max(table_size / 8, 1) }
+
 internal fn SampleTable.new(capacity: TableSize, watched_site: Site? = none) -> SampleTable {
   claim result.slots.size == capacity and result.size == 0 and result.thinnings == 0
   claim result.watched_site == watched_site and result.watched_thinnings == 0
@@ -92,6 +95,19 @@ internal fn SampleTable.new(capacity: TableSize, watched_site: Site? = none) -> 
 internal fn SampleTable.samples(self) -> [Sample] { @slots[..@size] }
 
 internal spec fn SampleTable.watched(self) -> [Sample] { from_site(@samples(), @watched_site) }
+
+// Whether the other sites still have each of their samples, if they held less than is kept for
+// them.
+internal spec fn SampleTable.spares_others(self, before: SampleTable) -> Bool {
+  opaque
+
+  if before.size - before.watched().size < kept_slots(before.slots.size) {
+    every other: Sample {
+      other.site == before.watched_site
+        or @samples().count(each => each == other) >= before.samples().count(each => each == other)
+    }
+  }
+}
 
 // Whether the watched site's samples are just at the front.
 spec fn SampleTable.is_gathered(self) -> Bool { none_from(@slots[@gathered..@size], @watched_site) }
@@ -111,6 +127,7 @@ internal fn SampleTable.add(edit self, sample: Sample, edit rng: Rng) {
   claim @thinnings == old @thinnings + Int(old @size == @slots.size)
   claim if old @size < @slots.size { @samples() == (old self).samples() + [sample] }
   claim if sample.site == @watched_site { @samples().last() == sample }
+  claim @spares_others(old self)
 
   // The watched site's samples are left alone, unless they would take every slot of a full table.
   spec wanted = (old self).watched() + from_site([sample], old @watched_site)

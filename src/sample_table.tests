@@ -99,3 +99,24 @@ test "thinning passes over the watched site, unless that would leave no slot for
     }
   }
 }
+
+// These keep from one slot to six.
+type MediumTableSize = Int where 2 <= it <= 50
+
+// Each burst is of samples from site 0, or from other sites.
+test "other sites lose no sample while they hold less than an eighth of the table" (
+  capacity: MediumTableSize,
+  bursts: List<(Bool, u8)>,
+  seed: u8,
+) {
+  var table = SampleTable.new(capacity, Site(0)), rng = random.new(seed), address = 0
+  for (is_watched, length) in bursts {
+    for _ in 0..length % 64 {
+      others = table.samples().filter(sample => sample.site != Site(0))
+      address += 1
+      site = if is_watched { 0 } else { 1 + rng.below(3) }
+      table.add(sample_of(address, site, 1 + rng.below(100)), edit rng)
+      if others.size < capacity / 8 { expect others.all(other => table.samples().has(other)) }
+    }
+  }
+}

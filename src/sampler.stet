@@ -145,6 +145,7 @@ pub inline fn Sampler.on_allocation(edit self, address: Address, size: Size, sit
   }
 
   claim @has_watched(Sample { address, site, weight: size }, old self)
+  claim @table.spares_others(old @table)
 
   if size <= @gap { @gap -= size } else { @look_closer(address, size, site) }
 }
