@@ -1,11 +1,7 @@
 # Notes
 
 ## Open questions
-- **What should give when the watched site fills the table?** Thinning is to pass over its samples,
-  but it can have any number of objects. Refusing a sample or dropping another site's would break
-  rules 5, 17 or 18, and growing would break rule 4. So for now its samples are thinned as a last
-  resort, as "Other rules" says, and the sampler counts those thinnings. Its totals are then right
-  on average, and no longer exact.
+None.
 
 ## Rules that must always hold
 1. Turning sampling on never changes which of my objects survive, or when collections happen.
@@ -46,11 +42,9 @@
 - A collection's size is believed, so peak bytes may be more or less than their peak's size.
 - A table has at least two slots, since thinning needs a pair.
 - An allocation of no bytes is never sampled, even from the watched site.
-- Thinning passes over the watched site's samples, so its live, dead and peak totals are exact, for
-  as long as they leave one slot for the other sites. Those may have to share a single sample.
-- If a sample arrives at a full table, and the watched site's samples, counting the new one, would
-  take every slot, then its older samples are thinned among themselves. In a table of two slots
-  there may be just one, which is then paired with the other site's sample.
+- If just one slot is kept, the other sites may have to share a single sample.
+- In a table of two slots, a watched thinning may find just one older sample of the watched site's.
+  That's then paired with the other site's sample.
 - Thinning doesn't change the sampling interval.
 - Except at the watched site, a sample's weight is only right on average, so one for a large object
   may be more or less than its size.

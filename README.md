@@ -102,12 +102,17 @@ Each of its allocations of a byte or more is sampled at its true size, and thinn
 those samples. So its live, dead and peak totals are its true bytes and numbers of objects, in each
 band of age. Other sites are sampled at the mean interval, and are still right on average.
 
-- **Its objects have to fit in the table.** Each takes a slot until a collection finds it dead, so
-  garbage counts. The site is exact if it always has fewer objects than `table_size`. Otherwise its
-  older samples may be thinned too, and its totals are then only right on average.
-  `watched_thinnings()` is 0 unless that has happened.
-- **Leave room for the other sites.** They share the slots that are left, and the fewer those are,
-  the larger their errors. So add the most objects that you expect of the site to `table_size`.
+- **An eighth of the table is kept for the other sites,** rounded down but at least one slot. That's
+  256 by default. Any sample may take any free slot, and only a full table is thinned. If a sample
+  arrives then, and the watched site's samples, counting the new one if it's theirs, are more than
+  the slots that aren't kept, its older samples are thinned among themselves.
+- **So its objects have to fit in the rest.** Each takes a slot until a collection finds it dead, so
+  garbage counts. The site is sure to be exact if it never has more objects than the slots that
+  aren't kept, which is 1,792 by default. It's exact whenever `watched_thinnings()` is 0, and
+  otherwise only right on average.
+- **Make `table_size` at least 8/7 of the most objects that you expect of the site.** The other sites
+  share the slots that it leaves, and the fewer those are, the larger their errors. For errors as
+  small as with no site watched, also make it at least those objects plus your usual `table_size`.
 - **An upload doesn't say which site was watched,** or whether it stayed exact. It merges like any
   other, but then that site's count of samples no longer tells you its error.
 
@@ -178,10 +183,12 @@ and keeps that memory even if it refuses the upload.
 `mean_interval`.** For a 256 MiB heap at the default settings, that's 520 MiB. Don't use the heap's
 size itself. An honest estimate of a full heap is often over it, and refusing those uploads would
 bias your totals. The 32 intervals are for small heaps, where one sample is a large share.
-This advice is for a table that's never thinned, or has at least 256 slots besides those that a
-watched site takes. With only a few slots, one sample can come to weigh many times the heap. If you
-allow an upload several sessions, multiply both limits on bytes by their number. Only the live limit
-bounds the peaks' sizes, so with none, one forged size can leave a fleet no room for more peaks.
+This advice is for a table that's never thinned, or has at least 256 slots for the sites that aren't
+watched. A table of 2,048 or more keeps that many however busy a watched site is, and a smaller one
+needs them besides those that the site takes. With only a few slots, one sample can come to weigh
+many times the heap. If you allow an upload several sessions, multiply both limits on bytes by their
+number. Only the live limit bounds the peaks' sizes, so with none, one forged size can leave a fleet
+no room for more peaks.
 
 ## The simulated heap
 `Heap.new(capacity_bytes, sampler)` makes a mark-compact heap, whose sampler is optional. It
@@ -252,8 +259,10 @@ bounds a call's time, and a call that can't panic can still run out of memory, a
   whatever the interval and however full the table. It may still be thinned later.
 - While `watched_thinnings()` is 0, a profile gives the watched site's true bytes and number of
   objects in each band: live, dead and at the peak (src/watch_rules.stet).
-- `watched_thinnings()` stays 0 if the watched site always has fewer objects than the table has
-  slots. Garbage counts among those objects until a collection finds it.
+- `watched_thinnings()` stays 0 if the watched site never has more objects than the slots that
+  aren't kept. Garbage counts among those objects until a collection finds it.
+- While the other sites hold fewer slots than are kept for them, an allocation leaves each of their
+  samples in the table, as it was.
 
 Those rules are proved for a sampler's whole session, and are as true as what your collector tells
 the hooks. They assume that `forward` changes nothing, and that its answer depends only on the
@@ -301,8 +310,8 @@ only tested.
   above. These are statistical tests, with fixed seeds. That a thinned table's samples are still of
   real objects is tested against a census.
 - Watching a site leaves the others unbiased, and it's unbiased itself if it overflows the table.
-  These are statistical tests too. Watching a site that allocates nothing leaves an upload as it
-  was.
+  A busy one doesn't hide the sites that hold the memory. These are statistical tests too. Watching
+  a site that allocates nothing leaves an upload as it was.
 - Giving sizes changes neither the live bytes nor the deaths that a seed gives.
 - The advised live limit accepts honest estimates of a full heap. That's a statistical test too, and
   no limit can promise it for every session.

@@ -4,7 +4,8 @@ part peak_rules, watch_rules
 
 import ./profile { Cohort, Count, Peaks, Profile, Site, band_of }
 import ./sample_table {
-  Address, Sample, TableSize, are_survivors, count_in, from_site, records_deaths, weight_in,
+  Address, Sample, TableSize, are_survivors, count_in, from_site, kept_slots, records_deaths,
+  weight_in,
 }
 import ./sampler { Sampler, Settings }
 

@@ -102,7 +102,7 @@ fn tell(edit sampler: Sampler, event: Event, earlier: ProofOnly<[Event]>) {
   claim if is_watch_exact(old sampler, census_of(earlier))
       and sampler.watched_thinnings() != (old sampler).watched_thinnings() {
     objects_from(census_of(earlier + [event]).live, sampler.settings.watched_site).size
-      >= sampler.settings.table_size
+      > sampler.settings.table_size - kept_slots(sampler.settings.table_size)
   }
 
   spec before = census_of(earlier)

@@ -5,7 +5,8 @@
 // the total is exactly the same, and the weights stay whole. Unlike a coin toss for each sample, it
 // always frees a known number of slots.
 //
-// It passes over the watched site's samples, unless they would leave no slot for the other sites.
+// It passes over the watched site's samples, unless they would take slots that are kept for the
+// other sites. Then it passes over the others instead.
 
 import random { Rng }
 import ./profile { Cohort, Count, Profile, Site, Tally, age_band, band_of }
@@ -38,8 +39,8 @@ internal type SampleTable {
   internal readonly watched_site: Site?,
   // How many of the thinnings couldn't pass over the watched site.
   internal readonly watched_thinnings: Count = 0,
-  // The first `gathered` samples are known to be the watched site's. Without this, a table that's
-  // nearly full of them would be searched from the start for every few samples that it took.
+  // The first `gathered` samples are known to be the watched site's, so a thinning of the others
+  // needn't search the table from the start.
   gathered: Size = 0,
   // Scratch space for thinning, which mustn't allocate.
   sort_keys: List<u64>,
@@ -129,34 +130,74 @@ internal fn SampleTable.add(edit self, sample: Sample, edit rng: Rng) {
   claim if sample.site == @watched_site { @samples().last() == sample }
   claim @spares_others(old self)
 
-  // The watched site's samples are left alone, unless they would take every slot of a full table.
+  // The watched site's samples are left alone, unless they would take a full table's kept slots.
   spec wanted = (old self).watched() + from_site([sample], old @watched_site)
-  spec is_crowded = old @size == old @slots.size and wanted.size >= old @slots.size
+  spec is_crowded =
+    old @size == old @slots.size and wanted.size > old @slots.size - kept_slots(old @slots.size)
   claim @watched_thinnings == old @watched_thinnings + Int(is_crowded)
   claim is_crowded or @watched() == wanted
 
   if @size == @slots.size {
     @thinnings += 1
     @gather_watched()
-    others = @size - @gathered
-    if others >= 2 {
+    kept = max(@size / 8, 1)
+    if @gathered + Int(sample.site == @watched_site) > @size - kept {
+      spec full = self
+      @thin_watched(edit rng)
+      proof others_outlast_thinning(self, full, old self)
+    } else if @size - @gathered >= 2 {
       @thin_others(edit rng)
       proof front_is_watched(self)
-    } else if others == 1 and sample.site != @watched_site {
+    } else {
       // The new sample makes up the pair, and the two share the last slot.
       @slots[@gathered] = draw_one(@slots[@gathered], sample, edit rng)
       proof front_is_watched(self)
       return
-    } else {
-      @thin_watched(edit rng)
     }
   }
 
   @slots.prefetch(@size + 64)
-  spec roomy = @samples()
+  spec roomy = self
   @slots[@size] = sample
   @size += 1
-  prove @samples() == roomy + [sample]
+  prove @samples() == roomy.samples() + [sample]
+  proof adding_spares_others(self, roomy, old self, sample)
+}
+
+proof fn others_outlast_thinning(after: SampleTable, gathered: SampleTable, before: SampleTable) {
+  require is_permutation(gathered.samples(), before.samples()), before.size == before.slots.size
+  require gathered.size == before.size, gathered.slots.size == before.size
+  require gathered.gathered == before.watched().size, gathered.watched_site == before.watched_site
+  require after.samples().ends_with(gathered.slots[max(gathered.gathered, 2)..])
+  claim after.spares_others(before)
+
+  if before.size - before.watched().size < kept_slots(before.slots.size) {
+    (front, back) = (gathered.slots[..gathered.gathered], gathered.slots[gathered.gathered..])
+    prove gathered.gathered >= 2
+    prove gathered.samples() == front + back
+    prove after.samples() == after.samples()[..after.size - back.size] + back
+    prove every other: Sample {
+      other.site == before.watched_site
+        or after.samples().count(each => each == other)
+          >= before.samples().count(each => each == other)
+    } by {
+      if other.site != before.watched_site {
+        prove front.count(each => each == other) == 0
+        prove before.samples().count(each => each == other)
+          == gathered.samples().count(each => each == other)
+      }
+    }
+  }
+}
+
+proof fn adding_spares_others(
+  after: SampleTable,
+  roomy: SampleTable,
+  before: SampleTable,
+  sample: Sample,
+) {
+  require roomy.spares_others(before), after.samples() == roomy.samples() + [sample]
+  claim after.spares_others(before)
 }
 
 // Moves all of the watched site's samples to the front. If it has none, nothing moves.
@@ -185,20 +226,17 @@ fn SampleTable.thin_others(edit self, edit rng: Rng) {
   @size = @gathered + thin(edit @slots[@gathered..], edit @sort_keys[@gathered..], edit rng)
 }
 
-// The last resort, for a table with at most one other sample. The table mustn't grow, and dropping
-// a sample would bias its site.
 fn SampleTable.thin_watched(edit self, edit rng: Rng) {
-  proved require @size == @slots.size and @gathered >= @size - 1
+  proved require @size == @slots.size
   claim @size < old @size and weight_of(@samples()) == weight_of((old self).samples())
+  claim @samples().ends_with((old @slots)[max(old @gathered, 2)..])
 
-  // The other sample is left out, so that no bytes move between sites, unless a pair needs it.
+  // The other samples are left out, unless a table of two slots needs one for its pair.
   end = max(@gathered, 2)
-  @size = thin(edit @slots[..end], edit @sort_keys[..end], edit rng)
-  if end < @slots.size {
-    @slots[@size] = @slots[end]
-    @size += 1
-  }
-
+  others = @size - end
+  remaining = thin(edit @slots[..end], edit @sort_keys[..end], edit rng)
+  @slots.copy_items(end, remaining, others)
+  @size = remaining + others
   @gathered = 0
   @watched_thinnings += 1
 }

@@ -68,17 +68,25 @@ fn watched_in(table: SampleTable) -> List<Sample> {
   table.samples().filter(sample => sample.site == table.watched_site)
 }
 
+// These keep from one slot to six.
+type MediumTableSize = Int where 2 <= it <= 50
+
 // A step adds a sample from site 0 or 1, or is a collection in which a third of them die.
 type Step = add(Bool, u8) | sweep
 
-test "thinning passes over the watched site, unless that would leave no slot for the others" (
-  capacity: SmallTableSize,
+test "thinning passes over the watched site, unless it would take the others' kept slots" (
+  capacity: MediumTableSize,
   steps: List<Step>,
   seed: u8,
 ) {
   var table = SampleTable.new(capacity, Site(0)), rng = random.new(seed)
   var deaths = Profile.of_sessions(1)
-  for at, step in steps + steps + steps {
+  unkept = if capacity < 16 { capacity - 1 } else { capacity - capacity / 8 }
+
+  // A larger table needs a run of samples to fill it.
+  runs =
+    steps.flat_map(step => List.filled(if step is :sweep { 1 } else { 1 + capacity / 13 }, step))
+  for at, step in runs + runs + runs {
     :add(is_watched, extra) = step else {
       table.sweep(edit deaths, address => if (Int(address) + at) % 3 == 0 { none } else { address })
       continue
@@ -90,18 +98,20 @@ test "thinning passes over the watched site, unless that would leave no slot for
     if is_watched { wanted.push(sample) }
     table.add(sample, edit rng)
 
-    is_crowded = before.size == capacity and wanted.size >= capacity
+    is_crowded = before.size == capacity and wanted.size > unkept
     expect table.watched_thinnings == before.watched_thinnings + Int(is_crowded)
     expect is_crowded or watched_in(table) == wanted
     expect not is_watched or table.samples().has(sample)
+    if is_crowded and capacity > 2 {
+      expect before.samples()
+        .all(earlier => earlier.site == Site(0) or table.samples().has(earlier))
+    }
+
     if capacity > 2 {
       expect watched_in(table).sum(kept => Int(kept.weight)) == wanted.sum(kept => Int(kept.weight))
     }
   }
 }
-
-// These keep from one slot to six.
-type MediumTableSize = Int where 2 <= it <= 50
 
 // Each burst is of samples from site 0, or from other sites.
 test "other sites lose no sample while they hold less than an eighth of the table" (

@@ -9,8 +9,8 @@
 import random { Rng }
 import ./profile { Cohort, Count, Peaks, Profile, Site, Tally, peak_bytes_in }
 import ./sample_table {
-  Address, Sample, SampleTable, TableSize, all_have_weight, are_survivors, count_in, records_deaths,
-  weight_in, weight_of,
+  Address, Sample, SampleTable, TableSize, all_have_weight, are_survivors, count_in, kept_slots,
+  records_deaths, weight_in, weight_of,
 }
 
 // A game may seed its own generator with the sampler's seed. If they then drew the same numbers,
@@ -25,8 +25,9 @@ pub data Settings {
   // The most objects to follow at once. Each takes 32 bytes, 8 more if the table is thinned, and
   // 32 more if there's a peak.
   table_size: TableSize = 2048,
-  // A site whose every allocation is sampled, at its true size. Its totals are exact as long as it
-  // has fewer objects than `table_size`, counting any garbage that hasn't been collected yet.
+  // A site whose every allocation is sampled, at its true size. Its totals are exact as long as its
+  // objects fit in the table, less the eighth of it (or one slot, if that's more) that's kept for
+  // other sites. Garbage that hasn't been collected yet counts.
   watched_site: Site? = none,
 }
 
@@ -85,7 +86,7 @@ pub fn Sampler.sample_count(self) -> Size {
 // How many times the table has been thinned to make room.
 pub fn Sampler.thinnings(self) -> Count { @table.thinnings }
 
-// How many of those thinnings included the watched site, because it had filled the table. While
+// How many of those thinnings included the watched site, because it had outgrown its share. While
 // this is 0, that site's totals are exact.
 pub fn Sampler.watched_thinnings(self) -> Count { @table.watched_thinnings }
 
@@ -108,7 +109,7 @@ pub spec fn Sampler.has_judged_peak(self, heap_size: Int?, before: Sampler) -> B
 }
 
 // Whether the watched site's samples are as they were, but for any that an allocation is due. They
-// may only have been thinned if they would have taken every slot.
+// may only have been thinned if they would have taken slots that are kept for other sites.
 internal spec fn Sampler.has_watched(self, exact: Sample, before: Sampler) -> Bool {
   opaque
 
@@ -117,7 +118,8 @@ internal spec fn Sampler.has_watched(self, exact: Sample, before: Sampler) -> Bo
   if @watched_thinnings() == before.watched_thinnings() {
     @table.watched() == wanted
   } else {
-    @watched_thinnings() > before.watched_thinnings() and wanted.size >= @settings.table_size
+    @watched_thinnings() > before.watched_thinnings()
+      and wanted.size > @settings.table_size - kept_slots(@settings.table_size)
   }
 }
 

@@ -24,9 +24,10 @@ pub fn watched_profile(seed: u64, settings: Settings, events: [Event]) -> Profil
 
   claim if result is some(profile) { census_of(events).is_reported_for(site, profile) }
 
-  // It never is if it always has fewer objects than the table has slots, whatever other sites do.
+  // It never is if its objects always fit in the slots that aren't kept, whatever other sites do.
   claim if every done in 0..=events.size {
-    objects_from(census_of(events[..done]).live, site).size < settings.table_size
+    objects_from(census_of(events[..done]).live, site).size
+      <= settings.table_size - kept_slots(settings.table_size)
   } {
     result is not none
   }

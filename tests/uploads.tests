@@ -340,6 +340,7 @@ test "the advised live limit accepts honest estimates that the heap's size would
     (1 << 20, Settings { mean_interval: 4096 }),
     (1 << 20, Settings { mean_interval: 1, table_size: 256 }),
     (1 << 20, Settings { mean_interval: 1, table_size: 256 + 512, watched_site: Site(2) }),
+    (8 << 20, Settings { mean_interval: 1, watched_site: Site(2) }),
   )
 
   var advised = Fleet.new(UploadLimits { live_bytes: 2 * heap_bytes + 32 * settings.mean_interval })

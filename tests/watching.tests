@@ -124,7 +124,7 @@ test "a watched site that fills the table is thinned, and the sampler says so" (
 test "every site is right on average, however little room the watched one leaves" {
   set_time_limit(120s)
   sessions = 20_000
-  settings = Settings { ..watching, mean_interval: 50, table_size: each(2, 3, 8, 21) }
+  settings = Settings { ..watching, mean_interval: 50, table_size: each(2, 3, 8, 21, 22) }
   requests: [(u64, Int); 3] = [(7, 24), (1, 16), (2, 100)]
   var merged = Profile.new()
   for seed in 0..sessions {
@@ -135,7 +135,7 @@ test "every site is right on average, however little room the watched one leaves
 
     // The older half survive.
     sampler.on_collection(address => if address < 10 { address } else { none })
-    expect (sampler.watched_thinnings() > 0) == (settings.table_size <= 20)
+    expect (sampler.watched_thinnings() > 0) == (settings.table_size <= 21)
     merged.merge(sampler.profile())
   }
 
@@ -163,11 +163,11 @@ test "until a thinning, other sites get the samples that they would if the watch
   expect tally_of(watched.profile(), 1) == tally_of(plain.profile(), 1)
 }
 
-// Each of site 1's objects causes a thinning. This would time out if they all read the whole table.
-test "thinning stays quick when the watched site nearly fills a large table" {
-  objects = 200_000
+// This would time out if each of site 1's objects made a thinning read the whole table.
+test "thinning stays quick when the watched site fills its share of a large table" {
+  objects = 210_000
   var sampler =
-    Sampler.new(1, Settings { ..watching, mean_interval: 1, table_size: objects + each(1, 2) })
+    Sampler.new(1, Settings { ..watching, mean_interval: 1, table_size: 240_000 + each(0, 1) })
   for site in [7, 1] {
     for at in 0..objects { sampler.on_allocation(u64(at), 8, Site(u64(site))) }
   }
@@ -224,4 +224,26 @@ test "a flood from the watched site leaves the slots that are kept for the other
   for site in 1001..=1256 {
     expect tally_of(profile, u64(site)) == Tally { live_bytes: 1000, live_samples: 1 }
   }
+}
+
+test "the watched site is exact in the slots that aren't kept, and is thinned past them" (
+  seed: u64,
+) {
+  objects = each(14, 15)
+  var sampler = Sampler.new(seed, Settings { ..watching, mean_interval: 1, table_size: 16 })
+  for _ in 0..objects { sampler.on_allocation(0, 8, Site(7)) }
+  for at in 0..1000 { sampler.on_allocation(0, 1000, Site(u64(1 + at % 2))) }
+
+  profile = sampler.profile()
+  expect (sampler.watched_thinnings() == 0) == (objects == 14)
+  expect tally_of(profile, 7).live_bytes == 8 * objects
+  expect (tally_of(profile, 7).live_samples == objects) == (objects == 14)
+  expect tally_of(profile, 1).live_bytes + tally_of(profile, 2).live_bytes == 1_000_000
+}
+
+test "the watched site may take the kept slots while they're free" (seed: u64) {
+  var sampler = Sampler.new(seed, watching)
+  for _ in 0..2048 { sampler.on_allocation(0, 8, Site(7)) }
+  expect sampler.thinnings() == 0
+  expect tally_of(sampler.profile(), 7) == Tally { live_bytes: 16_384, live_samples: 2048 }
 }
