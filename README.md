@@ -310,8 +310,8 @@ only tested.
   above. These are statistical tests, with fixed seeds. That a thinned table's samples are still of
   real objects is tested against a census.
 - Watching a site leaves the others unbiased, and it's unbiased itself if it overflows the table.
-  A busy one doesn't hide the sites that hold the memory. These are statistical tests too. Watching
-  a site that allocates nothing leaves an upload as it was.
+  A busy one doesn't hide the sites that hold the memory (test/busy_site.stet). These are
+  statistical tests too. Watching a site that allocates nothing leaves an upload as it was.
 - Giving sizes changes neither the live bytes nor the deaths that a seed gives.
 - The advised live limit accepts honest estimates of a full heap. That's a statistical test too, and
   no limit can promise it for every session.

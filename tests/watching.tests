@@ -3,7 +3,6 @@
 import codec
 import survivors {
   AgeBand, Cohort, Fleet, Heap, Peaks, Profile, Root, Sampler, Settings, Shape, Site, Tally,
-  UploadLimits,
 }
 
 const watching = Settings { watched_site: Site(7) }
@@ -174,44 +173,6 @@ test "thinning stays quick when the watched site fills its share of a large tabl
 
   expect tally_of(sampler.profile(), 7) == Tally { live_bytes: 8 * objects, live_samples: objects }
   expect tally_of(sampler.profile(), 1).live_bytes == 8 * objects
-}
-
-// Twenty sites hold a mebibyte each, while the watched site and one more make garbage.
-fn upload_with_busy_site(seed: u64) -> List<u8> {
-  (living, garbage) = (u64(1), u64(0))
-  var sampler = Sampler.new(seed, watching)
-  for site in 10..30 {
-    for _ in 0..1024 { sampler.on_allocation(living, 1024, Site(u64(site))) }
-  }
-
-  for _ in 0..40 {
-    sampler.on_allocation(living, 64, Site(7))
-    for _ in 0..30 {
-      for _ in 0..100 { sampler.on_allocation(garbage, 64, Site(7)) }
-      for _ in 0..100 { sampler.on_allocation(garbage, 4096, Site(99)) }
-    }
-
-    sampler.on_collection(address => if address == living { address } else { none })
-  }
-
-  sampler.profile().encode()
-}
-
-test "watching a busy site doesn't hide the sites that hold the memory" {
-  set_time_limit(120s)
-  sessions = 1000
-  var fleet = Fleet.new(UploadLimits { live_bytes: 136 << 20 }), sites_seen = 0
-  for seed in 0..sessions {
-    upload = upload_with_busy_site(u64(seed))
-    fleet.merge_upload(upload)
-    sites_seen += Profile.decode(upload).rank(:live).count(totals => {
-      10 <= u64(totals.site) < 30 and totals.estimate(:live).bytes > 0
-    })
-  }
-
-  mean = fleet.rank(:live).sum(totals => Int(totals.estimate(:live).bytes)) / sessions
-  expect 50 * (mean - 20_974_080).abs() <= 20_974_080
-  expect sites_seen >= 19 * sessions
 }
 
 test "a flood from the watched site leaves the slots that are kept for the others" (seed: u64) {
