@@ -29,6 +29,7 @@ None.
 18. Watching a site leaves the other sites' estimates right on average.
 19. My program can be released, whichever of the package's calls it makes.
 20. The other sites' samples are never thinned while they hold fewer slots than are kept for them.
+21. Collections don't stay slow because of objects that have died.
 
 ## Other rules
 - Sites that tie in a ranking are listed by their numbers, lowest first.
