@@ -201,11 +201,12 @@ for as long as the heap lasts.
 
 `used_bytes`, the collections and the objects' ages are those of a heap that's compacted in full at
 every collection. The real memory is managed for speed: young garbage is reused early, and old
-objects only slide together once their gaps are worth closing. So the capacity isn't a limit on real
-memory. A heap that's half live takes about its capacity, but one that's full of tiny objects can
-take several times that, since a header really takes 16 bytes, and a root's slot up to 32. Memory is
-kept until the heap is dropped, and what held references isn't reused for data, or the reverse. So a
-heap that's filled with one and then the other takes twice its capacity.
+objects only slide together once their gaps are worth closing, for the memory or for the time of
+later collections. So the capacity isn't a limit on real memory. A heap that's half live takes about
+its capacity, but one that's full of tiny objects can take several times that, since a header really
+takes 16 bytes, and a root's slot up to 32. Memory is kept until the heap is dropped, and what held
+references isn't reused for data, or the reverse. So a heap that's filled with one and then the
+other takes twice its capacity.
 
 ## Speed
     stet build bench/main.stet -o tmp/bench && tmp/bench
@@ -303,7 +304,10 @@ only tested.
 - The heap doesn't panic when it's used rightly, and stays within its capacity. It's compared with a
   plain model, at up to 4 MiB, in runs that fill nurseries, overflow the tracer's stack and leave
   gaps.
-- A collection's time doesn't depend on how much the heap once held (test/collection_time.stet).
+- Once the dead objects have been collected, wherever they lay among the living, a collection takes
+  at most ten times as long as in a heap that never had them (test/collection_time.stet,
+  test/after_a_level.stet and test/dead_objects.stet). The one that finds them dead may take longer,
+  since it may move all that lies after them.
 - Over a whole run of the simulated heap, the peak of an exact sampler or of a watched site is the
   plain model's.
 - Sampling and thinning are unbiased, at the peak too, and errors are of the size that's given

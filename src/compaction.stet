@@ -4,6 +4,10 @@ part of objects
 
 const most_words_cleared = 64 * 1024
 
+// If a block has no more links than this for each live object, it's faster to update them all than
+// to pick out the live ones'.
+const most_links_per_survivor = 8
+
 // Whether a live map is ready for these objects to be compacted.
 internal spec fn Objects.can_follow(self, live: LiveMap) -> Bool {
   live.is_planned()
@@ -287,20 +291,69 @@ inline fn Objects.free_from(edit self, kept: Pointer, top: Start, old_top: Start
   @words[top.word..min(old_top.word, @words.size)].fill(0)
 }
 
-// Points the references of the objects from `first` on at their targets' new positions.
+// Points the references of the objects from `first` on at their targets' new positions. It may pass
+// over dead ones that were left in place, so that those don't slow every later collection.
 simd fn Objects.update_links(edit self, first: Pointer, live: LiveMap) {
-  proved require @is_laid_out() and live.is_planned()
+  proved require @is_laid_out() and live.is_planned() and first <= live.first_moved <= @count()
   claim @is_laid_out() and @starts == old @starts and @words == old @words
   claim @has_same_start(old self, first) and @linked.has_followed(old @linked, live, live.end())
+  claim @is_updated_in(first, @count(), old self, live)
+
+  var begin = first
+  while begin < live.first_moved {
+    invariant first <= begin <= live.first_moved
+    invariant @is_laid_out() and @is_updated_in(first, begin, old self, live)
+
+    end = min(begin + block_size, live.first_moved)
+    survivors = live.blocks[begin / block_size].count_ones()
+    if @starts[end].link - @starts[begin].link <= most_links_per_survivor * survivors {
+      @update_objects(begin, end, live)
+    } else {
+      for object in begin..end {
+        invariant @is_laid_out() and @is_updated_in(first, object, old self, live)
+
+        if live.has(object) { @update_objects(object, object + 1, live) }
+      }
+    }
+
+    begin = end
+  }
+
+  @update_objects(begin, @count(), live)
+  @linked.follow_moves(live)
+}
+
+// Whether the objects in `first..end` refer to their targets' new positions, but perhaps for dead
+// ones, and no others have changed.
+spec fn Objects.is_updated_in(self, first: Int, end: Int, before: Objects, live: LiveMap) -> Bool {
+  @starts == before.starts
+    and @words == before.words
+    and @has_same_start(before, first)
+    and every object: Size {
+      every field: Size {
+        (now, then) = (@target(object, field), before.target(object, field))
+        if first <= object < end {
+          now == live.position(then)
+            or (now == then and object < live.first_moved and not live.marks(object))
+        } else {
+          now == then
+        }
+      }
+    }
+}
+
+inline fn Objects.update_objects(edit self, first: Pointer, end: Pointer, live: LiveMap) {
+  proved require @is_laid_out() and live.is_planned() and first <= end <= @count()
+  claim @is_laid_out() and @starts == old @starts and @words == old @words
+  claim @has_same_start(old self, first) and identical(@linked, old @linked)
   claim every object: Size {
     every field: Size {
       target = (old self).target(object, field)
-      @target(object, field) == if object < first { target } else { live.position(target) }
+      @target(object, field) == if first <= object < end { live.position(target) } else { target }
     }
   }
 
-  @linked.follow_moves(live)
-  update_targets(edit @links[@starts[first].link..@starts[@count()].link], live)
+  update_targets(edit @links[@starts[first].link..@starts[end].link], live)
 }
 
 inline fn update_targets(edit targets: [Pointer], live: LiveMap) {

@@ -2,6 +2,7 @@
 //
 // Few old objects die in one collection, so closing their gaps every time would move most of the
 // heap to gain little. The gaps are left until they add up, and don't count as used meanwhile.
+// They can add up in memory, or in the time that each collection takes to pass over them.
 
 import ./live_map { LiveMap, block_size, is_set, lowest_bit }
 import ./objects { Objects, Pointer }
@@ -9,6 +10,11 @@ import ./objects { Objects, Pointer }
 // How many words it's worth moving to free one. So at least this many words are live for each one
 // that's left dead.
 const moves_per_freed_word = 2
+
+// It's worth moving the whole heap to be rid of this many dead objects for each live one, and a few
+// more. So no more than that are left, however little memory they take.
+const dead_per_live_object = 4
+const few_dead_objects = 512
 
 internal type Garbage {
   internal readonly words: Size = 0,
@@ -119,7 +125,12 @@ spec fn Gaps.plus(self, object: Int, words: Int) -> Gaps {
 
 // Returns the object that it pays best to compact from, among those that leave no more than
 // `most_words` of garbage, and forgets the garbage from there on.
-internal fn Garbage.plan_compaction(edit self, objects: Objects, most_words: Size) -> Pointer {
+internal inline fn Garbage.plan_compaction(
+  edit self,
+  objects: Objects,
+  live: LiveMap,
+  most_words: Size,
+) -> Pointer {
   claim result <= objects.count()
   claim every object: Size {
     if object < result {
@@ -130,15 +141,24 @@ internal fn Garbage.plan_compaction(edit self, objects: Objects, most_words: Siz
   }
 
   count = objects.count()
-  var best_block = 0, best_cost = Int.max_value(), best_left = 0, left = 0
+  live_words = objects.words_in(0, count) - @words
+  live_objects = live.blocks.sum(bits => bits.count_ones())
+  moves_per_freed_object =
+    live_words.ceil_div(dead_per_live_object * live_objects + few_dead_objects)
+
+  var best_block = 0, best_cost = Int.max_value(), best_left = 0, left = 0, live_before = 0
   for block in 0..=@block_words.size {
     invariant left == @gaps.sizes[..min(block, @block_words.size) * block_size].sum()
 
     if left > most_words { break }
-    moved = objects.words_in(min(block * block_size, count), count) - (@words - left)
-    cost = moved + moves_per_freed_word * left
+    first = min(block * block_size, count)
+    moved = objects.words_in(first, count) - (@words - left)
+    cost = moved + max(moves_per_freed_word * left, moves_per_freed_object * (first - live_before))
     if cost <= best_cost { (best_block, best_cost, best_left) = (block, cost, left) }
-    if block < @block_words.size { left += @block_words[block] }
+    if block < @block_words.size {
+      left += @block_words[block]
+      live_before += live.blocks[block].count_ones()
+    }
   }
 
   @words = best_left

@@ -318,7 +318,7 @@ internal simd fn Space.begin_collection(edit self) {
   proof reachable_words_add_up(self)
   proof same_reachable_words(self, old self)
   @reserved = @old_words()
-  @live.plan_moves(@garbage.plan_compaction(@objects, spare_words))
+  @live.plan_moves(@garbage.plan_compaction(@objects, @live, spare_words))
 }
 
 inline fn Space.mark_reachable(edit self, reachable: Bound) {

@@ -108,3 +108,46 @@ test "a heap that needed all of its memory leaves no gaps" {
   space.collect()
   expect space.garbage.words == 0 and space.objects.count() == 1 + 999
 }
+
+// This is slow to move, so the dead before it are never worth compacting for their memory.
+const texture = Shape { data_words: 100_000 }
+
+test "however little memory the dead take, few are left for each live object" (
+  runs: List<(Bool, u8)>,
+) {
+  var space = Space.new(1 << 24), doomed = List<Size>(), living = 1
+  for (lives, length) in runs.first_items(30) {
+    for _ in 0..if lives { length % 8 } else { length } {
+      slot = space.add(Shape {})
+      if lives { living += 1 } else { doomed.push(slot) }
+    }
+  }
+
+  _ = space.add(texture)
+  for slot in doomed { space.release(slot) }
+  space.collect()
+  dead = space.objects.count() - 1 - living
+  expect dead <= 4 * (living + 1) + 512
+
+  // But a few deaths don't move the texture.
+  if doomed.size <= 100 { expect dead == doomed.size }
+}
+
+test "a survivor's links are updated, though a dead neighbor's are passed over" {
+  var space = Space.new(1 << 24)
+  [first, dead, last] =
+    [node, Shape { references: 1000 }, node].map(shape => space.add(shape)) else panic("three")
+  for _ in 0..block_size { _ = space.add(Shape { data_words: 1000 }) }
+  garbage = List.filled_by(2 * block_size, _ => space.add(node))
+  target = space.add(node)
+  for slot in [first, dead, last] { space.link(slot, 0, target) }
+  before = space.roots.get(target)
+  for slot in garbage + [dead] { space.release(slot) }
+  space.collect()
+
+  moved = space.roots.get(target)
+  expect moved < before and space.objects.references(2)[0] == before
+  for slot in [first, last] {
+    expect space.objects.references(space.roots.get(slot)) == [moved]
+  }
+}

@@ -54,7 +54,7 @@ fn heap_of(batches: [Batch], stages: Size, has_others: Bool) -> Heap {
 
 fn time_of_frames(edit heap: Heap) -> Duration {
   start = Clock.monotonic()
-  for _ in 0..10 {
+  for _ in 0..50 {
     heap.release(heap.allocate(Shape { data_words: 1 }, site))
     kept = heap.allocate(Shape { data_words: 1 }, site)
     heap.collect()
@@ -72,17 +72,17 @@ fn main() -> u8 {
     stages = rng.between(1, 3)
     var fresh = heap_of(batches, stages, false), used = heap_of(batches, stages, true)
 
-    // This takes the best of many tries, so that a busy machine doesn't matter. It skips the first
-    // few, since a frame only moves nothing while its garbage fits in among the textures.
+    // This takes the best of many tries, so that a busy machine doesn't matter. It skips the first,
+    // in which the frames' own garbage may still be left in the survivors' last block.
     var usual: Duration = 1h, after_deaths: Duration = 1h
-    for turn in 0..20 {
+    for turn in 0..8 {
       times = (time_of_frames(edit fresh), time_of_frames(edit used))
-      if turn >= 5 {
+      if turn > 0 {
         (usual, after_deaths) = (min(usual, times.0), min(after_deaths, times.1))
       }
     }
 
-    Console.print("heap {seed}: 10 frames take {after_deaths}, and {usual} if nothing has died")
+    Console.print("heap {seed}: 50 frames take {after_deaths}, and {usual} if nothing has died")
     if after_deaths > usual * most_slowdown {
       Console.print("  that's too slow, for {batches}")
       status = 1
