@@ -151,7 +151,10 @@ a mean, divide them or `peaks.size_sum` by `peaks.sessions`, which may be 0, and
 
 ## Merging a fleet's uploads
 A `Fleet` refuses any upload that's over its limits. For the others, it gives the same totals as
-decoding each and merging it into a `Profile`, two to four times as fast.
+decoding each and merging it into a `Profile`. It's two to four times as fast for large uploads that
+mostly name the same sites, like the benchmark's, which are 200 KB each from a game of 5,000 sites.
+Small uploads that share few sites are slower in a fleet. A million that each name 20 of 100,000
+sites take about three times as long.
 
 | Call | What it does |
 |-|-|

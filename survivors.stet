@@ -30,7 +30,7 @@ pub type Estimate = profile.Estimate
 pub type TooLarge = profile.TooLarge
 pub type DecodeError = profile.DecodeError
 
-// The fastest way to merge many uploads.
+// Merges many uploads, within limits on each.
 pub type Fleet = fleet.Fleet
 pub type UploadLimits = fleet.UploadLimits
 pub type OverLimit = fleet.OverLimit
