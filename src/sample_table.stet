@@ -157,11 +157,10 @@ internal fn SampleTable.add(edit self, sample: Sample, edit rng: Rng) {
   }
 
   @slots.prefetch(@size + 64)
-  spec roomy = self
+  spec roomy = @samples()
   @slots[@size] = sample
   @size += 1
-  prove @samples() == roomy.samples() + [sample]
-  proof adding_spares_others(self, roomy, old self, sample)
+  prove @samples() == roomy + [sample]
 }
 
 proof fn others_outlast_thinning(after: SampleTable, gathered: SampleTable, before: SampleTable) {
@@ -172,9 +171,7 @@ proof fn others_outlast_thinning(after: SampleTable, gathered: SampleTable, befo
   claim after.spares_others(before)
 
   if before.size - before.watched().size < kept_slots(before.slots.size) {
-    (front, back) = (gathered.slots[..gathered.gathered], gathered.slots[gathered.gathered..])
-    prove gathered.gathered >= 2
-    prove gathered.samples() == front + back
+    back = gathered.slots[gathered.gathered..]
     prove after.samples() == after.samples()[..after.size - back.size] + back
     prove every other: Sample {
       other.site == before.watched_site
@@ -182,22 +179,11 @@ proof fn others_outlast_thinning(after: SampleTable, gathered: SampleTable, befo
           >= before.samples().count(each => each == other)
     } by {
       if other.site != before.watched_site {
-        prove front.count(each => each == other) == 0
         prove before.samples().count(each => each == other)
           == gathered.samples().count(each => each == other)
       }
     }
   }
-}
-
-proof fn adding_spares_others(
-  after: SampleTable,
-  roomy: SampleTable,
-  before: SampleTable,
-  sample: Sample,
-) {
-  require roomy.spares_others(before), after.samples() == roomy.samples() + [sample]
-  claim after.spares_others(before)
 }
 
 // Moves all of the watched site's samples to the front. If it has none, nothing moves.
