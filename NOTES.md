@@ -1,40 +1,45 @@
 # Notes
 
-## Open questions
-None.
-
 ## Rules that must always hold
+**The heap**
+
 1. Turning sampling on never changes which of my objects survive, or when collections happen.
 2. The heap keeps every object that an unreleased root leads to, with its contents, and nothing
    else.
-3. If every allocation is sampled and the table is never thinned, my totals are exact.
-4. The sample table never outgrows the size that I gave it.
-5. The estimates favor no call site: on average they're right, and thinning loses no bytes.
-6. I get the same whole-number totals, peaks included, in whatever order I merge profiles.
-7. A malformed or oversized profile is refused, and leaves my totals and peaks as they were.
-8. Every sample weighs at least one byte.
-9. A root only works in the heap that it came from.
-10. Any bytes in an estimate rest on at least one sample.
-11. An upload over one of my limits is refused, and leaves my fleet as it was.
-12. Whether an upload is over a limit depends on that upload alone, so the order of uploads still
-    doesn't change my totals.
-13. Every site in a ranking has a sample, and a fleet ranks just as the profile that it returns
+3. A root only works in the heap that it came from.
+4. Collections don't stay slow because of objects that have died.
+
+**The sampler**
+
+5. The sample table never outgrows the size that I gave it, and that size bounds the memory that a
+   peak takes too.
+6. The estimates favor no call site. On average they're right for every site, at the peak too and
+   whether or not a site is watched, and thinning loses no bytes.
+7. If every allocation is sampled and the table is never thinned, my totals are exact. My peak bytes
+   are exact if that was so until the peak.
+8. My peak bytes are exactly what a profile would have shown as live just after my fullest
+   collection, whatever has died or been thinned since.
+9. Every sample weighs at least one byte, and any bytes in an estimate rest on at least one sample.
+10. Every allocation of a byte or more from my watched site is sampled, at its true size.
+11. The other sites' samples are never thinned while they hold fewer slots than are kept for them.
+
+**Profiles and fleets**
+
+12. I get the same whole-number totals, peaks included, in whatever order I merge profiles or
+    uploads. So whether an upload is over a limit depends on that upload alone.
+13. A profile or an upload that's malformed, too large to add or over one of my limits is refused,
+    and leaves my totals and peaks as they were.
+14. Every site in a ranking has a sample, and a fleet ranks just as the profile that it returns
     does.
-14. My peak bytes are exactly what a profile would have shown as live just after my fullest
-    collection, whatever has died or been thinned since.
-15. My peak bytes are right on average for every site, and exact if every allocation was sampled and
-    nothing had been thinned by then.
-16. The memory that a peak takes is bounded by the table's size.
-17. Every allocation of a byte or more from my watched site is sampled, at its true size.
-18. Watching a site leaves the other sites' estimates right on average.
-19. My program can be released, whichever of the package's calls it makes.
-20. The other sites' samples are never thinned while they hold fewer slots than are kept for them.
-21. Collections don't stay slow because of objects that have died.
+
+**Releasing**
+
+15. My program can be released, whichever of the package's calls it makes, unless it says
+    `must not panic`. One that says so can't be released with `merge_upload`, as README.md explains.
 
 ## Other rules
-- Sites that tie in a ranking are listed by their numbers, lowest first.
-- A ranking lists every site that has a sample, even one with no bytes by that measure. A sample at
-  the peak counts.
+- A site that has a sample is in every ranking, even one by which it has no bytes. A sample at the
+  peak counts.
 - An upload is malformed if a row has more samples than bytes or bytes but no samples, whether live,
   dead or at the peak. So is one with a row that has none of the three, or with rows but no
   sessions.
