@@ -32,6 +32,37 @@ test "an object may fill the heap exactly, and one that can't fit is refused" {
   expect heap.allocate(Shape {}, site) succeeds
 }
 
+test "a capacity is rounded down, and a root that's dropped keeps its object" {
+  var heap = Heap.new(71)
+  _ = heap.allocate(Shape { data_words: 7 }, site)
+  expect heap.allocate(Shape {}, site) fails HeapFull { wanted_bytes: 8 }
+  expect heap.collections == 1 and heap.used_bytes() == 64
+}
+
+expect "{HeapFull { wanted_bytes: 8 }}" == "the heap has no room for 8 more bytes"
+
+type FieldUse = link | unlink | follow | read_data
+
+// The second object's fields lie just past the first one's.
+fn use_field(field_use: FieldUse, field: Size) {
+  var heap = Heap.new(1024)
+  first = heap.allocate(Shape { references: 1, data_words: 1 }, site)
+  second = heap.allocate(Shape { references: 1, data_words: 1 }, site)
+  match field_use {
+    :link => heap.link(first, field, second)
+    :unlink => heap.unlink(first, field)
+    :follow => _ = heap.follow(first, field)
+    :read_data => _ = heap.data(first)[field]
+  }
+}
+
+test "naming a field that an object doesn't have is a panic" {
+  field_use = each(FieldUse.all)
+  use_field(field_use, 0)
+  sim.allow_panics(1)
+  expect tasks.isolated(() => use_field(field_use, 1)) fails tasks.StopReport { .. }
+}
+
 type RootUse = release | link_from | link_to | unlink | follow | read_data
 
 // The two heaps are alike, so each root's slot is in use in both.

@@ -1,4 +1,6 @@
-import survivors { Cohort, Heap, Sampler, Settings, Shape, Site, Tally }
+import sim
+import survivors { Cohort, Heap, Peaks, Sampler, Settings, Shape, Site, Tally }
+import tasks
 import ./lockstep { Lockstep, Step, census, long_run }
 
 fn sampler_of(heap: Heap) -> read Sampler { heap.sampler else panic("the test gave it a sampler") }
@@ -70,6 +72,34 @@ test "a sampled object dies as soon as it's unreachable" {
   expect heap.used_bytes() == 0
   oldest = sampler_of(heap).profile().tally(Cohort { site: Site(9), age_band: 7 })
   expect oldest == Tally { dead_bytes: 32, dead_samples: 1 }
+}
+
+fn sampler_with_one_object() -> Sampler {
+  var sampler = Sampler.new(1, Settings { mean_interval: 1 })
+  sampler.on_allocation(0, 100, Site(1))
+  sampler
+}
+
+test "a heap refuses a sampler that's following an object" {
+  sim.allow_panics(1)
+  expect tasks.isolated(
+    () => Heap.new(1024, sampler_with_one_object()).used_bytes()
+  ) fails tasks.StopReport { .. }
+}
+
+test "a heap takes a sampler whose objects have died, and its deaths still count" {
+  var sampler = sampler_with_one_object()
+  sampler.on_collection(_ => none)
+  var heap = Heap.new(1024, sampler)
+  _ = heap.allocate(Shape { data_words: 2 }, Site(2))
+  heap.collect()
+
+  profile = sampler_of(heap).profile()
+  expect profile.allocated_bytes == 124 and profile.peaks == Peaks { sessions: 1, size_sum: 24 }
+  expect profile.tally(Cohort { site: Site(1), age_band: 0 })
+    == Tally { dead_bytes: 100, dead_samples: 1 }
+  expect profile.tally(Cohort { site: Site(2), age_band: 1 })
+    == Tally { live_bytes: 24, live_samples: 1, peak_bytes: 24, peak_samples: 1 }
 }
 
 // Thousands of objects are live here, so nurseries fill by themselves, and gaps are left in place.

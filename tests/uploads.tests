@@ -144,6 +144,16 @@ test "a sampler that has sampled nothing still counts as a session" {
   expect fleet.sessions == 1 and fleet.allocated_bytes == 0 and ranked_sites(fleet).is_empty()
 }
 
+test "with limits of 0, a fleet accepts just an upload of no sessions" {
+  var fleet = Fleet.new(UploadLimits { sessions: 0, live_bytes: 0, allocated_bytes: 0 })
+  fleet.merge_upload(Profile.new().encode())
+  expect fleet.merge_upload(Sampler.new(1).profile().encode()) fails :sessions
+  expect fleet.merge_upload([]) fails :not_a_profile
+  expect fleet.sessions == 0 and ranked_sites(fleet).is_empty()
+}
+
+expect "{DecodeError.not_a_profile}" == "the bytes aren't a whole profile"
+
 test "an upload from before there were peaks is a session with no peak" {
   upload = codec.from_hex("82c960af9901a206e11e9f40666bde96dfd9bbf70100000107186400192c0101000900")
     else panic("it's hex")

@@ -202,6 +202,39 @@ test "the watched site is exact in the slots that aren't kept, and is thinned pa
   expect tally_of(profile, 1).live_bytes + tally_of(profile, 2).live_bytes == 1_000_000
 }
 
+test "the eighth that's kept is rounded down, so 23 slots leave as many as 24" (seed: u64) {
+  objects = each(21, 22)
+  var sampler =
+    Sampler.new(seed, Settings { ..watching, mean_interval: 1, table_size: each(23, 24) })
+  for _ in 0..objects { sampler.on_allocation(0, 8, Site(7)) }
+  for _ in 0..100 { sampler.on_allocation(0, 1000, Site(1)) }
+
+  profile = sampler.profile()
+  expect (sampler.watched_thinnings() > 0) == (objects == 22)
+  expect tally_of(profile, 7).live_bytes == 8 * objects
+  expect tally_of(profile, 1).live_bytes == 100_000
+}
+
+test "in two slots, the watched site's older sample is paired with the other site's" {
+  var watched_won = 0
+  for seed in 0..4000 {
+    var sampler = Sampler.new(u64(seed), Settings { ..watching, mean_interval: 1, table_size: 2 })
+    sampler.on_allocation(0, 10, Site(7))
+    sampler.on_allocation(1, 30, Site(1))
+    sampler.on_allocation(2, 5, Site(7))
+    expect sampler.thinnings() == 1 and sampler.watched_thinnings() == 1
+    expect sampler.sample_count() == 2
+
+    profile = sampler.profile()
+    live_bytes = (tally_of(profile, 7).live_bytes, tally_of(profile, 1).live_bytes)
+    expect live_bytes == (45, 0) or live_bytes == (5, 40)
+    if live_bytes == (45, 0) { watched_won += 1 }
+  }
+
+  // The standard error is 27.
+  expect (watched_won - 1000).abs() < 4 * 27
+}
+
 test "the watched site may take the kept slots while they're free" (seed: u64) {
   var sampler = Sampler.new(seed, watching)
   for _ in 0..2048 { sampler.on_allocation(0, 8, Site(7)) }
