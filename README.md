@@ -254,7 +254,7 @@ bounds a call's time, and a call that can't panic can still run out of memory, a
   profile puts each sample's bytes, and its count, under its site and band.
 - Neither thinning nor a collection changes the total of estimated bytes, live plus dead.
 - With an interval of 1 and no thinning, a profile gives the true bytes and number of objects, live
-  and dead, for each site and band. Objects of no bytes aren't counted (src/census.stet).
+  and dead, for each site and band. Objects of no bytes aren't counted (src/session_rules.stet).
 - With any settings, a session's peak has the size of its fullest collection, and the peak bytes and
   samples are just what a profile showed as live after it. They're exact if the interval is 1 and
   nothing had been thinned by then. With no sizes there's no peak (src/peak_rules.stet).
@@ -262,7 +262,7 @@ bounds a call's time, and a call that can't panic can still run out of memory, a
 - Each of the watched site's allocations of a byte or more gets a sample that weighs its size,
   whatever the interval and however full the table. It may still be thinned later.
 - While `watched_thinnings()` is 0, a profile gives the watched site's true bytes and number of
-  objects in each band: live, dead and at the peak (src/watch_rules.stet).
+  objects in each band: live, dead and at the peak (src/session_rules.stet).
 - `watched_thinnings()` stays 0 if the watched site never has more objects than the slots that
   aren't kept. Garbage counts among those objects until a collection finds it.
 - While the other sites hold fewer slots than are kept for them, an allocation leaves each of their

@@ -10,10 +10,7 @@ pub module
 part heap_rules, two_heaps, proofs/heap
 
 import ../survivors { Count, Profile, Sampler, Shape, Site }
-import ./census {
-  Census, allocation_is_exact, collection_is_exact, is_exact, is_watch_exact, report,
-  watched_allocation_is_exact, watched_collection_is_exact,
-}
+import ./census { Census, allocation_is_followed, collection_is_followed, follows, report }
 import ./objects { null, word_bytes }
 import ./sample_table { are_survivors, records_deaths, dead_among }
 import ./space { Space, forward_is_fate }
@@ -34,25 +31,17 @@ pub unique type Heap {
   // Every object that was ever allocated. The claims of `allocate` and `collect` say that it's
   // true.
   census: ProofOnly<Census> = proof_only(Census { live: [], dead: [] }),
-  // Whether it was given a new sampler that samples every allocation.
-  began_exact: ProofOnly<Bool>,
-  // Whether it was given a new sampler, with any settings.
+  // Whether it was given a new sampler. A used one may have deaths that aren't in the census.
   began_new: ProofOnly<Bool>,
 }
   claim @space.is_valid()
   claim every object in @census.live { object.address < @space.next_address() }
-  claim if @began_exact and @sampler is some(sampler) and sampler.thinnings() == 0 {
-    sampler.settings.mean_interval == 1 and is_exact(sampler, @census)
-  }
-  claim if @began_new and @sampler is some(sampler) and sampler.watched_thinnings() == 0 {
-    is_watch_exact(sampler, @census)
-  }
+  claim if @began_new and @sampler is some(sampler) { follows(sampler, @census) }
   claim every method except [data, allocate, record_newest, make_room, collect] {
     @census == old @census and @collections == old @collections
   }
-  claim every method except [data] { (@sampler is none) == (old @sampler is none) }
-  claim every method except [data] { @id == old @id and @began_exact == old @began_exact }
-  claim every method except [data] { @began_new == old @began_new }
+  claim every method except [data] { @sampler?.settings == (old @sampler)?.settings }
+  claim every method except [data] { @id == old @id and @began_new == old @began_new }
   claim every method except [data] { @space.capacity == old @space.capacity }
 
 // An object didn't fit, even after a collection.
@@ -65,8 +54,7 @@ HeapFull is Shown {
 // A sampler that's passed here can't be following any objects yet, since they aren't in this heap.
 pub fn Heap.new(capacity_bytes: Size, take sampler: Sampler? = none) -> Heap uses Random.below {
   require if sampler is some(given) { given.sample_count() == 0 }
-  claim identical(result.sampler, sampler) and result.began_exact == is_new_and_exact(sampler)
-  claim result.began_new == is_new(sampler)
+  claim identical(result.sampler, sampler) and result.began_new == is_new(sampler)
   claim result.census == Census { live: [], dead: [] } and result.space.used_words() == 0
   claim 0 <= capacity_bytes - 8 * result.space.capacity < 8
 
@@ -74,7 +62,6 @@ pub fn Heap.new(capacity_bytes: Size, take sampler: Sampler? = none) -> Heap use
   Heap {
     id,
     space: Space.new(capacity_bytes / word_bytes),
-    began_exact: proof_only(is_new_and_exact(sampler)),
     began_new: proof_only(is_new(sampler)),
     sampler,
   }
@@ -121,10 +108,7 @@ inline fn Heap.record_newest(edit self, size: Size, site: Site) {
     spec earlier = sampler
     address = @space.newest_address()
     sampler.on_allocation(address, size, site)
-    proof {
-      allocation_is_exact(sampler, earlier, old @census, address, size, site)
-      watched_allocation_is_exact(sampler, earlier, old @census, address, size, site)
-    }
+    proof allocation_is_followed(sampler, earlier, old @census, address, size, site)
   }
 }
 
@@ -162,8 +146,7 @@ pub fn Heap.collect(edit self) {
     sampler.on_collection(address => @space.forward(address), @space.used() * word_bytes)
     proof {
       sampler_was_told(sampler, earlier, marked)
-      collection_is_exact(sampler, earlier, old @census, address => marked.fate(address))
-      watched_collection_is_exact(sampler, earlier, old @census, address => marked.fate(address))
+      collection_is_followed(sampler, earlier, old @census, address => marked.fate(address))
     }
   }
 

@@ -7,19 +7,19 @@ spec fn is_new(sampler: Sampler?) -> Bool {
   sampler is some(given) and given.estimated_bytes() == 0
 }
 
-spec fn is_new_and_exact(sampler: Sampler?) -> Bool {
-  sampler is some(given) and given.settings.mean_interval == 1 and given.estimated_bytes() == 0
-}
-
 // With every allocation sampled and no thinning, a heap's profile is its census.
 internal fn exact_profile_of(heap: Heap) -> Profile? {
-  claim if heap.began_exact and heap.sampler is some(sampler) and sampler.thinnings() == 0 {
-    result is some(profile) and heap.census.is_reported_by(profile)
+  claim if heap.began_new
+      and heap.sampler is some(sampler)
+      and sampler.settings.mean_interval == 1
+      and sampler.thinnings() == 0 {
+    result is some(profile) and heap.census.is_reported_by(profile, :all)
   }
 
   // With any settings, that's true of the watched site, if thinning has always passed over it.
   claim if heap.began_new and heap.sampler is some(sampler) and sampler.watched_thinnings() == 0 {
-    result is some(profile) and heap.census.is_reported_for(sampler.settings.watched_site, profile)
+    result is some(profile)
+      and heap.census.is_reported_by(profile, :only(sampler.settings.watched_site))
   }
 
   report(try heap.sampler, heap.census)

@@ -2,11 +2,6 @@
 
 part of census
 
-// An event that has no size counts as smaller than any that has.
-pub spec fn size_of(event: Event) -> Int {
-  if event is :collected(_, some(size)) { size } else { -1 }
-}
-
 // Whether an event is the collection with the largest size, and the earliest of any that tie.
 pub spec fn is_fullest(events: [Event], fullest: Int) -> Bool {
   0 <= fullest < events.size
@@ -34,18 +29,17 @@ pub fn profiles_of_peak(
 
   // So the peak is exact if nothing had been thinned by then, whatever has been since.
   claim if settings.mean_interval == 1 and result.0.thinnings() == 0 {
-    census_of(events[..fullest + 1]).is_reported_by(result.1)
+    census_of(events[..fullest + 1]).is_reported_by(result.1, :all)
   }
 
   // The watched site's share is exact if that site hadn't been thinned by then.
   claim if result.0.watched_thinnings() == 0 {
-    census_of(events[..fullest + 1]).is_reported_for(settings.watched_site, result.1)
+    census_of(events[..fullest + 1]).is_reported_by(result.1, :only(settings.watched_site))
   }
 
   var sampler = Sampler.new(seed, settings)
   for at, event in events[..fullest + 1] {
-    invariant sampler.settings == settings and follows(sampler, events[..at])
-    invariant follows_watched(sampler, events[..at])
+    invariant sampler.settings == settings and follows(sampler, census_of(events[..at]))
     invariant if at <= fullest {
       (sampler.peak_size else -1) < size
     } else {
@@ -78,44 +72,4 @@ pub fn profile_without_sizes(seed: u64, settings: Settings, events: [Event]) -> 
   }
 
   sampler.profile()
-}
-
-// Whether a sampler is exact, if it has sampled every allocation and was never thinned.
-spec fn follows(sampler: Sampler, events: [Event]) -> Bool {
-  if sampler.settings.mean_interval == 1 and sampler.thinnings() == 0 {
-    is_exact(sampler, census_of(events))
-  }
-}
-
-spec fn follows_watched(sampler: Sampler, events: [Event]) -> Bool {
-  if sampler.watched_thinnings() == 0 { is_watch_exact(sampler, census_of(events)) }
-}
-
-fn tell(edit sampler: Sampler, event: Event, earlier: ProofOnly<[Event]>) {
-  claim sampler.settings == old sampler.settings
-  claim sampler.has_judged_peak(
-    if size_of(event) >= 0 { size_of(event) } else { none },
-    old sampler,
-  )
-  claim if follows(old sampler, earlier) { follows(sampler, earlier + [event]) }
-  claim if follows_watched(old sampler, earlier) { follows_watched(sampler, earlier + [event]) }
-  claim if is_watch_exact(old sampler, census_of(earlier))
-      and sampler.watched_thinnings() != (old sampler).watched_thinnings() {
-    objects_from(census_of(earlier + [event]).live, sampler.settings.watched_site).size
-      > sampler.settings.table_size - kept_slots(sampler.settings.table_size)
-  }
-
-  spec before = census_of(earlier)
-  prove (earlier + [event])[..earlier.size] == earlier
-  match event {
-    :allocated(address, size, site) => {
-      sampler.on_allocation(address, size, site)
-      proof allocation_is_exact(sampler, old sampler, before, address, size, site)
-    }
-    :collected(moves, heap_size) => {
-      sampler.on_collection(address => moves.get(address), heap_size)
-      proof collection_is_exact(sampler, old sampler, before, address => moves.get(address))
-      proof watched_collection_is_exact(sampler, old sampler, before, address => moves.get(address))
-    }
-  }
 }

@@ -9,7 +9,6 @@ internal spec fn Heap.differs_only_in_sampler(self, other: Heap) -> Bool {
     id: @id,
     sampler: @sampler,
     census: @census,
-    began_exact: @began_exact,
     began_new: @began_new,
   })
 }
