@@ -28,17 +28,54 @@ OverLimit is Shown {
   fn text(self) -> Text { "the upload is over the fleet's `{@name}` limit" }
 }
 
-fn UploadLimits.first_exceeded(
-  self,
+// What one upload claims in all, which is what the limits judge.
+data UploadTotals {
   sessions: Count,
   peaks: Peaks,
-  live_bytes: Count,
-  peak_bytes: Count,
-  allocated_bytes: Count,
-) -> OverLimit? {
-  if sessions > @sessions { return :sessions }
-  if max(live_bytes, max(peak_bytes, peaks.size_sum)) > @live_bytes { return :live_bytes }
-  if allocated_bytes > @allocated_bytes { return :allocated_bytes }
+  live_bytes: Count = 0,
+  peak_bytes: Count = 0,
+  allocated_bytes: Count = 0,
+}
+
+fn UploadTotals.of(upload: Profile) -> UploadTotals {
+  UploadTotals {
+    sessions: upload.sessions,
+    peaks: upload.peaks,
+    live_bytes: upload.live_bytes(),
+    peak_bytes: upload.peak_bytes(),
+    allocated_bytes: upload.allocated_bytes,
+  }
+}
+
+// Adds a row, and returns whether the allocated bytes and the peak bytes are each still within
+// `room`.
+inline fn UploadTotals.add(edit self, tally: Tally, room: Count) -> Bool {
+  @allocated_bytes =
+    @allocated_bytes.checked_add(tally.live_bytes + tally.dead_bytes) else return false
+  if @allocated_bytes > room { return false }
+  @live_bytes += tally.live_bytes
+  if tally.peak_bytes == 0 { return true }
+  @peak_bytes = @peak_bytes.checked_add(tally.peak_bytes) else return false
+  @peak_bytes <= room
+}
+
+fn UploadTotals.are_possible(self) -> Bool {
+  @peaks.agree_with(@sessions, @peak_bytes, @allocated_bytes)
+}
+
+spec fn UploadTotals.are_sums_of(self, start: QuickReader, rows: [Row]) -> Bool {
+  @sessions == start.sessions
+    and @peaks == start.peaks
+    and @live_bytes == live_bytes_of(rows)
+    and @peak_bytes == peak_bytes_of(rows)
+    and @allocated_bytes == bytes_of(rows)
+}
+
+fn UploadLimits.first_exceeded(self, upload: UploadTotals) -> OverLimit? {
+  most_live = max(upload.live_bytes, max(upload.peak_bytes, upload.peaks.size_sum))
+  if upload.sessions > @sessions { return :sessions }
+  if most_live > @live_bytes { return :live_bytes }
+  if upload.allocated_bytes > @allocated_bytes { return :allocated_bytes }
   none
 }
 
@@ -136,20 +173,7 @@ pub fn Fleet.merge_upload(edit self, upload: [u8]) fails DecodeError | OverLimit
       and @tally(cohort).peak_bytes <= (old self).tally(cohort).peak_bytes + @limits.live_bytes
   }
 
-  if not @merge_quickly(upload) {
-    other = Profile.decode(upload)
-    exceeded = @limits.first_exceeded(
-      other.sessions,
-      other.peaks,
-      other.live_bytes(),
-      other.peak_bytes(),
-      other.allocated_bytes,
-    )
-    if exceeded is some(limit) { fail limit }
-    prove @limits.allow(other)
-    @merge(other)
-  }
-
+  if not @merge_quickly(upload) { @merge_plainly(upload) }
   @sites.sort_if_it_pays()
 }
 
@@ -231,6 +255,14 @@ pub fn Fleet.profile(self) -> Profile {
   Profile.of_totals(@sessions, @allocated_bytes, @peaks, cohorts)
 }
 
+// Decodes an upload in full, and so can say why it's refused.
+fn Fleet.merge_plainly(edit self, upload: [u8]) fails DecodeError | OverLimit | TooLarge {
+  other = Profile.decode(upload)
+  if @limits.first_exceeded(UploadTotals.of(other)) is some(limit) { fail limit }
+  prove @limits.allow(other)
+  @merge(other)
+}
+
 // Returns false, with nothing changed, if the quick reader gives up, the upload is impossible or
 // over a limit, or the totals don't fit.
 simd fn Fleet.merge_quickly(edit self, upload: [u8]) -> Bool {
@@ -250,54 +282,50 @@ simd fn Fleet.merge_quickly(edit self, upload: [u8]) -> Bool {
   sessions = @sessions.checked_add(start.sessions) else return false
   peaks = @peaks.plus(start.peaks) else return false
 
+  // The fleet's peak bytes are no more than its allocated ones, so they have this much room too.
+  room = Int.max_value() - @allocated_bytes
+  site_count = @sites.totals.size
+
   // The arms are alike, but each gets a copy of the loop that's compiled for just its layout. An
   // old upload then doesn't pay for peaks.
-  total = match start.layout {
-    :with_peaks => add_rows(edit @sites, start, @allocated_bytes, @limits)
-    :before_peaks => add_rows(edit @sites, start, @allocated_bytes, @limits)
+  (rows_added, whole) = match start.layout {
+    :with_peaks => add_rows(edit @sites, start, room)
+    :before_peaks => add_rows(edit @sites, start, room)
   }
 
-  allocated_bytes = total else return false
-  (@sessions, @allocated_bytes, @peaks) = (sessions, allocated_bytes, peaks)
-  true
+  if whole is some(totals) and totals.are_possible() and @limits.first_exceeded(totals) is none {
+    (@sessions, @peaks) = (sessions, peaks)
+    @allocated_bytes += totals.allocated_bytes
+    proof tallies_grow_within_totals(@sites, old @sites, start.remaining())
+    return true
+  }
+
+  take_back(edit @sites, start, rows_added, site_count, proof_only(old @sites))
+  false
 }
 
-// Adds each row as it's read, and returns the new total of bytes. If the reader gives up, the
-// upload is impossible or over a limit, or the total doesn't fit, this takes them back and returns
-// none.
+// Adds each row as it's read, and returns how many it added. It also returns the upload's totals,
+// unless it stopped because the reader gave up or the bytes would pass `room`.
 inline fn add_rows(
   edit sites: SiteTable,
   start: QuickReader,
-  earlier_bytes: Count,
-  limits: UploadLimits,
-) -> Count? {
+  room: Count,
+) -> (Size, UploadTotals?) {
   spec rows = start.remaining()
 
-  proved require earlier_bytes == sites.bytes() and sites.rests_on_samples()
-  proved require sites.peak_bytes() <= earlier_bytes
+  proved require max(sites.bytes(), sites.peak_bytes()) + room <= Int.max_value()
+  proved require sites.rests_on_samples()
   claim never panics
-  claim sites.rests_on_samples()
-  claim if result is some(total) {
+  claim result.0 <= rows.size and has_taken(sites, old sites, rows[..result.0])
+  claim if result.1 is some(totals) {
     start.will_finish()
-      and start.has_possible_totals()
-      and sites.peak_bytes() == (old sites).peak_bytes() + peak_bytes_of(rows)
-      and total == sites.bytes()
-      and total == earlier_bytes + bytes_of(rows)
-      and has_added(sites, old sites, rows)
-      and start.sessions <= limits.sessions
-      and live_bytes_of(rows) <= limits.live_bytes
-      and peak_bytes_of(rows) <= limits.live_bytes
-      and start.peaks.size_sum <= limits.live_bytes
-      and bytes_of(rows) <= limits.allocated_bytes
-  } else {
-    sites.totals == old sites.totals and has_added(sites, old sites, [])
+      and result.0 == rows.size
+      and totals.are_sums_of(start, rows)
+      and totals.allocated_bytes <= room
   }
 
-  site_count = sites.totals.size
-  var reader = copy start, cursor: Size = 0, total = earlier_bytes, live_bytes: Count = 0
-
-  // The table's peak bytes are no more than this, so they fit if it does.
-  var peak_bound = earlier_bytes
+  var reader = copy start, cursor: Size = 0
+  var totals = UploadTotals { sessions: start.sessions, peaks: start.peaks }
 
   // Following the reader's own count is faster than keeping a count of the rows that were added.
   var rows_to_add: Size = reader.rows_left
@@ -307,35 +335,32 @@ inline fn add_rows(
     invariant rows_to_add == reader.rows_left
     invariant 0 <= added <= rows.size and reader.remaining() == rows[added..]
     invariant reader.will_finish() == start.will_finish()
-    invariant total == sites.bytes() and total == earlier_bytes + bytes_of(rows[..added])
-    invariant live_bytes == live_bytes_of(rows[..added]) and live_bytes <= total
-    invariant peak_bound == earlier_bytes + peak_bytes_of(rows[..added])
-    invariant sites.peak_bytes() == (old sites).peak_bytes() + peak_bytes_of(rows[..added])
-    invariant sites.extends(old sites) and has_added(sites, old sites, rows[..added])
-    invariant sites.rests_on_samples()
-    invariant every at in 0..added { sites.positions.has(rows[at].cohort.site) }
+    invariant totals.are_sums_of(start, rows[..added])
+    invariant totals.live_bytes <= totals.allocated_bytes <= room and totals.peak_bytes <= room
+    invariant has_taken(sites, old sites, rows[..added])
 
     row = reader.next_row() else {
-      (peak_bytes, allocated_bytes) = (peak_bound - earlier_bytes, total - earlier_bytes)
-      is_possible = start.peaks.agree_with(start.sessions, peak_bytes, allocated_bytes)
-      exceeded =
-        limits.first_exceeded(start.sessions, start.peaks, live_bytes, peak_bytes, allocated_bytes)
-      if reader.is_finished() and is_possible and exceeded is none { return total }
+      if reader.is_finished() { return (start.rows_left, totals) }
       break
     }
 
-    total = total.checked_add(row.tally.live_bytes + row.tally.dead_bytes) else break
-    peak_bound = peak_bound.checked_add(row.tally.peak_bytes) else break
-    live_bytes += row.tally.live_bytes
+    if not totals.add(row.tally, room) { break }
     prove rows[..added + 1] == rows[..added] + [row]
     sites.add_near(edit cursor, row.cohort, row.tally)
     rows_to_add = reader.rows_left
   }
 
-  take_back(edit sites, start, start.rows_left - rows_to_add, proof_only(old sites))
-  prove sites.totals[..site_count] == old sites.totals by { same_totals(sites, old sites) }
-  sites.truncate(site_count)
-  none
+  (start.rows_left - rows_to_add, none)
+}
+
+// Whether a table grew by just these rows, and has a place for each one's site.
+spec fn has_taken(after: SiteTable, before: SiteTable, rows: [Row]) -> Bool {
+  after.extends(before)
+    and after.rests_on_samples()
+    and after.bytes() == before.bytes() + bytes_of(rows)
+    and after.peak_bytes() == before.peak_bytes() + peak_bytes_of(rows)
+    and has_added(after, before, rows)
+    and every row in rows { after.positions.has(row.cohort.site) }
 }
 
 spec fn has_added(after: SiteTable, before: SiteTable, rows: [Row]) -> Bool {
@@ -344,20 +369,21 @@ spec fn has_added(after: SiteTable, before: SiteTable, rows: [Row]) -> Bool {
   }
 }
 
-// Subtracts the first rows that the reader gives.
+// Undoes `add_rows`. It subtracts the first rows that the reader gives, and drops the sites that
+// they brought.
 fn take_back(
   edit sites: SiteTable,
   start: QuickReader,
   row_count: Size,
+  site_count: Size,
   before: ProofOnly<SiteTable>,
 ) {
   spec rows = start.remaining()
 
-  proved require row_count <= rows.size and sites.extends(before)
-  proved require has_added(sites, before, rows[..row_count])
-  proved require every at in 0..row_count { sites.positions.has(rows[at].cohort.site) }
+  proved require row_count <= rows.size and has_taken(sites, before, rows[..row_count])
+  proved require site_count == before.totals.size
   claim never panics
-  claim sites.extends(before) and has_added(sites, before, [])
+  claim sites.totals == before.totals and has_added(sites, before, [])
 
   var reader = copy start
   for at in 0..row_count {
@@ -375,4 +401,7 @@ fn take_back(
     )
     sites.subtract(row.cohort, row.tally)
   }
+
+  prove sites.totals[..site_count] == before.totals by { same_totals(sites, before) }
+  sites.truncate(site_count)
 }

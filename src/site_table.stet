@@ -122,6 +122,7 @@ internal fn SiteTable.sort_if_it_pays(edit self) {
   claim never panics
   claim @bytes() == (old self).bytes() and @peak_bytes() == (old self).peak_bytes()
   claim every cohort: Cohort { @tally(cohort) == (old self).tally(cohort) }
+  claim if (old self).rests_on_samples() { @rests_on_samples() }
 
   // Past this, looking up the unsorted sites has cost about as much as sorting them will.
   if @unsorted_rows <= 8 * @totals.size { return }

@@ -1,6 +1,14 @@
-// Why taking an upload's rows back leaves the totals as they were.
+// Why adding an upload's rows lifts a tally only so far, and taking them back leaves it as it was.
 
 part of fleet
+
+proof fn tallies_grow_within_totals(after: SiteTable, before: SiteTable, rows: [Row]) {
+  require has_added(after, before, rows)
+  claim every cohort: Cohort {
+    after.tally(cohort).live_bytes <= before.tally(cohort).live_bytes + live_bytes_of(rows)
+      and after.tally(cohort).peak_bytes <= before.tally(cohort).peak_bytes + peak_bytes_of(rows)
+  }
+}
 
 proof fn samples_are_within_bytes(rows: [Row], cohort: Cohort) {
   claim 0
