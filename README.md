@@ -300,7 +300,7 @@ only tested.
 
 ## What's only tested
 - A project of your own can be released, whichever calls it makes. That's tried with a fleet
-  (test/release.sh), and with every call and the examples above (slow/releases.sh, which you run by
+  (test/fleet_caller.sh), and with every call and the examples above (slow/releases.sh, which you run by
   hand). The exception is a program that says `must not panic`. That line asks for a proof of each
   of the package's guards, and refuses even `merge_upload`. To be sure that such a call can't panic,
   put `claim never panics` on your function that makes it.
@@ -334,3 +334,16 @@ only tested.
 It's a panic to name a field that an object doesn't have, to give a heap a sampler that's already
 following objects, or for one session's estimate to pass 2^63 - 1 bytes. It's also one to give a
 `Root` to a heap that it didn't come from, unless the two heaps drew the same 63-bit id.
+
+## Working on the package
+Run `stet prove --thorough`, and then `stet test --thorough --scripts`. Every change has to pass both.
+
+| Folder | What it holds |
+|-|-|
+| src/ | The code and its claims. A .tests file there tests the inside of the module beside it. |
+| src/proofs/ | Lemmas, which only help the prover. The searches that it saves are in proofs/found/. |
+| tests/ | Tests that use the package as a caller would, and the plain model of the heap. |
+| test/ | Scripts, which are programs that `--scripts` runs. They check what needs an optimized build or a real clock, and that one caller can be released. |
+| slow/ | A script that takes too long to run with those. slow/releases.sh releases a program that makes every call, and the examples on this page. Run it by hand after you change a claim or a proof. |
+| callers/ | What those two checks of releasing use: callers/release.sh, which releases a given program in a new project, and the program that makes every call. |
+| bench/, demo/ | The benchmark and the demo. |

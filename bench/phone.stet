@@ -87,6 +87,6 @@ pub fn Session.run_heap(self, workload: Workload, seed: u64) -> Outcome {
   Outcome { collections, thinnings: sampler_of(heap).thinnings(), upload }
 }
 
-fn sampler_of(heap: Heap) -> read Sampler {
+pub fn sampler_of(heap: Heap) -> read Sampler {
   heap.sampler else panic("the heap was given a sampler")
 }

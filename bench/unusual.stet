@@ -3,6 +3,7 @@
 
 import random
 import survivors { Heap, Profile, Sampler, Settings, Shape, Site }
+import ./phone { sampler_of }
 
 // Many whole sessions of twenty allocations.
 pub fn tiny_sessions() -> Profile {
@@ -13,7 +14,7 @@ pub fn tiny_sessions() -> Profile {
       heap.release(heap.allocate(Shape { data_words: 3 }, Site(u64(at % 3))))
     }
 
-    fleet.merge(Profile.decode(profile_of(heap).encode()))
+    fleet.merge(Profile.decode(sampler_of(heap).profile().encode()))
   }
 
   fleet
@@ -30,7 +31,7 @@ pub fn random_deaths() -> Profile {
     heap.release(object)
   }
 
-  profile_of(heap)
+  sampler_of(heap).profile()
 }
 
 // Every object joins one chain, which is dropped whenever it has grown to two million.
@@ -43,9 +44,5 @@ pub fn long_chains() -> Profile {
     heap.release(replace(edit head, next))
   }
 
-  profile_of(heap)
-}
-
-fn profile_of(heap: Heap) -> Profile {
-  heap.sampler?.profile() else panic("the heap was given a sampler")
+  sampler_of(heap).profile()
 }

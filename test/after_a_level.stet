@@ -1,11 +1,9 @@
 // Frames are quick once a level has been collected, though textures that lay after it still live.
 
 import survivors { Heap, Sampler, Shape, Site }
+import ./timing { play_frame, stays_quick, time_of_frames }
 
 const frames = 36_000
-const most_slowdown = 10
-
-// A busy machine may spoil a try, so any one of these will do.
 const tries = 5
 
 data Level { objects: Size, shape: Shape }
@@ -26,33 +24,19 @@ fn heap_after(level: Level) -> Heap {
   heap
 }
 
-// It gives up soon after the limit.
-fn time_of_frames(take heap: Heap, limit: Duration) -> Duration {
-  start = Clock.monotonic()
-  for _ in 0..frames / 100 {
-    for _ in 0..100 {
-      heap.release(heap.allocate(Shape { data_words: 1 }, Site(3)))
-      kept = heap.allocate(Shape { data_words: 1 }, Site(3))
-      heap.collect()
-      heap.release(kept)
-    }
-
-    if Clock.monotonic() - start > limit { break }
-  }
-
-  Clock.monotonic() - start
+// Each try has a new heap, so the first frames after the level always count.
+fn time_after(level: Level, limit: Duration) -> Duration {
+  var heap = heap_after(level)
+  time_of_frames(frames, limit, () => play_frame(edit heap))
 }
 
 fn is_quick_after(level: Level) -> Bool {
-  for _ in 0..tries {
-    usual = time_of_frames(heap_after(Level { ..level, objects: 0 }), 1h)
-    limit = usual * most_slowdown
-    after_level = time_of_frames(heap_after(level), limit)
-    Console.print("{level}: frames take {after_level}, and {usual} with no level")
-    if after_level <= limit { return true }
-  }
-
-  false
+  stays_quick(
+    "{level}",
+    tries,
+    limit => time_after(Level { ..level, objects: 0 }, limit),
+    limit => time_after(level, limit),
+  )
 }
 
 fn main() -> u8 {

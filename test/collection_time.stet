@@ -1,13 +1,13 @@
 // A collection's time depends on what the heap holds now, and not on the most that it ever held.
 
-import survivors { Heap, Sampler, Settings, Shape, Site }
+import survivors { Heap, Root, Sampler, Settings, Shape, Site }
+import ./timing { stays_quick, time_of_frames }
 
 const site = Site(1)
 const peak_size = 1_000_000
 const node = Shape { references: 1 }
-
-// Any work for each thing that's gone, or even for each 64 of them, takes far longer than this.
-const most_slowdown = 10
+const frames = 100
+const tries = 20
 
 type Peak = allocated_roots | followed_roots | chain | old_links | large_object
 
@@ -47,38 +47,36 @@ fn pass_through(edit heap: Heap, peak: Peak) {
   }
 }
 
-// This takes the best of many tries, so that a busy machine doesn't matter.
-fn time_of_frames(edit heap: Heap) -> Duration {
-  // A root that's made now may get the last of the slots that the peak needed.
-  kept = heap.allocate(node, site)
-  var best: Duration = 1h
-  for _ in 0..20 {
-    start = Clock.monotonic()
-    for _ in 0..100 {
-      object = heap.allocate(node, site)
-      heap.link(kept, 0, object)
-      heap.release(object)
-      heap.collect()
-    }
-
-    best = min(best, Clock.monotonic() - start)
-  }
-
-  best
+// This frame points an old object at a new one, so that the record of such links is used too.
+fn play_linking_frame(edit heap: Heap, kept: Root) {
+  object = heap.allocate(node, site)
+  heap.link(kept, 0, object)
+  heap.release(object)
+  heap.collect()
 }
 
 fn new_heap() -> Heap {
   Heap.new(64 << 20, Sampler.new(1, Settings { mean_interval: 1, table_size: 2 * peak_size }))
 }
 
+fn is_quick_after(peak: Peak) -> Bool {
+  var fresh = new_heap(), used = new_heap()
+  pass_through(edit used, peak)
+
+  // A root that's made now may get the last of the slots that the peak needed.
+  (fresh_root, used_root) = (fresh.allocate(node, site), used.allocate(node, site))
+  stays_quick(
+    "{peak}",
+    tries,
+    limit => time_of_frames(frames, limit, () => play_linking_frame(edit fresh, fresh_root)),
+    limit => time_of_frames(frames, limit, () => play_linking_frame(edit used, used_root)),
+  )
+}
+
 fn main() -> u8 {
   var status: u8 = 0
   for peak in Peak.all {
-    var fresh = new_heap(), used = new_heap()
-    pass_through(edit used, peak)
-    (usual, after_peak) = (time_of_frames(edit fresh), time_of_frames(edit used))
-    Console.print("{peak}: 100 frames take {after_peak}, and {usual} in a new heap")
-    if after_peak > usual * most_slowdown { status = 1 }
+    if not is_quick_after(peak) { status = 1 }
   }
 
   status

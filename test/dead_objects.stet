@@ -3,10 +3,12 @@
 
 import random { Rng }
 import survivors { Heap, Root, Shape, Site }
+import ./timing { play_frame, stays_quick, time_of_frames }
 
 const site = Site(1)
 const heaps = 150
-const most_slowdown = 10
+const frames = 50
+const tries = 7
 
 // Objects that are allocated together. Every `spacing`th of them lives, or none does.
 data Batch { objects: Size, shape: Shape, spacing: Size? }
@@ -52,18 +54,6 @@ fn heap_of(batches: [Batch], stages: Size, has_others: Bool) -> Heap {
   heap
 }
 
-fn time_of_frames(edit heap: Heap) -> Duration {
-  start = Clock.monotonic()
-  for _ in 0..50 {
-    heap.release(heap.allocate(Shape { data_words: 1 }, site))
-    kept = heap.allocate(Shape { data_words: 1 }, site)
-    heap.collect()
-    heap.release(kept)
-  }
-
-  Clock.monotonic() - start
-}
-
 fn main() -> u8 {
   var status: u8 = 0
   for seed in 0..heaps {
@@ -72,18 +62,19 @@ fn main() -> u8 {
     stages = rng.between(1, 3)
     var fresh = heap_of(batches, stages, false), used = heap_of(batches, stages, true)
 
-    // This takes the best of many tries, so that a busy machine doesn't matter. It skips the first,
-    // in which the frames' own garbage may still be left in the survivors' last block.
-    var usual: Duration = 1h, after_deaths: Duration = 1h
-    for turn in 0..8 {
-      times = (time_of_frames(edit fresh), time_of_frames(edit used))
-      if turn > 0 {
-        (usual, after_deaths) = (min(usual, times.0), min(after_deaths, times.1))
-      }
+    // At first, the frames' own garbage may still be left in the survivors' last block.
+    for _ in 0..frames {
+      play_frame(edit fresh)
+      play_frame(edit used)
     }
 
-    Console.print("heap {seed}: 50 frames take {after_deaths}, and {usual} if nothing has died")
-    if after_deaths > usual * most_slowdown {
+    is_quick = stays_quick(
+      "heap {seed}",
+      tries,
+      limit => time_of_frames(frames, limit, () => play_frame(edit fresh)),
+      limit => time_of_frames(frames, limit, () => play_frame(edit used)),
+    )
+    if not is_quick {
       Console.print("  that's too slow, for {batches}")
       status = 1
     }

@@ -1,10 +1,9 @@
 // What a session's peak holds, as a user of the package sees it.
 
-import codec
 import survivors {
-  Fleet, Heap, HeapFull, Measure, Peaks, Profile, Root, Sampler, Settings, Shape, Site, Tally,
-  UploadLimits,
+  Fleet, Heap, HeapFull, Measure, Peaks, Profile, Sampler, Settings, Site, Tally, UploadLimits,
 }
+import ./helpers { allocate, old_upload, sampler_of }
 
 const exact = Settings { mean_interval: 1 }
 
@@ -27,14 +26,6 @@ fn peak_bands(profile: Profile) -> List<(u64, Int)> {
   bands
 }
 
-fn allocate(edit heap: Heap, site: u64, bytes: Int) -> Root {
-  heap.allocate(Shape { data_words: u32(bytes / 8 - 1) }, Site(site))
-}
-
-fn profile_of(heap: Heap) -> Profile {
-  heap.sampler?.profile() else panic("it was given a sampler")
-}
-
 // Site 2 fills the heap at the first collection, and is gone by the second.
 fn heap_after_load() -> Heap {
   var heap = Heap.new(1 << 20, Sampler.new(1, exact))
@@ -49,7 +40,7 @@ fn heap_after_load() -> Heap {
 }
 
 test "a peak shows what has since died, but not what came and went between collections" {
-  profile = profile_of(heap_after_load())
+  profile = sampler_of(heap_after_load()).profile()
   expect profile.peaks == one_peak(8800) and profile.allocated_bytes == 90_400
   expect ranked(profile, :peak) == [(2, 8000), (1, 800), (3, 0), (4, 0)]
   expect peak_bands(profile) == [(2, 1), (1, 1)]
@@ -60,14 +51,14 @@ test "a tie leaves the peak where it was, and one more word moves it" {
   var heap = heap_after_load()
   _ = allocate(edit heap, 5, 6400)
   heap.collect()
-  tied = profile_of(heap)
+  tied = sampler_of(heap).profile()
   expect heap.used_bytes() == 8800 and tied.peaks == one_peak(8800)
   expect ranked(tied, :peak) == [(2, 8000), (1, 800), (3, 0), (4, 0), (5, 0)]
   expect peak_bands(tied) == [(2, 1), (1, 1)]
 
   _ = allocate(edit heap, 6, 8)
   heap.collect()
-  moved = profile_of(heap)
+  moved = sampler_of(heap).profile()
   expect moved.peaks == one_peak(8808)
   expect ranked(moved, :peak) == [(5, 6400), (3, 1600), (1, 800), (6, 8), (2, 0), (4, 0)]
   expect peak_bands(moved) == [(5, 2), (3, 2), (1, 3), (6, 1)]
@@ -76,21 +67,19 @@ test "a tie leaves the peak where it was, and one more word moves it" {
 fn full_heap() -> Profile {
   var heap = Heap.new(1000, Sampler.new(1, exact))
   _ = allocate(edit heap, 1, 800)
-  expect profile_of(heap).peaks == Peaks {}
+  expect sampler_of(heap).profile().peaks == Peaks {}
   expect allocate(edit heap, 2, 400) fails HeapFull { .. }
-  profile_of(heap)
+  sampler_of(heap).profile()
 }
 
 test "the collection before a failed allocation can be the peak" {
   expect full_heap().peaks == one_peak(800) and ranked(full_heap(), :peak) == [(1, 800)]
 }
 
-const old_upload = "82c960af9901a206e11e9f40666bde96dfd9bbf70100000107186400192c0101000900"
-
 test "peaks merge with an old upload in any order, into a profile or a fleet" {
   var uploads: List<List<u8>> = [
-    codec.from_hex(old_upload) else panic("it's hex"),
-    profile_of(heap_after_load()).encode(),
+    old_upload(),
+    sampler_of(heap_after_load()).profile().encode(),
     full_heap().encode(),
   ]
 
@@ -168,7 +157,7 @@ fn understated_peak() -> Profile {
 
 test "the live limit judges live bytes, peak bytes and peak sizes, each by itself" {
   (profile, limit) = each(
-    (profile_of(heap_after_load()), 8800),
+    (sampler_of(heap_after_load()).profile(), 8800),
     (other_collector(), 5000),
     (understated_peak(), 900),
   )

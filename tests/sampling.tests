@@ -1,9 +1,8 @@
 import sim
 import survivors { Cohort, Heap, Peaks, Sampler, Settings, Shape, Site, Tally }
 import tasks
+import ./helpers { sampler_of }
 import ./lockstep { Lockstep, Step, census, long_run }
-
-fn sampler_of(heap: Heap) -> read Sampler { heap.sampler else panic("the test gave it a sampler") }
 
 fn expect_exact_totals(steps: [Step]) {
   var run = Lockstep.new(2048, Sampler.new(1, Settings { mean_interval: 1, table_size: 256 }))

@@ -1,12 +1,12 @@
 // What a fleet does with the uploads that a player could send.
 
 import bytes { Bytes }
-import codec
 import random { Rng }
 import survivors {
   DecodeError, Fleet, Measure, OverLimit, Peaks, Profile, Sampler, Settings, Site, TooLarge,
   UploadLimits,
 }
+import ./helpers { old_upload }
 
 // The uploads' format, written out again so that these tests can forge anything.
 data Upload is Bytes {
@@ -155,8 +155,7 @@ test "with limits of 0, a fleet accepts just an upload of no sessions" {
 expect "{DecodeError.not_a_profile}" == "the bytes aren't a whole profile"
 
 test "an upload from before there were peaks is a session with no peak" {
-  upload = codec.from_hex("82c960af9901a206e11e9f40666bde96dfd9bbf70100000107186400192c0101000900")
-    else panic("it's hex")
+  upload = old_upload()
   var fleet = Fleet.new()
   expect Fleet.new(UploadLimits { live_bytes: 99 }).merge_upload(upload) fails :live_bytes
   fleet.merge_upload(upload)

@@ -1,9 +1,7 @@
 // Watching one call site exactly, as a user of the package sees it.
 
-import codec
-import survivors {
-  AgeBand, Cohort, Fleet, Heap, Peaks, Profile, Root, Sampler, Settings, Shape, Site, Tally,
-}
+import survivors { AgeBand, Cohort, Fleet, Heap, Peaks, Profile, Sampler, Settings, Site, Tally }
+import ./helpers { allocate, old_upload, sampler_of }
 
 const watching = Settings { watched_site: Site(7) }
 
@@ -26,21 +24,17 @@ test "each of the watched site's objects is sampled at its size, unless it has n
   expect tally_of(sampler.profile(), site) == Tally { live_bytes: 124, live_samples: 2 }
 }
 
-fn allocate(edit heap: Heap, bytes: Int) -> Root {
-  heap.allocate(Shape { data_words: u32(bytes / 8 - 1) }, Site(7))
-}
-
 test "watched objects move, age and die, and are in the peak" (seed: u64) {
   var heap = Heap.new(1 << 20, Sampler.new(seed, watching))
-  _ = allocate(edit heap, 800)
-  second = allocate(edit heap, 1600)
-  _ = allocate(edit heap, 80)
+  _ = allocate(edit heap, 7, 800)
+  second = allocate(edit heap, 7, 1600)
+  _ = allocate(edit heap, 7, 80)
   heap.collect()
   heap.release(second)
   heap.collect()
-  _ = allocate(edit heap, 8)
+  _ = allocate(edit heap, 7, 8)
 
-  profile = heap.sampler?.profile() else panic("it was given a sampler")
+  profile = sampler_of(heap).profile()
   expect profile.cohorts.size == 3 and profile.peaks == Peaks { sessions: 1, size_sum: 2480 }
   expect tally_of(profile, 7, 2) == Tally { live_bytes: 880, live_samples: 2 }
   expect tally_of(profile, 7, 0) == Tally { live_bytes: 8, live_samples: 1 }
@@ -95,12 +89,10 @@ test "a seed gives what it always has, if no site is watched or that site alloca
   expect after_two_sites(Site(7)).profile().encode() == sampler.profile().encode()
 }
 
-const old_upload = "82c960af9901a206e11e9f40666bde96dfd9bbf70100000107186400192c0101000900"
-
 test "a watched session's upload merges like any other" (seed: u64) {
   var fleet = Fleet.new()
   fleet.merge_upload(after_small_objects(seed, Site(7)).profile().encode())
-  fleet.merge_upload(codec.from_hex(old_upload) else panic("it's hex"))
+  fleet.merge_upload(old_upload())
 
   ranking = fleet.rank(:live)
   expect fleet.sessions == 2 and fleet.allocated_bytes == 524
