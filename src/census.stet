@@ -4,7 +4,7 @@ part session_rules, peak_rules, proofs/census
 
 import ./profile { Cohort, Count, Peaks, Profile, Site, band_of }
 import ./sample_table {
-  Address, Sample, TableSize, are_survivors, count_in, from_site, kept_slots, records_deaths,
+  Address, Sample, TableSize, are_survivors, count_in, from_site, records_deaths, watched_share,
   weight_in,
 }
 import ./sampler { Sampler, Settings }

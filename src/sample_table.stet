@@ -8,6 +8,8 @@
 // It passes over the watched site's samples, unless they would take slots that are kept for the
 // other sites. Then it passes over the others instead.
 
+part proofs/sample_table
+
 import random { Rng }
 import ./profile { Cohort, Count, Profile, Site, Tally, age_band, band_of }
 import ./sample_sort { sort_for_pairing, sort_heaviest_first }
@@ -81,6 +83,9 @@ spec fn none_from(samples: [Sample], site: Site?) -> Bool {
 // How many of a table's slots are kept for the sites that aren't watched.
 internal spec fn kept_slots(table_size: Int) -> Int { max(table_size / 8, 1) }
 
+// How many slots the watched site can fill, and be sure not to be thinned.
+internal spec fn watched_share(table_size: Int) -> Int { table_size - kept_slots(table_size) }
+
 internal fn SampleTable.new(capacity: TableSize, watched_site: Site? = none) -> SampleTable {
   claim result.slots.size == capacity and result.size == 0 and result.thinnings == 0
   claim result.watched_site == watched_site and result.watched_thinnings == 0
@@ -113,14 +118,6 @@ internal spec fn SampleTable.spares_others(self, before: SampleTable) -> Bool {
 // Whether the watched site's samples are just at the front.
 spec fn SampleTable.is_gathered(self) -> Bool { none_from(@slots[@gathered..@size], @watched_site) }
 
-proof fn front_is_watched(table: SampleTable) {
-  require table.is_gathered()
-  claim table.watched() == table.slots[..table.gathered]
-
-  (front, back) = (table.slots[..table.gathered], table.slots[table.gathered..table.size])
-  prove table.samples() == front + back
-}
-
 // Adds a sample, after thinning the table if it's full.
 internal fn SampleTable.add(edit self, sample: Sample, edit rng: Rng) {
   proved require sample.weight >= 1
@@ -132,58 +129,55 @@ internal fn SampleTable.add(edit self, sample: Sample, edit rng: Rng) {
 
   // The watched site's samples are left alone, unless they would take a full table's kept slots.
   spec wanted = (old self).watched() + from_site([sample], old @watched_site)
-  spec is_crowded =
-    old @size == old @slots.size and wanted.size > old @slots.size - kept_slots(old @slots.size)
+  spec is_crowded = old @size == old @slots.size and wanted.size > watched_share(old @slots.size)
   claim @watched_thinnings == old @watched_thinnings + Int(is_crowded)
   claim is_crowded or @watched() == wanted
 
-  if @size == @slots.size {
-    @thinnings += 1
-    @gather_watched()
-    kept = max(@size / 8, 1)
-    if @gathered + Int(sample.site == @watched_site) > @size - kept {
+  newest = if @size == @slots.size { @make_room(sample, edit rng) } else { sample }
+  @slots.prefetch(@size + 64)
+  spec roomy = @samples()
+  @slots[@size] = newest
+  @size += 1
+  prove @samples() == roomy + [newest]
+}
+
+// Frees a slot in a full table, and returns the sample that should take it.
+inline fn SampleTable.make_room(edit self, sample: Sample, edit rng: Rng) -> Sample {
+  proved require @size == @slots.size and sample.weight >= 1
+
+  @thinnings += 1
+  @gather_watched()
+  match @choose_thinning(sample) {
+    :watched => {
       spec full = self
       @thin_watched(edit rng)
       proof others_outlast_thinning(self, full, old self)
-    } else if @size - @gathered >= 2 {
+      sample
+    }
+    :others => {
       @thin_others(edit rng)
       proof front_is_watched(self)
-    } else {
-      // The new sample makes up the pair, and the two share the last slot.
-      @slots[@gathered] = draw_one(@slots[@gathered], sample, edit rng)
+      sample
+    }
+    :last_pair => {
+      @size -= 1
       proof front_is_watched(self)
-      return
+      draw_one(@slots[@size], sample, edit rng)
     }
   }
-
-  @slots.prefetch(@size + 64)
-  spec roomy = @samples()
-  @slots[@size] = sample
-  @size += 1
-  prove @samples() == roomy + [sample]
 }
 
-proof fn others_outlast_thinning(after: SampleTable, gathered: SampleTable, before: SampleTable) {
-  require is_permutation(gathered.samples(), before.samples()), before.size == before.slots.size
-  require gathered.size == before.size, gathered.slots.size == before.size
-  require gathered.gathered == before.watched().size, gathered.watched_site == before.watched_site
-  require after.samples().ends_with(gathered.slots[max(gathered.gathered, 2)..])
-  claim after.spares_others(before)
+// What a thinning pairs up: the watched site's samples, the other sites', or the new sample and the
+// only one that the other sites have.
+type Thinning = watched | others | last_pair
 
-  if before.size - before.watched().size < kept_slots(before.slots.size) {
-    back = gathered.slots[gathered.gathered..]
-    prove after.samples() == after.samples()[..after.size - back.size] + back
-    prove every other: Sample {
-      other.site == before.watched_site
-        or after.samples().count(each => each == other)
-          >= before.samples().count(each => each == other)
-    } by {
-      if other.site != before.watched_site {
-        prove before.samples().count(each => each == other)
-          == gathered.samples().count(each => each == other)
-      }
-    }
-  }
+// The table is full, and the watched site's samples have been gathered.
+fn SampleTable.choose_thinning(self, sample: Sample) -> Thinning {
+  // An eighth of the table is kept for the other sites, so a busy watched site can't hide them.
+  kept_for_others = max(@size / 8, 1)
+  watched_samples = @gathered + Int(sample.site == @watched_site)
+  if watched_samples > @size - kept_for_others { return :watched }
+  if @size - @gathered >= 2 { :others } else { :last_pair }
 }
 
 // Moves all of the watched site's samples to the front. If it has none, nothing moves.
@@ -238,13 +232,13 @@ internal fn SampleTable.sweep(edit self, edit deaths: Profile, forward: fn(Addre
   claim deaths.sessions == old deaths.sessions and deaths.peaks == old deaths.peaks
   claim @thinnings == old @thinnings and @watched_thinnings == old @watched_thinnings
 
-  var kept = 0
+  var survivors = 0
   for at in 0..@size {
-    invariant kept <= at and all_have_weight(@slots[..@size])
+    invariant survivors <= at and all_have_weight(@slots[..@size])
     invariant every later in at..@size { @slots[later] == before[later] }
-    invariant are_survivors(@slots[..kept], before[..at], forward)
+    invariant are_survivors(@slots[..survivors], before[..at], forward)
     invariant records_deaths(deaths, old deaths, before[..at], forward)
-    invariant weight_of(@slots[..kept]) + weight_of(@slots[at..@size]) + deaths.allocated_bytes
+    invariant weight_of(@slots[..survivors]) + weight_of(@slots[at..@size]) + deaths.allocated_bytes
       == total
 
     @slots.prefetch(at + 64)
@@ -252,8 +246,8 @@ internal fn SampleTable.sweep(edit self, edit deaths: Profile, forward: fn(Addre
     spec earlier = deaths
     if forward(sample.address) is some(address) {
       prove dead_among(before[..at + 1], forward) == dead_among(before[..at], forward)
-      @slots[kept] = Sample { ..sample, address, age: sample.age + 1 }
-      kept += 1
+      @slots[survivors] = Sample { ..sample, address, age: sample.age + 1 }
+      survivors += 1
     } else {
       deaths.add(sample.cohort(), Tally { dead_bytes: sample.weight, dead_samples: 1 })
       prove dead_among(before[..at + 1], forward) == dead_among(before[..at], forward) + [sample]
@@ -261,7 +255,7 @@ internal fn SampleTable.sweep(edit self, edit deaths: Profile, forward: fn(Addre
     }
   }
 
-  @size = kept
+  @size = survivors
   @gathered = 0
 }
 
@@ -301,28 +295,6 @@ spec fn adds_deaths(after: Profile, before: Profile, dead: [Sample]) -> Bool {
         == before.tally(cohort).dead_samples + count_in(dead, cohort)
       and after.tally(cohort).live_bytes == before.tally(cohort).live_bytes
   }
-}
-
-proof fn one_more_death(
-  after: Profile,
-  before: Profile,
-  first: Profile,
-  dead: [Sample],
-  sample: Sample,
-) {
-  require adds_deaths(before, first, dead)
-  require every cohort: Cohort {
-    (now, then) = (after.tally(cohort), before.tally(cohort))
-    if sample.is_in(cohort) {
-      now.live_bytes == then.live_bytes
-        and now.dead_bytes == then.dead_bytes + sample.weight
-        and now.dead_samples == then.dead_samples + 1
-    } else {
-      now == then
-    }
-  }
-
-  claim adds_deaths(after, first, dead + [sample])
 }
 
 spec fn has_no_new_site(after: [Sample], before: [Sample]) -> Bool {

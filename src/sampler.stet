@@ -9,8 +9,8 @@
 import random { Rng }
 import ./profile { Cohort, Count, Peaks, Profile, Site, Tally, peak_bytes_in }
 import ./sample_table {
-  Address, Sample, SampleTable, TableSize, all_have_weight, are_survivors, count_in, kept_slots,
-  records_deaths, weight_in, weight_of,
+  Address, Sample, SampleTable, TableSize, all_have_weight, are_survivors, count_in, records_deaths,
+  watched_share, weight_in, weight_of,
 }
 
 // A game may seed its own generator with the sampler's seed. If they then drew the same numbers,
@@ -119,7 +119,7 @@ internal spec fn Sampler.has_watched(self, exact: Sample, before: Sampler) -> Bo
     @table.watched() == wanted
   } else {
     @watched_thinnings() > before.watched_thinnings()
-      and wanted.size > @settings.table_size - kept_slots(@settings.table_size)
+      and wanted.size > watched_share(@settings.table_size)
   }
 }
 

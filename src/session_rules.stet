@@ -32,7 +32,6 @@ pub spec fn always_fit(events: [Event], sites: Sites, slots: Int) -> Bool {
 // Runs a whole session with any settings, and returns its sampler and its profile.
 pub fn run_session(seed: u64, settings: Settings, events: [Event]) -> (Sampler, Profile) {
   spec watched = Sites.only(settings.watched_site)
-  spec unkept_slots = settings.table_size - kept_slots(settings.table_size)
 
   // If every allocation is sampled, all the totals are exact until a thinning. A table that has
   // room for all that's ever live at once is never thinned.
@@ -45,9 +44,11 @@ pub fn run_session(seed: u64, settings: Settings, events: [Event]) -> (Sampler, 
   }
 
   // The watched site's totals are exact until it's thinned. It never is if its objects always fit
-  // in the slots that aren't kept, whatever other sites do.
+  // in its share of the table, whatever other sites do.
   claim if result.0.watched_thinnings() == 0 { census_of(events).is_reported_by(result.1, watched) }
-  claim if always_fit(events, watched, unkept_slots) { result.0.watched_thinnings() == 0 }
+  claim if always_fit(events, watched, watched_share(settings.table_size)) {
+    result.0.watched_thinnings() == 0
+  }
 
   var sampler = Sampler.new(seed, settings)
   for at, event in events {
@@ -56,7 +57,9 @@ pub fn run_session(seed: u64, settings: Settings, events: [Event]) -> (Sampler, 
       sampler.thinnings() == 0
     }
 
-    invariant if always_fit(events, watched, unkept_slots) { sampler.watched_thinnings() == 0 }
+    invariant if always_fit(events, watched, watched_share(settings.table_size)) {
+      sampler.watched_thinnings() == 0
+    }
 
     prove events[..at + 1] == events[..at] + [event]
     tell(edit sampler, event, proof_only(events[..at]))
@@ -87,7 +90,7 @@ fn tell(edit sampler: Sampler, event: Event, earlier: ProofOnly<[Event]>) {
 
   claim if follows(old sampler, before) and should_be_exact(old sampler, watched) {
     sampler.watched_thinnings() == 0
-      or objects_from(after.live, watched).size > table_size - kept_slots(table_size)
+      or objects_from(after.live, watched).size > watched_share(table_size)
   }
 
   prove (earlier + [event])[..earlier.size] == earlier
