@@ -71,7 +71,7 @@ internal fn Objects.compact(edit self, live: LiveMap, first_to_update: Pointer) 
   if first_gap == @count() { return }
   @close_gaps(first_gap, live)
   spec closed = self
-  @update_links(first_to_update, live)
+  @update_survivors(first_to_update, live)
   prove every object in 0..(old self).count() {
     if live.keeps(object) {
       0 <= live.position(object) < @count()
@@ -293,7 +293,7 @@ inline fn Objects.free_from(edit self, kept: Pointer, top: Start, old_top: Start
 
 // Points the references of the objects from `first` on at their targets' new positions. It may pass
 // over dead ones that were left in place, so that those don't slow every later collection.
-simd fn Objects.update_links(edit self, first: Pointer, live: LiveMap) {
+simd fn Objects.update_survivors(edit self, first: Pointer, live: LiveMap) {
   proved require @is_laid_out() and live.is_planned() and first <= live.first_moved <= @count()
   claim @is_laid_out() and @starts == old @starts and @words == old @words
   claim @has_same_start(old self, first) and @linked.has_followed(old @linked, live, live.end())
@@ -307,19 +307,19 @@ simd fn Objects.update_links(edit self, first: Pointer, live: LiveMap) {
     end = min(begin + block_size, live.first_moved)
     survivors = live.blocks[begin / block_size].count_ones()
     if @starts[end].link - @starts[begin].link <= most_links_per_survivor * survivors {
-      @update_objects(begin, end, live)
+      @update_links_of(begin, end, live)
     } else {
       for object in begin..end {
         invariant @is_laid_out() and @is_updated_in(first, object, old self, live)
 
-        if live.has(object) { @update_objects(object, object + 1, live) }
+        if live.has(object) { @update_links_of(object, object + 1, live) }
       }
     }
 
     begin = end
   }
 
-  @update_objects(begin, @count(), live)
+  @update_links_of(begin, @count(), live)
   @linked.follow_moves(live)
 }
 
@@ -342,7 +342,8 @@ spec fn Objects.is_updated_in(self, first: Int, end: Int, before: Objects, live:
     }
 }
 
-inline fn Objects.update_objects(edit self, first: Pointer, end: Pointer, live: LiveMap) {
+// Updates all the references of the objects in `first..end`, whether they're live or dead.
+inline fn Objects.update_links_of(edit self, first: Pointer, end: Pointer, live: LiveMap) {
   proved require @is_laid_out() and live.is_planned() and first <= end <= @count()
   claim @is_laid_out() and @starts == old @starts and @words == old @words
   claim @has_same_start(old self, first) and identical(@linked, old @linked)
@@ -353,19 +354,12 @@ inline fn Objects.update_objects(edit self, first: Pointer, end: Pointer, live: 
     }
   }
 
-  update_targets(edit @links[@starts[first].link..@starts[end].link], live)
-}
-
-inline fn update_targets(edit targets: [Pointer], live: LiveMap) {
-  proved require live.is_planned()
-  claim every at, target in targets { target == live.position((old targets)[at]) }
-
-  for edit target in targets { target = live.new_position(target) }
+  live.set_new_positions(edit @links[@starts[first].link..@starts[end].link])
 }
 
 // Points one reference, which is named by its place among all of them, at its target's new
 // position.
-internal inline fn Objects.update_link(edit self, link: Size, live: LiveMap) {
+internal inline fn Objects.update_link_at(edit self, link: Size, live: LiveMap) {
   proved require @is_valid() and live.is_planned()
   claim @is_valid() and @starts == old @starts and @words == old @words
   claim every at: Size {

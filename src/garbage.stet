@@ -123,46 +123,73 @@ spec fn Gaps.plus(self, object: Int, words: Int) -> Gaps {
   Gaps { sizes: @sizes.with_item_at(object, @sizes[object] + words) }
 }
 
-// Returns the object that it pays best to compact from, among those that leave no more than
-// `most_words` of garbage, and forgets the garbage from there on.
-internal inline fn Garbage.plan_compaction(
-  edit self,
+// A block to compact from, and what lies before it, which is left in place.
+internal data Cut { block: Size = 0, dead_words: Size = 0, live_objects: Size = 0 }
+
+internal inline fn Cut.first_moved(self, objects: Objects) -> Pointer {
+  min(@block * block_size, objects.count())
+}
+
+// Whether a cut has counted just the garbage that's before it.
+internal spec fn Garbage.agrees_with(self, cut: Cut) -> Bool {
+  cut.block <= @block_words.size and cut.dead_words == @gaps.sizes[..cut.block * block_size].sum()
+}
+
+// Returns the cut that costs least, among those that leave no more than `most_words` of garbage. Of
+// any that tie, it's the last.
+internal inline fn Garbage.cheapest_cut(
+  self,
   objects: Objects,
   live: LiveMap,
   most_words: Size,
-) -> Pointer {
-  claim result <= objects.count()
-  claim every object: Size {
-    if object < result {
-      @gap(object) == (old self).gap(object)
-    } else {
-      @gap(object) == 0 or (object >= objects.count() and @gap(object) == (old self).gap(object))
+) -> Cut {
+  claim @agrees_with(result)
+
+  dead_object_cost = @moves_per_freed_object(objects, live)
+  var cut = Cut {}, best = Cut {}, best_cost = Int.max_value()
+  while cut.dead_words <= most_words {
+    invariant @agrees_with(cut) and @agrees_with(best)
+    decreases @block_words.size - cut.block
+
+    cost = @cost_of_moving(cut, objects) + cost_of_leaving(cut, objects, dead_object_cost)
+    if cost <= best_cost { (best, best_cost) = (cut, cost) }
+    if cut.block == @block_words.size { break }
+    cut = Cut {
+      block: cut.block + 1,
+      dead_words: cut.dead_words + @block_words[cut.block],
+      live_objects: cut.live_objects + live.blocks[cut.block].count_ones(),
     }
   }
 
-  count = objects.count()
-  live_words = objects.words_in(0, count) - @words
+  best
+}
+
+// How many words it's worth moving to be rid of one dead object, however small it is.
+inline fn Garbage.moves_per_freed_object(self, objects: Objects, live: LiveMap) -> Int {
+  live_words = objects.words_in(0, objects.count()) - @words
   live_objects = live.blocks.sum(bits => bits.count_ones())
-  moves_per_freed_object =
-    live_words.ceil_div(dead_per_live_object * live_objects + few_dead_objects)
+  live_words.ceil_div(dead_per_live_object * live_objects + few_dead_objects)
+}
 
-  var best_block = 0, best_cost = Int.max_value(), best_left = 0, left = 0, live_before = 0
-  for block in 0..=@block_words.size {
-    invariant left == @gaps.sizes[..min(block, @block_words.size) * block_size].sum()
+// The live words after a cut. Both costs are counted in words moved.
+inline fn Garbage.cost_of_moving(self, cut: Cut, objects: Objects) -> Int {
+  objects.words_in(cut.first_moved(objects), objects.count()) - (@words - cut.dead_words)
+}
 
-    if left > most_words { break }
-    first = min(block * block_size, count)
-    moved = objects.words_in(first, count) - (@words - left)
-    cost = moved + max(moves_per_freed_word * left, moves_per_freed_object * (first - live_before))
-    if cost <= best_cost { (best_block, best_cost, best_left) = (block, cost, left) }
-    if block < @block_words.size {
-      left += @block_words[block]
-      live_before += live.blocks[block].count_ones()
-    }
+// The dead before a cut take memory, and time in later collections. Whichever is worse counts.
+inline fn cost_of_leaving(cut: Cut, objects: Objects, dead_object_cost: Int) -> Int {
+  dead_objects = cut.first_moved(objects) - cut.live_objects
+  max(moves_per_freed_word * cut.dead_words, dead_object_cost * dead_objects)
+}
+
+// Forgets the garbage from a cut on, since compaction is about to free it.
+internal inline fn Garbage.forget_from(edit self, cut: Cut) {
+  proved require @agrees_with(cut)
+  claim every object: Size {
+    @gap(object) == if object < cut.block * block_size { (old self).gap(object) } else { 0 }
   }
 
-  @words = best_left
-  @block_words.truncate(best_block)
-  @gaps = proof_only(Gaps { sizes: @gaps.sizes[..best_block * block_size] })
-  min(best_block * block_size, count)
+  @words = cut.dead_words
+  @block_words.truncate(cut.block)
+  @gaps = proof_only(Gaps { sizes: @gaps.sizes[..cut.block * block_size] })
 }

@@ -164,6 +164,14 @@ internal inline fn LiveMap.new_position(self, object: Size) -> Size {
   min(object, @block_positions[block] + (@blocks[block] & bits_below(moved)).count_ones())
 }
 
+// Replaces each of a list's objects with its new position.
+internal inline fn LiveMap.set_new_positions(self, edit objects: [Size]) {
+  proved require @is_planned()
+  claim every at, object in objects { object == @position((old objects)[at]) }
+
+  for edit object in objects { object = @new_position(object) }
+}
+
 internal inline fn LiveMap.forward(self, object: Size) -> Size? {
   claim (result is not none) == @marks(object)
   claim if @is_planned() and result is some(position) { position == @position(object) }

@@ -282,7 +282,7 @@ inline fn Space.move_young(edit self) {
         and @is_remembered.has(each) == ((old @is_remembered).has(each) and not is_done)
     }
 
-    @objects.update_link(link, @live)
+    @objects.update_link_at(link, @live)
     @is_remembered.remove(link)
   }
 
@@ -318,7 +318,10 @@ internal simd fn Space.begin_collection(edit self) {
   proof reachable_words_add_up(self)
   proof same_reachable_words(self, old self)
   @reserved = @old_words()
-  @live.plan_moves(@garbage.plan_compaction(@objects, @live, spare_words))
+
+  cut = @garbage.cheapest_cut(@objects, @live, spare_words)
+  @garbage.forget_from(cut)
+  @live.plan_moves(cut.first_moved(@objects))
 }
 
 inline fn Space.mark_reachable(edit self, reachable: Bound) {
@@ -349,7 +352,8 @@ internal inline fn Space.forward(self, address: u64) -> u64? {
   u64(try @live.forward(try @promoted.forward(Size(address))))
 }
 
-// Slides the survivors over the garbage, and updates every pointer.
+// Slides the survivors over the garbage from the planned place on, and updates the roots and the
+// survivors' references. Dead objects before that place stay there, and may keep stale references.
 internal simd fn Space.finish_collection(edit self) {
   proved require @is_collecting()
   claim @is_valid()
