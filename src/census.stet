@@ -48,10 +48,10 @@ pub spec fn objects_from(objects: [Object], sites: Sites) -> [Object] {
 pub spec fn Census.is_reported_by(self, profile: Profile, sites: Sites) -> Bool {
   every cohort: Cohort {
     if sites.has(cohort.site) {
-      profile.tally(cohort).live_bytes == bytes_of(@live, cohort)
-        and profile.tally(cohort).live_samples == number_of(@live, cohort)
-        and profile.tally(cohort).dead_bytes == bytes_of(@dead, cohort)
-        and profile.tally(cohort).dead_samples == number_of(@dead, cohort)
+      profile.tally(cohort).live_bytes == true_bytes_in(@live, cohort)
+        and profile.tally(cohort).live_samples == true_count_in(@live, cohort)
+        and profile.tally(cohort).dead_bytes == true_bytes_in(@dead, cohort)
+        and profile.tally(cohort).dead_samples == true_count_in(@dead, cohort)
     }
   }
 }
@@ -60,11 +60,11 @@ pub spec fn Object.is_in(self, cohort: Cohort) -> Bool {
   @site == cohort.site and band_of(@age) == cohort.age_band
 }
 
-pub spec fn bytes_of(objects: [Object], cohort: Cohort) -> Int {
+pub spec fn true_bytes_in(objects: [Object], cohort: Cohort) -> Int {
   objects.sum(object => if object.is_in(cohort) { object.bytes } else { 0 })
 }
 
-pub spec fn number_of(objects: [Object], cohort: Cohort) -> Int {
+pub spec fn true_count_in(objects: [Object], cohort: Cohort) -> Int {
   objects.count(object => object.is_in(cohort))
 }
 
@@ -105,8 +105,8 @@ spec fn objects_of(samples: [Sample]) -> [Object] {
 spec fn counts_deaths(deaths: Profile, dead: [Object], sites: Sites) -> Bool {
   every cohort: Cohort {
     if sites.has(cohort.site) {
-      deaths.tally(cohort).dead_bytes == bytes_of(dead, cohort)
-        and deaths.tally(cohort).dead_samples == number_of(dead, cohort)
+      deaths.tally(cohort).dead_bytes == true_bytes_in(dead, cohort)
+        and deaths.tally(cohort).dead_samples == true_count_in(dead, cohort)
     }
   }
 }
@@ -123,8 +123,8 @@ internal fn report(sampler: Sampler, census: ProofOnly<Census>) -> Profile {
   prove every sites: Sites {
     every cohort: Cohort {
       if is_exact(sampler, census, sites) and sites.has(cohort.site) {
-        weight_in(samples, cohort) == bytes_of(census.live, cohort)
-          and count_in(samples, cohort) == number_of(census.live, cohort)
+        weight_in(samples, cohort) == true_bytes_in(census.live, cohort)
+          and count_in(samples, cohort) == true_count_in(census.live, cohort)
       }
     }
   } by {

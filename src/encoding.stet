@@ -179,9 +179,9 @@ internal simd fn decode_quickly(input: [u8]) -> Profile? {
   claim if QuickReader.of(input) is some(start) and result is some(profile) {
     profile.sessions == start.sessions
       and profile.peaks == start.peaks
-      and profile.allocated_bytes == bytes_of(start.remaining())
-      and live_bytes_in(profile.cohorts.values()) == live_bytes_of(start.remaining())
-      and peak_bytes_in(profile.cohorts.values()) == peak_bytes_of(start.remaining())
+      and profile.allocated_bytes == allocated_bytes_in_rows(start.remaining())
+      and live_bytes_in_tallies(profile.cohorts.values()) == live_bytes_in_rows(start.remaining())
+      and peak_bytes_in_tallies(profile.cohorts.values()) == peak_bytes_in_rows(start.remaining())
       and every cohort: Cohort {
         adds_rows(profile.tally(cohort), Tally {}, start.remaining(), cohort)
       }
@@ -195,22 +195,24 @@ internal simd fn decode_quickly(input: [u8]) -> Profile? {
   while reader.next_row() is some(row) {
     invariant done + reader.remaining() == start.remaining()
       and reader.will_finish() == start.will_finish()
-    invariant allocated_bytes == bytes_of(done) and allocated_bytes == bytes_in(cohorts.values())
-    invariant live_bytes_in(cohorts.values()) == live_bytes_of(done)
-    invariant peak_bytes == peak_bytes_of(done) and peak_bytes == peak_bytes_in(cohorts.values())
+    invariant allocated_bytes == allocated_bytes_in_rows(done)
+      and allocated_bytes == allocated_bytes_in_tallies(cohorts.values())
+    invariant live_bytes_in_tallies(cohorts.values()) == live_bytes_in_rows(done)
+    invariant peak_bytes == peak_bytes_in_rows(done)
+      and peak_bytes == peak_bytes_in_tallies(cohorts.values())
     invariant all_have_samples(cohorts)
     invariant every cohort: Cohort { adds_rows(tally_in(cohorts, cohort), Tally {}, done, cohort) }
 
     spec done = done + [row]
-    prove bytes_of(done) <= bytes_of(start.remaining())
+    prove allocated_bytes_in_rows(done) <= allocated_bytes_in_rows(start.remaining())
     allocated_bytes = try allocated_bytes.checked_add(row.tally.live_bytes + row.tally.dead_bytes)
-    prove peak_bytes_of(done) <= peak_bytes_of(start.remaining())
+    prove peak_bytes_in_rows(done) <= peak_bytes_in_rows(start.remaining())
     peak_bytes = try peak_bytes.checked_add(row.tally.peak_bytes)
 
     // No tally can overflow, since their totals fit.
     prove if cohorts.get(row.cohort) is some(tally) {
-      tally.live_bytes + tally.dead_bytes <= bytes_in(cohorts.values())
-        and tally.peak_bytes <= peak_bytes_in(cohorts.values())
+      tally.live_bytes + tally.dead_bytes <= allocated_bytes_in_tallies(cohorts.values())
+        and tally.peak_bytes <= peak_bytes_in_tallies(cohorts.values())
     }
 
     // A cohort is almost never listed twice, so this is faster than `add_tally`.
@@ -229,21 +231,21 @@ fn decode_any_layout(input: [u8]) -> Profile fails DecodeError {
   Profile.from_rows(encoded)
 }
 
-spec fn bytes_in_rows(rows: [EncodedRow]) -> Int {
+spec fn allocated_bytes_in_encoded(rows: [EncodedRow]) -> Int {
   rows.sum(row => row.live_bytes + row.dead_bytes)
 }
 
-spec fn peak_bytes_in_rows(rows: [EncodedRow]) -> Int { rows.sum(row => row.peak_bytes) }
+spec fn peak_bytes_in_encoded(rows: [EncodedRow]) -> Int { rows.sum(row => row.peak_bytes) }
 
 fn Profile.from_rows(encoded: EncodedProfile) -> Profile fails DecodeError {
   spec rows = encoded.rows
 
   claim succeeds
     == ((encoded.sessions > 0 or rows.is_empty())
-      and bytes_in_rows(rows) <= Int.max_value()
-      and peak_bytes_in_rows(rows) <= bytes_in_rows(rows)
+      and allocated_bytes_in_encoded(rows) <= Int.max_value()
+      and peak_bytes_in_encoded(rows) <= allocated_bytes_in_encoded(rows)
       and encoded.peak_sessions <= encoded.sessions
-      and (encoded.peak_sessions > 0 or encoded.peak_size_sum + peak_bytes_in_rows(rows) == 0)
+      and (encoded.peak_sessions > 0 or encoded.peak_size_sum + peak_bytes_in_encoded(rows) == 0)
       and every row in rows {
         row.live_samples <= row.live_bytes
           and row.dead_samples <= row.dead_bytes
@@ -256,10 +258,10 @@ fn Profile.from_rows(encoded: EncodedProfile) -> Profile fails DecodeError {
 
   claim if succeeds {
     result.sessions == encoded.sessions
-      and result.allocated_bytes == bytes_in_rows(rows)
+      and result.allocated_bytes == allocated_bytes_in_encoded(rows)
       and result.peaks.sessions == encoded.peak_sessions
       and result.peaks.size_sum == encoded.peak_size_sum
-      and peak_bytes_in(result.cohorts.values()) == peak_bytes_in_rows(rows)
+      and peak_bytes_in_tallies(result.cohorts.values()) == peak_bytes_in_encoded(rows)
   }
 
   claim if succeeds and rows.all_distinct(row => row.cohort()) { result.has_rows(rows) }
@@ -270,10 +272,10 @@ fn Profile.from_rows(encoded: EncodedProfile) -> Profile fails DecodeError {
   var cohorts = Map<Cohort, Tally>(), allocated_bytes: Count = 0, peak_bytes: Count = 0
   cohorts.reserve(encoded.rows.size)
   for at, row in encoded.rows {
-    invariant allocated_bytes == bytes_in_rows(rows[..at])
-      and allocated_bytes == bytes_in(cohorts.values())
-    invariant peak_bytes == peak_bytes_in_rows(rows[..at])
-      and peak_bytes == peak_bytes_in(cohorts.values())
+    invariant allocated_bytes == allocated_bytes_in_encoded(rows[..at])
+      and allocated_bytes == allocated_bytes_in_tallies(cohorts.values())
+    invariant peak_bytes == peak_bytes_in_encoded(rows[..at])
+      and peak_bytes == peak_bytes_in_tallies(cohorts.values())
     invariant all_have_samples(cohorts)
     invariant every done in 0..at { rows[done].tally() is not none }
     invariant every cohort, _ in cohorts {
@@ -284,8 +286,8 @@ fn Profile.from_rows(encoded: EncodedProfile) -> Profile fails DecodeError {
       every done in 0..at { cohorts.get(rows[done].cohort()) == rows[done].tally() }
     }
 
-    prove bytes_in_rows(rows[..at + 1]) <= bytes_in_rows(rows)
-    prove peak_bytes_in_rows(rows[..at + 1]) <= peak_bytes_in_rows(rows)
+    prove allocated_bytes_in_encoded(rows[..at + 1]) <= allocated_bytes_in_encoded(rows)
+    prove peak_bytes_in_encoded(rows[..at + 1]) <= peak_bytes_in_encoded(rows)
     tally = row.tally() else fail :impossible_totals
     room = Int.max_value() - allocated_bytes
     if tally.live_bytes > room - tally.dead_bytes { fail :impossible_totals }

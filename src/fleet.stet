@@ -5,10 +5,12 @@ part proofs/fleet
 
 import ./profile {
   Cohort, Count, DecodeError, Measure, Peaks, Profile, SiteTotals, Tally, TooLarge, add_site,
-  age_band_count, all_have_samples, bytes_in, decode_quickly, is_ranked, live_bytes_in,
-  peak_bytes_in, rank_sites, tally_in,
+  age_band_count, all_have_samples, allocated_bytes_in_tallies, decode_quickly, is_ranked,
+  live_bytes_in_tallies, peak_bytes_in_tallies, rank_sites, tally_in,
 }
-import ./quick_reader { QuickReader, Row, adds_rows, bytes_of, live_bytes_of, peak_bytes_of }
+import ./quick_reader {
+  QuickReader, Row, adds_rows, allocated_bytes_in_rows, live_bytes_in_rows, peak_bytes_in_rows,
+}
 import ./site_table { SiteTable }
 
 // The most that one upload may claim. Its bytes are summed over all of its rows.
@@ -66,9 +68,9 @@ fn UploadTotals.are_possible(self) -> Bool {
 spec fn UploadTotals.are_sums_of(self, start: QuickReader, rows: [Row]) -> Bool {
   @sessions == start.sessions
     and @peaks == start.peaks
-    and @live_bytes == live_bytes_of(rows)
-    and @peak_bytes == peak_bytes_of(rows)
-    and @allocated_bytes == bytes_of(rows)
+    and @live_bytes == live_bytes_in_rows(rows)
+    and @peak_bytes == peak_bytes_in_rows(rows)
+    and @allocated_bytes == allocated_bytes_in_rows(rows)
 }
 
 fn UploadLimits.first_exceeded(self, upload: UploadTotals) -> OverLimit? {
@@ -88,8 +90,8 @@ pub spec fn UploadLimits.allow(self, upload: Profile) -> Bool {
   }
 
   upload.sessions <= @sessions
-    and live_bytes_in(upload.cohorts.values()) <= @live_bytes
-    and peak_bytes_in(upload.cohorts.values()) <= @live_bytes
+    and live_bytes_in_tallies(upload.cohorts.values()) <= @live_bytes
+    and peak_bytes_in_tallies(upload.cohorts.values()) <= @live_bytes
     and upload.peaks.size_sum <= @live_bytes
     and upload.allocated_bytes <= @allocated_bytes
 }
@@ -151,8 +153,8 @@ pub fn Fleet.merge_upload(edit self, upload: [u8]) fails DecodeError | OverLimit
   claim if Profile.decode(upload) returns other {
     if other.sessions > @limits.sessions {
       fails :sessions
-    } else if live_bytes_in(other.cohorts.values()) > @limits.live_bytes
-        or peak_bytes_in(other.cohorts.values()) > @limits.live_bytes
+    } else if live_bytes_in_tallies(other.cohorts.values()) > @limits.live_bytes
+        or peak_bytes_in_tallies(other.cohorts.values()) > @limits.live_bytes
         or other.peaks.size_sum > @limits.live_bytes {
       fails :live_bytes
     } else if other.allocated_bytes > @limits.allocated_bytes {
@@ -190,8 +192,8 @@ pub fn Fleet.merge(edit self, other: Profile) fails TooLarge {
   for cohort, tally in other.cohorts {
     spec done = other.cohorts.values()[..other.cohorts.size - _rest.size()]
 
-    invariant @sites.bytes() == old @allocated_bytes + bytes_in(done)
-    invariant @sites.peak_bytes() == (old @sites).peak_bytes() + peak_bytes_in(done)
+    invariant @sites.bytes() == old @allocated_bytes + allocated_bytes_in_tallies(done)
+    invariant @sites.peak_bytes() == (old @sites).peak_bytes() + peak_bytes_in_tallies(done)
     invariant every each: Cohort {
       @sites.tally(each).is_sum_of(
         (old self).tally(each),
@@ -231,8 +233,8 @@ pub fn Fleet.profile(self) -> Profile {
   for at, totals in @sites.totals {
     spec done = @sites.totals[..at]
 
-    invariant bytes_in(cohorts.values()) == done.sum(each => each.all_bytes())
-    invariant peak_bytes_in(cohorts.values()) == done.sum(each => each.peak_bytes())
+    invariant allocated_bytes_in_tallies(cohorts.values()) == done.sum(each => each.all_bytes())
+    invariant peak_bytes_in_tallies(cohorts.values()) == done.sum(each => each.peak_bytes())
     invariant all_have_samples(cohorts)
     invariant every cohort: Cohort {
       tally_in(cohorts, cohort)
@@ -357,8 +359,8 @@ inline fn add_rows(
 spec fn has_taken(after: SiteTable, before: SiteTable, rows: [Row]) -> Bool {
   after.extends(before)
     and after.rests_on_samples()
-    and after.bytes() == before.bytes() + bytes_of(rows)
-    and after.peak_bytes() == before.peak_bytes() + peak_bytes_of(rows)
+    and after.bytes() == before.bytes() + allocated_bytes_in_rows(rows)
+    and after.peak_bytes() == before.peak_bytes() + peak_bytes_in_rows(rows)
     and has_added(after, before, rows)
     and every row in rows { after.positions.has(row.cohort.site) }
 }

@@ -5,7 +5,9 @@
 part encoding, ranking, proofs/encoding
 
 import bytes { Bytes }
-import ./quick_reader { QuickReader, Row, adds_rows, bytes_of, live_bytes_of, peak_bytes_of }
+import ./quick_reader {
+  QuickReader, Row, adds_rows, allocated_bytes_in_rows, live_bytes_in_rows, peak_bytes_in_rows,
+}
 
 // Names a call site. Any number will do, such as an offset in the code or a hash of the stack, as
 // long as it means the same on every device.
@@ -183,21 +185,25 @@ pub type Profile {
   pub readonly peaks: Peaks = Peaks {},
   pub readonly cohorts: Map<Cohort, Tally> = Map(),
 }
-  claim @allocated_bytes == bytes_in(@cohorts.values())
-  claim @peaks.are_possible(@sessions, peak_bytes_in(@cohorts.values()), @allocated_bytes)
+  claim @allocated_bytes == allocated_bytes_in_tallies(@cohorts.values())
+  claim @peaks.are_possible(@sessions, peak_bytes_in_tallies(@cohorts.values()), @allocated_bytes)
   claim all_have_samples(@cohorts)
 
 internal spec fn all_have_samples(cohorts: Map<Cohort, Tally>) -> Bool {
   every _, tally in cohorts { tally.rests_on_samples() and tally.has_sample() }
 }
 
-internal spec fn bytes_in(tallies: [Tally]) -> Int {
+internal spec fn allocated_bytes_in_tallies(tallies: [Tally]) -> Int {
   tallies.sum(tally => tally.live_bytes + tally.dead_bytes)
 }
 
-pub spec fn live_bytes_in(tallies: [Tally]) -> Int { tallies.sum(tally => tally.live_bytes) }
+pub spec fn live_bytes_in_tallies(tallies: [Tally]) -> Int {
+  tallies.sum(tally => tally.live_bytes)
+}
 
-pub spec fn peak_bytes_in(tallies: [Tally]) -> Int { tallies.sum(tally => tally.peak_bytes) }
+pub spec fn peak_bytes_in_tallies(tallies: [Tally]) -> Int {
+  tallies.sum(tally => tally.peak_bytes)
+}
 
 // The merged bytes, sessions or peak sizes wouldn't fit in an Int.
 pub data TooLarge {}
@@ -217,8 +223,13 @@ internal fn Profile.of_totals(
   peaks: Peaks,
   take cohorts: Map<Cohort, Tally>,
 ) -> Profile {
-  proved require allocated_bytes == bytes_in(cohorts.values()) and all_have_samples(cohorts)
-  proved require peaks.are_possible(sessions, peak_bytes_in(cohorts.values()), allocated_bytes)
+  proved require allocated_bytes == allocated_bytes_in_tallies(cohorts.values())
+    and all_have_samples(cohorts)
+  proved require peaks.are_possible(
+    sessions,
+    peak_bytes_in_tallies(cohorts.values()),
+    allocated_bytes,
+  )
 
   Profile { sessions, allocated_bytes, peaks, cohorts }
 }
@@ -238,29 +249,29 @@ internal fn tally_in(cohorts: Map<Cohort, Tally>, cohort: Cohort) -> Tally {
 
 internal fn Profile.live_bytes(self) -> Count {
   claim never panics
-  claim result == live_bytes_in(@cohorts.values())
+  claim result == live_bytes_in_tallies(@cohorts.values())
 
-  live_in(@cohorts.values()).bytes
+  live_estimate(@cohorts.values()).bytes
 }
 
 internal fn Profile.peak_bytes(self) -> Count {
   claim never panics
-  claim result == peak_bytes_in(@cohorts.values())
+  claim result == peak_bytes_in_tallies(@cohorts.values())
 
-  peak_in(@cohorts.values()).bytes
+  peak_estimate(@cohorts.values()).bytes
 }
 
 internal inline fn Profile.add(edit self, cohort: Cohort, tally: Tally) {
   proved require tally.rests_on_samples() and tally.has_sample()
   proved require @peaks.are_possible(
     @sessions,
-    peak_bytes_in(@cohorts.values()) + tally.peak_bytes,
+    peak_bytes_in_tallies(@cohorts.values()) + tally.peak_bytes,
     @allocated_bytes + tally.live_bytes + tally.dead_bytes,
   )
   claim @sessions == old @sessions and @peaks == old @peaks
   claim @allocated_bytes == old @allocated_bytes + tally.live_bytes + tally.dead_bytes
-  claim peak_bytes_in(@cohorts.values())
-    == peak_bytes_in((old @cohorts).values()) + tally.peak_bytes
+  claim peak_bytes_in_tallies(@cohorts.values())
+    == peak_bytes_in_tallies((old @cohorts).values()) + tally.peak_bytes
   claim @tally(cohort).is_sum_of((old self).tally(cohort), tally)
   claim every other: Cohort { other == cohort or @tally(other) == (old self).tally(other) }
   claim every other: Cohort {
@@ -274,9 +285,10 @@ internal inline fn Profile.add(edit self, cohort: Cohort, tally: Tally) {
 // This takes just the cohorts, since part of a profile can have more peak bytes than allocated
 // ones.
 inline fn add_tally(edit cohorts: Map<Cohort, Tally>, cohort: Cohort, tally: Tally) {
-  claim bytes_in(cohorts.values())
-    == bytes_in((old cohorts).values()) + tally.live_bytes + tally.dead_bytes
-  claim peak_bytes_in(cohorts.values()) == peak_bytes_in((old cohorts).values()) + tally.peak_bytes
+  claim allocated_bytes_in_tallies(cohorts.values())
+    == allocated_bytes_in_tallies((old cohorts).values()) + tally.live_bytes + tally.dead_bytes
+  claim peak_bytes_in_tallies(cohorts.values())
+    == peak_bytes_in_tallies((old cohorts).values()) + tally.peak_bytes
   claim tally_in(cohorts, cohort).is_sum_of(tally_in(old cohorts, cohort), tally)
   claim every other: Cohort {
     other == cohort or cohorts.get(other) == (old cohorts).get(other)
@@ -315,9 +327,10 @@ pub fn Profile.merge(edit self, other: Profile) fails TooLarge {
   for cohort, tally in other.cohorts {
     spec done = other.cohorts.values()[..other.cohorts.size - _rest.size()]
 
-    invariant bytes_in(@cohorts.values()) == old @allocated_bytes + bytes_in(done)
-    invariant peak_bytes_in(@cohorts.values())
-      == peak_bytes_in((old @cohorts).values()) + peak_bytes_in(done)
+    invariant allocated_bytes_in_tallies(@cohorts.values())
+      == old @allocated_bytes + allocated_bytes_in_tallies(done)
+    invariant peak_bytes_in_tallies(@cohorts.values())
+      == peak_bytes_in_tallies((old @cohorts).values()) + peak_bytes_in_tallies(done)
     invariant all_have_samples(@cohorts)
     invariant every each: Cohort {
       added = if _rest.has(each) { Tally {} } else { other.tally(each) }

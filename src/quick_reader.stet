@@ -62,13 +62,13 @@ inline fn length_of(tag: u8) -> Int { (max(Int(tag) - 23, 0) & 7) + 1 }
 
 internal data Row { cohort: Cohort, tally: Tally }
 
-internal spec fn bytes_of(rows: [Row]) -> Int {
+internal spec fn allocated_bytes_in_rows(rows: [Row]) -> Int {
   rows.sum(row => row.tally.live_bytes + row.tally.dead_bytes)
 }
 
-internal spec fn live_bytes_of(rows: [Row]) -> Int { rows.sum(row => row.tally.live_bytes) }
+internal spec fn live_bytes_in_rows(rows: [Row]) -> Int { rows.sum(row => row.tally.live_bytes) }
 
-internal spec fn peak_bytes_of(rows: [Row]) -> Int { rows.sum(row => row.tally.peak_bytes) }
+internal spec fn peak_bytes_in_rows(rows: [Row]) -> Int { rows.sum(row => row.tally.peak_bytes) }
 
 // Whether a cohort's tally grew by just that cohort's rows.
 internal spec fn adds_rows(after: Tally, before: Tally, rows: [Row], cohort: Cohort) -> Bool {
@@ -157,8 +157,12 @@ internal spec fn QuickReader.will_finish(self) -> Bool { is_just_rows(@rest, @la
 
 // Whether a profile could have its sessions, its peaks and the rows that it will give.
 internal spec fn QuickReader.has_possible_totals(self) -> Bool {
-  bytes_of(@remaining()) <= Int.max_value()
-    and @peaks.are_possible(@sessions, peak_bytes_of(@remaining()), bytes_of(@remaining()))
+  allocated_bytes_in_rows(@remaining()) <= Int.max_value()
+    and @peaks.are_possible(
+      @sessions,
+      peak_bytes_in_rows(@remaining()),
+      allocated_bytes_in_rows(@remaining()),
+    )
 }
 
 // A proof's lists have no limit, but `first_row` is ordinary code. No real input is too long for

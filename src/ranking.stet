@@ -15,9 +15,9 @@ internal fn SiteTotals.blank(site: Site) -> SiteTotals {
   SiteTotals { site, by_age: [Tally {}; age_band_count] }
 }
 
-internal spec fn SiteTotals.all_bytes(self) -> Int { bytes_in(@by_age) }
+internal spec fn SiteTotals.all_bytes(self) -> Int { allocated_bytes_in_tallies(@by_age) }
 
-internal spec fn SiteTotals.peak_bytes(self) -> Int { peak_bytes_in(@by_age) }
+internal spec fn SiteTotals.peak_bytes(self) -> Int { peak_bytes_in_tallies(@by_age) }
 
 pub spec fn SiteTotals.has_sample(self) -> Bool {
   any tally in @by_age { tally.has_sample() }
@@ -25,17 +25,18 @@ pub spec fn SiteTotals.has_sample(self) -> Bool {
 
 // Adds a site's tallies, apart from those that are empty.
 internal fn add_site(edit cohorts: Map<Cohort, Tally>, totals: SiteTotals) {
-  spec bytes_before = bytes_in((old cohorts).values())
-  spec peak_before = peak_bytes_in((old cohorts).values())
+  spec bytes_before = allocated_bytes_in_tallies((old cohorts).values())
+  spec peak_before = peak_bytes_in_tallies((old cohorts).values())
 
-  proved require bytes_in(cohorts.values()) + totals.all_bytes() <= Int.max_value()
-  proved require peak_bytes_in(cohorts.values()) + totals.peak_bytes() <= Int.max_value()
+  proved require allocated_bytes_in_tallies(cohorts.values()) + totals.all_bytes()
+    <= Int.max_value()
+  proved require peak_bytes_in_tallies(cohorts.values()) + totals.peak_bytes() <= Int.max_value()
   proved require all_have_samples(cohorts)
     and every tally in totals.by_age { tally.rests_on_samples() }
   claim never panics
   claim all_have_samples(cohorts)
-    and bytes_in(cohorts.values()) == bytes_before + totals.all_bytes()
-  claim peak_bytes_in(cohorts.values()) == peak_before + totals.peak_bytes()
+    and allocated_bytes_in_tallies(cohorts.values()) == bytes_before + totals.all_bytes()
+  claim peak_bytes_in_tallies(cohorts.values()) == peak_before + totals.peak_bytes()
   claim every cohort: Cohort {
     added = if cohort.site == totals.site { totals.by_age[cohort.age_band] } else { Tally {} }
     tally_in(cohorts, cohort).is_sum_of(tally_in(old cohorts, cohort), added)
@@ -43,9 +44,10 @@ internal fn add_site(edit cohorts: Map<Cohort, Tally>, totals: SiteTotals) {
 
   for age_band, tally in totals.by_age {
     invariant all_have_samples(cohorts)
-    invariant bytes_in(cohorts.values()) == bytes_before + bytes_in(totals.by_age[..age_band])
-    invariant peak_bytes_in(cohorts.values())
-      == peak_before + peak_bytes_in(totals.by_age[..age_band])
+    invariant allocated_bytes_in_tallies(cohorts.values())
+      == bytes_before + allocated_bytes_in_tallies(totals.by_age[..age_band])
+    invariant peak_bytes_in_tallies(cohorts.values())
+      == peak_before + peak_bytes_in_tallies(totals.by_age[..age_band])
     invariant every cohort: Cohort {
       is_done = cohort.site == totals.site and cohort.age_band < age_band
       tally_in(cohorts, cohort).is_sum_of(
@@ -87,28 +89,28 @@ pub fn SiteTotals.estimate(self, measure: Measure) -> Estimate {
   claim result.bytes == @bytes_by(measure) and result.samples == @samples_by(measure)
 
   match measure {
-    :live => live_in(@by_age)
-    :survived => live_in(@by_age[1..])
-    :churn => dead_in(@by_age)
-    :peak => peak_in(@by_age)
+    :live => live_estimate(@by_age)
+    :survived => live_estimate(@by_age[1..])
+    :churn => churn_estimate(@by_age)
+    :peak => peak_estimate(@by_age)
   }
 }
 
-fn live_in(tallies: [Tally]) -> Estimate {
+fn live_estimate(tallies: [Tally]) -> Estimate {
   Estimate {
     bytes: tallies.sum(tally => Int(tally.live_bytes)),
     samples: tallies.sum(tally => Int(tally.live_samples)),
   }
 }
 
-fn dead_in(tallies: [Tally]) -> Estimate {
+fn churn_estimate(tallies: [Tally]) -> Estimate {
   Estimate {
     bytes: tallies.sum(tally => Int(tally.dead_bytes)),
     samples: tallies.sum(tally => Int(tally.dead_samples)),
   }
 }
 
-fn peak_in(tallies: [Tally]) -> Estimate {
+fn peak_estimate(tallies: [Tally]) -> Estimate {
   Estimate {
     bytes: tallies.sum(tally => Int(tally.peak_bytes)),
     samples: tallies.sum(tally => Int(tally.peak_samples)),

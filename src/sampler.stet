@@ -7,7 +7,7 @@
 // left out of that count.
 
 import random { Rng }
-import ./profile { Cohort, Count, Peaks, Profile, Site, Tally, peak_bytes_in }
+import ./profile { Cohort, Count, Peaks, Profile, Site, Tally, peak_bytes_in_tallies }
 import ./sample_table {
   Address, Sample, SampleTable, TableSize, all_have_weight, are_survivors, count_in, records_deaths,
   watched_share, weight_in, weight_of,
@@ -252,7 +252,7 @@ fn add_peak(edit profile: Profile, size: Count, samples: [Sample]) {
 
   profile.set_peak_size(size)
   for at, sample in samples {
-    invariant peak_bytes_in(profile.cohorts.values()) == weight_of(samples[..at])
+    invariant peak_bytes_in_tallies(profile.cohorts.values()) == weight_of(samples[..at])
     invariant adds_samples(profile, old profile, [], samples[..at])
 
     prove weight_of(samples[..at + 1]) <= weight_of(samples)

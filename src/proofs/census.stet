@@ -111,8 +111,8 @@ proof fn exact_after_collection(
   prove objects_from(objects_of(died), sites) == objects_from(lost, sites)
   prove every cohort: Cohort {
     if sites.has(cohort.site) {
-      after.deaths.tally(cohort).dead_bytes == bytes_of(census.dead + lost, cohort)
-        and after.deaths.tally(cohort).dead_samples == number_of(census.dead + lost, cohort)
+      after.deaths.tally(cohort).dead_bytes == true_bytes_in(census.dead + lost, cohort)
+        and after.deaths.tally(cohort).dead_samples == true_count_in(census.dead + lost, cohort)
     }
   } by {
     if sites.has(cohort.site) { sums_alike(died, lost, sites, cohort) }
@@ -158,8 +158,8 @@ proof fn watched_alike(samples: [Sample], site: Site?) {
 proof fn sums_alike(samples: [Sample], objects: [Object], sites: Sites, cohort: Cohort) {
   require objects_from(objects_of(samples), sites) == objects_from(objects, sites)
   require sites.has(cohort.site)
-  claim weight_in(samples, cohort) == bytes_of(objects, cohort)
-  claim count_in(samples, cohort) == number_of(objects, cohort)
+  claim weight_in(samples, cohort) == true_bytes_in(objects, cohort)
+  claim count_in(samples, cohort) == true_count_in(objects, cohort)
 
   only_own_site_counts(objects, sites, cohort)
   only_own_site_counts(objects_of(samples), sites, cohort)
@@ -167,11 +167,11 @@ proof fn sums_alike(samples: [Sample], objects: [Object], sites: Sites, cohort: 
 
 proof fn only_own_site_counts(objects: [Object], sites: Sites, cohort: Cohort) {
   require sites.has(cohort.site)
-  claim bytes_of(objects_from(objects, sites), cohort) == bytes_of(objects, cohort)
-  claim number_of(objects_from(objects, sites), cohort) == number_of(objects, cohort)
+  claim true_bytes_in(objects_from(objects, sites), cohort) == true_bytes_in(objects, cohort)
+  claim true_count_in(objects_from(objects, sites), cohort) == true_count_in(objects, cohort)
 }
 
 proof fn sums_join(a: [Object], b: [Object], cohort: Cohort) {
-  claim bytes_of(a + b, cohort) == bytes_of(a, cohort) + bytes_of(b, cohort)
-  claim number_of(a + b, cohort) == number_of(a, cohort) + number_of(b, cohort)
+  claim true_bytes_in(a + b, cohort) == true_bytes_in(a, cohort) + true_bytes_in(b, cohort)
+  claim true_count_in(a + b, cohort) == true_count_in(a, cohort) + true_count_in(b, cohort)
 }

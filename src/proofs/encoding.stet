@@ -59,8 +59,8 @@ spec fn Profile.has_rows(self, rows: [EncodedRow]) -> Bool {
     and (every cohort, _ in @cohorts {
       any row in rows { row.cohort() == cohort }
     })
-    and bytes_in_rows(rows) == @allocated_bytes
-    and peak_bytes_in_rows(rows) == peak_bytes_in(@cohorts.values())
+    and allocated_bytes_in_encoded(rows) == @allocated_bytes
+    and peak_bytes_in_encoded(rows) == peak_bytes_in_tallies(@cohorts.values())
 }
 
 proof fn any_order_has_rows(profile: Profile, rows: [EncodedRow]) {

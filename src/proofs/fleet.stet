@@ -5,8 +5,9 @@ part of fleet
 proof fn tallies_grow_within_totals(after: SiteTable, before: SiteTable, rows: [Row]) {
   require has_added(after, before, rows)
   claim every cohort: Cohort {
-    after.tally(cohort).live_bytes <= before.tally(cohort).live_bytes + live_bytes_of(rows)
-      and after.tally(cohort).peak_bytes <= before.tally(cohort).peak_bytes + peak_bytes_of(rows)
+    after.tally(cohort).live_bytes <= before.tally(cohort).live_bytes + live_bytes_in_rows(rows)
+      and after.tally(cohort).peak_bytes
+        <= before.tally(cohort).peak_bytes + peak_bytes_in_rows(rows)
   }
 }
 
