@@ -76,21 +76,21 @@ fn repeat<E>(sessions: Int, run_session: fn(u64) -> Outcome fails E) -> Text fai
 }
 
 fn run_studio(uploads: [List<u8>]) -> Text {
-  var fleet = Profile.new(), rng = random.new(2), rankings: u64 = 0
-  for merged in 1..=uploads_merged {
-    fleet.merge(Profile.decode(uploads[rng.below(uploads.size)]))
-    if merged % uploads_per_ranking != 0 { continue }
-    for measure in Measure.all { rankings = mix_ranking(rankings, fleet.rank(measure)) }
+  var merged = Profile.new(), rng = random.new(2), rankings: u64 = 0
+  for done in 1..=uploads_merged {
+    merged.merge(Profile.decode(uploads[rng.below(uploads.size)]))
+    if done % uploads_per_ranking != 0 { continue }
+    for measure in Measure.all { rankings = mix_ranking(rankings, merged.rank(measure)) }
   }
 
-  describe_studio(fleet, rankings)
+  describe_studio(merged, rankings)
 }
 
 fn run_studio_fleet(uploads: [List<u8>]) -> Text {
   var fleet = Fleet.new(), rng = random.new(2), rankings: u64 = 0
-  for merged in 1..=uploads_merged {
+  for done in 1..=uploads_merged {
     fleet.merge_upload(uploads[rng.below(uploads.size)])
-    if merged % uploads_per_ranking != 0 { continue }
+    if done % uploads_per_ranking != 0 { continue }
     for measure in Measure.all { rankings = mix_ranking(rankings, fleet.rank(measure)) }
   }
 

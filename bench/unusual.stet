@@ -7,17 +7,17 @@ import ./phone { sampler_of }
 
 // Many whole sessions of twenty allocations.
 pub fn tiny_sessions() -> Profile {
-  var fleet = Profile.new()
+  var merged = Profile.new()
   for seed in 0..200_000 {
     var heap = Heap.new(256, Sampler.new(u64(seed), Settings { mean_interval: 32, table_size: 4 }))
     for at in 0..20 {
       heap.release(heap.allocate(Shape { data_words: 3 }, Site(u64(at % 3))))
     }
 
-    fleet.merge(Profile.decode(sampler_of(heap).profile().encode()))
+    merged.merge(Profile.decode(sampler_of(heap).profile().encode()))
   }
 
-  fleet
+  merged
 }
 
 // One huge object holds all the survivors, and they die at random whatever their age.

@@ -19,22 +19,22 @@ fn run_session(seed: u64, settings: Settings) -> List<u8> {
 }
 
 // What runs at the studio.
-fn merge_fleet(phone_count: Int, settings: Settings) -> Profile {
-  var fleet = Profile.new()
+fn merge_sessions(phone_count: Int, settings: Settings) -> Profile {
+  var merged = Profile.new()
   for phone in 0..phone_count {
-    fleet.merge(Profile.decode(run_session(u64(phone), settings)))
+    merged.merge(Profile.decode(run_session(u64(phone), settings)))
   }
 
-  fleet
+  merged
 }
 
-fn report(fleet: Profile, census: Profile, measure: Measure) -> Text {
+fn report(merged: Profile, census: Profile, measure: Measure) -> Text {
   true_bytes = Map.of(census.rank(measure), totals => (totals.site, totals.estimate(measure).bytes))
 
   // The two played the same games, so they have the same sessions and peaks.
-  sessions = if measure is :peak { fleet.peaks.sessions } else { fleet.sessions }
+  sessions = if measure is :peak { merged.peaks.sessions } else { merged.sessions }
   var rows: List<List<Text>> = [["KiB {measure.name}, per phone", "estimate", "truth", "samples"]]
-  for totals in fleet.rank(measure) {
+  for totals in merged.rank(measure) {
     estimate = totals.estimate(measure)
     rows.push([
       CallSite.all[Int(u64(totals.site))].name,
@@ -48,11 +48,11 @@ fn report(fleet: Profile, census: Profile, measure: Measure) -> Text {
 }
 
 fn main() {
-  fleet = merge_fleet(phones, sampled)
-  census = merge_fleet(phones, exact)
-  Console.print("{fleet.sessions} phones each followed at most {sampled.table_size} objects.")
-  mean_peak = fleet.peaks.size_sum / fleet.peaks.sessions
+  merged = merge_sessions(phones, sampled)
+  census = merge_sessions(phones, exact)
+  Console.print("{merged.sessions} phones each followed at most {sampled.table_size} objects.")
+  mean_peak = merged.peaks.size_sum / merged.peaks.sessions
   Console.print("Their fullest collections left {(mean_peak / 1024).with_commas()} KiB on average.")
-  Console.print("Their merged profile takes {fleet.encode().size} bytes.\n")
-  for measure in Measure.all { Console.print(report(fleet, census, measure)) }
+  Console.print("Their merged profile takes {merged.encode().size} bytes.\n")
+  for measure in Measure.all { Console.print(report(merged, census, measure)) }
 }

@@ -219,8 +219,7 @@ pub fn Fleet.rank(self, measure: Measure) -> List<SiteTotals> {
     @tally(cohort) == Tally {} or any totals in result { totals.site == cohort.site }
   }
 
-  ranked = rank_sites(@sites.totals, measure)
-  ranked
+  rank_sites(@sites.totals, measure)
 }
 
 // Returns the totals so far, to encode or to merge elsewhere.

@@ -70,8 +70,7 @@ internal fn LiveMap.of_null() -> LiveMap {
   claim every object: Size { result.marks(object) == (object == 0) }
   claim set_before(result.blocks, result.end()) == 1
 
-  map = LiveMap { blocks: [1] }
-  map
+  LiveMap { blocks: [1] }
 }
 
 // Makes room for `count` objects. Those that are new to the map aren't marked.

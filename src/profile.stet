@@ -300,6 +300,45 @@ inline fn add_tally(edit cohorts: Map<Cohort, Tally>, cohort: Cohort, tally: Tal
   total = total.plus(tally)
 }
 
+// Adds a site's tallies, apart from those that are empty.
+internal fn add_site(edit cohorts: Map<Cohort, Tally>, totals: SiteTotals) {
+  spec bytes_before = allocated_bytes_in_tallies((old cohorts).values())
+  spec peak_before = peak_bytes_in_tallies((old cohorts).values())
+
+  proved require allocated_bytes_in_tallies(cohorts.values()) + totals.all_bytes()
+    <= Int.max_value()
+  proved require peak_bytes_in_tallies(cohorts.values()) + totals.peak_bytes() <= Int.max_value()
+  proved require all_have_samples(cohorts)
+    and every tally in totals.by_age { tally.rests_on_samples() }
+  claim never panics
+  claim all_have_samples(cohorts)
+    and allocated_bytes_in_tallies(cohorts.values()) == bytes_before + totals.all_bytes()
+  claim peak_bytes_in_tallies(cohorts.values()) == peak_before + totals.peak_bytes()
+  claim every cohort: Cohort {
+    added = if cohort.site == totals.site { totals.by_age[cohort.age_band] } else { Tally {} }
+    tally_in(cohorts, cohort).is_sum_of(tally_in(old cohorts, cohort), added)
+  }
+
+  for age_band, tally in totals.by_age {
+    invariant all_have_samples(cohorts)
+    invariant allocated_bytes_in_tallies(cohorts.values())
+      == bytes_before + allocated_bytes_in_tallies(totals.by_age[..age_band])
+    invariant peak_bytes_in_tallies(cohorts.values())
+      == peak_before + peak_bytes_in_tallies(totals.by_age[..age_band])
+    invariant every cohort: Cohort {
+      is_done = cohort.site == totals.site and cohort.age_band < age_band
+      tally_in(cohorts, cohort).is_sum_of(
+        tally_in(old cohorts, cohort),
+        if is_done { totals.by_age[cohort.age_band] } else { Tally {} },
+      )
+    }
+
+    if tally != Tally {} {
+      add_tally(edit cohorts, Cohort { site: totals.site, age_band }, tally)
+    }
+  }
+}
+
 // Adds another profile to this one. The two needn't have been sampled with the same settings.
 pub fn Profile.merge(edit self, other: Profile) fails TooLarge {
   claim fails

@@ -32,6 +32,9 @@ const rows_kind: u64 = 0xa0
 const first_long_tag = 24
 const eight_byte_tag = 31
 
+// A row from before there were peaks has six fields, and each takes a byte at least.
+const fewest_row_bytes = 6
+
 // A row is read from a window of this many bytes, so that its reads need no checks of their own.
 const window_size = 64
 
@@ -113,8 +116,8 @@ internal inline fn QuickReader.of(input: [u8]) -> QuickReader? {
   rows = try read_total(body, edit at, rows_kind)
   rest = try (try body.slice(at, body.size)).strip_prefix(names)
 
-  // Each field takes a byte at least, so a caller can safely reserve memory for this many rows.
-  if sessions == 0 or rows == 0 or rows > rest.size / 6 { return none }
+  // With this test, a caller can safely reserve memory for the number of rows.
+  if sessions == 0 or rows == 0 or rows > rest.size / fewest_row_bytes { return none }
   QuickReader { sessions, peaks, rows_left: rows, layout, rest }
 }
 

@@ -23,48 +23,10 @@ pub spec fn SiteTotals.has_sample(self) -> Bool {
   any tally in @by_age { tally.has_sample() }
 }
 
-// Adds a site's tallies, apart from those that are empty.
-internal fn add_site(edit cohorts: Map<Cohort, Tally>, totals: SiteTotals) {
-  spec bytes_before = allocated_bytes_in_tallies((old cohorts).values())
-  spec peak_before = peak_bytes_in_tallies((old cohorts).values())
-
-  proved require allocated_bytes_in_tallies(cohorts.values()) + totals.all_bytes()
-    <= Int.max_value()
-  proved require peak_bytes_in_tallies(cohorts.values()) + totals.peak_bytes() <= Int.max_value()
-  proved require all_have_samples(cohorts)
-    and every tally in totals.by_age { tally.rests_on_samples() }
-  claim never panics
-  claim all_have_samples(cohorts)
-    and allocated_bytes_in_tallies(cohorts.values()) == bytes_before + totals.all_bytes()
-  claim peak_bytes_in_tallies(cohorts.values()) == peak_before + totals.peak_bytes()
-  claim every cohort: Cohort {
-    added = if cohort.site == totals.site { totals.by_age[cohort.age_band] } else { Tally {} }
-    tally_in(cohorts, cohort).is_sum_of(tally_in(old cohorts, cohort), added)
-  }
-
-  for age_band, tally in totals.by_age {
-    invariant all_have_samples(cohorts)
-    invariant allocated_bytes_in_tallies(cohorts.values())
-      == bytes_before + allocated_bytes_in_tallies(totals.by_age[..age_band])
-    invariant peak_bytes_in_tallies(cohorts.values())
-      == peak_before + peak_bytes_in_tallies(totals.by_age[..age_band])
-    invariant every cohort: Cohort {
-      is_done = cohort.site == totals.site and cohort.age_band < age_band
-      tally_in(cohorts, cohort).is_sum_of(
-        tally_in(old cohorts, cohort),
-        if is_done { totals.by_age[cohort.age_band] } else { Tally {} },
-      )
-    }
-
-    if tally != Tally {} {
-      add_tally(edit cohorts, Cohort { site: totals.site, age_band }, tally)
-    }
-  }
-}
-
 // Estimated bytes, and the number of samples behind them. For small objects, the error is roughly
-// `bytes / sqrt(samples)`, if all the sessions had the same interval and none was thinned.
-// Otherwise the samples differ in weight, and it can be many times that.
+// `bytes / sqrt(samples)`, if all the sessions had the same interval, and none was thinned or
+// watched this site. Otherwise the samples differ in weight, and it can be many times that. A site
+// that every session watched has no error, unless one of them had a watched thinning.
 pub data Estimate { bytes: Count, samples: Count }
 
 pub spec fn SiteTotals.bytes_by(self, measure: Measure) -> Int {
@@ -150,9 +112,7 @@ pub fn Profile.rank(self, measure: Measure) -> List<SiteTotals> {
   claim is_ranked(result, measure) and @is_listed_by(result)
   claim every totals in result { totals.has_sample() }
 
-  sites = @by_site()
-  ranked = rank_sites(sites, measure)
-  ranked
+  rank_sites(@by_site(), measure)
 }
 
 fn Profile.by_site(self) -> List<SiteTotals> {

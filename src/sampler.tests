@@ -110,7 +110,7 @@ test "with one interval and no thinning, the error is about bytes / sqrt(samples
 // One object in ten lives on, so the old samples sit through many thinnings among short-lived ones.
 test "early survivors are estimated as well as late ones, despite thinning" {
   sessions = 400
-  var fleet = Profile.new()
+  var merged = Profile.new()
   for seed in 0..sessions {
     var sampler = Sampler.new(u64(seed), Settings { mean_interval: 100, table_size: 32 })
     for phase in 0..4 {
@@ -122,11 +122,11 @@ test "early survivors are estimated as well as late ones, despite thinning" {
     }
 
     expect sampler.thinnings() > 20
-    fleet.merge(sampler.profile())
+    merged.merge(sampler.profile())
   }
 
   for phase, age_band in [3, 2, 2, 1] {
-    tally = fleet.tally(Cohort { site: Site(u64(phase)), age_band })
+    tally = merged.tally(Cohort { site: Site(u64(phase)), age_band })
     truth = sessions * 50 * 40
     expect tally.live_samples > 500
     expect (tally.live_bytes - truth).abs() < 4 * truth / tally.live_samples.isqrt()

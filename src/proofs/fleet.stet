@@ -28,7 +28,9 @@ proof fn same_totals(after: SiteTable, before: SiteTable) {
   claim after.totals[..before.totals.size] == before.totals
 
   prove every at, totals in before.totals {
-    every age_band in 0..8 { after.totals[at].by_age[age_band] == totals.by_age[age_band] }
+    every age_band in 0..age_band_count {
+      after.totals[at].by_age[age_band] == totals.by_age[age_band]
+    }
   } by {
     cohort = Cohort { site: totals.site, age_band }
     prove adds_rows(after.tally(cohort), before.tally(cohort), [], cohort)
