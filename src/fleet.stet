@@ -338,7 +338,14 @@ inline fn add_rows(
     invariant reader.will_finish() == start.will_finish()
     invariant totals.are_sums_of(start, rows[..added])
     invariant totals.live_bytes <= totals.allocated_bytes <= room and totals.peak_bytes <= room
-    invariant has_taken(sites, old sites, rows[..added])
+
+    // These spell out `has_taken`. If they call it, a caller's release can't show that
+    // `merge_upload` never panics.
+    invariant sites.bytes() == (old sites).bytes() + allocated_bytes_in_rows(rows[..added])
+    invariant sites.peak_bytes() == (old sites).peak_bytes() + peak_bytes_in_rows(rows[..added])
+    invariant sites.extends(old sites) and has_added(sites, old sites, rows[..added])
+    invariant sites.rests_on_samples()
+    invariant every at in 0..added { sites.positions.has(rows[at].cohort.site) }
 
     row = reader.next_row() else {
       if reader.is_finished() { return (start.rows_left, totals) }
