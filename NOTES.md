@@ -46,8 +46,12 @@
 - It's also malformed if it has more peak bytes than allocated bytes, more sessions with a peak than
   sessions, or peak bytes or a peak size above 0 where no session has a peak.
 - A collection's size is believed, so peak bytes may be more or less than their peak's size.
+- Peak bytes aren't added to the live, dead or allocated bytes.
+- It's a panic for one session's estimate to pass 2^63 - 1 bytes.
 - A table has at least two slots, since thinning needs a pair.
-- An allocation of no bytes is never sampled, even from the watched site.
+- Any sample may take any free slot. When one arrives at a full table, the watched site's older
+  samples are thinned among themselves if, with the new one if it's theirs, they're more than its
+  share.
 - If just one slot is kept, the other sites may have to share a single sample.
 - In a table of two slots, a watched thinning may find just one older sample of the watched site's.
   That's then paired with the other site's sample.
@@ -57,3 +61,9 @@
 - An object in the simulated heap takes 8 bytes for its header and 8 for each field, and all of them
   count toward its site. A heap's capacity is rounded down to a multiple of 8.
 - An allocation that fails with `HeapFull` has still caused a collection, which may be the peak.
+- `used_bytes`, the collections and the objects' ages are those of a heap that's compacted in full
+  at every collection, however the real memory is managed.
+- A heap keeps its real memory until it's dropped, and what held references isn't reused for data,
+  or the reverse. So one that's filled with each in turn takes twice its capacity.
+- Neither a heap nor a root can be copied. A heap knows its roots by a random 63-bit id, so two
+  heaps that drew the same id would accept each other's.

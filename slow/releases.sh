@@ -1,6 +1,7 @@
 #!/bin/sh
 # A program can be released, whichever of the package's calls it makes, and so can each of
-# README.md's examples. Start this in the package's folder. It takes about two minutes.
+# README.md's examples, which print what it shows. Start this in the package's folder. It takes about
+# two minutes.
 set -eu
 
 caller=callers/every_call.stet
@@ -16,12 +17,21 @@ done
 
 sed 's|^import survivors|import studio/survivors|' $caller | callers/release.sh
 
-examples=$(grep -c '^```stet' README.md)
-for wanted in $(seq "$examples"); do
-  awk -v wanted="$wanted" '
-    /^```/ { is_wanted = $0 == "```stet" && ++seen == wanted; next }
+# Prints one of README.md's blocks, given its language and its number among those.
+readme_block() {
+  awk -v fence="\`\`\`$1" -v wanted="$2" '
+    /^```/ { is_wanted = $0 == fence && ++seen == wanted; next }
     is_wanted
-  ' README.md | callers/release.sh
+  ' README.md
+}
+
+examples=$(grep -c '^```stet' README.md)
+for example in $(seq "$examples"); do
+  printed=$(readme_block stet "$example" | callers/release.sh)
+  test "$printed" = "$(readme_block text "$example")" || {
+    echo "README.md's example $example printed: $printed"
+    exit 1
+  }
 done
 
 echo "released $caller, and README.md's $examples examples"
