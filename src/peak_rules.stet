@@ -46,7 +46,6 @@ pub fn profiles_of_peak(
       sampler.peak_size == size and sampler.peak_samples == sampler.table.samples()
     }
 
-    prove events[..at + 1] == events[..at] + [event]
     tell(edit sampler, event, proof_only(events[..at]))
   }
 

@@ -53,6 +53,8 @@ pub fn run_session(seed: u64, settings: Settings, events: [Event]) -> (Sampler, 
   var sampler = Sampler.new(seed, settings)
   for at, event in events {
     invariant sampler.settings == settings and follows(sampler, census_of(events[..at]))
+
+    // A first thinning would need more objects than fit, by the claims of `tell`.
     invariant if settings.mean_interval == 1 and always_fit(events, :all, settings.table_size) {
       sampler.thinnings() == 0
     }

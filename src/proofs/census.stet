@@ -26,7 +26,6 @@ internal proof fn allocation_is_followed(
     }
   } by {
     if follows(before, census) and should_be_exact(after, sites) {
-      prove should_be_exact(before, sites)
       exact_after_allocation(after, before, census, sites, exact)
     }
   }
@@ -55,9 +54,7 @@ proof fn exact_after_allocation(
     watched_alike(then + [exact], site)
   }
 
-  prove objects_from(objects_of(now), sites) == objects_from(objects_of(then + [exact]), sites)
   prove objects_of(then + [exact]) == objects_of(then) + objects_of([exact])
-  prove grown.live == census.live + objects_of([exact])
 }
 
 internal proof fn collection_is_followed(
@@ -77,7 +74,6 @@ internal proof fn collection_is_followed(
       is_exact(after, census.after_collection(forward), sites)
     }
   } by {
-    prove should_be_exact(after, sites) == should_be_exact(before, sites)
     if is_exact(before, census, sites) {
       exact_after_collection(after, before, census, sites, forward)
     }
@@ -103,8 +99,6 @@ proof fn exact_after_collection(
   prove objects_of(after.table.samples()) == sampled.live
   sites_collect_apart(objects_of(samples), sites, forward)
   sites_collect_apart(census.live, sites, forward)
-  prove objects_from(objects_of(after.table.samples()), sites)
-    == objects_from(census.after_collection(forward).live, sites)
 
   died = samples.filter(sample => forward(sample.address) is none)
   lost = census.live.filter(object => forward(object.address) is none)
