@@ -91,7 +91,8 @@ a `watched_site` (see "Watching one site"). The table has 2,048 slots by default
 bytes, 8 more for thinning and 32 more for a peak. `sample_count()` says how many are in use. The
 sampler also keeps a tally of the deaths for each site and band of ages.
 
-The simulated heap calls the sampler for you. With your own collector, call these two hooks:
+The simulated heap calls the sampler for you, and always gives it the heap's size. With your own
+collector, call these two hooks:
 
 - Call `on_allocation(address, size, site)` for each new object.
 - Call `on_collection(forward, heap_size)` once for each collection. Your function `forward` is
@@ -237,10 +238,10 @@ own work, and are from one core of a shared x86-64 server. No phone has been tim
 Watching a site makes a default session take about half as long again through the hooks alone, and
 makes little difference in the heap.
 
-Merging 100,000 of those sessions' 200 KB uploads takes 20 s with a `Fleet` (`studio_fleet`), or 53
-s with `Profile.decode` and `merge` (`studio`). A fleet is only faster for large uploads that mostly
-name the same sites. For a million that each name 20 of 100,000 sites, it takes about three times as
-long.
+Merging 100,000 of those sessions' 200 KB uploads takes 20 s with a `Fleet` (`studio_fleet`), or
+53 s with `Profile.decode` and `merge` (`studio`). A fleet is only faster for large uploads that
+mostly name the same sites. For a million that each name 20 of 100,000 sites, it takes about three
+times as long.
 
 ## What's proved
 These rules hold for calls that return, so a panic is only ruled out where that's said. No proof
